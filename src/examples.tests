@@ -1,0 +1,47 @@
+// Chains for the other tests to use.
+import ./chain { Chain, Step }
+import ./word { Width, mask }
+
+// MurmurHash3's 32-bit finalizer.
+pub fn murmur() -> Chain {
+  Chain {
+    width: 32,
+    steps: [
+      :xor_right(16),
+      :multiply(0x85eb_ca6b),
+      :xor_right(13),
+      :multiply(0xc2b2_ae35),
+      :xor_right(16),
+    ],
+  }
+}
+
+// The mixer in SplitMix64.
+pub fn splitmix() -> Chain {
+  Chain {
+    width: 64,
+    steps: [
+      :xor_right(30),
+      :multiply(0xbf58_476d_1ce4_e5b9),
+      :xor_right(27),
+      :multiply(0x94d0_49bb_1331_11eb),
+      :xor_right(31),
+    ],
+  }
+}
+
+// Makes a chain from generated steps, by cutting each one's number down to the width.
+pub fn fitted(width: Width, steps: [Step]) -> Chain {
+  Chain { width, steps: steps.map(step => fitted_step(width, step)) }
+}
+
+fn fitted_step(width: Width, step: Step) -> Step {
+  match step {
+    :xor_right(n) => :xor_right(1 + (n - 1) % (width - 1))
+    :xor_left(n) => :xor_left(1 + (n - 1) % (width - 1))
+    :add_left(n) => :add_left(1 + (n - 1) % (width - 1))
+    :subtract_left(n) => :subtract_left(1 + (n - 1) % (width - 1))
+    :rotate_left(n) => :rotate_left(1 + (n - 1) % (width - 1))
+    :multiply(factor) => :multiply(factor & mask(width))
+  }
+}
