@@ -1,4 +1,6 @@
 // Chains of reversible steps, and their inverses.
+part proofs/chain
+
 import ./word { Odd, Width, mask, product }
 
 // How many bits a step shifts or rotates by.
@@ -35,29 +37,80 @@ pub fn Step.apply(self, width: Width, x: u64) -> u64 {
 }
 
 pub fn Chain.apply(self, x: u64) -> u64 {
+  claim result == after(@steps, @width, x)
+
   var mixed = x
-  for step in @steps { mixed = step.apply(@width, mixed) }
+  for at, step in @steps {
+    invariant mixed == after(@steps[..at], @width, x)
+
+    mixed = step.apply(@width, mixed)
+  }
+
   mixed
 }
 
+// The word that some steps turn x into.
+pub spec fn after(steps: [Step], width: Width, x: u64) -> u64 {
+  claim if x <= mask(width) { result <= mask(width) }
+
+  last = steps.last() else return x
+  before = after(steps[..steps.size - 1], width, x)
+  if not last.fits(width) { return before }
+  proof step_stays_in_word(last, width, before)
+  last.apply(width, before)
+}
+
+pub proof fn inverse_restores_every_word(mixer: Chain, x: u64) {
+  require x <= mask(mixer.width)
+  claim mixer.apply(x) <= mask(mixer.width)
+  claim mixer.inverse().apply(mixer.apply(x)) == x
+}
+
 pub fn Chain.inverse(self) -> Chain {
+  claim result.width == @width
+  claim every x: u64 {
+    if x <= mask(@width) { after(result.steps, @width, after(@steps, @width, x)) == x }
+  }
+
   var steps = List<Step>()
-  for step in @steps { steps = step.inverse(@width) + steps }
+  for at, step in @steps {
+    invariant every each in steps { each.fits(@width) }
+    invariant every x: u64 {
+      if x <= mask(@width) { after(steps, @width, after(@steps[..at], @width, x)) == x }
+    }
+
+    first = step.inverse(@width)
+    proof inverse_grows(@steps[..at + 1], first, steps, @width)
+    steps = first + steps
+  }
+
   Chain { width: @width, steps }
 }
 
 // A shift is undone by shifts alone, so a chain without multiplications has an inverse without any.
 fn Step.inverse(self, width: Width) -> List<Step> {
   require @fits(width)
+  claim every step in result { step.fits(width) }
+  claim every x: u64 {
+    if x <= mask(width) { after(result, width, @apply(width, x)) == x }
+  }
 
-  var steps: List<Step> = [@opposite(width)]
-  if @residue(width) is some(rest) { steps.append(rest.inverse(width)) }
-  steps
+  first = @opposite(width)
+  rest = if @residue(width) is some(left) { left.inverse(width) } else { List<Step>() }
+  prove every x: u64 {
+    if x <= mask(width) { after([first] + rest, width, @apply(width, x)) == x }
+  } by {
+    opposite_leaves_residue(self, width, x)
+    lists_join([first], rest, width, @apply(width, x))
+  }
+
+  [first] + rest
 }
 
 // Returns the first step of the inverse.
 fn Step.opposite(self, width: Width) -> Step {
   require @fits(width)
+  claim result.fits(width)
 
   match self {
     :xor_right(_) | :xor_left(_) => self
