@@ -66,6 +66,13 @@ pub proof fn inverse_restores_every_word(mixer: Chain, x: u64) {
   claim mixer.inverse().apply(mixer.apply(x)) == x
 }
 
+pub proof fn different_words_stay_different(mixer: Chain, x: u64, y: u64) {
+  require x != y, x <= mask(mixer.width), y <= mask(mixer.width)
+  claim mixer.apply(x) != mixer.apply(y)
+
+  steps_keep_words_apart(mixer.steps, mixer.width, x, y)
+}
+
 pub fn Chain.inverse(self) -> Chain {
   claim result.width == @width
   claim every x: u64 {

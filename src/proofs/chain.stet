@@ -53,6 +53,35 @@ proof fn inverse_grows(steps: [Step], first: [Step], rest: [Step], width: Width)
   }
 }
 
+proof fn steps_keep_words_apart(steps: [Step], width: Width, x: u64, y: u64) {
+  require x != y, x <= mask(width), y <= mask(width)
+  claim after(steps, width, x) != after(steps, width, y)
+
+  last = steps.last() else return
+  others = steps[..steps.size - 1]
+  steps_keep_words_apart(others, width, x, y)
+  if last.fits(width) {
+    step_keeps_words_apart(last, width, after(others, width, x), after(others, width, y))
+  }
+}
+
+proof fn step_keeps_words_apart(step: Step, width: Width, x: u64, y: u64) {
+  require step.fits(width), x != y, x <= mask(width), y <= mask(width)
+  claim step.apply(width, x) != step.apply(width, y)
+  decreases room_to_double(step)
+
+  opposite_leaves_residue(step, width, x)
+  opposite_leaves_residue(step, width, y)
+  if step.residue(width) is some(left) { step_keeps_words_apart(left, width, x, y) }
+}
+
+spec fn room_to_double(step: Step) -> Int {
+  match step {
+    :xor_right(n) | :xor_left(n) | :add_left(n) | :subtract_left(n) => 64 - n
+    :rotate_left(_) | :multiply(_) => 0
+  }
+}
+
 proof fn opposite_leaves_residue(step: Step, width: Width, x: u64) {
   require step.fits(width), x <= mask(width)
   claim step.opposite(width).apply(width, step.apply(width, x))
