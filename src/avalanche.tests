@@ -1,0 +1,33 @@
+import ./examples
+
+test "a rotation always flips one output bit, and never the others" {
+  measured = measure(Chain { width: 4, steps: [:rotate_left(1)] }, samples.for_search(4, 4, 1))
+  expect measured.flips == [0, 4, 0, 0, 0, 0, 4, 0, 0, 0, 0, 4, 4, 0, 0, 0]
+  expect measured.score() == 1_000_000
+}
+
+test "the score is the root mean square of the cells' biases" {
+  measured = Avalanche { width: 2, sample_count: 8, flips: [4, 6, 1, 4] }
+  expect measured.cell_bias(0, 1) == 0.5 and measured.cell_bias(1, 0) == 0.75
+  expect measured.worst_cell_bias() == 0.75
+  expect measured.score() == 450_694  // This is the square root of (0.25 + 0.5625) / 4.
+  expect measured.excess() == 0.203125 - 0.125
+}
+
+test "counting in two parts gives the same counts" {
+  mixer = examples.murmur()
+  used = samples.for_search(32, 50, 1)
+  var measured = measure_first(each(1, 20, 50), mixer, used)
+  measured.refine(50, mixer, used)
+  expect measured == measure(mixer, used)
+}
+
+test "a good mixer looks like a fair coin, and half of one doesn't" {
+  good = each(examples.murmur(), examples.splitmix())
+  used = samples.for_search(good.width, 256, 1)
+  measured = measure(good, used)
+  expect measured.excess().abs() < 3.0 * measured.uncertainty()
+
+  weak = measure(Chain { width: good.width, steps: good.steps[..3] }, used)
+  expect weak.excess() > 10.0 * weak.uncertainty()
+}
