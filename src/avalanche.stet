@@ -3,6 +3,7 @@
 // A cell is one input bit and one output bit. If the output bit flips in a share p of the trials,
 // the cell's bias is |2p - 1|, which is 0 for a fair coin and 1 if it flips always or never.
 import ./chain { Chain }
+import ./flips
 import ./samples { Count, Samples }
 import ./word { Width }
 
@@ -20,27 +21,15 @@ pub fn measure(mixer: Chain, samples: Samples) -> Avalanche {
 }
 
 pub fn measure_first(count: Count, mixer: Chain, samples: Samples) -> Avalanche {
-  var flips = List.filled(mixer.width * mixer.width, 0)
-  count_flips(mixer, samples, 0, count, edit flips)
-  Avalanche { width: mixer.width, sample_count: count, flips }
+  var counts = List.filled(mixer.width * mixer.width, 0)
+  flips.count(mixer, samples, 0, count, edit counts)
+  Avalanche { width: mixer.width, sample_count: count, flips: counts }
 }
 
 // Goes on counting until it has seen `count` samples in all.
 pub fn Avalanche.refine(edit self, count: Count, mixer: Chain, samples: Samples) {
-  count_flips(mixer, samples, @sample_count, count, edit @flips[..])
+  flips.count(mixer, samples, @sample_count, count, edit @flips[..])
   @sample_count = count
-}
-
-fn count_flips(mixer: Chain, samples: Samples, start: Int, end: Int, edit flips: [Int]) {
-  for index in start..end {
-    x = samples.word(index)
-    for input in 0..mixer.width {
-      changed = mixer.apply(x) ^ mixer.apply(x ^ (u64(1) << input))
-      for output in 0..mixer.width {
-        flips[input * mixer.width + output] += Int((changed >> output) & 1)
-      }
-    }
-  }
 }
 
 pub fn Avalanche.cell_bias(self, input: Int, output: Int) -> F64 {
