@@ -1,0 +1,109 @@
+// Makes new chains from old ones, by small random changes.
+import random { Rng }
+import ./chain { Chain, Distance, Step }
+import ./costs { Costs }
+import ./word { Odd, Width, mask }
+
+// Most of the gains come from tuning the numbers of a chain whose shape is already good.
+table Change | weight: F64 {
+  tune       | 8.0
+  replace    | 2.0
+  insert     | 3.0
+  remove     | 1.0
+  reorder    | 1.0
+}
+
+// Returns a different chain that's within the budget, or none if this try didn't make one. The
+// parent may be empty.
+pub fn mutate(parent: Chain, prices: Costs, budget: Int, edit rng: Rng) -> Chain? {
+  claim if result is some(child) {
+    child.width == parent.width and prices.of_chain(child) <= budget
+  }
+
+  var steps = copy parent.steps
+  loop {
+    change_once(edit steps, parent.width, edit rng)
+    if rng.chance(0.6) { break }
+  }
+
+  child = Chain { width: parent.width, steps: simplified(steps, parent.width) }
+  if child.steps.is_empty() or child == parent or prices.of_chain(child) > budget { return none }
+  child
+}
+
+fn change_once(edit steps: List<Step>, width: Width, edit rng: Rng) {
+  if steps.is_empty() { return steps.push(random_step(width, edit rng)) }
+
+  at = rng.below(steps.size)
+  chosen = rng.weighted(Change.all.map(change => change.weight)) else panic("weights are positive")
+  match Change.all[chosen] {
+    :tune => steps[at] = tuned(steps[at], width, edit rng)
+    :replace => steps[at] = random_step(width, edit rng)
+    :insert => steps.insert(rng.below(steps.size + 1), random_step(width, edit rng))
+    :remove => _ = steps.remove(at)
+    :reorder => {
+      moved = steps.remove(at)
+      steps.insert(rng.below(steps.size + 1), moved)
+    }
+  }
+}
+
+// Good mixers are mostly right shifts and multiplications, so those come up more often.
+fn random_step(width: Width, edit rng: Rng) -> Step {
+  n = rng.between(1, width - 1)
+  match rng.below(10) {
+    0..=2 => :xor_right(n)
+    3 => :xor_left(n)
+    4 => :add_left(n)
+    5 => :subtract_left(n)
+    6 => :rotate_left(n)
+    else => :multiply(random_factor(width, edit rng))
+  }
+}
+
+fn random_factor(width: Width, edit rng: Rng) -> Odd { (rng.next() & mask(width)) | 1 }
+
+fn tuned(step: Step, width: Width, edit rng: Rng) -> Step {
+  match step {
+    :xor_right(n) => :xor_right(nearby(n, width, edit rng))
+    :xor_left(n) => :xor_left(nearby(n, width, edit rng))
+    :add_left(n) => :add_left(nearby(n, width, edit rng))
+    :subtract_left(n) => :subtract_left(nearby(n, width, edit rng))
+    :rotate_left(n) => :rotate_left(nearby(n, width, edit rng))
+    :multiply(factor) => :multiply(factor ^ (u64(1) << rng.between(1, width - 1)))
+  }
+}
+
+fn nearby(n: Distance, width: Width, edit rng: Rng) -> Distance {
+  rng.between(max(n - 2, 1), min(n + 2, width - 1))
+}
+
+// Removes steps that can't improve the avalanche, so that nobody pays for them. A rotation at
+// either end only renumbers the bits, and some pairs of steps are one step in disguise.
+fn simplified(steps: [Step], width: Width) -> List<Step> {
+  var kept = List<Step>()
+  for step in steps {
+    var next = step
+    while kept.last() is some(last) and combined(last, next, width) is some(both) {
+      _ = kept.pop()
+      next = both
+    }
+
+    if not (kept.is_empty() and next is :rotate_left(_)) { kept.push(next) }
+  }
+
+  while kept.last() is some(:rotate_left(_)) { _ = kept.pop() }
+  kept
+}
+
+// Returns one step that does the work of two, if it costs no more than one of them.
+fn combined(first: Step, second: Step, width: Width) -> Step? {
+  match (first, second) {
+    (:rotate_left(a), :rotate_left(b)) if a + b != width => :rotate_left((a + b) % width)
+    (:multiply(factor), :multiply(_) | :add_left(_) | :subtract_left(_)) => {
+      :multiply(second.apply(width, factor))
+    }
+    (:add_left(_) | :subtract_left(_), :multiply(factor)) => :multiply(first.apply(width, factor))
+    else => none
+  }
+}
