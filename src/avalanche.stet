@@ -68,12 +68,14 @@ fn Avalanche.mean_square(self) -> F64 {
 // Returns the mean square that a fair coin would get, from chance alone.
 pub fn noise(sample_count: Count) -> F64 { 1.0 / F64(sample_count) }
 
-// Estimates the mean square that endless samples would give, so that measurements of different
-// sizes can be compared. It's negative if the chain did better than a fair coin usually does.
-pub fn Avalanche.excess(self) -> F64 { @mean_square() - noise(@sample_count) }
+// `excess` estimates the mean square that endless samples would give, so that measurements of
+// different sizes can be compared. It's negative if the chain did better than a fair coin usually
+// does. `error` is its standard error, as if the cells were independent.
+pub data Estimate { excess: F64, error: F64 }
 
-// Estimates the standard error of `excess`, as if the cells were independent.
-pub fn Avalanche.uncertainty(self) -> F64 {
+pub fn Avalanche.estimate(self) -> Estimate {
   chance = noise(@sample_count)
-  ((2.0 * chance + 4.0 * max(@excess(), 0.0)) * chance).sqrt() / F64(@width)
+  excess = @mean_square() - chance
+  variance = (2.0 * chance + 4.0 * max(excess, 0.0)) * chance / F64(@flips.size)
+  Estimate { excess, error: variance.sqrt() }
 }

@@ -11,7 +11,7 @@ test "the score is the root mean square of the cells' biases" {
   expect measured.cell_bias(0, 1) == 0.5 and measured.cell_bias(1, 0) == 0.75
   expect measured.worst_cell_bias() == 0.75
   expect measured.score() == 450_694  // This is the square root of (0.25 + 0.5625) / 4.
-  expect measured.excess() == 0.203125 - 0.125
+  expect measured.estimate().excess == 0.203125 - 0.125
 }
 
 test "counting in two parts gives the same counts" {
@@ -25,9 +25,9 @@ test "counting in two parts gives the same counts" {
 test "a good mixer looks like a fair coin, and half of one doesn't" {
   good = each(examples.murmur(), examples.splitmix())
   used = samples.for_search(good.width, 256, 1)
-  measured = measure(good, used)
-  expect measured.excess().abs() < 3.0 * measured.uncertainty()
+  whole = measure(good, used).estimate()
+  expect whole.excess.abs() < 3.0 * whole.error
 
-  weak = measure(Chain { width: good.width, steps: good.steps[..3] }, used)
-  expect weak.excess() > 10.0 * weak.uncertainty()
+  weak = measure(Chain { width: good.width, steps: good.steps[..3] }, used).estimate()
+  expect weak.excess > 10.0 * weak.error
 }
