@@ -7,7 +7,7 @@ const first_stage = 512
 
 // A candidate is dropped once it's behind by this many standard errors. That loses a few that would
 // have won narrowly, but leaves time to try many more.
-const margin = 1.0
+const margin = 0.5
 
 // A weak chain's bias is known to this share of itself long before the samples run out.
 const enough_precision = 0.003
