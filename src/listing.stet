@@ -1,0 +1,29 @@
+// Gives the search's winners their final scores, and chooses which of them to list.
+import parallel
+import ./avalanche { Avalanche, Score }
+import ./chain { Chain }
+import ./costs { Costs }
+import ./samples { Samples }
+import ./search { Search }
+
+pub data Entry { mixer: Chain, cost: Int, measured: Avalanche, score: Score }
+
+// The entries are in order of cost.
+pub fn of(finished: Search) -> List<Entry> {
+  held_out = finished.source.held_out()
+  prices = finished.settings.prices
+  unbeaten(parallel.map(finished.best.leaders, leader => scored(leader.mixer, prices, held_out)))
+}
+
+fn scored(mixer: Chain, prices: Costs, source: Samples) -> Entry {
+  measured = avalanche.measure(mixer, source)
+  score = measured.score()
+  Entry { mixer, cost: prices.of_chain(mixer), measured, score }
+}
+
+// A chain that won by luck in the search can lose its lead on fresh samples.
+fn unbeaten(entries: [Entry]) -> List<Entry> {
+  entries.filter(
+    entry => not entries.any(other => other.cost < entry.cost and other.score <= entry.score)
+  )
+}
