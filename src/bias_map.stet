@@ -5,7 +5,8 @@ import ./samples
 // A fair coin strays further than this many standard errors in about one cell of 16,000.
 const errors_by_chance = 4.0
 
-pub const legend = "@ 90% or more   # 50%   * 10%   + 1%   : less   . could be chance"
+pub const legend =
+  "bias: @ from 90%   # from 50%   * from 10%   + from 1%   : less   . may be chance"
 
 // Returns the lines of the map. Each row is an input bit, and each column an output bit.
 pub fn draw(measured: Avalanche) -> List<Text> {

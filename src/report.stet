@@ -1,0 +1,100 @@
+// Writes the results as a C header, with everything but the code in comments.
+import unicode
+import ./avalanche { Score }
+import ./bias_map
+import ./c_code
+import ./chain { Step }
+import ./costs { Costs }
+import ./listing { Entry }
+import ./samples { Count }
+import ./search { Settings }
+import ./word { Width, mask }
+
+// A chain whose excess bias is within this many standard errors of none may be flawless.
+const errors_by_chance = 3.0
+
+pub fn text(settings: Settings, sample_count: Count, entries: [Entry]) -> Text {
+  var out = comment(summary(settings, sample_count, entries)) + "\n#include <stdint.h>\n"
+  for entry in entries { out.add("\n" + details(entry, settings.prices)) }
+  out
+}
+
+fn summary(settings: Settings, sample_count: Count, entries: [Entry]) -> Text {
+  prices = settings.prices
+  chance = avalanche.to_score(avalanche.noise(sample_count).sqrt())
+  var out = """
+    Mixers of {settings.width}-bit words, for a budget of {settings.budget}, from seed {settings.seed}.
+    A shift costs {prices.shift}, a rotation {prices.rotate} and a multiplication {prices.multiply}.
+
+    {overview(entries)}
+    A pair of bits has a bias of 0% if the input bit flips the output bit half of the time, and
+    100% if always or never. "bias" is the root mean square of all pairs, and "worst" the largest.
+    They're measured on {sample_count.with_noun("sample", "samples")} that the search didn't use.
+    There a perfect mixer would get about {percent(chance)} by chance, which "less chance" takes out.
+    A cost is left out if nothing that was found at it beats a cheaper chain.
+
+    """
+  if entries.any(looks_perfect) {
+    out.add("* These samples can't tell this chain from a perfect mixer.\n")
+  }
+
+  out
+}
+
+fn overview(entries: [Entry]) -> Text {
+  var rows: List<List<Text>> = [["cost", "bias", "less chance", "worst", "steps"]]
+  for entry in entries {
+    // Luck can put the estimate below 0, where no true bias is.
+    less_chance = avalanche.to_score(max(entry.measured.estimate().excess, 0.0).sqrt())
+    rows.push([
+      "{entry.cost}",
+      percent(entry.score),
+      (if looks_perfect(entry) { "* " } else { "" }) + percent(less_chance),
+      percent(avalanche.to_score(entry.measured.worst_cell_bias())),
+      entry.mixer.steps.map(shorthand).join(" "),
+    ])
+  }
+
+  unicode.format_table(rows, [:right, :right, :right, :right])
+}
+
+fn looks_perfect(entry: Entry) -> Bool {
+  estimate = entry.measured.estimate()
+  estimate.excess <= errors_by_chance * estimate.error
+}
+
+fn shorthand(step: Step) -> Text {
+  match step {
+    :xor_right(n) => "^>>{n}"
+    :xor_left(n) => "^<<{n}"
+    :add_left(n) => "+<<{n}"
+    :subtract_left(n) => "-<<{n}"
+    :rotate_left(n) => "rot{n}"
+    :multiply(_) => "mul"
+  }
+}
+
+fn details(entry: Entry, prices: Costs) -> Text {
+  mixer = entry.mixer
+  inverse = mixer.inverse()
+  name = "mix{mixer.width}_cost{entry.cost}"
+  values = test_inputs(mixer.width).map(x => {
+    "{name}({c_code.literal(x, mixer.width)}) == {c_code.literal(mixer.apply(x), mixer.width)}"
+  })
+
+  [
+    comment("==== Cost {entry.cost}, with a bias of {percent(entry.score)} ===="),
+    comment(bias_map.draw(entry.measured).join("\n") + "\n" + bias_map.legend),
+    comment(values.join("\n")) + c_code.function(name, mixer),
+    comment("The inverse costs {prices.of_chain(inverse)}.") + c_code.function("un{name}", inverse),
+  ].join("\n")
+}
+
+// These are some neighbors, the top bit and the largest word.
+fn test_inputs(width: Width) -> [u64; 6] { [0, 1, 2, 3, u64(1) << (width - 1), mask(width)] }
+
+fn percent(score: Score) -> Text { "{score / 10_000}.{(score % 10_000).zero_pad(4)}%" }
+
+fn comment(lines: Str) -> Text {
+  lines.lines().map(line => if line.is_empty() { "//\n" } else { "// {line}\n" }).join("")
+}

@@ -1,0 +1,62 @@
+import ./chain { Chain }
+import ./examples
+
+fn report_on(mixer: Chain, sample_count: Count) -> Text {
+  prices = Costs { shift: 2, rotate: 1, multiply: 3 }
+  settings = Settings { width: mixer.width, prices, budget: 12, samples: sample_count, seed: 7 }
+  measured = avalanche.measure(mixer, samples.for_search(mixer.width, sample_count, 1))
+  entry = Entry { mixer, cost: prices.of_chain(mixer), measured, score: measured.score() }
+  text(settings, sample_count, [entry])
+}
+
+test "a whole report" {
+  expect report_on(Chain { width: 4, steps: [:xor_right(1)] }, 4) == """
+    // Mixers of 4-bit words, for a budget of 12, from seed 7.
+    // A shift costs 2, a rotation 1 and a multiplication 3.
+    //
+    // cost       bias  less chance      worst  steps
+    //    2  100.0000%     86.6025%  100.0000%  ^>>1
+    //
+    // A pair of bits has a bias of 0% if the input bit flips the output bit half of the time, and
+    // 100% if always or never. "bias" is the root mean square of all pairs, and "worst" the largest.
+    // They're measured on 4 samples that the search didn't use.
+    // There a perfect mixer would get about 50.0000% by chance, which "less chance" takes out.
+    // A cost is left out if nothing that was found at it beats a cheaper chain.
+
+    #include <stdint.h>
+
+    // ==== Cost 2, with a bias of 100.0000% ====
+
+    //   out 0
+    // in  0 @ @ @ @
+    //     1 @ @ @ @
+    //     2 @ @ @ @
+    //     3 @ @ @ @
+    // bias: @ from 90%   # from 50%   * from 10%   + from 1%   : less   . may be chance
+
+    // mix4_cost2(0x0) == 0x0
+    // mix4_cost2(0x1) == 0x1
+    // mix4_cost2(0x2) == 0x3
+    // mix4_cost2(0x3) == 0x2
+    // mix4_cost2(0x8) == 0xc
+    // mix4_cost2(0xf) == 0x8
+    static inline uint32_t mix4_cost2(uint32_t x) \{
+        x ^= x >> 1;
+        return x;
+    }
+
+    // The inverse costs 4.
+    static inline uint32_t unmix4_cost2(uint32_t x) \{
+        x ^= x >> 1;
+        x ^= x >> 2;
+        return x;
+    }
+
+    """
+}
+
+test "a chain is marked if the samples are too few to show its bias" {
+  expect report_on(examples.murmur(), 1024).contains("* These samples can't tell")
+}
+
+test "a score keeps its leading zeros" { expect percent(549) == "0.0549%" }
