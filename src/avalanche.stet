@@ -75,7 +75,10 @@ pub data Estimate { excess: F64, error: F64 }
 
 pub fn Avalanche.estimate(self) -> Estimate {
   chance = noise(@sample_count)
-  excess = @mean_square() - chance
+
+  // A cell whose true bias is b is expected to show b^2 + (1 - b^2) * chance. One sample makes
+  // every chain look alike, so it's no evidence of any bias.
+  excess = if @sample_count == 1 { 0.0 } else { (@mean_square() - chance) / (1.0 - chance) }
   variance = (2.0 * chance + 4.0 * max(excess, 0.0)) * chance / F64(@flips.size)
   Estimate { excess, error: variance.sqrt() }
 }

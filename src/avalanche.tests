@@ -11,7 +11,12 @@ test "the score is the root mean square of the cells' biases" {
   expect measured.cell_bias(0, 1) == 0.5 and measured.cell_bias(1, 0) == 0.75
   expect measured.worst_cell_bias() == 0.75
   expect measured.score() == 450_694  // This is the square root of (0.25 + 0.5625) / 4.
-  expect measured.estimate().excess == 0.203125 - 0.125
+  expect measured.estimate().excess == (0.203125 - 0.125) / 0.875
+}
+
+test "a chain that leaves nothing to chance has the same excess on any number of samples" {
+  mixer = Chain { width: 16, steps: [:xor_right(5)] }
+  expect measure(mixer, samples.for_search(16, each(2, 7, 512), 1)).estimate().excess == 1.0
 }
 
 test "counting in two parts gives the same counts" {

@@ -21,6 +21,6 @@ test "a weak winner stops early, with nearly its full measurement" {
 }
 
 test "a tie doesn't win" {
-  bar = run(first_steps(1), 1.0, source()).winner?.excess else panic("anything beats 1")
+  bar = run(first_steps(1), 2.0, source()).winner?.excess else panic("anything beats 2")
   expect run(first_steps(1), bar, source()).winner is none
 }

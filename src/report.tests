@@ -15,7 +15,7 @@ test "a whole report" {
     // A shift costs 2, a rotation 1 and a multiplication 3.
     //
     // cost       bias  less chance      worst  steps
-    //    2  100.0000%     86.6025%  100.0000%  ^>>1
+    //    2  100.0000%    100.0000%  100.0000%  ^>>1
     //
     // A pair of bits has a bias of 0% if the input bit flips the output bit half of the time, and
     // 100% if always or never. "bias" is the root mean square of all pairs, and "worst" the largest.
