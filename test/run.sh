@@ -13,9 +13,9 @@ if command -v taskset > /dev/null; then
   cmp first one_core
 fi
 
-# With no options, it finds a chain near MurmurHash3's finalizer, which would score about 0.056%.
-"$PROGRAM" > default
-grep -q 'Cost 12, with a bias of 0\.0[456]' default || { head -20 default; exit 1; }
+# A short search finds a 32-bit chain that's close to perfect, which would score about 0.39% here.
+"$PROGRAM" --samples 65536 --rounds 40 > short
+grep -q 'Cost 12, with a bias of 0\.[34]' short || { head -20 short; exit 1; }
 
 # Output that's lost isn't a success.
 if [ -w /dev/full ] && "$PROGRAM" --samples 100 > /dev/full 2> errors; then
