@@ -12,7 +12,11 @@ fn Leader.is_unbeatable(self) -> Bool { @estimate.excess <= -luck_needed * @esti
 
 pub type Frontier { pub readonly leaders: List<Leader> }
 
-pub fn Frontier.of(take first: Leader) -> Frontier { Frontier { leaders: [first] } }
+pub fn Frontier.of(take first: Leader) -> Frontier {
+  claim result.leaders.size == 1 and identical(result.leaders[0], first)
+
+  Frontier { leaders: [first] }
+}
 
 // Returns the excess bias that a chain of this cost has to get under, or none if it's not worth
 // measuring.
@@ -23,6 +27,10 @@ pub fn Frontier.bar(self, cost: Int) -> F64? {
 
 // Adds the candidate if it's under the bar, and removes the leaders that it makes pointless.
 pub fn Frontier.offer(edit self, take candidate: Leader) {
+  claim every leader in @leaders {
+    leader.mixer == candidate.mixer or any earlier in old @leaders { leader.mixer == earlier.mixer }
+  }
+
   bar = @bar(candidate.cost) else return
   if candidate.estimate.excess >= bar { return }
 

@@ -10,6 +10,23 @@ pub data Entry { mixer: Chain, cost: Int, measured: Avalanche, score: Score }
 
 // The entries are in order of cost.
 pub fn of(finished: Search) -> List<Entry> {
+  claim every entry in result {
+    entry.cost == finished.settings.prices.of_chain(entry.mixer)
+      and entry.cost <= finished.settings.budget
+  }
+
+  claim every entry in result {
+    entry.measured == avalanche.measure(entry.mixer, finished.source.held_out())
+      and entry.score == entry.measured.score()
+  }
+
+  // A chain is only listed if it's better than every cheaper one in the list.
+  claim every a in result {
+    every b in result {
+      if a.cost < b.cost { b.score < a.score }
+    }
+  }
+
   held_out = finished.source.held_out()
   prices = finished.settings.prices
   unbeaten(parallel.map(finished.best.leaders, leader => scored(leader.mixer, prices, held_out)))
@@ -23,6 +40,19 @@ fn scored(mixer: Chain, prices: Costs, source: Samples) -> Entry {
 
 // A chain that won by luck in the search can lose its lead on fresh samples.
 fn unbeaten(entries: [Entry]) -> List<Entry> {
+  claim every entry in result { entries.has(entry) }
+  claim every a in result {
+    every b in result {
+      if a.cost < b.cost { b.score < a.score }
+    }
+  }
+
+  // Nothing else is left out.
+  claim every entry in entries {
+    result.has(entry)
+      or any other in entries { other.cost < entry.cost and other.score <= entry.score }
+  }
+
   entries.filter(
     entry => not entries.any(other => other.cost < entry.cost and other.score <= entry.score)
   )

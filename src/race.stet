@@ -19,6 +19,8 @@ pub data Outcome {
 
 // Doubles the number of samples until it's clear whether the chain's excess bias is under the bar.
 pub fn run(mixer: Chain, bar: F64, source: Samples) -> Outcome {
+  proved require source.pool == :search
+
   var measured = avalanche.measure_first(min(first_stage, source.size), mixer, source)
   loop {
     samples_used = measured.sample_count

@@ -29,8 +29,16 @@ pub type Search {
   pub readonly best: Frontier,
   rng: Rng,
 }
+  claim @source.pool == :search
+  claim is_affordable(@best, @settings)
+
+pub spec fn is_affordable(best: Frontier, settings: Settings) -> Bool {
+  every leader in best.leaders { settings.prices.of_chain(leader.mixer) <= settings.budget }
+}
 
 pub fn Search.new(settings: Settings) -> Search {
+  claim result.settings == settings
+
   var rng = random.new(settings.seed)
   source = samples.for_search(settings.width, settings.samples, rng.next())
   prices = settings.prices
@@ -45,6 +53,8 @@ pub fn Search.new(settings: Settings) -> Search {
 }
 
 pub fn Search.run_round(edit self) {
+  claim @settings == old @settings and @source == old @source
+
   seed = @rng.next()
   copies = parallel.filled_by(jobs_per_round, job => @run_job(seed, job))
   for found in copies {
@@ -56,10 +66,14 @@ pub fn Search.run_round(edit self) {
 // whatever that costs. It may step to a slightly worse chain, less and less so as its work runs
 // out, since the best multipliers are seldom one change away from the good ones.
 fn Search.run_job(self, seed: u64, job: Int) -> Frontier {
+  claim is_affordable(result, @settings)
+
   var rng = random.stream(seed, job), best = @best, work_left: Int = @settings.samples
   var parent = @first_parent(job, edit rng)
   heat = max_heat * rng.float()
   while work_left > 0 {
+    invariant is_affordable(best, @settings)
+
     slack = heat * rng.float() * F64(work_left) / F64(@settings.samples)
     work_left -= work_per_try
     mixer =
