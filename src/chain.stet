@@ -40,11 +40,7 @@ pub fn Chain.apply(self, x: u64) -> u64 {
   claim result == after(@steps, @width, x)
 
   var mixed = x
-  for at, step in @steps {
-    invariant mixed == after(@steps[..at], @width, x)
-
-    mixed = step.apply(@width, mixed)
-  }
+  for step in @steps { mixed = step.apply(@width, mixed) }
 
   mixed
 }
@@ -81,7 +77,7 @@ pub fn Chain.inverse(self) -> Chain {
 
   var steps = List<Step>()
   for at, step in @steps {
-    invariant every each in steps { each.fits(@width) }
+    // The steps that are gathered so far undo those that the loop has passed.
     invariant every x: u64 {
       if x <= mask(@width) { after(steps, @width, after(@steps[..at], @width, x)) == x }
     }

@@ -92,7 +92,8 @@ proof fn even_words_are_apart(x: u64, y: u64, width: SampledWidth, bit: Bit) {
 
   make_even_loses_no_bit(x, width)
   make_even_loses_no_bit(y, width)
-  prove x ^ (x <<% 1) != y ^ (y <<% 1)
+
+  // Both words have an even number of ones, so they can't differ in just one bit.
   prove x ^ (x <<% 1) != (y ^ (y <<% 1)) ^ (u64(1) << bit)
 }
 

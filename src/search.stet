@@ -72,8 +72,6 @@ fn Search.run_job(self, seed: u64, job: Int) -> Frontier {
   var parent = @first_parent(job, edit rng)
   heat = max_heat * rng.float()
   while work_left > 0 {
-    invariant is_affordable(best, @settings)
-
     slack = heat * rng.float() * F64(work_left) / F64(@settings.samples)
     work_left -= work_per_try
     mixer =

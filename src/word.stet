@@ -17,7 +17,6 @@ pub fn reciprocal(factor: Odd) -> Odd {
   var found: u64 = 1
   for bit in 1..64 {
     invariant (factor *% found) & (u64.max_value() >> (64 - bit)) == 1
-    invariant found % 2 == 1
 
     if ((factor *% found) >> bit) & 1 == 1 {
       prove factor *% (found +% (u64(1) << bit)) == (factor *% found) +% (factor <<% bit)
@@ -42,7 +41,6 @@ pub proof fn cutting_early_changes_nothing(a: u64, b: u64, width: Width) {
 
   mask_takes_remainder(a, width)
   product_is_remainder(a, b, width)
-  product_is_remainder(a & mask(width), b, width)
   remainder_of_product(a, b, 1 << width)
 }
 

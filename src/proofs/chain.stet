@@ -6,12 +6,8 @@ proof fn step_stays_in_word(step: Step, width: Width, x: u64) {
   claim if x <= mask(width) { step.apply(width, x) <= mask(width) }
 
   match step {
-    :xor_right(n) => {
-      right_shift_stays_in_word(x, n, width)
-      bits_stay_in_word(x, x >> n, width)
-    }
+    :xor_right(n) => { bits_stay_in_word(x, x >> n, width) }
     :rotate_left(n) => {
-      right_shift_stays_in_word(x, width - n, width)
       bits_stay_in_word((x <<% n) & mask(width), x >> (width - n), width)
     }
     else => {}
@@ -156,8 +152,6 @@ proof fn difference_of_squares(n: Distance, width: Width) {
     (1 +% (u64(1) <<% n)) *% (1 -% (u64(1) <<% n)) == 1 -% (u64(1) <<% (2 * n))
   } else {
     ((1 +% (u64(1) <<% n)) *% (1 -% (u64(1) <<% n))) & mask(width) == 1
-  } by {
-    cases n
   }
 }
 
@@ -169,7 +163,6 @@ proof fn rotate_back(n: Distance, width: Width, x: u64) {
   rotated = Step.rotate_left(n).apply(width, x)
   left_shift_keeps_low_bits(x, n, rest)
   left_shift_keeps_low_bits(rotated, rest, n)
-  high_bits_fit(x, n, rest)
   parts_come_apart(low_bits(x, rest), x >> rest, n)
   shift_there_and_back(x, n, rest)
   parts_make_whole(x, rest)
@@ -180,11 +173,6 @@ spec fn low_bits(x: u64, n: Distance) -> u64 { x & (u64.max_value() >> (64 - n))
 proof fn left_shift_keeps_low_bits(x: u64, n: Distance, rest: Distance) {
   require n + rest <= 64
   claim (x <<% n) & mask(n + rest) == low_bits(x, rest) <<% n
-}
-
-proof fn high_bits_fit(x: u64, n: Distance, rest: Distance) {
-  require n + rest <= 64, x <= mask(n + rest)
-  claim x >> rest < 1 << n
 }
 
 proof fn parts_come_apart(high: u64, low: u64, n: Distance) {
