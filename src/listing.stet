@@ -27,9 +27,29 @@ pub fn of(finished: Search) -> List<Entry> {
     }
   }
 
+  // A winner is only left out for a cheaper one that does at least as well.
+  claim every winner in all_winners(finished) {
+    result.has(winner) or any other in all_winners(finished) {
+      other.cost < winner.cost and other.score <= winner.score
+    }
+  }
+
+  unbeaten(all_winners(finished))
+}
+
+fn all_winners(finished: Search) -> List<Entry> {
+  claim result.size == finished.best.leaders.size
+  claim every i, entry in result { entry.mixer == finished.best.leaders[i].mixer }
+  claim every entry in result {
+    entry.cost == finished.settings.prices.of_chain(entry.mixer)
+      and entry.cost <= finished.settings.budget
+      and entry.measured == avalanche.measure(entry.mixer, finished.source.held_out())
+      and entry.score == entry.measured.score()
+  }
+
   held_out = finished.source.held_out()
   prices = finished.settings.prices
-  unbeaten(parallel.map(finished.best.leaders, leader => scored(leader.mixer, prices, held_out)))
+  parallel.map(finished.best.leaders, leader => scored(leader.mixer, prices, held_out))
 }
 
 fn scored(mixer: Chain, prices: Costs, source: Samples) -> Entry {

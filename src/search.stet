@@ -38,6 +38,9 @@ pub spec fn is_affordable(best: Frontier, settings: Settings) -> Bool {
 
 pub fn Search.new(settings: Settings) -> Search {
   claim result.settings == settings
+  claim if succeeds {
+    every race.run(_, _, raced_on) returned _ { raced_on == result.source }
+  }
 
   var rng = random.new(settings.seed)
   source = samples.for_search(settings.width, settings.samples, rng.next())
@@ -67,6 +70,7 @@ pub fn Search.run_round(edit self) {
 // out, since the best multipliers are seldom one change away from the good ones.
 fn Search.run_job(self, seed: u64, job: Int) -> Frontier {
   claim is_affordable(result, @settings)
+  claim before race.run(_, _, raced_on) { raced_on == @source }
 
   var rng = random.stream(seed, job), best = @best, work_left: Int = @settings.samples
   var parent = @first_parent(job, edit rng)
