@@ -16,3 +16,21 @@
 4. A score isn't flattered by the search: it comes from trials that the search never made.
 5. The scores, bias maps and test values are those of the code that's printed beside them.
 6. The same options give me the same output, on any number of cores.
+
+## Other rules
+- A word of w bits has only 2^(w-2) samples for the search and as many for the final scores. If
+  `--samples` asks for more, all of them are used, and the summary says how many that was.
+- A word under 3 bits is refused, since its trials are too few to shuffle and divide.
+- Costs and the budget are whole numbers from 1 to 4,294,967,295.
+- A budget that covers neither a shift nor a multiplication is refused, since rotations alone mix
+  nothing. No chain begins or ends with a rotation, which would only renumber its bits.
+- Once a chain scores clearly better in the search than a perfect mixer is expected to, nothing
+  costlier is measured, so the list can end well below the budget. More samples move that point.
+- The final scores only decide which winners are left out. They never choose between chains of the
+  same cost.
+- A chain without multiplications gets an inverse without any.
+- The C functions expect an argument that fits in the width, and don't mask it.
+- A map shows a pair of bits as chance if it's within four standard errors of fair, unless its bias
+  is 90% or more. The summary stars a chain that's within three.
+- Progress goes to standard error, and only if that's a terminal.
+- Bad options exit with 2, and output that can't be written exits with 1.
