@@ -50,7 +50,7 @@ cryptographic functions, and every chain maps 0 to 0.
 ## What's only tested
 - The vector code counts the same flips as a plain version, and finds the published bias of
   MurmurHash3's finalizer.
-- The printed C compiles without warnings at widths from 3 to 64. Its inverses, test values, costs,
+- The printed C compiles without warnings at ten widths from 3 to 64. Its inverses, test values, costs,
   scores and maps are checked from the compiled code, by test/compiled.py.
 - The output is the same on one core as on several.
 - The search finds good chains. slow/full_size.sh checks that at full size, as in
