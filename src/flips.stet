@@ -1,160 +1,261 @@
-// Counts which output bits flip, for many trials at once.
+// Counts which output bits flip, for a batch of samples and a group of input bits at a time.
 //
-// A trial gives a word of changed bits, and each of its bits needs a counter. The counters are
-// bit-sliced: one vector has all of their ones, the next all of their twos, and so on, so a few
-// logic instructions add a whole row of trials. They're only read at the end of a batch.
+// A group is the eight input bits in one byte of a field. If the width isn't a multiple of eight,
+// the first group begins with some lanes that flip nothing.
 import ./chain { Chain }
-import ./samples { Samples }
-import ./tiles { Layout, Operation, Row, Tile, lanes, rows }
+import ./counters { Digits }
+import ./samples { SampledWidth, Samples }
+import ./tiles { Layout, Operation, Row, Tile, lanes, rows, zeros }
+import ./trials { Offsets, Plan }
 
-// A batch is small enough to stay in the cache, and for its counters not to overflow.
-const batch_tiles = 32
+const batch_slots = counters.max_rows
 
-const low_bit_of_bytes: u64 = 0x0101_0101_0101_0101
-const low_bit_of_quarters: u64 = 0x0001_0001_0001_0001
-const low_byte_of_quarters: u64 = 0x00ff_00ff_00ff_00ff
+// A table of offsets takes longer to make than it saves on fewer tiles than this.
+const tiles_worth_a_table = 16
+
+// How often each input bit has flipped each output bit. Each group has a row for each output bit.
+pub type Tally { pub readonly width: SampledWidth, cells: List<Row> }
+
+pub fn Tally.new(width: SampledWidth) -> Tally {
+  Tally { width, cells: List.filled(group_count(width) * width, zeros) }
+}
+
+fn group_count(width: SampledWidth) -> Int { width.ceil_div(lanes) }
+
+fn idle_lanes(width: SampledWidth) -> Int { group_count(width) * lanes - width }
+
+// Returns the counts, with a row of output bits for each input bit.
+pub fn Tally.by_input(self) -> List<Int> {
+  List.filled_by(@width * @width, cell => {
+    place = idle_lanes(@width) + cell / @width
+    Int(@cells[place / lanes * @width + cell % @width][place % lanes])
+  })
+}
+
+// Counts one chain after another on the same samples, and keeps its buffers between them.
+pub type Bench {
+  pub readonly source: Samples,
+  layout: Layout,
+  make_samples: List<Operation>,
+  plan: Plan = Plan {},
+  batch: Batch = Batch {},
+  offsets: List<Offsets> = [],  // This is empty until a table is needed, and then has one.
+  sixteens: List<Row> = [],
+}
+
+// Some slots of samples, as they are after a plan's linear steps, after its first multiplication
+// and at its end. The lists may go on past `size` samples.
+data Batch {
+  size: Size = 0,
+  inputs: List<u8> = [],
+  products: List<u64> = [],
+  outputs: List<u64> = [],
+}
+
+pub fn Bench.new(source: Samples) -> Bench {
+  width = source.width
+  layout = Layout.of(width)
+  var make_samples = List<Operation>()
+  for step in source.shuffle.steps { layout.compile(step, width - 1, edit make_samples) }
+
+  // The shuffled number is one bit narrower than a word, so at the top of a field it's already
+  // shifted left. Making its ones even then takes a shift to the right.
+  layout.compile(:xor_right(1), width, edit make_samples)
+  Bench { source, layout, make_samples }
+}
+
+pub fn Bench.load(edit self, mixer: Chain) {
+  require mixer.width == @source.width
+
+  @plan.load(mixer)
+}
+
+// Adds the loaded chain's trials on the samples in start..end to the tally.
+pub fn Bench.count(edit self, start: Int, end: Int, edit tally: Tally) {
+  require tally.width == @source.width, 0 <= start <= end <= @source.size
+
+  batch_size = batch_slots * @layout.words_per_slot
+  for first in start..end by batch_size {
+    @fill(first, min(end - first, batch_size))
+    for group in 0..group_count(tally.width) { @count_group(group, edit tally) }
+  }
+}
+
+fn Bench.fill(edit self, first: Int, size: Size) {
+  slots = size.ceil_div(@layout.words_per_slot).round_up(tiles.slots)
+  @batch.size = size
+  @batch.inputs.grow_to(8 * slots, 0)
+  @batch.outputs.grow_to(slots, 0)
+  if @layout is :singles { @batch.products.grow_to(slots, 0) }
+
+  position = u64(@source.first_position() + first)
+  match @layout {
+    :singles => @fill_slots<64>(position, slots)
+    :pairs => @fill_slots<32>(position, slots)
+    :quads => @fill_slots<16>(position, slots)
+  }
+}
+
+simd fn Bench.fill_slots<bits>(edit self, position: u64, slots: Size) {
+  // Number the fields. Those past the end of the batch may wrap around, but they aren't counted.
+  one = u64(1) << (bits - @source.width + 1)
+  var first_slot: u64 = 0, stride: u64 = 0
+  for field in 0..64 / bits {
+    first_slot +%= ((position + u64(field)) *% one) <<% (field * bits)
+    stride +%= (u64(64 / bits) *% one) <<% (field * bits)
+  }
+
+  var numbers = zeros, tile = [zeros; rows]
+  for lane in 0..lanes { numbers[lane] = first_slot +% stride *% u64(lane) }
+  for at in 0..slots by tiles.slots {
+    for row in 0..rows {
+      tile[row] = numbers
+      for lane in 0..lanes { numbers[lane] +%= stride *% lanes }
+    }
+
+    tiles.run<bits, rows>(@make_samples, edit tile)
+    tiles.run<bits, rows>(@plan.linear, edit tile)
+    store_bytes(tile, edit @batch.inputs[8 * at..8 * at + 8 * tiles.slots])
+    @plan.multiply<bits>(edit tile)
+    if bits == 64 { store(tile, edit @batch.products[at..at + tiles.slots]) }
+    @plan.finish<bits>(edit tile)
+    store(tile, edit @batch.outputs[at..at + tiles.slots])
+  }
+}
+
+inline fn store(tile: Tile, edit slots: [u64]) {
+  require slots.size == tiles.slots
+
+  for row in 0..rows {
+    for lane in 0..lanes { slots[row * lanes + lane] = tile[row][lane] }
+  }
+}
+
+inline fn store_bytes(tile: Tile, edit bytes: [u8]) {
+  require bytes.size == 8 * tiles.slots
+
+  for row in 0..rows {
+    for lane in 0..lanes { bytes.store_le64(8 * (row * lanes + lane), tile[row][lane]) }
+  }
+}
+
+fn Bench.count_group(edit self, group: Int, edit tally: Tally) {
+  width = tally.width
+  var flipped = zeros
+  for lane in 0..lanes {
+    input = group * lanes + lane - idle_lanes(width)
+    if input >= 0 { flipped[lane] = @layout.repeat(u64(1) << input, width) }
+  }
+
+  edit cells = tally.cells[group * width..(group + 1) * width]
+  match @layout {
+    :singles => @count_lanes<64>(flipped, edit cells)
+    :pairs => @count_lanes<32>(flipped, edit cells)
+    :quads => @count_lanes<16>(flipped, edit cells)
+  }
+}
+
+// Makes the trials in which each lane flips its bits of `flipped`.
+simd fn Bench.count_lanes<bits>(edit self, flipped: Row, edit cells: [Row]) {
+  require cells.size <= bits
+
+  var deltas = [flipped]
+  tiles.run<bits, 1>(@plan.linear, edit deltas)
+  delta = deltas[0]
+
+  words_per_tile = rows * 64 / bits
+  whole = @batch.size / words_per_tile
+  padded = @batch.size.ceil_div(words_per_tile).round_up(rows)
+  @sixteens.grow_to(padded, zeros)
+  @sixteens[whole..padded].fill(zeros)
+
+  var digits = if bits == 64 and whole >= tiles_worth_a_table and only_byte(delta) is some(byte) {
+    if @offsets.is_empty() { @offsets.push([zeros; 256]) }
+    trials.find_offsets(@plan.factor, delta, byte, edit @offsets[0])
+    bytes = @batch.inputs[byte..]
+    trials.by_adding(
+      @plan,
+      @offsets[0],
+      bytes,
+      @batch.products,
+      @batch.outputs,
+      edit @sixteens[..whole],
+    )
+  } else {
+    trials.by_multiplying<bits>(
+      @plan,
+      delta,
+      @batch.inputs,
+      @batch.outputs,
+      edit @sixteens[..whole],
+    )
+  }
+
+  if whole * words_per_tile < @batch.size {
+    changes = @last_changes<bits>(delta, whole * rows)
+    @sixteens[whole] = counters.add_rows(edit digits, row => changes[row])
+  }
+
+  add_counts<bits>(counters.counts(digits, @sixteens[..padded]), edit cells)
+}
+
+// Returns which byte of a slot has all of the row's ones, if one does.
+inline fn only_byte(row: Row) -> Int? {
+  var ones: u64 = 0
+  for lane in 0..lanes { ones |= row[lane] }
+  byte = ones.trailing_zeros() / 8
+  if ones != 0 and ones >> (8 * byte) <= 0xff { byte } else { none }
+}
+
+// Returns the bits that change in a tile of trials that the batch doesn't fill.
+simd fn Bench.last_changes<bits>(self, delta: Row, first_slot: Size) -> Tile {
+  var tile = [zeros; rows]
+  for row in 0..rows {
+    slot = @batch.inputs.load_le64(8 * (first_slot + row))
+    for lane in 0..lanes { tile[row][lane] = slot ^ delta[lane] }
+  }
+
+  @plan.multiply<bits>(edit tile)
+  @plan.finish<bits>(edit tile)
+  for row in 0..rows {
+    words = (@batch.size - (first_slot + row) * (64 / bits)).clamp(0, 64 / bits)
+    in_use = if words == 0 { 0 } else { u64.max_value() >> (64 - words * bits) }
+    unflipped = @batch.outputs[first_slot + row]
+    for lane in 0..lanes { tile[row][lane] = (tile[row][lane] ^ unflipped) & in_use }
+  }
+
+  tile
+}
+
+// Adds the counts of a slot's fields together, and to the cells. No sum can overflow, since a batch
+// has under 2^16 samples, and a pool at most 2^62.
+inline fn add_counts<bits>(take counts: Tile, edit cells: [Row]) {
+  require cells.size <= bits
+
+  for row in 0..rows {
+    for lane in 0..lanes {
+      if bits <= 32 { counts[row][lane] +%= counts[row][lane] >> 32 }
+      if bits == 16 { counts[row][lane] +%= counts[row][lane] >> 16 }
+    }
+  }
+
+  for bit in 0..bits {
+    output = bit - (bits - cells.size)
+    if output < 0 { continue }
+    edit cell = cells[output]
+    for lane in 0..lanes {
+      cell[lane] +%= (counts[bit % 16][lane] >> (bit / 16 * 16)) & 0xffff
+    }
+  }
+}
 
 // Adds the trials of the samples in start..end to `flips`, which has a row of output bits for each
 // input bit.
 pub fn count(mixer: Chain, source: Samples, start: Int, end: Int, edit flips: [Int]) {
   require mixer.width == source.width, flips.size == mixer.width * mixer.width
-  require 0 <= start <= end <= source.size
 
-  width = mixer.width
-  layout = Layout.of(width)
-  mix = layout.compile(mixer)
-  make_samples =
-    layout.compile(source.shuffle) + layout.compile(Chain { width, steps: [samples.make_even] })
-  batch_size = batch_tiles * layout.words_per_tile()
-  var batch = Batch { inputs: [], outputs: [], in_use: layout.tile(_ => 0) }
-  for first in start..end by batch_size {
-    size = min(end - first, batch_size)
-    batch.fill(layout, make_samples, mix, source.first_position() + first, size)
-    for input in 0..width {
-      totals = batch.count_changes(mix, layout.repeat(u64(1) << input))
-      for output in 0..width {
-        paired = if layout is :pairs { totals.at(32 + output) } else { 0 }
-        flips[input * width + output] += totals.at(output) + paired
-      }
-    }
-  }
-}
-
-// Some samples, and what the chain makes of them. `in_use` masks the words of the last tile that
-// are part of the batch.
-type Batch { inputs: List<Tile>, outputs: List<Tile>, in_use: Tile }
-
-simd fn Batch.fill(
-  edit self,
-  layout: Layout,
-  make_samples: [Operation],
-  mix: [Operation],
-  first_position: Int,
-  size: Size,
-) {
-  @inputs.clear()
-  @outputs.clear()
-  for done in 0..size by layout.words_per_tile() {
-    var tile = layout.tile(n => u64(first_position + done) +% u64(n))
-    tiles.run(make_samples, edit tile)
-    @inputs.push(tile)
-    tiles.run(mix, edit tile)
-    @outputs.push(tile)
-  }
-
-  in_last_tile = (size - 1) % layout.words_per_tile() + 1
-  all_bits = u64.max_value() >> (64 - 64 / layout.words_per_slot)
-  @in_use = layout.tile(n => if n < in_last_tile { all_bits } else { 0 })
-}
-
-// Flips some bits of every input, and counts how often each bit of an output slot changes.
-simd fn Batch.count_changes(self, mix: [Operation], flipped: u64) -> Totals {
-  require @outputs.size == @inputs.size <= batch_tiles
-
-  var counters = Counters {}, tile = [[u64(0); lanes]; rows]
-  for at in 0..@inputs.size {
-    for row in 0..rows {
-      for lane in 0..lanes { tile[row][lane] = @inputs[at][row][lane] ^ flipped }
-    }
-
-    tiles.run(mix, edit tile)
-    for row in 0..rows {
-      for lane in 0..lanes { tile[row][lane] ^= @outputs[at][row][lane] }
-    }
-
-    if at == @inputs.size - 1 {
-      for row in 0..rows {
-        for lane in 0..lanes { tile[row][lane] &= @in_use[row][lane] }
-      }
-    }
-
-    counters.add(tile)
-  }
-
-  counters.totals()
-}
-
-// A counter for each bit of a row. `digits` has their lowest four binary digits. The sixteens of a
-// lane's bit 8 * i + j are in byte i of that lane of `sixteens[j]`.
-type Counters { digits: [Row; 4] = [[0; lanes]; 4], sixteens: [Row; 8] = [[0; lanes]; 8] }
-
-// This is a Harley-Seal tree, which sums the sixteen rows with fifteen adders.
-inline fn Counters.add(edit self, tile: Tile) {
-  var twos = [[u64(0); lanes]; 8], fours = [[u64(0); lanes]; 4], eights = [[u64(0); lanes]; 2]
-  for i in 0..8 {
-    twos[i] = add_bits(edit @digits[0], tile[2 * i], tile[2 * i + 1])
-  }
-
-  for i in 0..4 {
-    fours[i] = add_bits(edit @digits[1], twos[2 * i], twos[2 * i + 1])
-  }
-
-  for i in 0..2 {
-    eights[i] = add_bits(edit @digits[2], fours[2 * i], fours[2 * i + 1])
-  }
-
-  carry = add_bits(edit @digits[3], eights[0], eights[1])
-  for bit in 0..8 {
-    for lane in 0..lanes {
-      @sixteens[bit][lane] +%= (carry[lane] >> bit) & low_bit_of_bytes
-    }
-  }
-}
-
-// Adds a and b to a digit, at each bit separately, and returns the carries.
-inline fn add_bits(edit digit: Row, a: Row, b: Row) -> Row {
-  var carry = [u64(0); lanes]
-  for lane in 0..lanes {
-    differ = a[lane] ^ b[lane]
-    carry[lane] = (a[lane] & b[lane]) | (differ & digit[lane])
-    digit[lane] ^= differ
-  }
-
-  carry
-}
-
-// A 16-bit count for each bit of a slot. That of bit 16 * i + j is in quarter i of `quarters[j]`.
-type Totals { quarters: [u64; 16] }
-
-fn Totals.at(self, bit: Int) -> Int { Int((@quarters[bit % 16] >> (bit / 16 * 16)) & 0xffff) }
-
-// Adds up the lanes.
-inline fn Counters.totals(self) -> Totals {
-  var quarters = [u64(0); 16]
-  for bit in 0..16 {
-    var counts = [u64(0); lanes]
-    for lane in 0..lanes {
-      counts[lane] = ((@sixteens[bit % 8][lane] >> (bit / 8 * 8)) & low_byte_of_quarters) <<% 4
-    }
-
-    for place in 0..4 {
-      for lane in 0..lanes {
-        counts[lane] |= ((@digits[place][lane] >> bit) & low_bit_of_quarters) <<% place
-      }
-    }
-
-    for lane in 0..lanes { quarters[bit] +%= counts[lane] }
-  }
-
-  Totals { quarters }
+  var tally = Tally.new(source.width), bench = Bench.new(source)
+  bench.load(mixer)
+  bench.count(start, end, edit tally)
+  for cell, total in tally.by_input() { flips[cell] += total }
 }

@@ -42,20 +42,33 @@ test "it counts what the plain version does" (
 }
 
 test "it counts across the ends of tiles and batches" {
-  width = each(16, 33)
+  width = each(16, 17, 33)
   mixer = examples.fitted(width, examples.splitmix().steps)
-  per_tile = Layout.of(width).words_per_tile()
-  size = each(per_tile, per_tile + 1, batch_tiles * per_tile + per_tile / 2 + 1)
+  per_slot = Layout.of(width).words_per_slot
+  whole_batch = batch_slots * per_slot
+  size = each(rows * per_slot, tiles.slots * per_slot, tiles.slots * per_slot + 1, whole_batch + 9)
+
+  // A 16-bit word has just one batch of samples.
   source = samples.for_search(width, size, 1)
-  expect fast_counts(mixer, source, 0, size) == plain_counts(mixer, source, 0, size)
+  expect fast_counts(mixer, source, 0, source.size) == plain_counts(mixer, source, 0, source.size)
+}
+
+test "each of the inner loops counts what the plain version does" {
+  first = each<List<Step>>([], [:xor_right(37)], [:xor_left(3), :rotate_left(11)])
+  middle = each<List<Step>>([], [:xor_right(7), :add_left(9)], [:rotate_left(5), :multiply(0x9e37)])
+  last = each<List<Step>>([], [:xor_right(6)])
+  width = each(13, 32, 61, 64)
+  mixer = examples.fitted(width, first + [Step.multiply(0xbf58_476d_1ce4_e5b9)] + middle + last)
+  source = samples.for_search(width, tiles_worth_a_table * rows + 3, 1)
+  expect fast_counts(mixer, source, 0, source.size) == plain_counts(mixer, source, 0, source.size)
 }
 
 test "a bit that flips in every trial doesn't overflow its counter" {
-  width = each(32, 64)
-  size = 2 * batch_tiles * Layout.of(width).words_per_tile()
-  flips = fast_counts(Chain { width, steps: [] }, samples.for_search(width, size, 1), 0, size)
+  width = each(16, 32, 64)
+  source = samples.for_search(width, 2 * batch_slots * Layout.of(width).words_per_slot, 1)
+  flips = fast_counts(Chain { width, steps: [] }, source, 0, source.size)
   for cell, total in flips {
-    expect total == if cell / width == cell % width { size } else { 0 }
+    expect total == if cell / width == cell % width { source.size } else { 0 }
   }
 }
 

@@ -55,7 +55,7 @@ pub fn Samples.first_position(self) -> Int {
 
 // Turns each number that's one bit narrower than the word into its own word with an even number of
 // ones.
-pub const make_even: Step = :xor_left(1)
+const make_even: Step = :xor_left(1)
 
 pub fn Samples.word(self, index: Int) -> u64 {
   require 0 <= index < @size

@@ -1,109 +1,171 @@
 // Runs a chain on many words at once.
 //
 // A tile is 128 slots of 64 bits, in rows that are each a vector. A chain's steps are looked at
-// once for the whole tile, which stays in registers if the processor has enough of them. If a word
-// has at most 32 bits, each slot holds two.
-import ./chain { Chain, Distance }
+// once for the whole tile, which stays in registers if the processor has enough of them. A slot is
+// divided into fields of 16, 32 or 64 bits, and the code here is built once for each such size. A
+// word is kept at the top of its field, where a product needs no mask.
+import ./chain { Distance, Step }
 import ./word { Width, mask }
 
 pub const lanes = 8
 pub const rows = 16
-const slots = rows * lanes
-const low_half: u64 = 0xffff_ffff
+pub const slots = rows * lanes
 
 pub type Row = [u64; lanes]
 pub type Tile = [Row; rows]
 
-pub table Layout | words_per_slot: Int {
-  singles        | 1
-  pairs          | 2
+pub const zeros: Row = [0; lanes]
+
+pub table Layout | field_bits: Int | words_per_slot: Int {
+  singles        | 64              | 1
+  pairs          | 32              | 2
+  quads          | 16              | 4
 }
 
 pub fn Layout.of(width: Width) -> Layout {
-  if width <= 32 { :pairs } else { :singles }
+  if width <= 16 { :quads } else if width <= 32 { :pairs } else { :singles }
 }
 
-pub fn Layout.words_per_tile(self) -> Int { slots * @words_per_slot }
-
-// Returns a slot that holds only copies of the word.
-pub fn Layout.repeat(self, word: u64) -> u64 {
+// Returns a slot that has the word at the top of each field.
+pub fn Layout.repeat(self, word: u64, width: Width) -> u64 {
+  field = word << (@field_bits - width)
   match self {
-    :singles => word
-    :pairs => word | (word << 32)
+    :singles => field
+    :pairs => field * 0x0000_0001_0000_0001
+    :quads => field * 0x0001_0001_0001_0001
   }
 }
 
-// Returns the tile whose nth word is `word_at(n)`.
-pub inline fn Layout.tile(self, word_at: fn(Int) -> u64) -> Tile {
-  var tile = [[u64(0); lanes]; rows]
-  match self {
-    :singles => each_slot(edit tile, (at, _) => word_at(at))
-    :pairs => each_slot(edit tile, (at, _) => word_at(at) | (word_at(slots + at) <<% 32))
-  }
-
-  tile
-}
-
-// A step as it's done to a slot. The masks drop the bits that leave their word.
+// One or two steps as they're done to a slot. The masks drop the bits that leave their word.
 pub type Operation =
   | xor_right(Distance, u64)
   | xor_left(Distance, u64)
-  | rotate(Distance, u64, Distance, u64)
-  | multiply_single(u64, u64)
-  | multiply_pair(u32, u64)
+  | rotate_field(Distance)
+  | rotate_word(Distance, Distance, u64)
+  | multiply(u64)
+  | xor_right_multiply(Distance, u64, u64)
 
-pub fn Layout.compile(self, mixer: Chain) -> List<Operation> {
-  width = mixer.width
-  mixer.steps.map(step => match step {
-    :xor_right(n) => Operation.xor_right(n, @right_mask(n, width))
-    :xor_left(n) => Operation.xor_left(n, @left_mask(n, width))
-    :add_left(n) => @multiplication(1 +% (u64(1) << n), width)
-    :subtract_left(n) => @multiplication(1 -% (u64(1) << n), width)
-    :rotate_left(n) => {
-      Operation.rotate(n, @left_mask(n, width), width - n, @right_mask(width - n, width))
-    }
-    :multiply(factor) => @multiplication(factor, width)
-  })
-}
-
-fn Layout.left_mask(self, n: Distance, width: Width) -> u64 {
-  @repeat((mask(width) <<% n) & mask(width))
-}
-
-fn Layout.right_mask(self, n: Distance, width: Width) -> u64 { @repeat(mask(width) >> n) }
-
-fn Layout.multiplication(self, factor: u64, width: Width) -> Operation {
-  match self {
-    :singles => :multiply_single(factor, mask(width))
-    :pairs => :multiply_pair(u32.wrap(factor), @repeat(mask(width)))
+// Appends a step to some operations, as part of the last one if that's quicker.
+pub fn Layout.compile(self, step: Step, width: Width, edit operations: List<Operation>) {
+  next = @operation(step, width)
+  if operations.last() is some(last) and joined(last, next) is some(both) {
+    operations[operations.size - 1] = both
+  } else {
+    operations.push(next)
   }
 }
 
-pub inline fn run(operations: [Operation], edit tile: Tile) {
+fn joined(first: Operation, second: Operation) -> Operation? {
+  :multiply(factor) = second else return none
+  match first {
+    :multiply(earlier) => :multiply(earlier *% factor)
+    :xor_right(n, keep) => :xor_right_multiply(n, keep, factor)
+    :xor_right_multiply(n, keep, earlier) => :xor_right_multiply(n, keep, earlier *% factor)
+    else => none
+  }
+}
+
+fn Layout.operation(self, step: Step, width: Width) -> Operation {
+  match step {
+    :xor_right(n) => :xor_right(n, @repeat(mask(width) >> n, width))
+    :xor_left(n) => :xor_left(n, @repeat((mask(width) <<% n) & mask(width), width))
+    :rotate_left(n) if width == @field_bits => :rotate_field(n)
+    :rotate_left(n) => :rotate_word(n, width - n, @repeat(mask(width) >> (width - n), width))
+    else => :multiply(factor_of(step) else panic("the other steps are multiplications"))
+  }
+}
+
+// Returns what a step multiplies by, if that's what it comes to.
+pub fn factor_of(step: Step) -> u64? {
+  match step {
+    :add_left(n) => 1 +% (u64(1) << n)
+    :subtract_left(n) => 1 -% (u64(1) << n)
+    :multiply(factor) => factor
+    else => none
+  }
+}
+
+// Runs a tile, or any other number of rows.
+pub inline fn run<bits, count>(operations: [Operation], edit tile: [Row; count]) {
   for operation in operations {
     match operation {
-      :xor_right(n, keep) => each_slot(edit tile, (_, x) => x ^ ((x >> n) & keep))
-      :xor_left(n, keep) => each_slot(edit tile, (_, x) => x ^ ((x <<% n) & keep))
-      :rotate(left, keep_left, right, keep_right) => {
-        each_slot(edit tile, (_, x) => ((x <<% left) & keep_left) | ((x >> right) & keep_right))
+      :xor_right(n, keep) => for row in 0..count { tile[row] = xor_right(tile[row], n, keep) }
+      :xor_left(n, keep) => for row in 0..count {
+        for lane in 0..lanes { tile[row][lane] ^= (tile[row][lane] <<% n) & keep }
       }
-      :multiply_single(factor, keep) => each_slot(edit tile, (_, x) => (x *% factor) & keep)
-      :multiply_pair(factor, keep) =>
-        each_slot(edit tile, (_, x) => multiply_pair(x, factor) & keep)
+      :rotate_field(n) => for row in 0..count { tile[row] = rotated<bits>(tile[row], n) }
+      :rotate_word(left, right, keep) => for row in 0..count {
+        high = shifted_left<bits>(tile[row], left)
+        for lane in 0..lanes {
+          tile[row][lane] = high[lane] | ((tile[row][lane] >> right) & keep)
+        }
+      }
+      :multiply(factor) => for row in 0..count { tile[row] = times<bits>(tile[row], factor) }
+      :xor_right_multiply(n, keep, factor) => for row in 0..count {
+        tile[row] = times<bits>(xor_right(tile[row], n, keep), factor)
+      }
     }
   }
 }
 
-inline fn multiply_pair(slot: u64, factor: u32) -> u64 {
-  low = (slot & low_half) *% u64(factor)
-  high = (slot >> 32) *% u64(factor)
-  (low & low_half) | (high <<% 32)
+pub inline fn xor_right(row: Row, n: Distance, keep: u64) -> Row {
+  var mixed = row
+  for lane in 0..lanes { mixed[lane] = (keep & (row[lane] >> n)) ^ row[lane] }
+  mixed
 }
 
-inline fn each_slot(edit tile: Tile, change: fn(Int, u64) -> u64) {
-  for row in 0..rows {
-    for lane in 0..lanes {
-      tile[row][lane] = change(row * lanes + lane, tile[row][lane])
-    }
+pub inline fn times<bits>(row: Row, factor: u64) -> Row {
+  each_field<bits>(row, x => x *% u16.wrap(factor), x => x *% u32.wrap(factor), x => x *% factor)
+}
+
+// This leaves stray bits below each word, so it's only for a chain's last step.
+pub inline fn last_xor_right<bits>(row: Row, n: Distance) -> Row {
+  require n < bits
+
+  var mixed = each_field<bits>(row, x => x >> n, x => x >> n, x => x >> n)
+  for lane in 0..lanes { mixed[lane] ^= row[lane] }
+  mixed
+}
+
+inline fn shifted_left<bits>(row: Row, n: Distance) -> Row {
+  require n < bits
+
+  each_field<bits>(row, x => x <<% n, x => x <<% n, x => x <<% n)
+}
+
+inline fn rotated<bits>(row: Row, n: Distance) -> Row {
+  require n < bits
+
+  each_field<bits>(row, x => x.rotate_left(n), x => x.rotate_left(n), x => x.rotate_left(n))
+}
+
+// Changes each field, by the function for its size. Going through bytes takes no instructions.
+inline fn each_field<bits>(
+  row: Row,
+  change16: fn(u16) -> u16,
+  change32: fn(u32) -> u32,
+  change64: fn(u64) -> u64,
+) -> Row {
+  var changed = row
+  if bits == 64 {
+    for lane in 0..lanes { changed[lane] = change64(row[lane]) }
+    return changed
   }
+
+  var bytes = [u8(0); 8 * lanes]
+  for lane in 0..lanes { bytes.store_le64(8 * lane, row[lane]) }
+  if bits == 32 {
+    var fields = [u32(0); 2 * lanes]
+    for k in 0..2 * lanes { fields[k] = bytes.load_le32(4 * k) }
+    for k in 0..2 * lanes { fields[k] = change32(fields[k]) }
+    for k in 0..2 * lanes { bytes.store_le32(4 * k, fields[k]) }
+  } else {
+    var fields = [u16(0); 4 * lanes]
+    for k in 0..4 * lanes { fields[k] = bytes.load_le16(2 * k) }
+    for k in 0..4 * lanes { fields[k] = change16(fields[k]) }
+    for k in 0..4 * lanes { bytes.store_le16(2 * k, fields[k]) }
+  }
+
+  for lane in 0..lanes { changed[lane] = bytes.load_le64(8 * lane) }
+  changed
 }

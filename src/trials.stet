@@ -1,0 +1,171 @@
+// The innermost loops, which make trials and count the output bits that they change.
+//
+// A row of trials has the same slot of samples in all of its lanes, and flips a different input bit
+// in each. So every lane counts its own cells, and the lanes never have to be added up.
+import hint
+import ./chain { Chain, Distance }
+import ./counters { Digits }
+import ./tiles { Layout, Operation, Row, Tile, lanes, rows, zeros }
+
+// A chain, divided into the parts that a trial treats differently.
+//
+// The steps before the first multiplication are `linear`: flipping an input bit always flips the
+// same bits of their result. So they're run once for a sample, and not again for each trial.
+pub data Plan {
+  linear: List<Operation> = [],
+  factor: u64 = 1,
+  middle: List<Operation> = [],
+  // This is a final xor_right, which is done as the bits are counted.
+  last_shift: Distance? = none,
+}
+
+pub fn Plan.load(edit self, mixer: Chain) {
+  layout = Layout.of(mixer.width)
+  @linear.clear()
+  @middle.clear()
+  @factor = 1
+  @last_shift = none
+  for step in mixer.steps {
+    if @middle.is_empty() and tiles.factor_of(step) is some(factor) {
+      @factor *%= factor
+    } else if @middle.is_empty() and @factor == 1 {
+      layout.compile(step, mixer.width, edit @linear)
+    } else {
+      layout.compile(step, mixer.width, edit @middle)
+    }
+  }
+
+  if @middle.last() is some(:xor_right(n, _)) {
+    _ = @middle.pop()
+    @last_shift = n
+  }
+}
+
+pub inline fn Plan.multiply<bits>(self, edit tile: Tile) {
+  for row in 0..rows { tile[row] = tiles.times<bits>(tile[row], @factor) }
+}
+
+// Runs the steps after the first multiplication.
+pub inline fn Plan.finish<bits>(self, edit tile: Tile) {
+  tiles.run<bits, rows>(@middle, edit tile)
+  if @last_shift is some(n) {
+    for row in 0..rows { tile[row] = tiles.last_xor_right<bits>(tile[row], n) }
+  }
+}
+
+// Counts a tile of trials for each row of `sixteens`, and leaves the tile's carries there. `inputs`
+// has the slots after the linear steps, and `delta` the bits of them that each lane flips.
+pub simd fn by_multiplying<bits>(
+  plan: Plan,
+  delta: Row,
+  inputs: [u8],
+  outputs: [u64],
+  edit sixteens: [Row],
+) -> Digits {
+  require inputs.size >= 8 * rows * sixteens.size, outputs.size >= rows * sixteens.size
+
+  hint.no_inline()
+
+  var flipped = zeros  // A local row stays in a register.
+  for lane in 0..lanes { flipped[lane] = delta[lane] }
+  factor = plan.factor
+  count_tiles<bits>(plan, outputs, edit sixteens, (index, row) => {
+    slot = inputs.load_le64(8 * (index * rows + row))
+    var words = copy flipped
+    for lane in 0..lanes { words[lane] ^= slot }
+    tiles.times<bits>(words, factor)
+  })
+}
+
+// What the trials add to a 64-bit sample's first product, for each value of one of its bytes.
+pub type Offsets = [Row; 256]
+
+// Flipping a bit adds it to a word if it was 0, and subtracts it if it was 1.
+pub inline fn find_offsets(factor: u64, delta: Row, byte: Int, edit offsets: Offsets) {
+  offsets[0] = tiles.times<64>(delta, factor)
+  for bit in 0..8 {
+    one = u64(1) << (8 * byte + bit)
+    var correction = zeros
+    for lane in 0..lanes { correction[lane] = delta[lane] & one }
+    correction = tiles.times<64>(correction, factor <<% 1)
+    for value in 0..1 << bit {
+      var row = offsets[value]
+      for lane in 0..lanes { row[lane] -%= correction[lane] }
+      offsets[value + (1 << bit)] = row
+    }
+  }
+}
+
+// Does the same as `by_multiplying<64>` if the lanes only flip bits of one byte, with an addition
+// in place of the first multiplication. That byte of each input is every eighth of `bytes`.
+pub simd fn by_adding(
+  plan: Plan,
+  offsets: Offsets,
+  bytes: [u8],
+  products: [u64],
+  outputs: [u64],
+  edit sixteens: [Row],
+) -> Digits {
+  require bytes.size >= 8 * rows * sixteens.size - 7
+  require products.size >= rows * sixteens.size, outputs.size >= rows * sixteens.size
+
+  hint.no_inline()
+
+  count_tiles<64>(plan, outputs, edit sixteens, (index, row) => {
+    var words = offsets[Int(bytes[8 * (index * rows + row)])]
+    for lane in 0..lanes { words[lane] +%= products[index * rows + row] }
+    words
+  })
+}
+
+// `product` gives a row of a tile, as it is after the first multiplication.
+inline fn count_tiles<bits>(
+  plan: Plan,
+  outputs: [u64],
+  edit sixteens: [Row],
+  product: fn(Size, Int) -> Row,
+) -> Digits {
+  // Most good mixers have this middle, so it gets a loop with no branches.
+  middle = plan.middle[..]
+  if middle is [:xor_right_multiply(n, keep, factor)] {
+    return count_changes<bits>(plan.last_shift, outputs, edit sixteens, (index, edit tile) => {
+      for row in 0..rows {
+        tile[row] = tiles.times<bits>(tiles.xor_right(product(index, row), n, keep), factor)
+      }
+    })
+  }
+
+  count_changes<bits>(plan.last_shift, outputs, edit sixteens, (index, edit tile) => {
+    for row in 0..rows { tile[row] = product(index, row) }
+    tiles.run<bits, rows>(middle, edit tile)
+  })
+}
+
+// `mix` makes a tile, as it is before the last shift.
+inline fn count_changes<bits>(
+  last_shift: Distance?,
+  outputs: [u64],
+  edit sixteens: [Row],
+  mix: fn(Size, edit Tile),
+) -> Digits {
+  var digits = [zeros; 4], tile = [zeros; rows]
+  if last_shift is some(n) {
+    for index in 0..sixteens.size {
+      mix(index, edit tile)
+      unflipped = outputs[index * rows..index * rows + rows]
+      sixteens[index] = counters.add_rows(edit digits, row => {
+        var changed = tiles.last_xor_right<bits>(tile[row], n)
+        for lane in 0..lanes { changed[lane] ^= unflipped[row] }
+        changed
+      })
+    }
+  } else {
+    for index in 0..sixteens.size {
+      mix(index, edit tile)
+      unflipped = outputs[index * rows..index * rows + rows]
+      sixteens[index] = counters.add_changes(edit digits, tile, unflipped)
+    }
+  }
+
+  digits
+}
