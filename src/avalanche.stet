@@ -3,8 +3,9 @@
 // A cell is one input bit and one output bit. If the output bit flips in a share p of the trials,
 // the cell's bias is |2p - 1|, which is 0 for a fair coin and 1 if it flips always or never.
 import ./chain { Chain }
-import ./flips
+import ./flips { Bench }
 import ./samples { Count, Samples }
+import ./tally { Tally }
 import ./word { Width }
 
 // A bias in parts per million, which is as exactly as a score is printed and compared.
@@ -17,19 +18,14 @@ pub type Avalanche {
 } where flips.size == width * width
 
 pub fn measure(mixer: Chain, samples: Samples) -> Avalanche {
-  measure_first(samples.size, mixer, samples)
+  var bench = Bench.new(samples)
+  bench.load(mixer)
+  bench.count_up_to(samples.size)
+  Avalanche.of(bench.counts, samples.size)
 }
 
-pub fn measure_first(count: Count, mixer: Chain, samples: Samples) -> Avalanche {
-  var counts = List.filled(mixer.width * mixer.width, 0)
-  flips.count(mixer, samples, 0, count, edit counts)
-  Avalanche { width: mixer.width, sample_count: count, flips: counts }
-}
-
-// Goes on counting until it has seen `count` samples in all.
-pub fn Avalanche.refine(edit self, count: Count, mixer: Chain, samples: Samples) {
-  flips.count(mixer, samples, @sample_count, count, edit @flips[..])
-  @sample_count = count
+fn Avalanche.of(counts: Tally, sample_count: Count) -> Avalanche {
+  Avalanche { width: counts.width, sample_count, flips: counts.by_input() }
 }
 
 pub fn Avalanche.cell_bias(self, input: Int, output: Int) -> F64 {
@@ -65,6 +61,26 @@ fn Avalanche.mean_square(self) -> F64 {
   total / F64(@flips.size)
 }
 
+// Says whether no square of a bias is rounded on this many samples, and no sum of them. They can
+// then be added up as integers, in any order, and give the same mean square.
+pub fn is_exact(sample_count: Count) -> Bool {
+  sample_count.is_power_of_two() and sample_count <= tally.max_squared_samples
+}
+
+// Returns the mean square of the cells' biases.
+pub fn mean_square_of(counts: Tally, sample_count: Count) -> F64 {
+  if not is_exact(sample_count) { return Avalanche.of(counts, sample_count).mean_square() }
+
+  var squares = 0
+  for group in 0..tally.group_count(counts.width) { squares += counts.squares(group, sample_count) }
+  mean_of_squares(squares, sample_count, counts.width)
+}
+
+// Turns a sum of `Tally.squares` into a mean square.
+pub fn mean_of_squares(squares: Int, sample_count: Count, width: Width) -> F64 {
+  F64(squares) / F64(sample_count * sample_count) / F64(width * width)
+}
+
 // Returns the mean square that a fair coin would get, from chance alone.
 pub fn noise(sample_count: Count) -> F64 { 1.0 / F64(sample_count) }
 
@@ -73,12 +89,14 @@ pub fn noise(sample_count: Count) -> F64 { 1.0 / F64(sample_count) }
 // does. `error` is its standard error, as if the cells were independent.
 pub data Estimate { excess: F64, error: F64 }
 
-pub fn Avalanche.estimate(self) -> Estimate {
-  chance = noise(@sample_count)
+pub fn Avalanche.estimate(self) -> Estimate { Estimate.of(@mean_square(), @sample_count, @width) }
+
+pub fn Estimate.of(mean_square: F64, sample_count: Count, width: Width) -> Estimate {
+  chance = noise(sample_count)
 
   // A cell whose true bias is b is expected to show b^2 + (1 - b^2) * chance. One sample makes
   // every chain look alike, so it's no evidence of any bias.
-  excess = if @sample_count == 1 { 0.0 } else { (@mean_square() - chance) / (1.0 - chance) }
-  variance = (2.0 * chance + 4.0 * max(excess, 0.0)) * chance / F64(@flips.size)
+  excess = if sample_count == 1 { 0.0 } else { (mean_square - chance) / (1.0 - chance) }
+  variance = (2.0 * chance + 4.0 * max(excess, 0.0)) * chance / F64(width * width)
   Estimate { excess, error: variance.sqrt() }
 }

@@ -22,9 +22,22 @@ test "a chain that leaves nothing to chance has the same excess on any number of
 test "counting in two parts gives the same counts" {
   mixer = examples.murmur()
   used = samples.for_search(32, 50, 1)
-  var measured = measure_first(each(1, 20, 50), mixer, used)
-  measured.refine(50, mixer, used)
-  expect measured == measure(mixer, used)
+  var bench = Bench.new(used)
+  bench.load(mixer)
+  bench.count_up_to(each(1, 20, 50))
+  bench.count_up_to(50)
+  expect Avalanche.of(bench.counts, 50) == measure(mixer, used)
+}
+
+test "adding up the squares as integers gives the same mean square, to the last bit" {
+  set_time_limit(120s)
+  (width, size) =
+    each((3, 2), (13, 512), (29, 4096), (64, 1), (64, 600), (64, tally.max_squared_samples))
+  mixer = examples.fitted(width, examples.splitmix().steps[..each(1, 2, 5)])
+  var bench = Bench.new(samples.for_search(width, size, 1))
+  bench.load(mixer)
+  bench.count_up_to(size)
+  expect mean_square_of(bench.counts, size) == Avalanche.of(bench.counts, size).mean_square()
 }
 
 test "a good mixer looks like a fair coin, and half of one doesn't" {

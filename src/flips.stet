@@ -1,10 +1,8 @@
 // Counts which output bits flip, for a batch of samples and a group of input bits at a time.
-//
-// A group is the eight input bits in one byte of a field. If the width isn't a multiple of eight,
-// the first group begins with some lanes that flip nothing.
 import ./chain { Chain }
 import ./counters { Digits }
-import ./samples { SampledWidth, Samples }
+import ./samples { Samples }
+import ./tally { Tally }
 import ./tiles { Layout, Operation, Row, Tile, lanes, rows, zeros }
 import ./trials { Offsets, Plan }
 
@@ -13,28 +11,11 @@ const batch_slots = counters.max_rows
 // A table of offsets takes longer to make than it saves on fewer tiles than this.
 const tiles_worth_a_table = 16
 
-// How often each input bit has flipped each output bit. Each group has a row for each output bit.
-pub type Tally { pub readonly width: SampledWidth, cells: List<Row> }
-
-pub fn Tally.new(width: SampledWidth) -> Tally {
-  Tally { width, cells: List.filled(group_count(width) * width, zeros) }
-}
-
-fn group_count(width: SampledWidth) -> Int { width.ceil_div(lanes) }
-
-fn idle_lanes(width: SampledWidth) -> Int { group_count(width) * lanes - width }
-
-// Returns the counts, with a row of output bits for each input bit.
-pub fn Tally.by_input(self) -> List<Int> {
-  List.filled_by(@width * @width, cell => {
-    place = idle_lanes(@width) + cell / @width
-    Int(@cells[place / lanes * @width + cell % @width][place % lanes])
-  })
-}
-
 // Counts one chain after another on the same samples, and keeps its buffers between them.
 pub type Bench {
   pub readonly source: Samples,
+  pub readonly counts: Tally,
+  counted: Int = 0,  // This many samples are in the counts of every group.
   layout: Layout,
   make_samples: List<Operation>,
   plan: Plan = Plan {},
@@ -61,23 +42,46 @@ pub fn Bench.new(source: Samples) -> Bench {
   // The shuffled number is one bit narrower than a word, so at the top of a field it's already
   // shifted left. Making its ones even then takes a shift to the right.
   layout.compile(:xor_right(1), width, edit make_samples)
-  Bench { source, layout, make_samples }
+  Bench { source, counts: Tally.new(width), layout, make_samples }
 }
 
+// Starts on a chain, with no samples counted.
 pub fn Bench.load(edit self, mixer: Chain) {
   require mixer.width == @source.width
 
   @plan.load(mixer)
+  @counts.clear()
+  @counted = 0
 }
 
-// Adds the loaded chain's trials on the samples in start..end to the tally.
-pub fn Bench.count(edit self, start: Int, end: Int, edit tally: Tally) {
-  require tally.width == @source.width, 0 <= start <= end <= @source.size
+// Goes on counting until it has seen `end` samples in all.
+pub fn Bench.count_up_to(edit self, end: Int) {
+  require @counted <= end <= @source.size
 
+  @count_range(@counted, end)
+  @counted = end
+}
+
+// Counts the first samples of a chain that was just loaded, and asks after each group whether to go
+// on. If the answer is no, it returns false, and a chain has to be loaded again.
+pub fn Bench.count_while(edit self, size: Size, goes_on: fn(Tally, Int) -> Bool) -> Bool {
+  require @counted == 0, 1 <= size <= min(@source.size, batch_slots)
+
+  @fill(0, size)
+  for group in 0..tally.group_count(@source.width) {
+    @count_group(group)
+    if not goes_on(@counts, group) { return false }
+  }
+
+  @counted = size
+  true
+}
+
+fn Bench.count_range(edit self, start: Int, end: Int) {
   batch_size = batch_slots * @layout.words_per_slot
   for first in start..end by batch_size {
     @fill(first, min(end - first, batch_size))
-    for group in 0..group_count(tally.width) { @count_group(group, edit tally) }
+    for group in 0..tally.group_count(@source.width) { @count_group(group) }
   }
 }
 
@@ -139,26 +143,23 @@ inline fn store_bytes(tile: Tile, edit bytes: [u8]) {
   }
 }
 
-fn Bench.count_group(edit self, group: Int, edit tally: Tally) {
-  width = tally.width
+fn Bench.count_group(edit self, group: Int) {
+  width = @source.width
   var flipped = zeros
   for lane in 0..lanes {
-    input = group * lanes + lane - idle_lanes(width)
+    input = tally.group_end(width, group) - lanes + lane
     if input >= 0 { flipped[lane] = @layout.repeat(u64(1) << input, width) }
   }
 
-  edit cells = tally.cells[group * width..(group + 1) * width]
   match @layout {
-    :singles => @count_lanes<64>(flipped, edit cells)
-    :pairs => @count_lanes<32>(flipped, edit cells)
-    :quads => @count_lanes<16>(flipped, edit cells)
+    :singles => @count_lanes<64>(group, flipped)
+    :pairs => @count_lanes<32>(group, flipped)
+    :quads => @count_lanes<16>(group, flipped)
   }
 }
 
 // Makes the trials in which each lane flips its bits of `flipped`.
-simd fn Bench.count_lanes<bits>(edit self, flipped: Row, edit cells: [Row]) {
-  require cells.size <= bits
-
+simd fn Bench.count_lanes<bits>(edit self, group: Int, flipped: Row) {
   var deltas = [flipped]
   tiles.run<bits, 1>(@plan.linear, edit deltas)
   delta = deltas[0]
@@ -196,7 +197,7 @@ simd fn Bench.count_lanes<bits>(edit self, flipped: Row, edit cells: [Row]) {
     @sixteens[whole] = counters.add_rows(edit digits, row => changes[row])
   }
 
-  add_counts<bits>(counters.counts(digits, @sixteens[..padded]), edit cells)
+  @counts.add<bits>(group, counters.counts(digits, @sixteens[..padded]))
 }
 
 // Returns which byte of a slot has all of the row's ones, if one does.
@@ -225,37 +226,4 @@ simd fn Bench.last_changes<bits>(self, delta: Row, first_slot: Size) -> Tile {
   }
 
   tile
-}
-
-// Adds the counts of a slot's fields together, and to the cells. No sum can overflow, since a batch
-// has under 2^16 samples, and a pool at most 2^62.
-inline fn add_counts<bits>(take counts: Tile, edit cells: [Row]) {
-  require cells.size <= bits
-
-  for row in 0..rows {
-    for lane in 0..lanes {
-      if bits <= 32 { counts[row][lane] +%= counts[row][lane] >> 32 }
-      if bits == 16 { counts[row][lane] +%= counts[row][lane] >> 16 }
-    }
-  }
-
-  for bit in 0..bits {
-    output = bit - (bits - cells.size)
-    if output < 0 { continue }
-    edit cell = cells[output]
-    for lane in 0..lanes {
-      cell[lane] +%= (counts[bit % 16][lane] >> (bit / 16 * 16)) & 0xffff
-    }
-  }
-}
-
-// Adds the trials of the samples in start..end to `flips`, which has a row of output bits for each
-// input bit.
-pub fn count(mixer: Chain, source: Samples, start: Int, end: Int, edit flips: [Int]) {
-  require mixer.width == source.width, flips.size == mixer.width * mixer.width
-
-  var tally = Tally.new(source.width), bench = Bench.new(source)
-  bench.load(mixer)
-  bench.count(start, end, edit tally)
-  for cell, total in tally.by_input() { flips[cell] += total }
 }

@@ -20,9 +20,10 @@ fn plain_counts(mixer: Chain, source: Samples, start: Int, end: Int) -> List<Int
 }
 
 fn fast_counts(mixer: Chain, source: Samples, start: Int, end: Int) -> List<Int> {
-  var flips = List.filled(mixer.width * mixer.width, 0)
-  count(mixer, source, start, end, edit flips)
-  flips
+  var bench = Bench.new(source)
+  bench.load(mixer)
+  bench.count_range(start, end)
+  bench.counts.by_input()
 }
 
 test "it counts what the plain version does" (

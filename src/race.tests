@@ -1,26 +1,72 @@
+import ./chain { Step }
 import ./examples
+import ./samples { SampledWidth, Samples }
 
 fn first_steps(count: Int) -> Chain { Chain { width: 32, steps: examples.murmur().steps[..count] } }
 
 fn source() -> Samples { samples.for_search(32, 5000, 1) }
 
+fn race(mixer: Chain, bar: F64) -> Outcome {
+  var bench = Bench.new(source())
+  run(mixer, bar, edit bench)
+}
+
+// The plain version, which measures every cell afresh at each stage.
+fn plain_run(mixer: Chain, bar: F64, wanted: Count, seed: u64) -> Outcome {
+  available = samples.for_search(mixer.width, wanted, seed).size
+  var samples_used = min(first_stage, available)
+  loop {
+    stage = samples.for_search(mixer.width, samples_used, seed)
+    estimate = avalanche.measure(mixer, stage).estimate()
+    if estimate.excess - margin * estimate.error > bar {
+      return Outcome { winner: none, samples_used }
+    }
+
+    if samples_used == available or estimate.error < enough_precision * estimate.excess {
+      return Outcome { winner: if estimate.excess < bar { estimate } else { none }, samples_used }
+    }
+
+    samples_used = min(2 * samples_used, available)
+  }
+}
+
+test "races end as the plain version's do" (
+  width: SampledWidth,
+  chains: (List<Step>, List<Step>),
+  size: u8,
+  seed: u64,
+) {
+  wanted = [1, 64, 100, 512, 2048, 3000][size % 6]
+  var bench = Bench.new(samples.for_search(width, wanted, seed))
+  for steps in [chains.0, chains.1] {
+    mixer = examples.fitted(width, steps.first_items(6))
+
+    // The bars that matter most are those on either side of being dropped at the first stage.
+    first = avalanche.measure(mixer, samples.for_search(width, min(wanted, first_stage), seed))
+    edge = first.estimate().excess - margin * first.estimate().error
+    for bar in [-1.0, edge / 2.0, edge - 1e-12, edge, edge + 1e-3, 0.0, edge, F64.infinity()] {
+      expect run(mixer, bar, edit bench) == plain_run(mixer, bar, wanted, seed)
+    }
+  }
+}
+
 test "a weak candidate is dropped at the first stage" {
-  expect run(first_steps(3), 0.001, source()) == Outcome { winner: none, samples_used: 512 }
+  expect race(first_steps(3), 0.001) == Outcome { winner: none, samples_used: 512 }
 }
 
 test "a strong candidate is measured on every sample" {
   expected = avalanche.measure(examples.murmur(), source()).estimate()
-  expect run(examples.murmur(), 0.001, source()) == Outcome { winner: expected, samples_used: 5000 }
+  expect race(examples.murmur(), 0.001) == Outcome { winner: expected, samples_used: 5000 }
 }
 
 test "a weak winner stops early, with nearly its full measurement" {
-  outcome = run(first_steps(2), 1.0, source())
+  outcome = race(first_steps(2), 1.0)
   full = avalanche.measure(first_steps(2), source()).estimate().excess
   expect outcome.samples_used < 5000
   expect outcome.winner is some(found) and (found.excess - full).abs() < 0.01 * full
 }
 
 test "a tie doesn't win" {
-  bar = run(first_steps(1), 2.0, source()).winner?.excess else panic("anything beats 2")
-  expect run(first_steps(1), bar, source()).winner is none
+  bar = race(first_steps(1), 2.0).winner?.excess else panic("anything beats 2")
+  expect race(first_steps(1), bar).winner is none
 }

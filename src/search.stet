@@ -7,6 +7,7 @@ import parallel
 import random { Rng }
 import ./chain { Chain }
 import ./costs { Cost, Costs }
+import ./flips { Bench }
 import ./frontier { Frontier, Leader }
 import ./mutation
 import ./race
@@ -39,7 +40,7 @@ pub spec fn is_affordable(best: Frontier, settings: Settings) -> Bool {
 pub fn Search.new(settings: Settings) -> Search {
   claim result.settings == settings
   claim if succeeds {
-    every race.run(_, _, raced_on) returned _ { raced_on == result.source }
+    every race.run(_, _, raced_on) returned _ { raced_on.source == result.source }
   }
 
   var rng = random.new(settings.seed)
@@ -50,7 +51,8 @@ pub fn Search.new(settings: Settings) -> Search {
     steps: [if prices.shift <= prices.multiply { :xor_right(1) } else { :multiply(3) }],
   }
 
-  estimate = race.run(start, F64.infinity(), source).winner else panic("any bias is finite")
+  var bench = Bench.new(source)
+  estimate = race.run(start, F64.infinity(), edit bench).winner else panic("any bias is finite")
   best = Frontier.of(Leader { mixer: start, cost: prices.of_chain(start), estimate })
   Search { settings, source, best, rng }
 }
@@ -70,10 +72,10 @@ pub fn Search.run_round(edit self) {
 // out, since the best multipliers are seldom one change away from the good ones.
 fn Search.run_job(self, seed: u64, job: Int) -> Frontier {
   claim is_affordable(result, @settings)
-  claim before race.run(_, _, raced_on) { raced_on == @source }
+  claim before race.run(_, _, raced_on) { raced_on.source == @source }
 
   var rng = random.stream(seed, job), best = @best, work_left: Int = @settings.samples
-  var parent = @first_parent(job, edit rng)
+  var parent = @first_parent(job, edit rng), bench = Bench.new(@source)
   heat = max_heat * rng.float()
   while work_left > 0 {
     slack = heat * rng.float() * F64(work_left) / F64(@settings.samples)
@@ -84,7 +86,7 @@ fn Search.run_job(self, seed: u64, job: Int) -> Frontier {
     var bar = best.bar(cost) else continue
     if cost == parent.cost { bar = max(bar, parent.estimate.excess * (1.0 + slack)) }
 
-    outcome = race.run(mixer, bar, @source)
+    outcome = race.run(mixer, bar, edit bench)
     work_left -= outcome.samples_used
     estimate = outcome.winner else continue
     child = Leader { mixer, cost, estimate }
