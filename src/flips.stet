@@ -63,14 +63,15 @@ pub fn Bench.count_up_to(edit self, end: Int) {
 }
 
 // Counts the first samples of a chain that was just loaded, and asks after each group whether to go
-// on. If the answer is no, it returns false, and a chain has to be loaded again.
+// on. If that leaves a group out, it returns false, and a chain has to be loaded again.
 pub fn Bench.count_while(edit self, size: Size, goes_on: fn(Tally, Int) -> Bool) -> Bool {
   require @counted == 0, 1 <= size <= min(@source.size, batch_slots)
 
   @fill(0, size)
-  for group in 0..tally.group_count(@source.width) {
+  groups = tally.group_count(@source.width)
+  for group in 0..groups {
     @count_group(group)
-    if not goes_on(@counts, group) { return false }
+    if not goes_on(@counts, group) and group < groups - 1 { return false }
   }
 
   @counted = size

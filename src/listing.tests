@@ -18,7 +18,7 @@ test "the final scores come from the held-out samples" {
   prices = Costs { shift: 2, rotate: 1, multiply: 3 }
   var finished =
     Search.new(Settings { width: 8, prices, budget: 14, samples: 8192, seed: each(u64(1), u64(2)) })
-  for _ in 0..6 { finished.run_round() }
+  finished.run(6, _ => {})
 
   entries = of(finished)
   for i, entry in entries {

@@ -43,11 +43,7 @@ fn show_progress(line: Str) {
 fn main() -> u8 {
   options = cli.read<Options>("mixers") catch e { return cli.report(e) }
   var search = Search.new(options.settings())
-  for round in 1..=options.rounds {
-    show_progress("round {round} of {options.rounds}")
-    search.run_round()
-  }
-
+  search.run(options.rounds, round => show_progress("round {round} of {options.rounds}"))
   show_progress("final scores")
   output = report.text(search.settings, search.source.size, listing.of(search))
   show_progress("")

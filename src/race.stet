@@ -1,8 +1,9 @@
 // Measures a candidate only for as long as it might win.
 import ./avalanche { Estimate }
-import ./chain { Chain }
 import ./certainty
+import ./chain { Chain }
 import ./flips { Bench }
+import ./records { Key, Record }
 import ./samples { Count }
 import ./tally
 import ./word { Width }
@@ -18,7 +19,7 @@ const enough_precision = 0.003
 
 pub data Outcome {
   winner: Estimate?,  // This is none unless the candidate's excess bias is under the bar.
-  samples_used: Int,
+  samples_used: Int,  // This includes samples whose counts were recalled, or weren't needed.
 }
 
 // Doubles the number of samples until it's clear whether the chain's excess bias is under the bar.
@@ -26,9 +27,22 @@ pub fn run(mixer: Chain, bar: F64, edit bench: Bench) -> Outcome {
   proved require bench.source.pool == :search
 
   available = bench.source.size
-  var samples_used = min(first_stage, available)
-  var mean_square = first_mean_square(mixer, bar, samples_used, edit bench)
-    else return Outcome { winner: none, samples_used }
+  first = Stage { width: mixer.width, size: min(first_stage, available), bar }
+  dropped = Outcome { winner: none, samples_used: first.size }
+  certain = first.certain_squares(mixer)
+  if first.is_behind(first.mean_of(certain.sum())) { return dropped }
+
+  var key = Key.of(mixer), is_loaded = false
+  var record = recalled(key) else :at_least(0.0)
+  if record is :at_least(part) and not first.is_behind(part) {
+    bench.load(mixer)
+    is_loaded = true
+    record = first.measure_until_behind(certain, edit bench)
+    if key is some(known) { records.keep(known, record) }
+  }
+
+  :exactly(first_mean_square) = record else return dropped
+  var samples_used = first.size, mean_square = first_mean_square
   loop {
     estimate = Estimate.of(mean_square, samples_used, mixer.width)
     if is_behind(estimate, bar) { return Outcome { winner: none, samples_used } }
@@ -38,43 +52,60 @@ pub fn run(mixer: Chain, bar: F64, edit bench: Bench) -> Outcome {
     }
 
     samples_used += min(samples_used, available - samples_used)
+    key = key.map(earlier => earlier.next_stage())
+    if recalled(key) is some(:exactly(known)) {
+      mean_square = known
+      continue
+    }
+
+    if not is_loaded { bench.load(mixer) }
+    is_loaded = true
     bench.count_up_to(samples_used)
     mean_square = avalanche.mean_square_of(bench.counts, samples_used)
+    if key is some(known) { records.keep(known, :exactly(mean_square)) }
   }
 }
+
+fn recalled(key: Key?) -> Record? { records.recall(try key) }
 
 fn is_behind(estimate: Estimate, bar: F64) -> Bool {
   estimate.excess - margin * estimate.error > bar
 }
 
-// Measures the first stage, or returns none as soon as some of the cells put the chain behind. The
-// others could only put it further behind, since the excess grows faster than its error does.
-fn first_mean_square(mixer: Chain, bar: F64, size: Count, edit bench: Bench) -> F64? {
-  if not avalanche.is_exact(size) {
-    bench.load(mixer)
-    bench.count_up_to(size)
-    return avalanche.mean_square_of(bench.counts, size)
+// The first stage of a race. If some of the cells put a chain behind, the others could only put it
+// further behind, since the excess grows faster than its error does. So they aren't counted.
+data Stage { width: Width, size: Count, bar: F64 }
+
+fn Stage.is_behind(self, mean_square: F64) -> Bool {
+  is_behind(Estimate.of(mean_square, @size, @width), @bar)
+}
+
+fn Stage.mean_of(self, squares: Int) -> F64 { avalanche.mean_of_squares(squares, @size, @width) }
+
+// Returns the least that each group's squares can add up to.
+fn Stage.certain_squares(self, mixer: Chain) -> [Int; tally.max_groups] {
+  var squares = [0; tally.max_groups]
+  if not avalanche.is_exact(@size) { return squares }
+
+  for group in 0..tally.group_count(@width) {
+    squares[group] = certainty.cells(mixer, tally.group_end(@width, group)) * @size * @size
+  }
+
+  squares
+}
+
+fn Stage.measure_until_behind(self, certain: [Int], edit bench: Bench) -> Record {
+  if not avalanche.is_exact(@size) {
+    bench.count_up_to(@size)
+    return :exactly(avalanche.mean_square_of(bench.counts, @size))
   }
 
   // Until a group is counted, its certain cells stand in for it.
-  width = mixer.width
-  var certain = [0; tally.max_groups], squares = 0
-  for group in 0..tally.group_count(width) {
-    certain[group] = certainty.cells(mixer, tally.group_end(width, group)) * size * size
-    squares += certain[group]
-  }
-
-  if squares_are_behind(squares, size, width, bar) { return none }
-
-  bench.load(mixer)
-  is_whole = bench.count_while(size, (counts, group) => {
-    squares += counts.squares(group, size) - certain[group]
-    not squares_are_behind(squares, size, width, bar)
+  var squares = certain.sum()
+  is_whole = bench.count_while(@size, (counts, group) => {
+    squares += counts.squares(group, @size) - certain[group]
+    not @is_behind(@mean_of(squares))
   })
 
-  if is_whole { avalanche.mean_of_squares(squares, size, width) } else { none }
-}
-
-fn squares_are_behind(squares: Int, size: Count, width: Width, bar: F64) -> Bool {
-  is_behind(Estimate.of(avalanche.mean_of_squares(squares, size, width), size, width), bar)
+  if is_whole { :exactly(@mean_of(squares)) } else { :at_least(@mean_of(squares)) }
 }

@@ -1,6 +1,10 @@
 import ./chain { Step }
 import ./examples
+import ./records { Records }
 import ./samples { SampledWidth, Samples }
+
+// The races of one test share their records.
+with Records = records.empty_shelves()
 
 fn first_steps(count: Int) -> Chain { Chain { width: 32, steps: examples.murmur().steps[..count] } }
 
@@ -42,6 +46,7 @@ test "races end as the plain version's do" (
     mixer = examples.fitted(width, steps.first_items(6))
 
     // The bars that matter most are those on either side of being dropped at the first stage.
+    // They rise, so that each race recalls a part of what it needs.
     first = avalanche.measure(mixer, samples.for_search(width, min(wanted, first_stage), seed))
     edge = first.estimate().excess - margin * first.estimate().error
     for bar in [-1.0, edge / 2.0, edge - 1e-12, edge, edge + 1e-3, 0.0, edge, F64.infinity()] {

@@ -2,8 +2,8 @@
 //
 // In a round, each job works on its own copy of the frontier, with its own random numbers and a
 // fixed allowance of work. The copies are then merged in order, so the result doesn't depend on the
-// number of cores or on the clock.
-import parallel
+// number of cores or on the clock. The jobs share their measurements, which only saves time.
+import cores
 import random { Rng }
 import ./chain { Chain }
 import ./costs { Cost, Costs }
@@ -11,6 +11,7 @@ import ./flips { Bench }
 import ./frontier { Frontier, Leader }
 import ./mutation
 import ./race
+import ./records { Records }
 import ./samples { Count, SampledWidth, Samples }
 
 const jobs_per_round = 16
@@ -52,16 +53,30 @@ pub fn Search.new(settings: Settings) -> Search {
   }
 
   var bench = Bench.new(source)
-  estimate = race.run(start, F64.infinity(), edit bench).winner else panic("any bias is finite")
+  outcome = with Records = records.empty_shelves() { race.run(start, F64.infinity(), edit bench) }
+  estimate = outcome.winner else panic("any bias is finite")
   best = Frontier.of(Leader { mixer: start, cost: prices.of_chain(start), estimate })
   Search { settings, source, best, rng }
 }
 
-pub fn Search.run_round(edit self) {
+// `starting` is told the number of each round, from 1.
+pub fn Search.run(edit self, rounds: Int, starting: fn(Int)) {
+  claim @settings == old @settings and @source == old @source
+
+  with Records = records.empty_shelves() {
+    for round in 1..=rounds {
+      starting(round)
+      @run_round()
+    }
+  }
+}
+
+fn Search.run_round(edit self) {
   claim @settings == old @settings and @source == old @source
 
   seed = @rng.next()
-  copies = parallel.filled_by(jobs_per_round, job => @run_job(seed, job))
+  jobs = List.filled_by(jobs_per_round, job => job)
+  copies = cores.map(jobs, job => @run_job(seed, job))
   for found in copies {
     for leader in found.leaders { @best.offer(leader) }
   }

@@ -4,7 +4,7 @@ const usual = Costs { shift: 2, rotate: 1, multiply: 3 }
 
 fn searched(settings: Settings, rounds: Int) -> List<Leader> {
   var search = Search.new(settings)
-  for _ in 0..rounds { search.run_round() }
+  search.run(rounds, _ => {})
   search.best.leaders
 }
 
@@ -22,6 +22,30 @@ test "a short search finds a good 12-bit mixer" {
 test "the seed decides the result" {
   expect searched(small(1), 2) == searched(small(1), 2)
   expect searched(small(1), 2) != searched(small(2), 2)
+}
+
+locked type NoRecords {}
+
+NoRecords is Records {
+  fn recall(self, _shelf: Int, _key: records.Key) -> records.Record? { none }
+
+  fn keep(self, _shelf: Int, _key: records.Key, _record: records.Record) {}
+}
+
+test "the records don't change what a search finds" {
+  settings = Settings { ..small(each(u64(1), u64(2))), width: each(8, 14), samples: 20_000 }
+  var forgetful = Search.new(settings)
+  with Records = NoRecords {} {
+    for _ in 0..4 { forgetful.run_round() }
+  }
+
+  expect searched(settings, 4) == forgetful.best.leaders
+}
+
+test "jobs that share records find the same however they take turns" {
+  settings = Settings { ..small(1), width: 13, budget: 4, samples: 3000 }
+  expected = searched(settings, 1)
+  simulate(() => { expect searched(settings, 1) == expected })
 }
 
 type SmallCost = u32 where 1 <= it <= 9

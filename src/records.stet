@@ -1,0 +1,142 @@
+// What earlier races have measured, shared by all jobs.
+//
+// Mutation keeps making the same chains, above all the neighbors of a leader. A record is exactly
+// what measuring again would give, so the search takes the same course whichever records it finds.
+// The table has a fixed size, and keeps what took longest to measure or has been asked for again.
+import ./chain { Chain }
+import ./samples { Count }
+
+const shelf_count = 64
+const buckets_per_shelf = 16
+const ways = 8
+
+// A record that's been recalled is kept this many times as long.
+const recall_bonus = 4
+
+// The mean square of a chain's biases. A race that was cut short only knows a lower bound.
+pub type Record = exactly(F64) | at_least(F64)
+
+// A chain's steps, packed into bits, and the number of samples that it's measured on.
+pub type Key { steps: [u64; 4], stage: u8, hash: u64 }
+
+// Returns the key of a race's first stage, or none if the chain is too long to have one.
+pub fn Key.of(mixer: Chain) -> Key? {
+  var packed = [u64(0); 4], used = 0
+  for step in mixer.steps {
+    // No kind is 0, so a chain's bits can't be mistaken for the start of a longer one's.
+    (kind, number, number_bits): (u64, u64, Int) = match step {
+      :xor_right(n) => (1, u64(n), 6)
+      :xor_left(n) => (2, u64(n), 6)
+      :add_left(n) => (3, u64(n), 6)
+      :subtract_left(n) => (4, u64(n), 6)
+      :rotate_left(n) => (5, u64(n), 6)
+      :multiply(factor) => (6, factor >> 1, mixer.width - 1)
+    }
+
+    if used + 3 + number_bits > 64 * packed.size { return none }
+    put_bits(edit packed, used, kind)
+    put_bits(edit packed, used + 3, number)
+    used += 3 + number_bits
+  }
+
+  var hash: u64 = 0
+  for word in packed { hash = stirred(hash ^ word) }
+  Key { steps: packed, stage: 0, hash }
+}
+
+pub fn Key.next_stage(self) -> Key {
+  Key { steps: @steps, stage: @stage + 1, hash: stirred(@hash +% 1) }
+}
+
+fn put_bits(edit packed: [u64; 4], at: Int, bits: u64) {
+  packed[at / 64] |= bits <<% (at % 64)
+  if at % 64 + bits.bit_width() > 64 { packed[at / 64 + 1] = bits >> (64 - at % 64) }
+}
+
+fn stirred(x: u64) -> u64 {
+  product = x *% 0x9e37_79b9_7f4a_7c15
+  (product ^ (product >> 32)) *% 0xbf58_476d_1ce4_e5b9
+}
+
+pub fn recall(key: Key) -> Record? { Records.recall(key.shelf(), key) }
+
+pub fn keep(key: Key, record: Record) { Records.keep(key.shelf(), key, record) }
+
+// Each shelf has its own lock, so that cores seldom wait for each other.
+pub port Records {
+  recall(shelf: Int, key: Key) -> Record?
+  keep(shelf: Int, key: Key, record: Record)
+}
+
+// A provider is only for one search, since keys don't say which samples were used.
+pub fn empty_shelves() -> List<Shelf> {
+  List.filled_by(shelf_count, _ => Shelf { buckets: List.filled(buckets_per_shelf, Bucket {}) })
+}
+
+fn Key.shelf(self) -> Int { Int(@hash >> 48) % shelf_count }
+
+fn Key.bucket(self) -> Int { Int(@hash >> 32) % buckets_per_shelf }
+
+// Tells most keys in a bucket apart, without a look at their steps.
+fn Key.mark(self) -> u8 { u8(@hash >> 56) }
+
+// Measuring a stage takes twice as long as the one before.
+fn Key.effort(self) -> u16 { u16(1) << min(Int(@stage), 13) }
+
+pub locked type Shelf { buckets: List<Bucket> }
+
+pub Shelf is Records {
+  fn recall(edit self, _shelf: Int, key: Key) -> Record? { @buckets[key.bucket()].recall(key) }
+
+  fn keep(edit self, _shelf: Int, key: Key, record: Record) {
+    @buckets[key.bucket()].keep(key, record)
+  }
+}
+
+// A record's credit starts at its effort, and the one with the least makes room for a new one. The
+// others then lose as much as it had, so that even a costly record leaves in the end.
+type Bucket {
+  marks: [u8; ways] = [0; ways],
+  stages: [u8; ways] = [0; ways],
+  is_exact: [Bool; ways] = [false; ways],
+  credits: [u16; ways] = [0; ways],
+  steps: [[u64; 4]; ways] = [[0; 4]; ways],
+  mean_squares: [F64; ways] = [0.0; ways],
+}
+
+fn Bucket.find(self, key: Key) -> Int? {
+  for way in 0..ways {
+    if @marks[way] == key.mark() and @stages[way] == key.stage and @steps[way] == key.steps {
+      return way
+    }
+  }
+
+  none
+}
+
+fn Bucket.recall(edit self, key: Key) -> Record? {
+  way = try @find(key)
+  @credits[way] = recall_bonus * key.effort()
+  if @is_exact[way] { :exactly(@mean_squares[way]) } else { :at_least(@mean_squares[way]) }
+}
+
+fn Bucket.keep(edit self, key: Key, record: Record) {
+  way = @find(key) else @make_room(key)
+  (@is_exact[way], @mean_squares[way]) = match record {
+    :exactly(mean_square) => (true, mean_square)
+    :at_least(mean_square) => (false, mean_square)
+  }
+}
+
+fn Bucket.make_room(edit self, key: Key) -> Int {
+  var way = 0
+  for other in 1..ways {
+    if @credits[other] < @credits[way] { way = other }
+  }
+
+  spent = @credits[way]
+  for edit credit in @credits { credit -= spent }
+  (@marks[way], @stages[way], @credits[way], @steps[way]) =
+    (key.mark(), key.stage, key.effort(), key.steps)
+  way
+}
