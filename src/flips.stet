@@ -1,4 +1,5 @@
 // Counts which output bits flip, for a batch of samples and a group of input bits at a time.
+import parallel
 import ./chain { Chain }
 import ./counters { Digits }
 import ./samples { Samples }
@@ -7,6 +8,10 @@ import ./tiles { Layout, Operation, Row, Tile, lanes, rows, zeros }
 import ./trials { Offsets, Plan }
 
 const batch_slots = counters.max_rows
+
+// Each part of a count has its own buffers and counts, so there shouldn't be many, or short ones.
+const min_batches_per_part = 4
+const max_parts = 8
 
 // A table of offsets takes longer to make than it saves on fewer tiles than this.
 const tiles_worth_a_table = 16
@@ -58,8 +63,31 @@ pub fn Bench.load(edit self, mixer: Chain) {
 pub fn Bench.count_up_to(edit self, end: Int) {
   require @counted <= end <= @source.size
 
-  @count_range(@counted, end)
+  start = @counted
+  batch_size = batch_slots * @layout.words_per_slot
+  batches = (end - start).ceil_div(batch_size)
+  parts = min(batches / min_batches_per_part, max_parts)
+  if parts < 2 {
+    @count_range(start, end)
+  } else {
+    @count_in_parts(start, end, batches.ceil_div(parts) * batch_size)
+  }
+
   @counted = end
+}
+
+// Lets idle cores join in, since one long count can hold up a whole round.
+fn Bench.count_in_parts(edit self, start: Int, end: Int, part_size: Int) {
+  @batch = Batch {}  // A part can use this memory.
+  parts = parallel.filled_by((end - start).ceil_div(part_size), part => {
+    var helper = Bench.new(@source)
+    helper.plan = @plan
+    first = start + part * part_size
+    helper.count_range(first, first + min(part_size, end - first))
+    take helper.counts
+  })
+
+  for part in parts { @counts.add_all(part) }
 }
 
 // Counts the first samples of a chain that was just loaded, and asks after each group whether to go

@@ -64,6 +64,18 @@ test "each of the inner loops counts what the plain version does" {
   expect fast_counts(mixer, source, 0, source.size) == plain_counts(mixer, source, 0, source.size)
 }
 
+test "a count that's divided into parts misses no sample" {
+  width = each(20, 33)
+  mixer = examples.fitted(width, examples.splitmix().steps)
+  part_size = min_batches_per_part * batch_slots * Layout.of(width).words_per_slot
+  source = samples.for_search(width, each(2, 3) * part_size + each(7, 4999), 1)
+  var bench = Bench.new(source)
+  bench.load(mixer)
+  bench.count_up_to(7)
+  bench.count_up_to(source.size)
+  expect bench.counts.by_input() == fast_counts(mixer, source, 0, source.size)
+}
+
 test "a bit that flips in every trial doesn't overflow its counter" {
   width = each(16, 32, 64)
   source = samples.for_search(width, 2 * batch_slots * Layout.of(width).words_per_slot, 1)

@@ -49,6 +49,14 @@ pub inline fn Tally.add<bits>(edit self, group: Int, take counts: Tile) {
   }
 }
 
+pub simd fn Tally.add_all(edit self, other: Tally) {
+  require other.cells.size == @cells.size
+
+  for at, edit row in @cells {
+    for lane in 0..lanes { row[lane] +%= other.cells[at][lane] }
+  }
+}
+
 // Squares the number of trials by which flips outnumber the others, and sums that over a group.
 pub simd fn Tally.squares(self, group: Int, sample_count: Count) -> Int {
   require sample_count <= max_squared_samples
