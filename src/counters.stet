@@ -56,8 +56,9 @@ inline fn add_twos(edit digits: Digits, twos: [Row; 8]) -> Row {
 inline fn add_bits(edit digit: Row, a: Row, b: Row) -> Row {
   var carry = [u64(0); lanes]
   for lane in 0..lanes {
-    digit[lane] ^= a[lane] ^ b[lane]
-    carry[lane] = (a[lane] & b[lane]) | ((a[lane] ^ b[lane]) & ~digit[lane])
+    differ = a[lane] ^ b[lane]
+    carry[lane] = (a[lane] & b[lane]) | (differ & digit[lane])
+    digit[lane] ^= differ
   }
 
   carry

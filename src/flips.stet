@@ -5,7 +5,7 @@ import ./counters { Digits }
 import ./samples { Samples }
 import ./tally { Tally }
 import ./tiles { Layout, Operation, Row, Tile, lanes, rows, zeros }
-import ./trials { Offsets, Plan }
+import ./trials { Plan }
 
 const batch_slots = counters.max_rows
 
@@ -13,19 +13,15 @@ const batch_slots = counters.max_rows
 const min_batches_per_part = 4
 const max_parts = 8
 
-// A table of offsets takes longer to make than it saves on fewer tiles than this.
-const tiles_worth_a_table = 16
-
 // Counts one chain after another on the same samples, and keeps its buffers between them.
 pub type Bench {
   pub readonly source: Samples,
-  pub readonly counts: Tally,
-  counted: Int = 0,  // This many samples are in the counts of every group.
+  pub readonly counts: Tally,  // A group's are only cleared when it's first counted.
+  counted: Int = 0,            // This many samples are in the counts of every group.
   layout: Layout,
   make_samples: List<Operation>,
   plan: Plan = Plan {},
   batch: Batch = Batch {},
-  offsets: List<Offsets> = [],  // This is empty until a table is needed, and then has one.
   sixteens: List<Row> = [],
 }
 
@@ -55,7 +51,6 @@ pub fn Bench.load(edit self, mixer: Chain) {
   require mixer.width == @source.width
 
   @plan.load(mixer)
-  @counts.clear()
   @counted = 0
 }
 
@@ -64,6 +59,10 @@ pub fn Bench.count_up_to(edit self, end: Int) {
   require @counted <= end <= @source.size
 
   start = @counted
+  if start == 0 {
+    for group in 0..tally.group_count(@source.width) { @counts.clear(group) }
+  }
+
   batch_size = batch_slots * @layout.words_per_slot
   batches = (end - start).ceil_div(batch_size)
   parts = min(batches / min_batches_per_part, max_parts)
@@ -98,6 +97,7 @@ pub fn Bench.count_while(edit self, size: Size, goes_on: fn(Tally, Int) -> Bool)
   @fill(0, size)
   groups = tally.group_count(@source.width)
   for group in 0..groups {
+    @counts.clear(group)
     @count_group(group)
     if not goes_on(@counts, group) and group < groups - 1 { return false }
   }
@@ -117,7 +117,7 @@ fn Bench.count_range(edit self, start: Int, end: Int) {
 fn Bench.fill(edit self, first: Int, size: Size) {
   slots = size.ceil_div(@layout.words_per_slot).round_up(tiles.slots)
   @batch.size = size
-  @batch.inputs.grow_to(8 * slots, 0)
+  @batch.inputs.grow_to(8 * slots + 1, 0)  // `trials.by_adding` reads one byte too many.
   @batch.outputs.grow_to(slots, 0)
   if @layout is :singles { @batch.products.grow_to(slots, 0) }
 
@@ -199,26 +199,13 @@ simd fn Bench.count_lanes<bits>(edit self, group: Int, flipped: Row) {
   @sixteens.grow_to(padded, zeros)
   @sixteens[whole..padded].fill(zeros)
 
-  var digits = if bits == 64 and whole >= tiles_worth_a_table and only_byte(delta) is some(byte) {
-    if @offsets.is_empty() { @offsets.push([zeros; 256]) }
-    trials.find_offsets(@plan.factor, delta, byte, edit @offsets[0])
-    bytes = @batch.inputs[byte..]
-    trials.by_adding(
-      @plan,
-      @offsets[0],
-      bytes,
-      @batch.products,
-      @batch.outputs,
-      edit @sixteens[..whole],
-    )
+  inputs = @batch.inputs[..]
+  edit carries = @sixteens[..whole]
+  var digits = if bits == 64 and delta == flipped {
+    byte = tally.max_groups - tally.group_count(@source.width) + group
+    trials.by_adding(@plan, delta, inputs[byte..], @batch.products, @batch.outputs, edit carries)
   } else {
-    trials.by_multiplying<bits>(
-      @plan,
-      delta,
-      @batch.inputs,
-      @batch.outputs,
-      edit @sixteens[..whole],
-    )
+    trials.by_multiplying<bits>(@plan, delta, inputs, @batch.outputs, edit carries)
   }
 
   if whole * words_per_tile < @batch.size {
@@ -227,14 +214,6 @@ simd fn Bench.count_lanes<bits>(edit self, group: Int, flipped: Row) {
   }
 
   @counts.add<bits>(group, counters.counts(digits, @sixteens[..padded]))
-}
-
-// Returns which byte of a slot has all of the row's ones, if one does.
-inline fn only_byte(row: Row) -> Int? {
-  var ones: u64 = 0
-  for lane in 0..lanes { ones |= row[lane] }
-  byte = ones.trailing_zeros() / 8
-  if ones != 0 and ones >> (8 * byte) <= 0xff { byte } else { none }
 }
 
 // Returns the bits that change in a tile of trials that the batch doesn't fill.

@@ -56,11 +56,18 @@ test "it counts across the ends of tiles and batches" {
 
 test "each of the inner loops counts what the plain version does" {
   first = each<List<Step>>([], [:xor_right(37)], [:xor_left(3), :rotate_left(11)])
-  middle = each<List<Step>>([], [:xor_right(7), :add_left(9)], [:rotate_left(5), :multiply(0x9e37)])
+  middle = each<List<Step>>(
+    [],
+    [:xor_right(7), :add_left(9)],
+    [:rotate_left(5), :xor_right(7), :subtract_left(3)],
+    [:xor_right(7), :rotate_left(5), :multiply(0x9e37)],
+    [:rotate_left(5), :multiply(0x9e37)],
+  )
+
   last = each<List<Step>>([], [:xor_right(6)])
-  width = each(13, 32, 61, 64)
+  width = each(13, 16, 32, 61, 64)
   mixer = examples.fitted(width, first + [Step.multiply(0xbf58_476d_1ce4_e5b9)] + middle + last)
-  source = samples.for_search(width, tiles_worth_a_table * rows + 3, 1)
+  source = samples.for_search(width, 131, 1)
   expect fast_counts(mixer, source, 0, source.size) == plain_counts(mixer, source, 0, source.size)
 }
 

@@ -23,8 +23,8 @@ pub fn Tally.new(width: SampledWidth) -> Tally {
   Tally { width, cells: List.filled(group_count(width) * width, zeros) }
 }
 
-pub simd fn Tally.clear(edit self) {
-  for edit row in @cells { row = zeros }
+pub fn Tally.clear(edit self, group: Int) {
+  @cells[group * @width..(group + 1) * @width].fill(zeros)
 }
 
 // Adds a batch's counts for one group, as `counters.counts` gives them. No sum can overflow, since

@@ -133,7 +133,7 @@ inline fn shifted_left<bits>(row: Row, n: Distance) -> Row {
   each_field<bits>(row, x => x <<% n, x => x <<% n, x => x <<% n)
 }
 
-inline fn rotated<bits>(row: Row, n: Distance) -> Row {
+pub inline fn rotated<bits>(row: Row, n: Distance) -> Row {
   require n < bits
 
   each_field<bits>(row, x => x.rotate_left(n), x => x.rotate_left(n), x => x.rotate_left(n))

@@ -77,43 +77,33 @@ pub simd fn by_multiplying<bits>(
   })
 }
 
-// What the trials add to a 64-bit sample's first product, for each value of one of its bytes.
-pub type Offsets = [Row; 256]
-
-// Flipping a bit adds it to a word if it was 0, and subtracts it if it was 1.
-pub inline fn find_offsets(factor: u64, delta: Row, byte: Int, edit offsets: Offsets) {
-  offsets[0] = tiles.times<64>(delta, factor)
-  for bit in 0..8 {
-    one = u64(1) << (8 * byte + bit)
-    var correction = zeros
-    for lane in 0..lanes { correction[lane] = delta[lane] & one }
-    correction = tiles.times<64>(correction, factor <<% 1)
-    for value in 0..1 << bit {
-      var row = offsets[value]
-      for lane in 0..lanes { row[lane] -%= correction[lane] }
-      offsets[value + (1 << bit)] = row
-    }
-  }
-}
-
-// Does the same as `by_multiplying<64>` if the lanes only flip bits of one byte, with an addition
-// in place of the first multiplication. That byte of each input is every eighth of `bytes`.
+// Does the same as `by_multiplying<64>` if each lane flips its own bit of one byte, or nothing.
+// That adds a constant to the first product if the bit was 0, and subtracts it if the bit was 1.
+// The byte of each input is every eighth of `bytes`.
 pub simd fn by_adding(
   plan: Plan,
-  offsets: Offsets,
+  delta: Row,
   bytes: [u8],
   products: [u64],
   outputs: [u64],
   edit sixteens: [Row],
 ) -> Digits {
-  require bytes.size >= 8 * rows * sixteens.size - 7
+  require bytes.size >= 8 * rows * sixteens.size - 6
   require products.size >= rows * sixteens.size, outputs.size >= rows * sixteens.size
 
   hint.no_inline()
 
+  once = tiles.times<64>(delta, plan.factor)
+  twice = tiles.times<64>(once, 2)
   count_tiles<64>(plan, outputs, edit sixteens, (index, row) => {
-    var words = offsets[Int(bytes[8 * (index * rows + row)])]
-    for lane in 0..lanes { words[lane] +%= products[index * rows + row] }
+    // The second byte isn't used, but two go straight to a mask register, and one doesn't.
+    ones = bytes.load_le16(8 * (index * rows + row))
+    var words = zeros
+    for lane in 0..lanes { words[lane] = once[lane] +% products[index * rows + row] }
+    for lane in 0..lanes {
+      words[lane] = if (ones >> lane) & 1 == 1 { words[lane] -% twice[lane] } else { words[lane] }
+    }
+
     words
   })
 }
@@ -125,19 +115,42 @@ inline fn count_tiles<bits>(
   edit sixteens: [Row],
   product: fn(Size, Int) -> Row,
 ) -> Digits {
-  // Most good mixers have this middle, so it gets a loop with no branches.
+  // The commonest middles get loops with no branches.
   middle = plan.middle[..]
   if middle is [:xor_right_multiply(n, keep, factor)] {
-    return count_changes<bits>(plan.last_shift, outputs, edit sixteens, (index, edit tile) => {
-      for row in 0..rows {
-        tile[row] = tiles.times<bits>(tiles.xor_right(product(index, row), n, keep), factor)
-      }
+    return count_rows<bits>(plan, outputs, edit sixteens, (index, row) => {
+      tiles.times<bits>(tiles.xor_right(product(index, row), n, keep), factor)
+    })
+  }
+
+  if middle is [:rotate_field(turn), :xor_right_multiply(n, keep, factor)] {
+    return count_rows<bits>(plan, outputs, edit sixteens, (index, row) => {
+      turned = tiles.rotated<bits>(product(index, row), turn)
+      tiles.times<bits>(tiles.xor_right(turned, n, keep), factor)
+    })
+  }
+
+  if middle is [:xor_right(n, keep), :rotate_field(turn), :multiply(factor)] {
+    return count_rows<bits>(plan, outputs, edit sixteens, (index, row) => {
+      shifted = tiles.xor_right(product(index, row), n, keep)
+      tiles.times<bits>(tiles.rotated<bits>(shifted, turn), factor)
     })
   }
 
   count_changes<bits>(plan.last_shift, outputs, edit sixteens, (index, edit tile) => {
     for row in 0..rows { tile[row] = product(index, row) }
     tiles.run<bits, rows>(middle, edit tile)
+  })
+}
+
+inline fn count_rows<bits>(
+  plan: Plan,
+  outputs: [u64],
+  edit sixteens: [Row],
+  mix: fn(Size, Int) -> Row,
+) -> Digits {
+  count_changes<bits>(plan.last_shift, outputs, edit sixteens, (index, edit tile) => {
+    for row in 0..rows { tile[row] = mix(index, row) }
   })
 }
 
