@@ -1,0 +1,111 @@
+// The jobs of a round, which take turns on the cores.
+//
+// Jobs with the same allowance of work can take very different times. If each ran to its end, the
+// cores would often wait for the last one. In short turns, they all finish at about the same time.
+import random { Rng }
+import ./flips { Bench }
+import ./frontier { Frontier, Leader }
+import ./mutation
+import ./race
+import ./search { Settings, is_affordable }
+
+// Work is counted in samples. Making a candidate and reading its counters take about this much.
+const work_per_try = 256
+
+const work_per_turn = 1 << 17
+
+// A job's step can raise the excess bias by at most this share of it.
+const max_heat = 0.3
+
+// Walks from one leader through chains of the same cost, and offers every good child that it meets,
+// whatever that costs. It may step to a slightly worse chain, less and less so as its work runs
+// out, since the best multipliers are seldom one change away from the good ones.
+pub type Job {
+  pub readonly number: Int,
+  pub readonly settings: Settings,
+  pub readonly best: Frontier,
+  parent: Leader,
+  rng: Rng,
+  heat: F64,
+  work_left: Int,
+}
+  claim is_affordable(@best, @settings)
+
+pub fn Job.new(number: Int, seed: u64, settings: Settings, best: Frontier) -> Job {
+  proved require is_affordable(best, settings)
+
+  // The costlier chains take longer to measure and to improve, so they get more of the jobs.
+  var rng = random.stream(seed, number)
+  count = best.leaders.size
+  first = if number % 4 == 0 { count - 1 } else { max(rng.below(count), rng.below(count)) }
+  heat = max_heat * rng.float()
+  Job {
+    number,
+    settings,
+    best,
+    parent: best.leaders[first],
+    rng,
+    heat,
+    work_left: settings.samples,
+  }
+}
+
+fn Job.try_child(edit self, edit bench: Bench) {
+  proved require bench.source.pool == :search
+  claim before race.run(_, _, raced_on) { raced_on.source == old bench.source }
+
+  slack = @heat * @rng.float() * F64(@work_left) / F64(@settings.samples)
+  @work_left -= work_per_try
+  mixer = mutation.mutate(@parent.mixer, @settings.prices, @settings.budget, edit @rng) else return
+  cost = @settings.prices.of_chain(mixer)
+  var bar = @best.bar(cost) else return
+  if cost == @parent.cost { bar = max(bar, @parent.estimate.excess * (1.0 + slack)) }
+
+  outcome = race.run(mixer, bar, edit bench)
+  @work_left -= outcome.samples_used
+  estimate = outcome.winner else return
+  child = Leader { mixer, cost, estimate }
+  if cost == @parent.cost { @parent = child }
+  @best.offer(child)
+}
+
+// Gives turns to the waiting jobs until there are none, and returns those that it finished.
+pub fn work(edit bench: Bench) -> List<Job> {
+  proved require bench.source.pool == :search
+  claim before race.run(_, _, raced_on) { raced_on.source == old bench.source }
+
+  var finished = List<Job>(), next = Waiting.exchange(none)
+  while next.take() is some(taken) {
+    var job = taken
+    turn_ends = max(job.work_left - work_per_turn, 0)
+    while job.work_left > turn_ends { job.try_child(edit bench) }
+    if job.work_left > 0 {
+      next = Waiting.exchange(job)
+    } else {
+      finished.push(job)
+      next = Waiting.exchange(none)
+    }
+  }
+
+  finished
+}
+
+pub port Waiting {
+  // Puts a job at the back of the line, if it's given one, and takes the one at the front.
+  exchange(take unfinished: Job?) -> Job?
+}
+
+pub locked type Line { jobs: Deque<Job> }
+
+pub fn Line.of(take waiting: List<Job>) -> Line {
+  var jobs = Deque<Job>()
+  for job in take waiting { jobs.push_back(job) }
+  Line { jobs }
+}
+
+pub Line is Waiting {
+  fn exchange(edit self, take unfinished: Job?) -> Job? {
+    if take unfinished is some(job) { @jobs.push_back(job) }
+    @jobs.pop_front()
+  }
+}
