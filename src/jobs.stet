@@ -3,6 +3,7 @@
 // Jobs with the same allowance of work can take very different times. If each ran to its end, the
 // cores would often wait for the last one. In short turns, they all finish at about the same time.
 import random { Rng }
+import ./chain { Chain }
 import ./flips { Bench }
 import ./frontier { Frontier, Leader }
 import ./mutation
@@ -12,7 +13,7 @@ import ./search { Settings, is_affordable }
 // Work is counted in samples. Making a candidate and reading its counters take about this much.
 const work_per_try = 256
 
-const work_per_turn = 1 << 17
+const work_per_turn = 1 << 18
 
 // A job's step can raise the excess bias by at most this share of it.
 const max_heat = 0.3
@@ -28,8 +29,13 @@ pub type Job {
   rng: Rng,
   heat: F64,
   work_left: Int,
+  stalled: Candidate? = none,  // Its race needs what another job is measuring.
+  can_wait: Bool = false,      // This is true if a core has something else to do meanwhile.
 }
   claim is_affordable(@best, @settings)
+  claim if @stalled is some(candidate) { candidate.is_affordable(@settings) }
+
+data Candidate { mixer: Chain, cost: Int, bar: F64 }
 
 pub fn Job.new(number: Int, seed: u64, settings: Settings, best: Frontier) -> Job {
   proved require is_affordable(best, settings)
@@ -50,40 +56,58 @@ pub fn Job.new(number: Int, seed: u64, settings: Settings, best: Frontier) -> Jo
   }
 }
 
-fn Job.try_child(edit self, edit bench: Bench) {
-  proved require bench.source.pool == :search
-  claim before race.run(_, _, raced_on) { raced_on.source == old bench.source }
+spec fn Candidate.is_affordable(self, settings: Settings) -> Bool {
+  settings.prices.of_chain(@mixer) <= settings.budget
+}
+
+fn Job.next_candidate(edit self) -> Candidate? {
+  claim if result is some(candidate) { candidate.is_affordable(@settings) }
 
   slack = @heat * @rng.float() * F64(@work_left) / F64(@settings.samples)
   @work_left -= work_per_try
-  mixer = mutation.mutate(@parent.mixer, @settings.prices, @settings.budget, edit @rng) else return
+  mixer = try mutation.mutate(@parent.mixer, @settings.prices, @settings.budget, edit @rng)
   cost = @settings.prices.of_chain(mixer)
-  var bar = @best.bar(cost) else return
+  var bar = try @best.bar(cost)
   if cost == @parent.cost { bar = max(bar, @parent.estimate.excess * (1.0 + slack)) }
+  Candidate { mixer, cost, bar }
+}
 
-  outcome = race.run(mixer, bar, edit bench)
-  @work_left -= outcome.samples_used
-  estimate = outcome.winner else return
-  child = Leader { mixer, cost, estimate }
-  if cost == @parent.cost { @parent = child }
-  @best.offer(child)
+fn Job.is_finished(self) -> Bool { @work_left <= 0 and @stalled is none }
+
+fn Job.take_turn(edit self, edit bench: Bench) {
+  proved require bench.source.pool == :search
+  claim before race.run(_, _, raced_on, _) { raced_on.source == old bench.source }
+
+  turn_ends = @work_left - work_per_turn
+  while @work_left > turn_ends and not @is_finished() {
+    candidate = (@stalled.take() else @next_candidate()) else continue
+    outcome = race.run(candidate.mixer, candidate.bar, edit bench, @can_wait) else {
+      @stalled = candidate
+      return
+    }
+
+    @work_left -= outcome.samples_used
+    estimate = outcome.winner else continue
+    child = Leader { mixer: take candidate.mixer, cost: candidate.cost, estimate }
+    if child.cost == @parent.cost { @parent = child }
+    @best.offer(child)
+  }
 }
 
 // Gives turns to the waiting jobs until there are none, and returns those that it finished.
 pub fn work(edit bench: Bench) -> List<Job> {
   proved require bench.source.pool == :search
-  claim before race.run(_, _, raced_on) { raced_on.source == old bench.source }
+  claim before race.run(_, _, raced_on, _) { raced_on.source == old bench.source }
 
   var finished = List<Job>(), next = Waiting.exchange(none)
   while next.take() is some(taken) {
     var job = taken
-    turn_ends = max(job.work_left - work_per_turn, 0)
-    while job.work_left > turn_ends { job.try_child(edit bench) }
-    if job.work_left > 0 {
-      next = Waiting.exchange(job)
-    } else {
+    job.take_turn(edit bench)
+    if job.is_finished() {
       finished.push(job)
       next = Waiting.exchange(none)
+    } else {
+      next = Waiting.exchange(job)
     }
   }
 
@@ -106,6 +130,8 @@ pub fn Line.of(take waiting: List<Job>) -> Line {
 pub Line is Waiting {
   fn exchange(edit self, take unfinished: Job?) -> Job? {
     if take unfinished is some(job) { @jobs.push_back(job) }
-    @jobs.pop_front()
+    var next = try @jobs.pop_front()
+    next.can_wait = @jobs.any(job => job.stalled is none)
+    next
   }
 }

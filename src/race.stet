@@ -17,13 +17,17 @@ const margin = 0.5
 // A weak chain's bias is known to this share of itself long before the samples run out.
 const enough_precision = 0.003
 
+// Two jobs seldom meet in a stage that's shorter than this. It has to be over `first_stage`.
+const worth_waiting_for = 1 << 15
+
 pub data Outcome {
   winner: Estimate?,  // This is none unless the candidate's excess bias is under the bar.
   samples_used: Int,  // This includes samples whose counts were recalled, or weren't needed.
 }
 
 // Doubles the number of samples until it's clear whether the chain's excess bias is under the bar.
-pub fn run(mixer: Chain, bar: F64, edit bench: Bench) -> Outcome {
+// A race that can wait returns none if it needs what another is measuring, and has to be run again.
+pub fn run(mixer: Chain, bar: F64, edit bench: Bench, can_wait: Bool = false) -> Outcome? {
   proved require bench.source.pool == :search
 
   available = bench.source.size
@@ -38,7 +42,7 @@ pub fn run(mixer: Chain, bar: F64, edit bench: Bench) -> Outcome {
     bench.load(mixer)
     is_loaded = true
     record = first.measure_until_behind(certain, edit bench)
-    if key is some(known) { records.keep(known, record) }
+    keep(key, record)
   }
 
   :exactly(first_mean_square) = record else return dropped
@@ -53,20 +57,29 @@ pub fn run(mixer: Chain, bar: F64, edit bench: Bench) -> Outcome {
 
     samples_used += min(samples_used, available - samples_used)
     key = key.map(earlier => earlier.next_stage())
-    if recalled(key) is some(:exactly(known)) {
-      mean_square = known
-      continue
+    match recalled(key) {
+      some(:exactly(known)) => {
+        mean_square = known
+        continue
+      }
+      some(:underway) if can_wait => return none
+      else => {}
     }
 
+    if samples_used >= worth_waiting_for { keep(key, :underway) }
     if not is_loaded { bench.load(mixer) }
     is_loaded = true
     bench.count_up_to(samples_used)
     mean_square = avalanche.mean_square_of(bench.counts, samples_used)
-    if key is some(known) { records.keep(known, :exactly(mean_square)) }
+    keep(key, :exactly(mean_square))
   }
 }
 
 fn recalled(key: Key?) -> Record? { records.recall(try key) }
+
+fn keep(key: Key?, record: Record) {
+  if key is some(known) { records.keep(known, record) }
+}
 
 fn is_behind(estimate: Estimate, bar: F64) -> Bool {
   estimate.excess - margin * estimate.error > bar

@@ -12,7 +12,7 @@ fn source() -> Samples { samples.for_search(32, 5000, 1) }
 
 fn race(mixer: Chain, bar: F64) -> Outcome {
   var bench = Bench.new(source())
-  run(mixer, bar, edit bench)
+  run(mixer, bar, edit bench) else panic("it can't wait")
 }
 
 // The plain version, which measures every cell afresh at each stage.
@@ -74,4 +74,16 @@ test "a weak winner stops early, with nearly its full measurement" {
 test "a tie doesn't win" {
   bar = race(first_steps(1), 2.0).winner?.excess else panic("anything beats 2")
   expect race(first_steps(1), bar).winner is none
+}
+
+test "a race that can wait does so for a stage that's underway, and one that can't goes ahead" {
+  mixer = examples.murmur()
+  key = Key.of(mixer) else panic("it's short")
+  var bench = Bench.new(source())
+  records.keep(key.next_stage().next_stage(), :underway)
+  expect run(mixer, 0.001, edit bench, can_wait: true) is none
+  expect run(mixer, -1.0, edit bench, can_wait: true) == plain_run(mixer, -1.0, 5000, 1)
+  for can_wait in [false, true] {
+    expect run(mixer, 0.001, edit bench, can_wait) == plain_run(mixer, 0.001, 5000, 1)
+  }
 }

@@ -13,11 +13,14 @@ const ways = 8
 // A record that's been recalled is kept this many times as long.
 const recall_bonus = 4
 
-// The mean square of a chain's biases. A race that was cut short only knows a lower bound.
-pub type Record = exactly(F64) | at_least(F64)
+// What's known of the mean square of a chain's biases.
+pub type Record =
+  | exactly(F64)
+  | at_least(F64)  // The race was cut short.
+  | underway       // A race is measuring it now.
 
 // A chain's steps, packed into bits, and the number of samples that it's measured on.
-pub type Key { steps: [u64; 4], stage: u8, hash: u64 }
+pub type Key { steps: [u64; 4], pub readonly stage: u8, hash: u64 }
 
 // Returns the key of a race's first stage, or none if the chain is too long to have one.
 pub fn Key.of(mixer: Chain) -> Key? {
@@ -98,10 +101,9 @@ pub Shelf is Records {
 type Bucket {
   marks: [u8; ways] = [0; ways],
   stages: [u8; ways] = [0; ways],
-  is_exact: [Bool; ways] = [false; ways],
   credits: [u16; ways] = [0; ways],
   steps: [[u64; 4]; ways] = [[0; 4]; ways],
-  mean_squares: [F64; ways] = [0.0; ways],
+  records: [Record; ways] = [:at_least(0.0); ways],
 }
 
 fn Bucket.find(self, key: Key) -> Int? {
@@ -117,15 +119,12 @@ fn Bucket.find(self, key: Key) -> Int? {
 fn Bucket.recall(edit self, key: Key) -> Record? {
   way = try @find(key)
   @credits[way] = recall_bonus * key.effort()
-  if @is_exact[way] { :exactly(@mean_squares[way]) } else { :at_least(@mean_squares[way]) }
+  @records[way]
 }
 
 fn Bucket.keep(edit self, key: Key, record: Record) {
   way = @find(key) else @make_room(key)
-  (@is_exact[way], @mean_squares[way]) = match record {
-    :exactly(mean_square) => (true, mean_square)
-    :at_least(mean_square) => (false, mean_square)
-  }
+  @records[way] = record
 }
 
 fn Bucket.make_room(edit self, key: Key) -> Int {

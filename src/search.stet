@@ -35,7 +35,7 @@ pub spec fn is_affordable(best: Frontier, settings: Settings) -> Bool {
 pub fn Search.new(settings: Settings) -> Search {
   claim result.settings == settings
   claim if succeeds {
-    every race.run(_, _, raced_on) returned _ { raced_on.source == result.source }
+    every race.run(_, _, raced_on, _) returned _ { raced_on.source == result.source }
   }
 
   var rng = random.new(settings.seed)
@@ -48,7 +48,7 @@ pub fn Search.new(settings: Settings) -> Search {
 
   var bench = Bench.new(source)
   outcome = with Records = records.empty_shelves() { race.run(start, F64.infinity(), edit bench) }
-  estimate = outcome.winner else panic("any bias is finite")
+  estimate = outcome?.winner else panic("any bias is finite")
   best = Frontier.of(Leader { mixer: start, cost: prices.of_chain(start), estimate })
   Search { settings, source, best, rng }
 }
@@ -80,7 +80,7 @@ fn Search.run_round(edit self) {
 }
 
 fn Search.work(self) -> List<Job> {
-  claim before race.run(_, _, raced_on) { raced_on.source == @source }
+  claim before race.run(_, _, raced_on, _) { raced_on.source == @source }
 
   var bench = Bench.new(@source)
   jobs.work(edit bench)

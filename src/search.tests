@@ -1,4 +1,5 @@
 import ./avalanche
+import ./mutation
 
 const usual = Costs { shift: 2, rotate: 1, multiply: 3 }
 
@@ -24,22 +25,67 @@ test "the seed decides the result" {
   expect searched(small(1), 2) != searched(small(2), 2)
 }
 
-locked type NoRecords {}
+// Keeps nothing, and says that every third stage that's asked for is underway.
+locked type BusyRecords { asked: Int = 0 }
 
-NoRecords is Records {
-  fn recall(self, _shelf: Int, _key: records.Key) -> records.Record? { none }
+BusyRecords is Records {
+  fn recall(edit self, _shelf: Int, key: records.Key) -> records.Record? {
+    @asked += 1
+    if key.stage > 0 and @asked % 3 == 0 { :underway } else { none }
+  }
 
   fn keep(self, _shelf: Int, _key: records.Key, _record: records.Record) {}
 }
 
-test "the records don't change what a search finds" {
-  settings = Settings { ..small(each(u64(1), u64(2))), width: each(8, 14), samples: 20_000 }
-  var forgetful = Search.new(settings)
-  with Records = NoRecords {} {
-    for _ in 0..4 { forgetful.run_round() }
+// The plain version, in which each job runs to its end, and no race waits.
+fn Search.plain_round(edit self) {
+  seed = @rng.next()
+  copies = List.filled_by(jobs_per_round, job => @plain_job(seed, job))
+  for found in copies {
+    for leader in found.leaders { @best.offer(leader) }
+  }
+}
+
+fn Search.plain_job(self, seed: u64, job: Int) -> Frontier {
+  var rng = random.stream(seed, job), best = @best, work_left: Int = @settings.samples
+  count = best.leaders.size
+  first = if job % 4 == 0 { count - 1 } else { max(rng.below(count), rng.below(count)) }
+  var parent = best.leaders[first], bench = Bench.new(@source)
+  heat = 0.3 * rng.float()
+  while work_left > 0 {
+    slack = heat * rng.float() * F64(work_left) / F64(@settings.samples)
+    work_left -= 256
+    mixer =
+      mutation.mutate(parent.mixer, @settings.prices, @settings.budget, edit rng) else continue
+    cost = @settings.prices.of_chain(mixer)
+    var bar = best.bar(cost) else continue
+    if cost == parent.cost { bar = max(bar, parent.estimate.excess * (1.0 + slack)) }
+
+    outcome = race.run(mixer, bar, edit bench) else panic("it can't wait")
+    work_left -= outcome.samples_used
+    estimate = outcome.winner else continue
+    child = Leader { mixer, cost, estimate }
+    if cost == parent.cost { parent = child }
+    best.offer(child)
   }
 
-  expect searched(settings, 4) == forgetful.best.leaders
+  best
+}
+
+test "records, turns and waits don't change what a search finds" {
+  set_time_limit(120s)
+  (width, wanted, rounds) = each((8, 20_000, 4), (14, 20_000, 4), (13, 300_000, 1))
+  settings = Settings { ..small(each(u64(1), u64(2))), width, samples: wanted }
+  var plain = Search.new(settings), stalling = Search.new(settings)
+  with Records = BusyRecords {} {
+    for _ in 0..rounds {
+      plain.plain_round()
+      stalling.run_round()
+    }
+  }
+
+  expect stalling.best.leaders == plain.best.leaders
+  expect searched(settings, rounds) == plain.best.leaders
 }
 
 test "jobs that share records find the same however they take turns" {
