@@ -3,8 +3,9 @@ import parallel
 import ./chain { Chain }
 import ./counters { Digits }
 import ./samples { Samples }
+import ./supply { Supply }
 import ./tally { Tally }
-import ./tiles { Layout, Operation, Row, Tile, lanes, rows, zeros }
+import ./tiles { Layout, Row, Tile, lanes, rows, zeros }
 import ./trials { Plan }
 
 const batch_slots = counters.max_rows
@@ -19,7 +20,7 @@ pub type Bench {
   pub readonly counts: Tally,  // A group's are only cleared when it's first counted.
   counted: Int = 0,            // This many samples are in the counts of every group.
   layout: Layout,
-  make_samples: List<Operation>,
+  supply: Frozen<Supply>,
   plan: Plan = Plan {},
   batch: Batch = Batch {},
   sixteens: List<Row> = [],
@@ -34,16 +35,13 @@ data Batch {
   outputs: List<u64> = [],
 }
 
-pub fn Bench.new(source: Samples) -> Bench {
-  width = source.width
-  layout = Layout.of(width)
-  var make_samples = List<Operation>()
-  for step in source.shuffle.steps { layout.compile(step, width - 1, edit make_samples) }
+pub fn Bench.new(source: Samples) -> Bench { Bench.sharing(Frozen.of(Supply.new(source, 0))) }
 
-  // The shuffled number is one bit narrower than a word, so at the top of a field it's already
-  // shifted left. Making its ones even then takes a shift to the right.
-  layout.compile(:xor_right(1), width, edit make_samples)
-  Bench { source, counts: Tally.new(width), layout, make_samples }
+pub fn Bench.sharing(take supply: Frozen<Supply>) -> Bench {
+  claim result.source == supply.source
+
+  width = supply.source.width
+  Bench { source: supply.source, counts: Tally.new(width), layout: Layout.of(width), supply }
 }
 
 // Starts on a chain, with no samples counted.
@@ -79,7 +77,7 @@ pub fn Bench.count_up_to(edit self, end: Int) {
 fn Bench.count_in_parts(edit self, start: Int, end: Int, part_size: Int) {
   @batch = Batch {}  // A part can use this memory.
   parts = parallel.filled_by((end - start).ceil_div(part_size), part => {
-    var helper = Bench.new(@source)
+    var helper = Bench.sharing(copy @supply)
     helper.plan = @plan
     first = start + part * part_size
     helper.count_range(first, first + min(part_size, end - first))
@@ -121,32 +119,16 @@ fn Bench.fill(edit self, first: Int, size: Size) {
   @batch.outputs.grow_to(slots, 0)
   if @layout is :singles { @batch.products.grow_to(slots, 0) }
 
-  position = u64(@source.first_position() + first)
   match @layout {
-    :singles => @fill_slots<64>(position, slots)
-    :pairs => @fill_slots<32>(position, slots)
-    :quads => @fill_slots<16>(position, slots)
+    :singles => @fill_slots<64>(first, slots)
+    :pairs => @fill_slots<32>(first, slots)
+    :quads => @fill_slots<16>(first, slots)
   }
 }
 
-simd fn Bench.fill_slots<bits>(edit self, position: u64, slots: Size) {
-  // Number the fields. Those past the end of the batch may wrap around, but they aren't counted.
-  one = u64(1) << (bits - @source.width + 1)
-  var first_slot: u64 = 0, stride: u64 = 0
-  for field in 0..64 / bits {
-    first_slot +%= ((position + u64(field)) *% one) <<% (field * bits)
-    stride +%= (u64(64 / bits) *% one) <<% (field * bits)
-  }
-
-  var numbers = zeros, tile = [zeros; rows]
-  for lane in 0..lanes { numbers[lane] = first_slot +% stride *% u64(lane) }
+simd fn Bench.fill_slots<bits>(edit self, first: Int, slots: Size) {
   for at in 0..slots by tiles.slots {
-    for row in 0..rows {
-      tile[row] = numbers
-      for lane in 0..lanes { numbers[lane] +%= stride *% lanes }
-    }
-
-    tiles.run<bits, rows>(@make_samples, edit tile)
+    var tile = @supply.tile<bits>(first + at * (64 / bits))
     tiles.run<bits, rows>(@plan.linear, edit tile)
     store_bytes(tile, edit @batch.inputs[8 * at..8 * at + 8 * tiles.slots])
     @plan.multiply<bits>(edit tile)

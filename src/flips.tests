@@ -71,6 +71,17 @@ test "each of the inner loops counts what the plain version does" {
   expect fast_counts(mixer, source, 0, source.size) == plain_counts(mixer, source, 0, source.size)
 }
 
+test "samples that are kept ready are the same as those that are made" {
+  width = each(12, 20, 33)
+  mixer = examples.fitted(width, examples.splitmix().steps)
+  source = samples.for_search(width, 1500, 1).held_out()
+  var bench = Bench.sharing(Frozen.of(Supply.new(source, each(1, 2, 99))))
+  bench.load(mixer)
+  bench.count_up_to(each(7, 512))
+  bench.count_up_to(source.size)
+  expect bench.counts.by_input() == plain_counts(mixer, source, 0, source.size)
+}
+
 test "a count that's divided into parts misses no sample" {
   width = each(20, 33)
   mixer = examples.fitted(width, examples.splitmix().steps)

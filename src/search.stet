@@ -13,8 +13,12 @@ import ./jobs { Job, Line, Waiting }
 import ./race
 import ./records { Records }
 import ./samples { Count, SampledWidth, Samples }
+import ./supply { Supply }
 
 const jobs_per_round = 16
+
+// Every race begins with the same samples, so this many tiles of them are only made once.
+const ready_tiles = 256
 
 pub data Settings { width: SampledWidth, prices: Costs, budget: Cost, samples: Count, seed: u64 }
   where budget >= prices.of_cheapest_mixer()
@@ -23,8 +27,10 @@ pub type Search {
   pub readonly settings: Settings,
   pub readonly source: Samples,
   pub readonly best: Frontier,
+  supply: Frozen<Supply>,
   rng: Rng,
 }
+  claim @supply.source == @source
   claim @source.pool == :search
   claim is_affordable(@best, @settings)
 
@@ -46,11 +52,12 @@ pub fn Search.new(settings: Settings) -> Search {
     steps: [if prices.shift <= prices.multiply { :xor_right(1) } else { :multiply(3) }],
   }
 
-  var bench = Bench.new(source)
+  supply = Frozen.of(Supply.new(source, ready_tiles))
+  var bench = Bench.sharing(supply)
   outcome = with Records = records.empty_shelves() { race.run(start, F64.infinity(), edit bench) }
   estimate = outcome?.winner else panic("any bias is finite")
   best = Frontier.of(Leader { mixer: start, cost: prices.of_chain(start), estimate })
-  Search { settings, source, best, rng }
+  Search { settings, source, best, supply, rng }
 }
 
 // `starting` is told the number of each round, from 1.
@@ -82,6 +89,6 @@ fn Search.run_round(edit self) {
 fn Search.work(self) -> List<Job> {
   claim before race.run(_, _, raced_on, _) { raced_on.source == @source }
 
-  var bench = Bench.new(@source)
+  var bench = Bench.sharing(@supply)
   jobs.work(edit bench)
 }
