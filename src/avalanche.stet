@@ -20,7 +20,7 @@ pub type Avalanche {
 pub fn measure(mixer: Chain, samples: Samples) -> Avalanche {
   var bench = Bench.new(samples)
   bench.load(mixer)
-  bench.count_up_to(samples.size)
+  bench.count_up_to(samples.size, () => false)
   Avalanche.of(bench.counts, samples.size)
 }
 

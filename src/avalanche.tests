@@ -24,8 +24,8 @@ test "counting in two parts gives the same counts" {
   used = samples.for_search(32, 50, 1)
   var bench = Bench.new(used)
   bench.load(mixer)
-  bench.count_up_to(each(1, 20, 50))
-  bench.count_up_to(50)
+  bench.count_up_to(each(1, 20, 50), () => false)
+  bench.count_up_to(50, () => false)
   expect Avalanche.of(bench.counts, 50) == measure(mixer, used)
 }
 
@@ -36,7 +36,7 @@ test "adding up the squares as integers gives the same mean square, to the last 
   mixer = examples.fitted(width, examples.splitmix().steps[..each(1, 2, 5)])
   var bench = Bench.new(samples.for_search(width, size, 1))
   bench.load(mixer)
-  bench.count_up_to(size)
+  bench.count_up_to(size, () => false)
   expect mean_square_of(bench.counts, size) == Avalanche.of(bench.counts, size).mean_square()
 }
 

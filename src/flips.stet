@@ -10,8 +10,9 @@ import ./trials { Plan }
 
 const batch_slots = counters.max_rows
 
-// Each part of a count has its own buffers and counts, so there shouldn't be many, or short ones.
-const min_batches_per_part = 4
+// Each part of a shared count has its own buffers and counts, so they shouldn't be short or many.
+// Only the cores that are idle as the parts begin can take one, so they shouldn't be long either.
+const batches_per_part = 4
 const max_parts = 8
 
 // Counts one chain after another on the same samples, and keeps its buffers between them.
@@ -52,28 +53,31 @@ pub fn Bench.load(edit self, mixer: Chain) {
   @counted = 0
 }
 
-// Goes on counting until it has seen `end` samples in all.
-pub fn Bench.count_up_to(edit self, end: Int) {
+// Goes on counting until it has seen `end` samples in all. One long count can hold up a whole
+// round, so other cores are asked to join in, except while `are_busy` says that they have work of
+// their own.
+pub fn Bench.count_up_to(edit self, end: Int, are_busy: fn() -> Bool) {
   require @counted <= end <= @source.size
 
-  start = @counted
-  if start == 0 {
+  if @counted == 0 {
     for group in 0..tally.group_count(@source.width) { @counts.clear(group) }
   }
 
-  batch_size = batch_slots * @layout.words_per_slot
-  batches = (end - start).ceil_div(batch_size)
-  parts = min(batches / min_batches_per_part, max_parts)
-  if parts < 2 {
-    @count_range(start, end)
-  } else {
-    @count_in_parts(start, end, batches.ceil_div(parts) * batch_size)
+  part_size = batches_per_part * batch_slots * @layout.words_per_slot
+  while @counted < end {
+    left = end - @counted
+    if left <= part_size or are_busy() {
+      size = min(left, part_size)
+      @count_range(@counted, @counted + size)
+      @counted += size
+    } else {
+      size = min(left, max_parts * part_size)
+      @count_in_parts(@counted, @counted + size, part_size)
+      @counted += size
+    }
   }
-
-  @counted = end
 }
 
-// Lets idle cores join in, since one long count can hold up a whole round.
 fn Bench.count_in_parts(edit self, start: Int, end: Int, part_size: Int) {
   @batch = Batch {}  // A part can use this memory.
   parts = parallel.filled_by((end - start).ceil_div(part_size), part => {

@@ -77,20 +77,21 @@ test "samples that are kept ready are the same as those that are made" {
   source = samples.for_search(width, 1500, 1).held_out()
   var bench = Bench.sharing(Frozen.of(Supply.new(source, each(1, 2, 99))))
   bench.load(mixer)
-  bench.count_up_to(each(7, 512))
-  bench.count_up_to(source.size)
+  bench.count_up_to(each(7, 512), () => false)
+  bench.count_up_to(source.size, () => false)
   expect bench.counts.by_input() == plain_counts(mixer, source, 0, source.size)
 }
 
 test "a count that's divided into parts misses no sample" {
-  width = each(20, 33)
+  width = each(24, 33)
   mixer = examples.fitted(width, examples.splitmix().steps)
-  part_size = min_batches_per_part * batch_slots * Layout.of(width).words_per_slot
-  source = samples.for_search(width, each(2, 3) * part_size + each(7, 4999), 1)
+  part_size = batches_per_part * batch_slots * Layout.of(width).words_per_slot
+  source = samples.for_search(width, each(1, max_parts) * part_size + each(8, 4999), 1)
   var bench = Bench.new(source)
   bench.load(mixer)
-  bench.count_up_to(7)
-  bench.count_up_to(source.size)
+  bench.count_up_to(7, () => false)
+  are_busy = each(false, true)
+  bench.count_up_to(source.size, () => are_busy)
   expect bench.counts.by_input() == fast_counts(mixer, source, 0, source.size)
 }
 

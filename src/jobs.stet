@@ -30,7 +30,6 @@ pub type Job {
   heat: F64,
   work_left: Int,
   stalled: Candidate? = none,  // Its race needs what another job is measuring.
-  can_wait: Bool = false,      // This is true if a core has something else to do meanwhile.
 }
   claim is_affordable(@best, @settings)
   claim if @stalled is some(candidate) { candidate.is_affordable(@settings) }
@@ -81,7 +80,12 @@ fn Job.take_turn(edit self, edit bench: Bench) {
   turn_ends = @work_left - work_per_turn
   while @work_left > turn_ends and not @is_finished() {
     candidate = (@stalled.take() else @next_candidate()) else continue
-    outcome = race.run(candidate.mixer, candidate.bar, edit bench, @can_wait) else {
+    outcome = race.run(
+      candidate.mixer,
+      candidate.bar,
+      edit bench,
+      () => Waiting.can_any_run(),
+    ) else {
       @stalled = candidate
       return
     }
@@ -117,6 +121,9 @@ pub fn work(edit bench: Bench) -> List<Job> {
 pub port Waiting {
   // Puts a job at the back of the line, if it's given one, and takes the one at the front.
   exchange(take unfinished: Job?) -> Job?
+
+  // Says whether any job in the line isn't stalled.
+  can_any_run() -> Bool
 }
 
 pub locked type Line { jobs: Deque<Job> }
@@ -130,8 +137,8 @@ pub fn Line.of(take waiting: List<Job>) -> Line {
 pub Line is Waiting {
   fn exchange(edit self, take unfinished: Job?) -> Job? {
     if take unfinished is some(job) { @jobs.push_back(job) }
-    var next = try @jobs.pop_front()
-    next.can_wait = @jobs.any(job => job.stalled is none)
-    next
+    @jobs.pop_front()
   }
+
+  fn can_any_run(self) -> Bool { @jobs.any(job => job.stalled is none) }
 }

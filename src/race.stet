@@ -26,8 +26,10 @@ pub data Outcome {
 }
 
 // Doubles the number of samples until it's clear whether the chain's excess bias is under the bar.
-// A race that can wait returns none if it needs what another is measuring, and has to be run again.
-pub fn run(mixer: Chain, bar: F64, edit bench: Bench, can_wait: Bool = false) -> Outcome? {
+//
+// `has_other_work` says whether a core that left this race would find something else to do. If so,
+// it returns none when it needs what another race is measuring, and has to be run again later.
+pub fn run(mixer: Chain, bar: F64, edit bench: Bench, has_other_work: fn() -> Bool) -> Outcome? {
   proved require bench.source.pool == :search
 
   available = bench.source.size
@@ -62,14 +64,14 @@ pub fn run(mixer: Chain, bar: F64, edit bench: Bench, can_wait: Bool = false) ->
         mean_square = known
         continue
       }
-      some(:underway) if can_wait => return none
+      some(:underway) if has_other_work() => return none
       else => {}
     }
 
     if samples_used >= worth_waiting_for { keep(key, :underway) }
     if not is_loaded { bench.load(mixer) }
     is_loaded = true
-    bench.count_up_to(samples_used)
+    bench.count_up_to(samples_used, has_other_work)
     mean_square = avalanche.mean_square_of(bench.counts, samples_used)
     keep(key, :exactly(mean_square))
   }
@@ -109,7 +111,7 @@ fn Stage.certain_squares(self, mixer: Chain) -> [Int; tally.max_groups] {
 
 fn Stage.measure_until_behind(self, certain: [Int], edit bench: Bench) -> Record {
   if not avalanche.is_exact(@size) {
-    bench.count_up_to(@size)
+    bench.count_up_to(@size, () => true)
     return :exactly(avalanche.mean_square_of(bench.counts, @size))
   }
 

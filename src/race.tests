@@ -12,7 +12,7 @@ fn source() -> Samples { samples.for_search(32, 5000, 1) }
 
 fn race(mixer: Chain, bar: F64) -> Outcome {
   var bench = Bench.new(source())
-  run(mixer, bar, edit bench) else panic("it can't wait")
+  run(mixer, bar, edit bench, () => false) else panic("it can't wait")
 }
 
 // The plain version, which measures every cell afresh at each stage.
@@ -50,7 +50,7 @@ test "races end as the plain version's do" (
     first = avalanche.measure(mixer, samples.for_search(width, min(wanted, first_stage), seed))
     edge = first.estimate().excess - margin * first.estimate().error
     for bar in [-1.0, edge / 2.0, edge - 1e-12, edge, edge + 1e-3, 0.0, edge, F64.infinity()] {
-      expect run(mixer, bar, edit bench) == plain_run(mixer, bar, wanted, seed)
+      expect run(mixer, bar, edit bench, () => false) == plain_run(mixer, bar, wanted, seed)
     }
   }
 }
@@ -81,9 +81,9 @@ test "a race that can wait does so for a stage that's underway, and one that can
   key = Key.of(mixer) else panic("it's short")
   var bench = Bench.new(source())
   records.keep(key.next_stage().next_stage(), :underway)
-  expect run(mixer, 0.001, edit bench, can_wait: true) is none
-  expect run(mixer, -1.0, edit bench, can_wait: true) == plain_run(mixer, -1.0, 5000, 1)
+  expect run(mixer, 0.001, edit bench, () => true) is none
+  expect run(mixer, -1.0, edit bench, () => true) == plain_run(mixer, -1.0, 5000, 1)
   for can_wait in [false, true] {
-    expect run(mixer, 0.001, edit bench, can_wait) == plain_run(mixer, 0.001, 5000, 1)
+    expect run(mixer, 0.001, edit bench, () => can_wait) == plain_run(mixer, 0.001, 5000, 1)
   }
 }

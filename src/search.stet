@@ -54,7 +54,10 @@ pub fn Search.new(settings: Settings) -> Search {
 
   supply = Frozen.of(Supply.new(source, ready_tiles))
   var bench = Bench.sharing(supply)
-  outcome = with Records = records.empty_shelves() { race.run(start, F64.infinity(), edit bench) }
+  outcome = with Records = records.empty_shelves() {
+    race.run(start, F64.infinity(), edit bench, () => false)
+  }
+
   estimate = outcome?.winner else panic("any bias is finite")
   best = Frontier.of(Leader { mixer: start, cost: prices.of_chain(start), estimate })
   Search { settings, source, best, supply, rng }

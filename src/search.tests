@@ -61,7 +61,7 @@ fn Search.plain_job(self, seed: u64, job: Int) -> Frontier {
     var bar = best.bar(cost) else continue
     if cost == parent.cost { bar = max(bar, parent.estimate.excess * (1.0 + slack)) }
 
-    outcome = race.run(mixer, bar, edit bench) else panic("it can't wait")
+    outcome = race.run(mixer, bar, edit bench, () => false) else panic("it can't wait")
     work_left -= outcome.samples_used
     estimate = outcome.winner else continue
     child = Leader { mixer, cost, estimate }
