@@ -5,7 +5,7 @@ It prints the best chain that it found at each cost as a C header, each with its
 and test values.
 
     stet build -o tmp/mixers
-    tmp/mixers > tmp/mixers.h        # 32 bits and a budget of 12: about 8 s on four cores
+    tmp/mixers > tmp/mixers.h        # 32 bits and a budget of 12: about 1.5 s on four cores with AVX-512
     tmp/mixers --width 16 --budget 17 --seed 2
     tmp/mixers --width 24 --budget 14 --multiply 99    # a cost over the budget rules a step out
 
@@ -28,7 +28,7 @@ The output begins with a summary. Here are some rows of the first one:
 | `--samples` | 4194304 | The inputs behind a score. Four times as many can show half as much bias |
 | `--seed` | 1 | Chooses the samples and the mutations. The same options always give the same output |
 
-The time grows with `--rounds` times `--samples`, and 64 bits take about three times as long as 32.
+The time grows with `--rounds` times `--samples`, and 64 bits take three to four times as long as 32.
 The search is a heuristic, so another seed or more rounds may find better chains.
 
 **Bias** is `|2p - 1|`, where p is how often flipping one input bit flips one output bit. A chain's
@@ -52,6 +52,8 @@ cryptographic functions, and every chain maps 0 to 0.
   MurmurHash3's finalizer.
 - The printed C compiles without warnings at ten widths from 3 to 64. Its inverses, test values, costs,
   scores and maps are checked from the compiled code, by test/compiled.py.
+- Dropping a candidate on some of its cells, recalling earlier measurements and having jobs take
+  turns don't change what's found. Plain versions of a race and of a job are compared with them.
 - The output is the same on one core as on several.
 - The search finds good chains. slow/full_size.sh checks that at full size, as in
   `PROGRAM=tmp/mixers slow/full_size.sh`.
@@ -60,7 +62,9 @@ cryptographic functions, and every chain maps 0 to 0.
 | In src/ | What it has |
 |-|-|
 | word, chain, costs | Steps, their inverses and their costs |
-| samples | The inputs, divided between the search and the final scores |
-| tiles, flips, avalanche | Running a chain on 128 or 256 words at once, bit-sliced counters, and scores |
-| mutation, race, frontier, search | Making candidates, dropping weak ones early and keeping the best |
+| samples, supply | The inputs, divided between the search and the final scores |
+| tiles, trials, counters | Running a chain on 128 to 512 words at once, and bit-sliced counters |
+| flips, tally, avalanche | Counting a batch at a time, the counts, and scores |
+| race, certainty, records | Dropping weak candidates early, and not measuring a chain twice |
+| mutation, frontier, jobs, search | Making candidates and keeping the best, on all cores |
 | listing, report, bias_map, c_code, main | The final scores and the output |

@@ -1,5 +1,5 @@
 #!/bin/sh
-# Runs whole searches with an optimized build, $PROGRAM. It takes about a minute on four cores.
+# Runs whole searches with an optimized build, $PROGRAM. It takes about ten seconds on four cores.
 set -eu
 
 # Checks that the search finds a chain of cost 12 whose bias matches a pattern.
