@@ -2,7 +2,6 @@
 //
 // A row of trials has the same slot of samples in all of its lanes, and flips a different input bit
 // in each. So every lane counts its own cells, and the lanes never have to be added up.
-import hint
 import ./chain { Chain, Distance }
 import ./counters { Digits }
 import ./tiles { Layout, Operation, Row, Tile, lanes, rows, zeros }
@@ -64,8 +63,6 @@ pub simd fn by_multiplying<bits>(
 ) -> Digits {
   require inputs.size >= 8 * rows * sixteens.size, outputs.size >= rows * sixteens.size
 
-  hint.no_inline()
-
   var flipped = zeros  // A local row stays in a register.
   for lane in 0..lanes { flipped[lane] = delta[lane] }
   factor = plan.factor
@@ -90,8 +87,6 @@ pub simd fn by_adding(
 ) -> Digits {
   require bytes.size >= 8 * rows * sixteens.size - 6
   require products.size >= rows * sixteens.size, outputs.size >= rows * sixteens.size
-
-  hint.no_inline()
 
   once = tiles.times<64>(delta, plan.factor)
   twice = tiles.times<64>(once, 2)
