@@ -17,6 +17,29 @@ pub fn Costs.of_step(self, step: Step) -> Int {
 
 pub fn Costs.of_chain(self, mixer: Chain) -> Int { mixer.steps.sum(step => @of_step(step)) }
 
+// Every step is paid for once, at the price that the user gave for its kind.
+pub proof fn every_step_is_paid_for(prices: Costs, mixer: Chain) {
+  claim prices.of_chain(mixer) == bill(prices, mixer.steps)
+
+  steps_add_up_to_bill(prices, mixer.steps)
+}
+
+spec fn bill(prices: Costs, steps: [Step]) -> Int {
+  rotations = steps.count(step => step is :rotate_left(_))
+  products = steps.count(step => step is :multiply(_))
+  shifts = steps.size - rotations - products
+  shifts * prices.shift + rotations * prices.rotate + products * prices.multiply
+}
+
+proof fn steps_add_up_to_bill(prices: Costs, steps: [Step]) {
+  claim steps.sum(step => prices.of_step(step)) == bill(prices, steps)
+
+  last = steps.last() else return
+  others = steps[..steps.size - 1]
+  steps_add_up_to_bill(prices, others)
+  prove bill(prices, steps) == bill(prices, others) + prices.of_step(last) by { cases last }
+}
+
 // Rotations only move bits around, so the cheapest mixer is one shift or one multiplication.
 pub fn Costs.of_cheapest_mixer(self) -> Int { Int(min(@shift, @multiply)) }
 

@@ -26,6 +26,9 @@ pub type Bench {
   batch: Batch = Batch {},
   sixteens: List<Row> = [],
 }
+  claim @supply.source == @source
+  claim @layout == Layout.of(@source.width) and @counts.width == @source.width
+  claim every method { @source == old @source }
 
 // Some slots of samples, as they are after a plan's linear steps, after its first multiplication
 // and at its end. The lists may go on past `size` samples.
@@ -36,7 +39,11 @@ data Batch {
   outputs: List<u64> = [],
 }
 
-pub fn Bench.new(source: Samples) -> Bench { Bench.sharing(Frozen.of(Supply.new(source, 0))) }
+pub fn Bench.new(source: Samples) -> Bench {
+  claim result.source == source
+
+  Bench.sharing(Frozen.of(Supply.new(source, 0)))
+}
 
 pub fn Bench.sharing(take supply: Frozen<Supply>) -> Bench {
   claim result.source == supply.source
@@ -81,20 +88,28 @@ pub fn Bench.count_up_to(edit self, end: Int, are_busy: fn() -> Bool) {
 fn Bench.count_in_parts(edit self, start: Int, end: Int, part_size: Int) {
   @batch = Batch {}  // A part can use this memory.
   parts = parallel.filled_by((end - start).ceil_div(part_size), part => {
-    var helper = Bench.sharing(copy @supply)
-    helper.plan = @plan
     first = start + part * part_size
-    helper.count_range(first, first + min(part_size, end - first))
-    take helper.counts
+    @count_part(first, first + min(part_size, end - first))
   })
 
   for part in parts { @counts.add_all(part) }
+}
+
+// Counts on a helper, which has its own buffers and the same samples.
+fn Bench.count_part(self, start: Int, end: Int) -> Tally {
+  claim before Supply.tile(used, _) { used.source == @source }
+
+  var helper = Bench.sharing(copy @supply)
+  helper.plan = @plan
+  helper.count_range(start, end)
+  take helper.counts
 }
 
 // Counts the first samples of a chain that was just loaded, and asks after each group whether to go
 // on. If that leaves a group out, it returns false, and a chain has to be loaded again.
 pub fn Bench.count_while(edit self, size: Size, goes_on: fn(Tally, Int) -> Bool) -> Bool {
   require @counted == 0, 1 <= size <= min(@source.size, batch_slots)
+  claim before Supply.tile(used, _) { used.source == old @source }
 
   @fill(0, size)
   groups = tally.group_count(@source.width)
@@ -109,6 +124,8 @@ pub fn Bench.count_while(edit self, size: Size, goes_on: fn(Tally, Int) -> Bool)
 }
 
 fn Bench.count_range(edit self, start: Int, end: Int) {
+  claim before Supply.tile(used, _) { used.source == old @source }
+
   batch_size = batch_slots * @layout.words_per_slot
   for first in start..end by batch_size {
     @fill(first, min(end - first, batch_size))
