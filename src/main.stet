@@ -40,14 +40,51 @@ fn show_progress(line: Str) {
   if Terminal.is_terminal(:error) { _ = Stderr.write("\r{line.pad_end(40)}\r") }
 }
 
-fn main() -> u8 {
-  options = cli.read<Options>("mixers") catch e { return cli.report(e) }
+spec fn Options.ask_for(self, settings: Settings) -> Bool {
+  prices = settings.prices
+  (settings.width, settings.budget, settings.samples, settings.seed)
+      == (@width, @budget, @samples, @seed)
+    and (prices.shift, prices.rotate, prices.multiply) == (@shift, @rotate, @multiply)
+}
+
+fn search_and_print(options: Options) {
+  // There's one search, which has the user's settings and runs for the user's number of rounds.
+  claim Search.new.calls.size <= 1 and Search.run.calls.size <= 1
+  claim before Search.run(search, rounds, _) {
+    options.ask_for(search.settings) and rounds == options.rounds
+  }
+
+  claim before listing.of(finished) {
+    options.ask_for(finished.settings)
+      and any Search.run(search, _, _) returned _ { identical(search, finished) }
+  }
+
+  // What's printed is the report on that search's listing, and nothing else.
+  claim if succeeds {
+    any listing.of(finished) returned entries {
+      io.printed() == report.text(finished.settings, finished.source.size, entries).bytes
+    }
+  }
+
   var search = Search.new(options.settings())
   search.run(options.rounds, round => show_progress("round {round} of {options.rounds}"))
   show_progress("final scores")
   output = report.text(search.settings, search.source.size, listing.of(search))
   show_progress("")
-  io.with_stdout(add => add(output)) catch e { return io.report(1, "mixers: output was lost: {e}") }
+  io.with_stdout(add => add(output))
+}
+
+fn main() -> u8 {
+  claim search_and_print.calls.size <= 1
+  claim before search_and_print(options) { cli.read<Options> returned options }
+  claim if result == 0 {
+    after cli.read<Options>(_, _, _, _, _) returned _ { search_and_print returned _ }
+  }
+
+  claim never uses Stdout except [cli.read, cli.report, search_and_print]
+
+  options = cli.read<Options>("mixers") catch e { return cli.report(e) }
+  search_and_print(options) catch e { return io.report(1, "mixers: output was lost: {e}") }
 
   0
 }

@@ -27,6 +27,7 @@ fn pool_size(width: SampledWidth) -> Int { 1 << (width - 2) }
 // Returns as many samples as are wanted, or the whole pool if it's smaller than that.
 pub fn for_search(width: SampledWidth, wanted: Count, seed: u64) -> Samples {
   claim result.pool == :search and result.width == width
+  claim result.size == min(wanted, 1 << (width - 2))
 
   var rng = random.new(seed), steps = List<Step>()
   for _ in 0..4 {
@@ -40,7 +41,7 @@ pub fn for_search(width: SampledWidth, wanted: Count, seed: u64) -> Samples {
 
 // Returns the same number of samples from the half that the search doesn't get.
 pub fn Samples.held_out(self) -> Samples {
-  claim result.pool == :final
+  claim result.pool == :final and result.size == @size
 
   Samples { ..self, pool: :final }
 }

@@ -31,7 +31,8 @@ pub type Search {
   rng: Rng,
 }
   claim @supply.source == @source
-  claim @source.pool == :search
+  claim @source.pool == :search and @source.width == @settings.width
+  claim @source.size == min(@settings.samples, 1 << (@settings.width - 2))
   claim is_affordable(@best, @settings)
 
 pub spec fn is_affordable(best: Frontier, settings: Settings) -> Bool {
