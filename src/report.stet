@@ -14,8 +14,26 @@ import ./word { Width, mask }
 const errors_by_chance = 3.0
 
 pub fn text(settings: Settings, sample_count: Count, entries: [Entry]) -> Text {
+  // It ends with a section for each entry, in order.
+  claim result.ends_with(entries.flat_map(entry => section(entry, settings.prices).bytes))
+
+  // No function is written but a listed chain or its inverse, under that chain's name.
+  claim before c_code.function(name, written) {
+    any entry in entries {
+      (name == name_of(entry) and written == entry.mixer)
+        or (name == "un{name_of(entry)}" and written == entry.mixer.inverse())
+    }
+  }
+
   var out = comment(summary(settings, sample_count, entries)) + "\n#include <stdint.h>\n"
-  for entry in entries { out.add("\n" + details(entry, settings.prices)) }
+  spec heading = out.bytes
+  for at, entry in entries {
+    invariant out.bytes
+      == heading + entries[..at].flat_map(done => section(done, settings.prices).bytes)
+
+    out.add(section(entry, settings.prices))
+  }
+
   out
 }
 
@@ -74,15 +92,21 @@ fn shorthand(step: Step) -> Text {
   }
 }
 
-fn details(entry: Entry, prices: Costs) -> Text {
+fn name_of(entry: Entry) -> Text { "mix{entry.mixer.width}_cost{entry.cost}" }
+
+fn section(entry: Entry, prices: Costs) -> Text {
+  claim result.contains(c_code.function(name_of(entry), entry.mixer))
+  claim result.ends_with(c_code.function("un{name_of(entry)}", entry.mixer.inverse()))
+
   mixer = entry.mixer
   inverse = mixer.inverse()
-  name = "mix{mixer.width}_cost{entry.cost}"
+  name = name_of(entry)
   values = test_inputs(mixer.width).map(x => {
     "{name}({c_code.literal(x, mixer.width)}) == {c_code.literal(mixer.apply(x), mixer.width)}"
   })
 
   [
+    "",
     comment("==== Cost {entry.cost}, with a bias of {percent(entry.score)} ===="),
     comment(bias_map.draw(entry.measured).join("\n") + "\n" + bias_map.legend),
     comment(values.join("\n")) + c_code.function(name, mixer),
