@@ -1,5 +1,7 @@
 // These tests run the real main on a simulated machine.
 import server/scenarios { CommandResult, run_command }
+import ./c_reader { Function }
+import ./samples { Samples }
 
 fn with_tool(scene: fn()) { scenarios.run(main, autostart: false, scene) }
 
@@ -44,5 +46,132 @@ test "settings that make no sense are refused" with scenarios {
     ] {
       expect refusal(option).contains(option.cut(' ').0)
     }
+  })
+}
+
+// Returns each cell's bias, with a row for each input bit, by running the C one trial at a time.
+fn biases_of(mix: Function, source: Samples) -> List<F64> {
+  width = source.width
+  var leads = List.filled(width * width, 0)
+  for index in 0..source.size {
+    x = source.word(index)
+    mixed = mix.call(x)
+    for input in 0..width {
+      changed = mixed ^ mix.call(x ^ (u64(1) << input))
+      for output in 0..width {
+        leads[input * width + output] += if (changed >> output) & 1 == 1 { 1 } else { -1 }
+      }
+    }
+  }
+
+  leads.map(lead => F64(lead.abs()) / F64(source.size))
+}
+
+fn share_of(percentage: Str) -> F64 {
+  (percentage.strip_suffix("%")?.to_float() else panic("{percentage} isn't a percentage")) / 100.0
+}
+
+// Allows for the rounding of the last digit that's printed.
+fn is_printed_as(bias: F64, percentage: Str) -> Bool {
+  (bias - share_of(percentage)).abs() <= 0.500_001e-6
+}
+
+// `row` has the words of the chain's line in the summary, without its star.
+fn check_biases(biases: [F64], sample_count: Int, row: [Str], section: Str) {
+  var squares = 0.0, worst = 0.0
+  for bias in biases { (squares, worst) = (squares + bias * bias, max(worst, bias)) }
+  mean_square = squares / F64(biases.size)
+  chance = 1.0 / F64(sample_count)
+  expect is_printed_as(mean_square.sqrt(), row[2])
+  expect is_printed_as(max((mean_square - chance) / (1.0 - chance), 0.0).sqrt(), row[3])
+  expect is_printed_as(worst, row[4])
+  expect section.starts_with("{row[1]}, with a bias of {row[2]} ====")
+
+  symbols = biases.map(bias => {
+    if bias >= 0.9 { return '@' }
+    if bias <= 4.0 * chance.sqrt() { return '.' }
+    if bias >= 0.5 { '#' } else if bias >= 0.1 { '*' } else if bias >= 0.01 { '+' } else { ':' }
+  })
+
+  map_rows = section.cut_text("// bias:").0.lines()[3..].map(line => line[9..].replace(" ", ""))
+  expect map_rows.join("").char_list() == symbols
+}
+
+fn check_test_values(mix: Function, unmix: Function, section: Str) {
+  values = section.lines().filter_map(line => line.strip_prefix("// {mix.name}(0x"))
+  expect values.size == 6
+  for value in values {
+    [some(x), some(mixed)] = value.split_text(") == 0x").map(c_reader.from_hex) else {
+      panic("{value} isn't a test value")
+    }
+
+    expect mix.call(x) == mixed and unmix.call(mixed) == x
+  }
+}
+
+// Checks every rule in the spec against the printed text alone.
+fn check_output(output: Str, settings: Settings) {
+  held_out = Search.new(settings).source.held_out()
+  expect output.contains("measured on {held_out.size.with_commas()} samples")
+
+  parts = output.split_text("// ==== Cost ").list()
+  rows = parts[0].lines()
+    .map(line => line.words().filter(word => word != "*"))
+    .filter(row => row.size > 5 and row[1].to_int() is not none)
+  expect rows.size > 0 and rows.size == parts.size - 1
+  expect c_reader.functions(output).size == 2 * rows.size
+
+  prices = settings.prices
+  var last_cost = 0, last_bias = F64.infinity()
+  for at, row in rows {
+    section = parts[at + 1]
+    [mix, unmix] = c_reader.functions("//" + section) else panic("a section has two functions")
+    cost = mix.cost(prices.shift, prices.rotate, prices.multiply)
+    expect last_cost < cost <= settings.budget and share_of(row[2]) < last_bias
+    (last_cost, last_bias) = (cost, share_of(row[2]))
+
+    expect row[1] == "{cost}" and mix.name == "mix{settings.width}_cost{cost}"
+    expect unmix.name == "un{mix.name}"
+    inverse_cost = unmix.cost(prices.shift, prices.rotate, prices.multiply)
+    expect section.contains("The inverse costs {inverse_cost}.")
+    check_test_values(mix, unmix, section)
+    check_biases(biases_of(mix, held_out), held_out.size, row, section)
+  }
+}
+
+fn check_command(settings: Settings) {
+  prices = settings.prices
+  with_tool(() => {
+    result = run_command(
+      "-w {settings.width} -b {settings.budget} --samples {settings.samples} --seed {settings.seed}"
+        + " --shift {prices.shift} --rotate {prices.rotate} --multiply {prices.multiply} --rounds 6"
+    )
+    expect result.exit_code == 0
+    check_output(result.stdout, settings)
+  })
+}
+
+test "the printed C has exactly the printed costs, scores, maps and test values" with scenarios {
+  prices = Costs { shift: 2, rotate: 1, multiply: 3 }
+  (width, samples) = each((3, 9), (12, 2000), (32, 100), (33, 64), (64, 40))
+  check_command(Settings { width, prices, budget: 12, samples, seed: 1 })
+}
+
+type SmallCost = u32 where 1 <= it <= 9
+
+test "the printed C has them whatever the options are" (
+  width: SampledWidth,
+  costs: (SmallCost, SmallCost, SmallCost),
+  spare: u8,
+  seed: u64,
+) with scenarios {
+  (shift, rotate, multiply) = costs
+  budget = min(shift, multiply) + spare % 16
+  check_command(Settings {
+    width,
+    prices: Costs { shift, rotate, multiply },
+    budget,
+    samples: 24,
+    seed,
   })
 }
