@@ -33,11 +33,13 @@ pub type Job {
 }
   claim is_affordable(@best, @settings)
   claim if @stalled is some(candidate) { candidate.is_affordable(@settings) }
+  claim every method { @number == old @number and @settings == old @settings }
 
 data Candidate { mixer: Chain, cost: Int, bar: F64 }
 
 pub fn Job.new(number: Int, seed: u64, settings: Settings, best: Frontier) -> Job {
   proved require is_affordable(best, settings)
+  claim result.number == number and result.settings == settings and identical(result.best, best)
 
   // The costlier chains take longer to measure and to improve, so they get more of the jobs.
   var rng = random.stream(seed, number)
@@ -71,7 +73,7 @@ fn Job.next_candidate(edit self) -> Candidate? {
   Candidate { mixer, cost, bar }
 }
 
-fn Job.is_finished(self) -> Bool { @work_left <= 0 and @stalled is none }
+pub fn Job.is_finished(self) -> Bool { @work_left <= 0 and @stalled is none }
 
 fn Job.take_turn(edit self, edit bench: Bench) {
   proved require bench.source.pool == :search
@@ -103,8 +105,24 @@ pub fn work(edit bench: Bench) -> List<Job> {
   proved require bench.source.pool == :search
   claim before race.run(_, _, raced_on, _) { raced_on.source == old bench.source }
 
+  // Each time that it takes a job, it either puts it back or returns it finished.
+  claim every number: Int {
+    times_taken(Waiting.exchange.calls, number)
+      == times_put_back(Waiting.exchange.calls, number) + result.count(job => job.number == number)
+  }
+
+  claim every job in result { job.is_finished() }
+  claim last Waiting.exchange returned none
+
   var finished = List<Job>(), next = Waiting.exchange(none)
   while next.take() is some(taken) {
+    invariant every number: Int {
+      times_taken(Waiting.exchange.calls, number)
+        == times_put_back(Waiting.exchange.calls, number)
+          + finished.count(job => job.number == number)
+          + Int(has_number(next, number))
+    }
+
     var job = taken
     job.take_turn(edit bench)
     if job.is_finished() {
@@ -118,6 +136,16 @@ pub fn work(edit bench: Bench) -> List<Job> {
   finished
 }
 
+spec fn has_number(job: Job?, number: Int) -> Bool { job is some(it) and it.number == number }
+
+spec fn times_taken(calls: [CallOf<Waiting.exchange>], number: Int) -> Int {
+  calls.count(call => call.result is some(taken) and has_number(taken, number))
+}
+
+spec fn times_put_back(calls: [CallOf<Waiting.exchange>], number: Int) -> Int {
+  calls.count(call => has_number(call.args.unfinished, number))
+}
+
 pub port Waiting {
   // Puts a job at the back of the line, if it's given one, and takes the one at the front.
   exchange(take unfinished: Job?) -> Job?
@@ -129,6 +157,8 @@ pub port Waiting {
 pub locked type Line { jobs: Deque<Job> }
 
 pub fn Line.of(take waiting: List<Job>) -> Line {
+  claim identical(result.jobs.items(), waiting)
+
   var jobs = Deque<Job>()
   for job in take waiting { jobs.push_back(job) }
   Line { jobs }
@@ -136,9 +166,17 @@ pub fn Line.of(take waiting: List<Job>) -> Line {
 
 pub Line is Waiting {
   fn exchange(edit self, take unfinished: Job?) -> Job? {
+    // No job is lost, copied or changed, and none is held back.
+    claim identical(listed(result) + @jobs.items(), (old @jobs).items() + listed(unfinished))
+    claim if result is none { @jobs.size == 0 }
+
     if take unfinished is some(job) { @jobs.push_back(job) }
     @jobs.pop_front()
   }
 
   fn can_any_run(self) -> Bool { @jobs.any(job => job.stalled is none) }
+}
+
+spec fn listed(job: Job?) -> List<Job> {
+  if job is some(one) { [one] } else { [] }
 }

@@ -82,12 +82,31 @@ fn Search.run_round(edit self) {
   seed = @rng.next()
   waiting = List.filled_by(jobs_per_round, number => Job.new(number, seed, @settings, @best))
   workers = List.filled(min(cores.count(), jobs_per_round), 0)
-  var finished = with Waiting = Line.of(waiting) { cores.map(workers, _ => @work()).flatten() }
-  finished.sort_by(job => job.number)
-  for job in finished {
-    if job.settings != @settings { panic("the line only has this search's jobs") }
+  finished = with Waiting = Line.of(waiting) { cores.map(workers, _ => @work()).flatten() }
+  ordered = in_order(finished, @settings) else panic("each of the round's jobs comes back once")
+  for job in ordered {
     for leader in job.best.leaders { @best.offer(leader) }
   }
+}
+
+// Returns the jobs by number, or none unless they're just those of one round of this search.
+//
+// The line and each worker are proved to lose no job. But a proof can't follow a job from one core
+// to another, so the round as a whole is checked here.
+fn in_order(take finished: List<Job>, settings: Settings) -> List<Job>? {
+  claim if result is some(ordered) {
+    ordered.size == jobs_per_round
+      and is_permutation(ordered, finished)
+      and every i, job in ordered { job.number == i and job.settings == settings }
+  }
+
+  finished.sort_by(job => job.number)
+  if finished.size != jobs_per_round { return none }
+  for number, job in finished {
+    if job.number != number or job.settings != settings { return none }
+  }
+
+  finished
 }
 
 fn Search.work(self) -> List<Job> {
