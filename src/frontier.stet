@@ -11,6 +11,10 @@ pub data Leader { mixer: Chain, cost: Int, estimate: Estimate }
 fn Leader.is_unbeatable(self) -> Bool { @estimate.excess <= -luck_needed * @estimate.error }
 
 pub type Frontier { pub readonly leaders: List<Leader> }
+  claim not @leaders.is_empty()
+  claim every j in 0..@leaders.size {
+    every i in 0..j { @leaders[i].cost < @leaders[j].cost }
+  }
 
 pub fn Frontier.of(take first: Leader) -> Frontier {
   claim result.leaders.size == 1 and identical(result.leaders[0], first)
@@ -28,7 +32,7 @@ pub fn Frontier.bar(self, cost: Int) -> F64? {
 // Adds the candidate if it's under the bar, and removes the leaders that it makes pointless.
 pub fn Frontier.offer(edit self, take candidate: Leader) {
   claim every leader in @leaders {
-    leader.mixer == candidate.mixer or any earlier in old @leaders { leader.mixer == earlier.mixer }
+    identical(leader, candidate) or any earlier in old @leaders { identical(leader, earlier) }
   }
 
   bar = @bar(candidate.cost) else return

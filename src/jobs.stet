@@ -58,7 +58,7 @@ pub fn Job.new(number: Int, seed: u64, settings: Settings, best: Frontier) -> Jo
 }
 
 spec fn Candidate.is_affordable(self, settings: Settings) -> Bool {
-  settings.prices.of_chain(@mixer) <= settings.budget
+  @cost == settings.prices.of_chain(@mixer) and @cost <= settings.budget
 }
 
 fn Job.next_candidate(edit self) -> Candidate? {

@@ -8,8 +8,15 @@ import ./search { Search }
 
 pub data Entry { mixer: Chain, cost: Int, measured: Avalanche, score: Score }
 
-// The entries are in order of cost.
+// No two entries have the same cost, which would give their functions the same name.
+spec fn rise_in_cost(entries: [Entry]) -> Bool {
+  every j in 0..entries.size {
+    every i in 0..j { entries[i].cost < entries[j].cost }
+  }
+}
+
 pub fn of(finished: Search) -> List<Entry> {
+  claim not result.is_empty() and rise_in_cost(result)
   claim every entry in result {
     entry.cost == finished.settings.prices.of_chain(entry.mixer)
       and entry.cost <= finished.settings.budget
@@ -38,7 +45,7 @@ pub fn of(finished: Search) -> List<Entry> {
 }
 
 fn all_winners(finished: Search) -> List<Entry> {
-  claim result.size == finished.best.leaders.size
+  claim result.size == finished.best.leaders.size and rise_in_cost(result)
   claim every i, entry in result { entry.mixer == finished.best.leaders[i].mixer }
   claim every entry in result {
     entry.cost == finished.settings.prices.of_chain(entry.mixer)
@@ -61,6 +68,10 @@ fn scored(mixer: Chain, prices: Costs, source: Samples) -> Entry {
 // A chain that won by luck in the search can lose its lead on fresh samples.
 fn unbeaten(entries: [Entry]) -> List<Entry> {
   claim every entry in result { entries.has(entry) }
+  claim if rise_in_cost(entries) {
+    rise_in_cost(result) and result.is_empty() == entries.is_empty()
+  }
+
   claim every a in result {
     every b in result {
       if a.cost < b.cost { b.score < a.score }

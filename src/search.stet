@@ -36,7 +36,9 @@ pub type Search {
   claim is_affordable(@best, @settings)
 
 pub spec fn is_affordable(best: Frontier, settings: Settings) -> Bool {
-  every leader in best.leaders { settings.prices.of_chain(leader.mixer) <= settings.budget }
+  every leader in best.leaders {
+    leader.cost == settings.prices.of_chain(leader.mixer) and leader.cost <= settings.budget
+  }
 }
 
 pub fn Search.new(settings: Settings) -> Search {
