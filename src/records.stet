@@ -3,8 +3,10 @@
 // Mutation keeps making the same chains, above all the neighbors of a leader. A record is exactly
 // what measuring again would give, so the search takes the same course whichever records it finds.
 // The table has a fixed size, and keeps what took longest to measure or has been asked for again.
-import ./chain { Chain }
-import ./samples { Count }
+part proofs/records
+
+import ./chain { Chain, Step }
+import ./word { Width }
 
 const shelf_count = 64
 const buckets_per_shelf = 16
@@ -24,8 +26,13 @@ pub type Key { steps: [u64; 4], pub readonly stage: u8, hash: u64 }
 
 // Returns the key of a race's first stage, or none if the chain is too long to have one.
 pub fn Key.of(mixer: Chain) -> Key? {
+  claim if result is some(key) { key.is_for(mixer) and key.stage == 0 }
+
   var packed = [u64(0); 4], used = 0
-  for step in mixer.steps {
+  for at, step in mixer.steps {
+    invariant used == packed_size(mixer.steps[..at], mixer.width)
+    invariant spells(packed, mixer.steps[..at], mixer.width)
+
     // No kind is 0, so a chain's bits can't be mistaken for the start of a longer one's.
     (kind, number, number_bits): (u64, u64, Int) = match step {
       :xor_right(n) => (1, u64(n), 6)
@@ -39,6 +46,7 @@ pub fn Key.of(mixer: Chain) -> Key? {
     if used + 3 + number_bits > 64 * packed.size { return none }
     put_bits(edit packed, used, kind)
     put_bits(edit packed, used + 3, number)
+    proof spelling_grows(mixer.steps[..at + 1], mixer.width)
     used += 3 + number_bits
   }
 
@@ -47,11 +55,31 @@ pub fn Key.of(mixer: Chain) -> Key? {
   Key { steps: packed, stage: 0, hash }
 }
 
+pub spec fn Key.is_for(self, mixer: Chain) -> Bool { spells(@steps, mixer.steps, mixer.width) }
+
+// So one chain is never given another's record.
+pub proof fn a_key_is_for_one_chain(key: Key, a: Chain, b: Chain) {
+  require a.width == b.width, key.is_for(a), key.is_for(b)
+  claim a == b
+
+  spellings_differ(a.steps, b.steps, a.width)
+}
+
 pub fn Key.next_stage(self) -> Key {
+  claim result.steps == @steps and result.stage == @stage + 1
+
   Key { steps: @steps, stage: @stage + 1, hash: stirred(@hash +% 1) }
 }
 
 fn put_bits(edit packed: [u64; 4], at: Int, bits: u64) {
+  proved require at >= 0 and every k: Int {
+    if k >= at { not bit_at(packed, k) }
+  }
+
+  claim every k: Int {
+    bit_at(packed, k) == (bit_at(old packed, k) or has_bit(bits, k - at))
+  }
+
   packed[at / 64] |= bits <<% (at % 64)
   if at % 64 + bits.bit_width() > 64 { packed[at / 64 + 1] = bits >> (64 - at % 64) }
 }
@@ -106,6 +134,21 @@ type Bucket {
   records: [Record; ways] = [:at_least(0.0); ways],
 }
 
+spec fn Bucket.has_key(self, way: Int, key: Key) -> Bool {
+  0 <= way < ways and @steps[way] == key.steps and @stages[way] == key.stage
+}
+
+spec fn Bucket.has(self, way: Int, key: Key, record: Record) -> Bool {
+  @has_key(way, key) and identical(@records[way], record)
+}
+
+spec fn Bucket.has_same_entry(self, way: Int, other: Bucket) -> Bool {
+  0 <= way < ways
+    and @steps[way] == other.steps[way]
+    and @stages[way] == other.stages[way]
+    and identical(@records[way], other.records[way])
+}
+
 fn Bucket.find(self, key: Key) -> Int? {
   for way in 0..ways {
     if @marks[way] == key.mark() and @stages[way] == key.stage and @steps[way] == key.steps {
@@ -117,12 +160,23 @@ fn Bucket.find(self, key: Key) -> Int? {
 }
 
 fn Bucket.recall(edit self, key: Key) -> Record? {
+  // A record is only recalled by the key that it's kept under.
+  claim if result is some(record) {
+    any way in 0..ways { @has(way, key, record) }
+  }
+
+  claim every way in 0..ways { @has_same_entry(way, old self) }
+
   way = try @find(key)
   @credits[way] = recall_bonus * key.effort()
   @records[way]
 }
 
 fn Bucket.keep(edit self, key: Key, record: Record) {
+  // The record goes under its own key, and no other record gets a new one.
+  claim any way in 0..ways { @has(way, key, record) }
+  claim every way in 0..ways { @has(way, key, record) or @has_same_entry(way, old self) }
+
   way = @find(key) else @make_room(key)
   @records[way] = record
 }

@@ -62,3 +62,8 @@ proof fn remainder_of_product(a: Int, b: Int, modulus: Int) {
   require a >= 0, b >= 0, modulus > 0
   claim (a % modulus) * b % modulus == a * b % modulus
 }
+
+pub proof fn same_bits_are_equal(a: u64, b: u64) {
+  require every k in 0..64 { has_bit(a, k) == has_bit(b, k) }
+  claim a == b
+}
