@@ -5,9 +5,15 @@ import cli
 import io
 import ./costs { Cost, Costs }
 import ./listing
+import ./race
+import ./records { Records }
 import ./report
 import ./samples { Count, SampledWidth }
 import ./search { Search, Settings }
+
+// Records are only kept and recalled by a search's races, in the table that it has made for them.
+claim never uses Records except [Search.new, Search.run]
+claim never uses Records except [race.run]
 
 // Searches short chains of shifts, rotations and multiplications for reversible integer mixers, and
 // prints the best at each cost as C code, with its inverse, a bias map and test values.

@@ -99,7 +99,8 @@ pub port Records {
   keep(shelf: Int, key: Key, record: Record)
 }
 
-// A provider is only for one search, since keys don't say which samples were used.
+// A provider is only for one search, since keys don't say which samples were used. Claims in main
+// and search keep it so.
 pub fn empty_shelves() -> List<Shelf> {
   List.filled_by(shelf_count, _ => Shelf { buckets: List.filled(buckets_per_shelf, Bucket {}) })
 }

@@ -41,7 +41,9 @@ pub spec fn is_affordable(best: Frontier, settings: Settings) -> Bool {
   }
 }
 
-pub fn Search.new(settings: Settings) -> Search {
+// Neither this nor `run` may use a caller's table of records, which could be for other samples.
+// Each makes its own, and races only on the search's samples.
+pub fn Search.new(settings: Settings) -> Search uses nothing {
   claim result.settings == settings
   claim if succeeds {
     every race.run(_, _, raced_on, _) returned _ { raced_on.source == result.source }
@@ -67,8 +69,9 @@ pub fn Search.new(settings: Settings) -> Search {
 }
 
 // `starting` is told the number of each round, from 1.
-pub fn Search.run(edit self, rounds: Int, starting: fn(Int)) {
+pub fn Search.run(edit self, rounds: Int, starting: fn(Int)) uses tasks {
   claim @settings == old @settings and @source == old @source
+  claim before race.run(_, _, raced_on, _) { raced_on.source == old @source }
 
   with Records = records.empty_shelves() {
     for round in 1..=rounds {
