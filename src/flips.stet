@@ -2,6 +2,7 @@
 import parallel
 import ./chain { Chain }
 import ./counters { Digits }
+import ./pace { Pace }
 import ./samples { Samples }
 import ./supply { Supply }
 import ./tally { Tally }
@@ -10,14 +11,13 @@ import ./trials { Plan }
 
 const batch_slots = counters.max_rows
 
-// Each part of a shared count has its own buffers and counts, so they shouldn't be short or many.
-// Only the cores that are idle as the parts begin can take one, so they shouldn't be long either.
-const batches_per_part = 4
+// Each part of a shared count has its own buffers and counts, so there shouldn't be many.
 const max_parts = 8
 
 // Counts one chain after another on the same samples, and keeps its buffers between them.
 pub type Bench {
   pub readonly source: Samples,
+  pub readonly pace: Pace,
   pub readonly counts: Tally,  // A group's are only cleared when it's first counted.
   counted: Int = 0,            // This many samples are in the counts of every group.
   layout: Layout,
@@ -45,11 +45,11 @@ pub fn Bench.new(source: Samples) -> Bench {
   Bench.sharing(Frozen.of(Supply.new(source, 0)))
 }
 
-pub fn Bench.sharing(take supply: Frozen<Supply>) -> Bench {
+pub fn Bench.sharing(take supply: Frozen<Supply>, pace: Pace = Pace {}) -> Bench {
   claim result.source == supply.source
 
   width = supply.source.width
-  Bench { source: supply.source, counts: Tally.new(width), layout: Layout.of(width), supply }
+  Bench { source: supply.source, pace, counts: Tally.new(width), layout: Layout.of(width), supply }
 }
 
 // Starts on a chain, with no samples counted.
@@ -70,7 +70,7 @@ pub fn Bench.count_up_to(edit self, end: Int, are_busy: fn() -> Bool) {
     for group in 0..tally.group_count(@source.width) { @counts.clear(group) }
   }
 
-  part_size = batches_per_part * batch_slots * @layout.words_per_slot
+  part_size = @pace.slots_per_part * @layout.words_per_slot
   while @counted < end {
     left = end - @counted
     if left <= part_size or are_busy() {

@@ -85,7 +85,7 @@ test "samples that are kept ready are the same as those that are made" {
 test "a count that's divided into parts misses no sample" {
   width = each(24, 33)
   mixer = examples.fitted(width, examples.splitmix().steps)
-  part_size = batches_per_part * batch_slots * Layout.of(width).words_per_slot
+  part_size = Pace {}.slots_per_part * Layout.of(width).words_per_slot
   source = samples.for_search(width, each(1, max_parts) * part_size + each(8, 4999), 1)
   var bench = Bench.new(source)
   bench.load(mixer)

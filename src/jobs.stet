@@ -13,8 +13,6 @@ import ./search { Settings, is_affordable }
 // Work is counted in samples. Making a candidate and reading its counters take about this much.
 const work_per_try = 256
 
-const work_per_turn = 1 << 18
-
 // A job's step can raise the excess bias by at most this share of it.
 const max_heat = 0.3
 
@@ -79,7 +77,7 @@ fn Job.take_turn(edit self, edit bench: Bench) {
   proved require bench.source.pool == :search
   claim before race.run(_, _, raced_on, _) { raced_on.source == old bench.source }
 
-  turn_ends = @work_left - work_per_turn
+  turn_ends = @work_left - bench.pace.work_per_turn
   while @work_left > turn_ends and not @is_finished() {
     candidate = (@stalled.take() else @next_candidate()) else continue
     outcome = race.run(

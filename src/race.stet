@@ -17,9 +17,6 @@ const margin = 0.5
 // A weak chain's bias is known to this share of itself long before the samples run out.
 const enough_precision = 0.003
 
-// Two jobs seldom meet in a stage that's shorter than this. It has to be over `first_stage`.
-const worth_waiting_for = 1 << 15
-
 pub data Outcome {
   winner: Estimate?,  // This is none unless the candidate's excess bias is under the bar.
   samples_used: Int,  // This includes samples whose counts were recalled, or weren't needed.
@@ -68,7 +65,7 @@ pub fn run(mixer: Chain, bar: F64, edit bench: Bench, has_other_work: fn() -> Bo
       else => {}
     }
 
-    if samples_used >= worth_waiting_for { keep(key, :underway) }
+    if samples_used >= bench.pace.worth_waiting_for { keep(key, :underway) }
     if not is_loaded { bench.load(mixer) }
     is_loaded = true
     bench.count_up_to(samples_used, has_other_work)

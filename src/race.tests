@@ -1,7 +1,10 @@
+import cores
 import ./chain { Step }
 import ./examples
+import ./pace { Pace }
 import ./records { Records }
 import ./samples { SampledWidth, Samples }
+import ./supply { Supply }
 
 // The races of one test share their records.
 with Records = records.empty_shelves()
@@ -86,4 +89,32 @@ test "a race that can wait does so for a stage that's underway, and one that can
   for can_wait in [false, true] {
     expect run(mixer, 0.001, edit bench, () => can_wait) == plain_run(mixer, 0.001, 5000, 1)
   }
+}
+
+// Races as a job does: it tries again after a wait, but in the end it has nothing else to do.
+fn race_patiently(mixer: Chain, bar: F64, edit bench: Bench) -> Outcome {
+  for _ in 0..2 {
+    if run(mixer, bar, edit bench, () => true) is some(outcome) { return outcome }
+  }
+
+  run(mixer, bar, edit bench, () => false) else panic("it can't wait")
+}
+
+test "cores that race the same chains at once each get the plain version's outcomes" {
+  strong = examples.fitted(13, examples.splitmix().steps)
+  weaker = Chain { width: 13, steps: strong.steps[..4] }
+  expected = [strong, weaker].map(mixer => plain_run(mixer, 0.5, 2048, 1))
+  expect expected[0].samples_used == 2048
+
+  pace = Pace { worth_waiting_for: 1, slots_per_part: 100 }
+  supply = Frozen.of(Supply.new(samples.for_search(13, 2048, 1), 1))
+  outcomes = simulate(() => cores.map([true, true, false], is_patient => {
+    var bench = Bench.sharing(supply, pace)
+    [strong, weaker].map(mixer => {
+      if is_patient { return race_patiently(mixer, 0.5, edit bench) }
+      run(mixer, 0.5, edit bench, () => false) else panic("it can't wait")
+    })
+  }))
+
+  expect outcomes == [expected, expected, expected]
 }

@@ -10,6 +10,7 @@ import ./costs { Cost, Costs }
 import ./flips { Bench }
 import ./frontier { Frontier, Leader }
 import ./jobs { Job, Line, Waiting }
+import ./pace { Pace }
 import ./race
 import ./records { Records }
 import ./samples { Count, SampledWidth, Samples }
@@ -29,6 +30,7 @@ pub type Search {
   pub readonly best: Frontier,
   supply: Frozen<Supply>,
   rng: Rng,
+  pace: Pace,
 }
   claim @supply.source == @source
   claim @source.pool == :search and @source.width == @settings.width
@@ -43,7 +45,7 @@ pub spec fn is_affordable(best: Frontier, settings: Settings) -> Bool {
 
 // Neither this nor `run` may use a caller's table of records, which could be for other samples.
 // Each makes its own, and races only on the search's samples.
-pub fn Search.new(settings: Settings) -> Search uses nothing {
+pub fn Search.new(settings: Settings, pace: Pace = Pace {}) -> Search uses nothing {
   claim result.settings == settings
   claim if succeeds {
     every race.run(_, _, raced_on, _) returned _ { raced_on.source == result.source }
@@ -58,14 +60,14 @@ pub fn Search.new(settings: Settings) -> Search uses nothing {
   }
 
   supply = Frozen.of(Supply.new(source, ready_tiles))
-  var bench = Bench.sharing(supply)
+  var bench = Bench.sharing(supply, pace)
   outcome = with Records = records.empty_shelves() {
     race.run(start, F64.infinity(), edit bench, () => false)
   }
 
   estimate = outcome?.winner else panic("any bias is finite")
   best = Frontier.of(Leader { mixer: start, cost: prices.of_chain(start), estimate })
-  Search { settings, source, best, supply, rng }
+  Search { settings, source, best, supply, rng, pace }
 }
 
 // `starting` is told the number of each round, from 1.
@@ -117,6 +119,6 @@ fn in_order(take finished: List<Job>, settings: Settings) -> List<Job>? {
 fn Search.work(self) -> List<Job> {
   claim before race.run(_, _, raced_on, _) { raced_on.source == @source }
 
-  var bench = Bench.sharing(@supply)
+  var bench = Bench.sharing(@supply, @pace)
   jobs.work(edit bench)
 }

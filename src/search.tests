@@ -94,6 +94,34 @@ test "jobs that share records find the same however they take turns" {
   simulate(() => { expect searched(settings, 1) == expected })
 }
 
+fn hurried(work_per_turn: Count, slots_per_part: Count) -> Pace {
+  Pace { work_per_turn, worth_waiting_for: 1, slots_per_part }
+}
+
+fn plainly_searched(settings: Settings) -> List<Leader> {
+  var plain = Search.new(settings)
+  with Records = BusyRecords {} { plain.plain_round() }
+  plain.best.leaders
+}
+
+test "jobs that wait for each other and divide their counts find what the plain version does" {
+  settings = Settings { ..small(1), samples: 1100 }
+  expected = plainly_searched(settings)
+  var search = Search.new(settings, hurried(600, 100))
+  simulate(() => search.run(1, _ => {}))
+  expect search.best.leaders == expected
+}
+
+type Turn = Int where 1 <= it <= 5000
+type Part = Int where 20 <= it <= 300
+
+test "the pace doesn't change what a search finds" (turn: Turn, part: Part, seed: u64) {
+  settings = Settings { ..small(seed), width: [14, 17, 33][seed % 3], samples: 5000 }
+  var search = Search.new(settings, hurried(turn, part))
+  with Records = BusyRecords {} { search.run_round() }
+  expect search.best.leaders == plainly_searched(settings)
+}
+
 type SmallCost = u32 where 1 <= it <= 9
 
 test "no leader is over the budget" (

@@ -13,6 +13,14 @@ if command -v taskset > /dev/null; then
   cmp first one_core
 fi
 
+# So do any numbers of workers, in a search whose stages are long enough to wait for and to divide.
+options="--width 40 --budget 12 --samples 300000 --rounds 6 --seed 3"
+STET_CORES=1 "$PROGRAM" $options > one_worker
+for count in 2 3 16; do
+  STET_CORES=$count "$PROGRAM" $options > several
+  cmp one_worker several
+done
+
 # A short search finds a 32-bit chain that's close to perfect, which would score about 0.39% here.
 "$PROGRAM" --samples 65536 --rounds 40 > short
 grep -q 'Cost 12, with a bias of 0\.[34]' short || { head -20 short; exit 1; }
