@@ -3,14 +3,19 @@
 // A product's lowest bits don't depend on the bits above them, and a shift only reaches so far. So
 // in most weak chains, many output bits always flip or never do, and no samples are needed to see
 // it.
-import ./chain { Chain }
+part proofs/certainty
+
+import ./chain { Chain, Distance, Step, after }
+import ./model
 import ./tiles { lanes, zeros }
-import ./word { mask }
+import ./word { Width, mask }
 
 // Returns how many cells certainly have a bias of 100%, for the eight input bits that end at `end`.
 // There may be others.
 pub simd fn cells(mixer: Chain, end: Int) -> Int {
   require 1 <= end <= mixer.width
+  claim result
+    <= range_list(max(end - lanes, 0), end).sum(input => model.certain_outputs(mixer, input))
 
   // Each lane follows one input bit. A bit that isn't `unsure` flips just if it's in `flipped`.
   width = mixer.width
@@ -18,7 +23,12 @@ pub simd fn cells(mixer: Chain, end: Int) -> Int {
   top = u64(1) << (end - 1)
   var flipped = zeros, unsure = zeros
   for lane in 0..lanes { flipped[lane] = top >> lane }
-  for step in mixer.steps {
+  for at, step in mixer.steps {
+    invariant every lane in 0..lanes {
+      traced(mixer.steps[..at], width, top >> lane)
+        == Trace { flipped: flipped[lane], unsure: unsure[lane] }
+    }
+
     match step {
       :xor_right(n) => for lane in 0..lanes {
         flipped[lane] ^= flipped[lane] >> n
@@ -42,6 +52,20 @@ pub simd fn cells(mixer: Chain, end: Int) -> Int {
   }
 
   var unsure_cells: u64 = 0
-  for lane in 0..lanes { unsure_cells +%= u64(unsure[lane].count_ones()) }
+  for lane in 0..lanes {
+    invariant unsure_cells <= 64 * lane
+    invariant min(end, lane) * width - unsure_cells
+      <= range_list(max(end - lane, 0), end).sum(input => model.certain_outputs(mixer, input))
+
+    proof {
+      if lane < end {
+        prove top >> lane == u64(1) << (end - 1 - lane)
+        sure_bits_are_certain(mixer, end - 1 - lane)
+      }
+    }
+
+    unsure_cells +%= u64(unsure[lane].count_ones())
+  }
+
   min(end, lanes) * width - Int(unsure_cells)
 }

@@ -85,6 +85,15 @@ pub fn factor_of(step: Step) -> u64? {
   }
 }
 
+pub proof fn step_is_product(step: Step, width: Width, x: u64) {
+  require step.fits(width)
+  claim if factor_of(step) is some(factor) {
+    factor % 2 == 1 and step.apply(width, x) == word.product(x, factor, width)
+  }
+
+  if step is :add_left(n) | :subtract_left(n) { chain.shifts_multiply(n, width, x) }
+}
+
 // Runs a tile, or any other number of rows.
 pub inline fn run<bits, count>(operations: [Operation], edit tile: [Row; count]) {
   for operation in operations {

@@ -67,3 +67,9 @@ pub proof fn same_bits_are_equal(a: u64, b: u64) {
   require every k in 0..64 { has_bit(a, k) == has_bit(b, k) }
   claim a == b
 }
+
+pub proof fn bit_of_mask(width: Width, k: Int) { claim has_bit(mask(width), k) == (0 <= k < width) }
+
+pub proof fn high_bits_are_clear(x: u64, width: Width, k: Int) {
+  claim if x <= mask(width) and k >= width { not has_bit(x, k) }
+}

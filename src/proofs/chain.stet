@@ -1,7 +1,7 @@
 // Why a chain's inverse restores every word.
 part of chain
 
-proof fn step_stays_in_word(step: Step, width: Width, x: u64) {
+pub proof fn step_stays_in_word(step: Step, width: Width, x: u64) {
   require step.fits(width)
   claim if x <= mask(width) { step.apply(width, x) <= mask(width) }
 
@@ -19,7 +19,7 @@ proof fn right_shift_stays_in_word(x: u64, n: Distance, width: Width) {
   claim if x <= mask(width) and n >= width { x >> n == 0 }
 }
 
-proof fn bits_stay_in_word(a: u64, b: u64, width: Width) {
+pub proof fn bits_stay_in_word(a: u64, b: u64, width: Width) {
   claim if a <= mask(width) and b <= mask(width) { a ^ b <= mask(width) and a | b <= mask(width) }
 }
 
@@ -138,7 +138,7 @@ proof fn add_and_subtract(n: Distance, width: Width, x: u64) {
   if 2 * n < width { shifts_multiply(2 * n, width, x) }
 }
 
-proof fn shifts_multiply(n: Distance, width: Width, x: u64) {
+pub proof fn shifts_multiply(n: Distance, width: Width, x: u64) {
   require n < width
   claim Step.add_left(n).apply(width, x) == product(x, 1 +% (u64(1) <<% n), width)
   claim Step.subtract_left(n).apply(width, x) == product(x, 1 -% (u64(1) <<% n), width)
@@ -194,4 +194,26 @@ proof fn multiply_back(factor: Odd, width: Width, x: u64) {
 
   word.cutting_early_changes_nothing(word.reciprocal(factor), product(x, factor, width), width)
   word.products_combine(x, factor, word.reciprocal(factor), width)
+}
+
+// Each bit that a shift or a rotation makes comes from one or two of the word's bits.
+pub proof fn bit_of_linear_step(step: Step, width: Width, x: u64, k: Int) {
+  require step.fits(width), x <= mask(width)
+  claim if step is :xor_right(n) {
+    has_bit(step.apply(width, x), k) == (0 <= k < width and has_bit(x, k) != has_bit(x, k + n))
+  }
+
+  claim if step is :xor_left(n) {
+    has_bit(step.apply(width, x), k) == (0 <= k < width and has_bit(x, k) != has_bit(x, k - n))
+  }
+
+  claim if step is :rotate_left(n) {
+    has_bit(step.apply(width, x), k)
+      == (0 <= k < width and has_bit(x, if k >= n { k - n } else { k + width - n }))
+  }
+
+  word.bit_of_mask(width, k)
+  word.high_bits_are_clear(x, width, k)
+  if step is :xor_right(n) { word.high_bits_are_clear(x, width, k + n) }
+  if step is :rotate_left(n) { word.high_bits_are_clear(x, width, k + width - n) }
 }
