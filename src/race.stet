@@ -1,10 +1,12 @@
 // Measures a candidate only for as long as it might win.
+part proofs/race
+
 import ./avalanche { Estimate }
 import ./certainty
 import ./chain { Chain }
 import ./flips { Bench }
 import ./records { Key, Record }
-import ./samples { Count }
+import ./samples { Count, SampledWidth }
 import ./tally
 import ./word { Width }
 
@@ -30,7 +32,7 @@ pub fn run(mixer: Chain, bar: F64, edit bench: Bench, has_other_work: fn() -> Bo
   proved require bench.source.pool == :search
 
   available = bench.source.size
-  first = Stage { width: mixer.width, size: min(first_stage, available), bar }
+  first = Stage { width: bench.source.width, size: min(first_stage, available), bar }
   dropped = Outcome { winner: none, samples_used: first.size }
   certain = first.certain_squares(mixer)
   if first.is_behind(first.mean_of(certain.sum())) { return dropped }
@@ -84,9 +86,18 @@ fn is_behind(estimate: Estimate, bar: F64) -> Bool {
   estimate.excess - margin * estimate.error > bar
 }
 
-// The first stage of a race. If some of the cells put a chain behind, the others could only put it
-// further behind, since the excess grows faster than its error does. So they aren't counted.
-data Stage { width: Width, size: Count, bar: F64 }
+// The first stage of a race. Once some of the cells put a chain behind, the others aren't counted.
+data Stage { width: SampledWidth, size: Count, bar: F64 } where size <= first_stage
+
+// They could only put it further behind.
+pub proof fn more_squares_stay_behind(stage: Stage, fewer: Int, more: Int) {
+  require 0 <= fewer <= more <= stage.size * stage.size * stage.width * stage.width
+  claim if stage.is_behind(stage.mean_of(fewer)) { stage.is_behind(stage.mean_of(more)) }
+
+  if fewer == more { return }
+  one_square_raises_mean(fewer, more, stage.size, stage.width)
+  more_bias_stays_behind(stage, stage.mean_of(fewer), stage.mean_of(more))
+}
 
 fn Stage.is_behind(self, mean_square: F64) -> Bool {
   is_behind(Estimate.of(mean_square, @size, @width), @bar)
