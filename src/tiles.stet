@@ -4,6 +4,8 @@
 // once for the whole tile, which stays in registers if the processor has enough of them. A slot is
 // divided into fields of 16, 32 or 64 bits, and the code here is built once for each such size. A
 // word is kept at the top of its field, where a product needs no mask.
+part proofs/tiles
+
 import ./chain { Distance, Step }
 import ./word { Width, mask }
 
@@ -96,40 +98,93 @@ pub proof fn step_is_product(step: Step, width: Width, x: u64) {
 
 // Runs a tile, or any other number of rows.
 pub inline fn run<bits, count>(operations: [Operation], edit tile: [Row; count]) {
-  for operation in operations {
+  claim every row in 0..count {
+    every lane in 0..lanes {
+      tile[row][lane] == slot_after(operations, bits, (old tile)[row][lane])
+    }
+  }
+
+  for at, operation in operations {
+    invariant every row in 0..count {
+      every lane in 0..lanes {
+        tile[row][lane] == slot_after(operations[..at], bits, (old tile)[row][lane])
+      }
+    }
+
+    spec before = tile
     match operation {
-      :xor_right(n, keep) => for row in 0..count { tile[row] = xor_right(tile[row], n, keep) }
+      :xor_right(n, keep) => for row in 0..count {
+        invariant has_done(operation, bits, row, before, tile)
+
+        tile[row] = xor_right(tile[row], n, keep)
+      }
       :xor_left(n, keep) => for row in 0..count {
-        for lane in 0..lanes { tile[row][lane] ^= (tile[row][lane] <<% n) & keep }
+        invariant has_done(operation, bits, row, before, tile)
+
+        tile[row] = xor_left(tile[row], n, keep)
       }
-      :rotate_field(n) => for row in 0..count { tile[row] = rotated<bits>(tile[row], n) }
+      :rotate_field(n) => for row in 0..count {
+        invariant has_done(operation, bits, row, before, tile)
+
+        tile[row] = rotated<bits>(tile[row], n)
+      }
       :rotate_word(left, right, keep) => for row in 0..count {
-        high = shifted_left<bits>(tile[row], left)
-        for lane in 0..lanes {
-          tile[row][lane] = high[lane] | ((tile[row][lane] >> right) & keep)
-        }
+        invariant has_done(operation, bits, row, before, tile)
+
+        tile[row] = rotated_word<bits>(tile[row], left, right, keep)
       }
-      :multiply(factor) => for row in 0..count { tile[row] = times<bits>(tile[row], factor) }
+      :multiply(factor) => for row in 0..count {
+        invariant has_done(operation, bits, row, before, tile)
+
+        tile[row] = times<bits>(tile[row], factor)
+      }
       :xor_right_multiply(n, keep, factor) => for row in 0..count {
+        invariant has_done(operation, bits, row, before, tile)
+
         tile[row] = times<bits>(xor_right(tile[row], n, keep), factor)
       }
     }
+
+    prove has_done(operation, bits, count, before, tile)
   }
 }
 
+inline fn xor_left(row: Row, n: Distance, keep: u64) -> Row {
+  claim every lane in 0..lanes { result[lane] == row[lane] ^ ((row[lane] <<% n) & keep) }
+
+  var mixed = row
+  for lane in 0..lanes { mixed[lane] ^= (row[lane] <<% n) & keep }
+  mixed
+}
+
+inline fn rotated_word<bits>(row: Row, left: Distance, right: Distance, keep: u64) -> Row {
+  claim every lane in 0..lanes {
+    result[lane] == slot_left(bits, row[lane], left) | ((row[lane] >> right) & keep)
+  }
+
+  var turned = shifted_left<bits>(row, left)
+  for lane in 0..lanes { turned[lane] |= (row[lane] >> right) & keep }
+  turned
+}
+
 pub inline fn xor_right(row: Row, n: Distance, keep: u64) -> Row {
+  claim every lane in 0..lanes { result[lane] == slot_xor_right(row[lane], n, keep) }
+
   var mixed = row
   for lane in 0..lanes { mixed[lane] = (keep & (row[lane] >> n)) ^ row[lane] }
   mixed
 }
 
 pub inline fn times<bits>(row: Row, factor: u64) -> Row {
+  claim every lane in 0..lanes { result[lane] == slot_times(bits, row[lane], factor) }
+
   each_field<bits>(row, x => x *% u16.wrap(factor), x => x *% u32.wrap(factor), x => x *% factor)
 }
 
 // This leaves stray bits below each word, so it's only for a chain's last step.
 pub inline fn last_xor_right<bits>(row: Row, n: Distance) -> Row {
   require n < bits
+  claim every lane in 0..lanes { result[lane] == slot_last_xor_right(bits, row[lane], n) }
 
   var mixed = each_field<bits>(row, x => x >> n, x => x >> n, x => x >> n)
   for lane in 0..lanes { mixed[lane] ^= row[lane] }
@@ -138,12 +193,14 @@ pub inline fn last_xor_right<bits>(row: Row, n: Distance) -> Row {
 
 inline fn shifted_left<bits>(row: Row, n: Distance) -> Row {
   require n < bits
+  claim every lane in 0..lanes { result[lane] == slot_left(bits, row[lane], n) }
 
   each_field<bits>(row, x => x <<% n, x => x <<% n, x => x <<% n)
 }
 
 pub inline fn rotated<bits>(row: Row, n: Distance) -> Row {
   require n < bits
+  claim every lane in 0..lanes { result[lane] == slot_rotated(bits, row[lane], n) }
 
   each_field<bits>(row, x => x.rotate_left(n), x => x.rotate_left(n), x => x.rotate_left(n))
 }
@@ -155,6 +212,10 @@ inline fn each_field<bits>(
   change32: fn(u32) -> u32,
   change64: fn(u64) -> u64,
 ) -> Row {
+  claim every lane in 0..lanes {
+    result[lane] == with_fields(bits, row[lane], change16, change32, change64)
+  }
+
   var changed = row
   if bits == 64 {
     for lane in 0..lanes { changed[lane] = change64(row[lane]) }
@@ -162,17 +223,55 @@ inline fn each_field<bits>(
   }
 
   var bytes = [u8(0); 8 * lanes]
-  for lane in 0..lanes { bytes.store_le64(8 * lane, row[lane]) }
+  for lane in 0..lanes {
+    invariant every done in 0..lane { bytes.load_le64(8 * done) == row[done] }
+
+    bytes.store_le64(8 * lane, row[lane])
+  }
+
+  spec before = bytes
   if bits == 32 {
     var fields = [u32(0); 2 * lanes]
     for k in 0..2 * lanes { fields[k] = bytes.load_le32(4 * k) }
     for k in 0..2 * lanes { fields[k] = change32(fields[k]) }
-    for k in 0..2 * lanes { bytes.store_le32(4 * k, fields[k]) }
+    for k in 0..2 * lanes {
+      invariant every done in 0..k { bytes.load_le32(4 * done) == fields[done] }
+
+      bytes.store_le32(4 * k, fields[k])
+    }
+
+    prove every lane in 0..lanes {
+      bytes.load_le64(8 * lane) == with_fields(bits, row[lane], change16, change32, change64)
+    } by {
+      bytes_divide(before, lane)
+      bytes_divide(bytes, lane)
+      prove every k in 2 * lane..2 * lane + 2 {
+        bytes.load_le32(4 * k) == change32(before.load_le32(4 * k))
+      }
+
+      prove bytes.load_le32(4 * (2 * lane)) == fields[2 * lane]
+      prove bytes.load_le32(4 * (2 * lane + 1)) == fields[2 * lane + 1]
+    }
   } else {
     var fields = [u16(0); 4 * lanes]
     for k in 0..4 * lanes { fields[k] = bytes.load_le16(2 * k) }
     for k in 0..4 * lanes { fields[k] = change16(fields[k]) }
-    for k in 0..4 * lanes { bytes.store_le16(2 * k, fields[k]) }
+    for k in 0..4 * lanes {
+      invariant every done in 0..k { bytes.load_le16(2 * done) == fields[done] }
+
+      bytes.store_le16(2 * k, fields[k])
+    }
+
+    prove every lane in 0..lanes {
+      bytes.load_le64(8 * lane) == with_fields(bits, row[lane], change16, change32, change64)
+    } by {
+      bytes_divide(before, lane)
+      bytes_divide(bytes, lane)
+      prove bytes.load_le16(2 * (4 * lane)) == fields[4 * lane]
+      prove bytes.load_le16(2 * (4 * lane + 1)) == fields[4 * lane + 1]
+      prove bytes.load_le16(2 * (4 * lane + 2)) == fields[4 * lane + 2]
+      prove bytes.load_le16(2 * (4 * lane + 3)) == fields[4 * lane + 3]
+    }
   }
 
   for lane in 0..lanes { changed[lane] = bytes.load_le64(8 * lane) }
