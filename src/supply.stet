@@ -14,7 +14,7 @@ pub fn Supply.new(source: Samples, ready_tiles: Size) -> Supply {
 
   // The shuffled number is one bit narrower than a word, so at the top of a field it's already
   // shifted left. Making its ones even then takes a shift to the right.
-  layout.compile(:xor_right(1), width, edit shuffle)
+  shuffle.push(layout.operation(:xor_right(1), width))
 
   var supply = Supply { source, shuffle }
   count = min(ready_tiles, source.size.ceil_div(tiles.slots * layout.words_per_slot))

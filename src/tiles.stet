@@ -4,7 +4,7 @@
 // once for the whole tile, which stays in registers if the processor has enough of them. A slot is
 // divided into fields of 16, 32 or 64 bits, and the code here is built once for each such size. A
 // word is kept at the top of its field, where a product needs no mask.
-part proofs/tiles
+part proofs/tiles, proofs/fields
 
 import ./chain { Distance, Step }
 import ./word { Width, mask }
@@ -30,12 +30,20 @@ pub fn Layout.of(width: Width) -> Layout {
 
 // Returns a slot that has the word at the top of each field.
 pub fn Layout.repeat(self, word: u64, width: Width) -> u64 {
+  claim if width <= @field_bits and word <= mask(width) { @packing(width).repeats(result, word) }
+
   field = word << (@field_bits - width)
-  match self {
+  slot = match self {
     :singles => field
     :pairs => field * 0x0000_0001_0000_0001
     :quads => field * 0x0001_0001_0001_0001
   }
+
+  proof {
+    if word <= mask(width) { copies_are_held(self, word, width, slot) }
+  }
+
+  slot
 }
 
 // One or two steps as they're done to a slot. The masks drop the bits that leave their word.
@@ -49,6 +57,14 @@ pub type Operation =
 
 // Appends a step to some operations, as part of the last one if that's quicker.
 pub fn Layout.compile(self, step: Step, width: Width, edit operations: List<Operation>) {
+  proved require width <= @field_bits and step.fits(width) and all_suit(operations, @packing(width))
+  claim all_suit(operations, @packing(width)) and not operations.is_empty()
+  claim every x: u64 {
+    word_after(operations, width, x) == done(step, width, word_after(old operations, width, x))
+  }
+
+  claim if factor_of(step) is none and all_are_linear(old operations) { all_are_linear(operations) }
+
   next = @operation(step, width)
   if operations.last() is some(last) and joined(last, next) is some(both) {
     operations[operations.size - 1] = both
@@ -58,6 +74,21 @@ pub fn Layout.compile(self, step: Step, width: Width, edit operations: List<Oper
 }
 
 fn joined(first: Operation, second: Operation) -> Operation? {
+  claim every width: Width {
+    every x: u64 {
+      if result is some(both) {
+        both.on_word(width, x) == second.on_word(width, first.on_word(width, x))
+      }
+    }
+  } by {
+    if second is :multiply(factor) {
+      if first is :multiply(earlier) { word.products_combine(x, earlier, factor, width) }
+      if first is :xor_right_multiply(n, _, earlier) {
+        word.products_combine(done(:xor_right(n), width, x), earlier, factor, width)
+      }
+    }
+  }
+
   :multiply(factor) = second else return none
   match first {
     :multiply(earlier) => :multiply(earlier *% factor)
@@ -67,7 +98,13 @@ fn joined(first: Operation, second: Operation) -> Operation? {
   }
 }
 
-fn Layout.operation(self, step: Step, width: Width) -> Operation {
+pub fn Layout.operation(self, step: Step, width: Width) -> Operation {
+  proved require width <= @field_bits and step.fits(width)
+  claim result.suits(@packing(width)) and result.is_linear() == (factor_of(step) is none)
+  claim every x: u64 { result.on_word(width, x) == done(step, width, x) } by {
+    step_is_product(step, width, x)
+  }
+
   match step {
     :xor_right(n) => :xor_right(n, @repeat(mask(width) >> n, width))
     :xor_left(n) => :xor_left(n, @repeat((mask(width) <<% n) & mask(width), width))
