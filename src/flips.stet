@@ -28,6 +28,7 @@ pub type Bench {
 }
   claim @supply.source == @source
   claim @layout == Layout.of(@source.width) and @counts.width == @source.width
+  claim @counted >= 0
   claim every method { @source == old @source }
 
 // Some slots of samples, as they are after a plan's linear steps, after its first multiplication
@@ -86,6 +87,8 @@ pub fn Bench.count_up_to(edit self, end: Int, are_busy: fn() -> Bool) {
 }
 
 fn Bench.count_in_parts(edit self, start: Int, end: Int, part_size: Int) {
+  proved require 0 <= start <= end <= @source.size and part_size > 0
+
   @batch = Batch {}  // A part can use this memory.
   parts = parallel.filled_by((end - start).ceil_div(part_size), part => {
     first = start + part * part_size
@@ -97,6 +100,7 @@ fn Bench.count_in_parts(edit self, start: Int, end: Int, part_size: Int) {
 
 // Counts on a helper, which has its own buffers and the same samples.
 fn Bench.count_part(self, start: Int, end: Int) -> Tally {
+  proved require 0 <= start <= end <= @source.size
   claim before Supply.tile(used, _) { used.source == @source }
 
   var helper = Bench.sharing(copy @supply)
@@ -124,6 +128,7 @@ pub fn Bench.count_while(edit self, size: Size, goes_on: fn(Tally, Int) -> Bool)
 }
 
 fn Bench.count_range(edit self, start: Int, end: Int) {
+  proved require 0 <= start <= end <= @source.size
   claim before Supply.tile(used, _) { used.source == old @source }
 
   batch_size = batch_slots * @layout.words_per_slot
@@ -134,6 +139,8 @@ fn Bench.count_range(edit self, start: Int, end: Int) {
 }
 
 fn Bench.fill(edit self, first: Int, size: Size) {
+  proved require first >= 0 and size >= 1 and first + size <= @source.size
+
   slots = size.ceil_div(@layout.words_per_slot).round_up(tiles.slots)
   @batch.size = size
   @batch.inputs.grow_to(8 * slots + 1, 0)  // `trials.by_adding` reads one byte too many.
@@ -148,6 +155,8 @@ fn Bench.fill(edit self, first: Int, size: Size) {
 }
 
 simd fn Bench.fill_slots<bits>(edit self, first: Int, slots: Size) {
+  proved require bits == @layout.field_bits and first >= 0 and slots % tiles.slots == 0
+
   for at in 0..slots by tiles.slots {
     var tile = @supply.tile<bits>(first + at * (64 / bits))
     tiles.run<bits, rows>(@plan.linear, edit tile)

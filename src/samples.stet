@@ -60,8 +60,17 @@ const make_even: Step = :xor_left(1)
 
 pub fn Samples.word(self, index: Int) -> u64 {
   require 0 <= index < @size
+  claim result == @word_at(index)
 
   make_even.apply(@width, @shuffle.apply(u64(@first_position() + index)))
+}
+
+// The same word, for claims about many samples.
+pub spec fn Samples.word_at(self, index: Int) -> u64 {
+  claim result <= mask(@width)
+
+  if not (0 <= index < @size) { return 0 }
+  make_even.apply(@width, chain.after(@shuffle.steps, @width - 1, u64(@first_position() + index)))
 }
 
 // Says whether flipping a bit of x and flipping a bit of y compare the same two words.
@@ -84,7 +93,9 @@ pub proof fn no_final_trial_is_a_search_trial(used: Samples, i: Int, j: Int, a: 
   even_words_are_apart(used.shuffle.apply(first), used.shuffle.apply(second), used.width, b)
 }
 
-proof fn both_pools_fit(width: SampledWidth) { claim 2 * pool_size(width) == mask(width - 1) + 1 }
+pub proof fn both_pools_fit(width: SampledWidth) {
+  claim 2 * pool_size(width) == mask(width - 1) + 1
+}
 
 proof fn even_words_are_apart(x: u64, y: u64, width: SampledWidth, bit: Bit) {
   require x != y, x <= mask(width - 1), y <= mask(width - 1)
@@ -98,7 +109,7 @@ proof fn even_words_are_apart(x: u64, y: u64, width: SampledWidth, bit: Bit) {
   prove x ^ (x <<% 1) != (y ^ (y <<% 1)) ^ (u64(1) << bit)
 }
 
-proof fn make_even_loses_no_bit(x: u64, width: SampledWidth) {
+pub proof fn make_even_loses_no_bit(x: u64, width: SampledWidth) {
   require x <= mask(width - 1)
   claim x < 1 << 63
   claim make_even.apply(width, x) == x ^ (x <<% 1)

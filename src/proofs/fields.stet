@@ -111,7 +111,13 @@ pub proof fn operations_mix_each_word(
   )
 }
 
-proof fn operation_mixes_word(operation: Operation, packing: Packing, slot: u64, k: Int, x: u64) {
+pub proof fn operation_mixes_word(
+  operation: Operation,
+  packing: Packing,
+  slot: u64,
+  k: Int,
+  x: u64,
+) {
   require operation.suits(packing), packing.has_field(k), packing.holds(slot, k, x)
   claim packing.holds(operation.on_slot(packing.bits, slot), k, operation.on_word(packing.width, x))
 
@@ -417,7 +423,7 @@ proof fn product_shifts(x: u64, factor: u64, gap: Int, width: Width) {
   mask_shifts(x *% factor, gap, width)
 }
 
-proof fn mask_shifts(x: u64, gap: Int, width: Width) {
+pub proof fn mask_shifts(x: u64, gap: Int, width: Width) {
   require gap >= 0, gap + width <= 64
   claim (x <<% gap) & mask(gap + width) == (x & mask(width)) <<% gap
 }
@@ -438,6 +444,8 @@ pub proof fn xor_holds(packing: Packing, a: u64, b: u64, k: Int, x: u64, y: u64)
 pub spec fn Layout.packing(self, width: Width) -> Packing {
   Packing { bits: @field_bits, width: min(width, @field_bits) }
 }
+
+pub spec fn packing_of(width: Width) -> Packing { Layout.of(width).packing(width) }
 
 // Says whether flipping a bit of its input always flips the same bits of its output.
 pub spec fn Operation.is_linear(self) -> Bool {
@@ -474,4 +482,23 @@ proof fn copies_fill_fields(field: u64, k: Int) {
 
 pub spec fn all_are_linear(operations: [Operation]) -> Bool {
   every operation in operations { operation.is_linear() }
+}
+
+pub proof fn sum_has_fields(packing: Packing, a: u64, b: u64, c: u64, d: u64, k: Int) {
+  spec most = mask(packing.bits)
+
+  require packing.has_field(k)
+  require a <= most, k < 1 or b <= most, k < 2 or c <= most, k < 3 or d <= most
+
+  claim if packing.bits == 64 { packing.field(a, k) == a }
+  claim if packing.bits == 32 {
+    packing.field(a +% (b <<% 32), k) == if k == 0 { a } else { b }
+  }
+
+  claim if packing.bits == 16 {
+    packing.field(a +% (b <<% 16) +% (c <<% 32) +% (d <<% 48), k)
+      == if k == 0 { a } else if k == 1 { b } else if k == 2 { c } else { d }
+  }
+
+  cases k
 }
