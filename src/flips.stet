@@ -222,7 +222,7 @@ simd fn Bench.count_lanes<bits>(edit self, group: Int, flipped: Row) {
 
   if whole * words_per_tile < @batch.size {
     changes = @last_changes<bits>(delta, whole * rows)
-    @sixteens[whole] = counters.add_rows(edit digits, row => changes[row])
+    @sixteens[whole] = counters.add_rows(edit digits, proof_only(changes), row => changes[row])
   }
 
   @counts.add<bits>(group, counters.counts(digits, @sixteens[..padded]))

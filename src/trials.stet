@@ -156,15 +156,17 @@ inline fn count_changes<bits>(
   edit sixteens: [Row],
   mix: fn(Size, edit Tile),
 ) -> Digits {
+  require (last_shift else 0) < bits
+
   var digits = [zeros; 4], tile = [zeros; rows]
   if last_shift is some(n) {
     for index in 0..sixteens.size {
       mix(index, edit tile)
       unflipped = outputs[index * rows..index * rows + rows]
-      sixteens[index] = counters.add_rows(edit digits, row => {
-        var changed = tiles.last_xor_right<bits>(tile[row], n)
-        for lane in 0..lanes { changed[lane] ^= unflipped[row] }
-        changed
+      spec added =
+        range_list(0, rows).map(row => last_changes_of(bits, tile[row], n, unflipped[row]))
+      sixteens[index] = counters.add_rows(edit digits, proof_only(added), row => {
+        last_changes<bits>(tile[row], n, unflipped[row])
       })
     }
   } else {
@@ -176,4 +178,17 @@ inline fn count_changes<bits>(
   }
 
   digits
+}
+
+inline fn last_changes<bits>(row: Row, n: Distance, unflipped: u64) -> Row {
+  require n < bits
+  claim result == last_changes_of(bits, row, n, unflipped)
+
+  var changed = tiles.last_xor_right<bits>(row, n)
+  for lane in 0..lanes { changed[lane] ^= unflipped }
+  changed
+}
+
+spec fn last_changes_of(bits: Int, row: Row, n: Distance, unflipped: u64) -> Row {
+  tiles.row_of(lane => tiles.slot_last_xor_right(bits, row[lane], n) ^ unflipped)
 }

@@ -125,3 +125,11 @@ spec fn has_done(operation: Operation, bits: Int, count: Int, before: [Row], now
     }
   }
 }
+
+pub type Lane = Int where 0 <= it < lanes
+
+pub spec fn row_of(slot_at: fn(Lane) -> u64) -> Row {
+  claim every lane in 0..lanes { result[lane] == slot_at(lane) }
+
+  [slot_at(0), slot_at(1), slot_at(2), slot_at(3), slot_at(4), slot_at(5), slot_at(6), slot_at(7)]
+}
