@@ -2,9 +2,12 @@
 //
 // A row of trials has the same slot of samples in all of its lanes, and flips a different input bit
 // in each. So every lane counts its own cells, and the lanes never have to be added up.
-import ./chain { Chain, Distance }
+part proofs/trials
+
+import ./chain { Chain, Distance, Step, after }
 import ./counters { Digits }
-import ./tiles { Layout, Operation, Row, Tile, lanes, rows, zeros }
+import ./tiles { Layout, Operation, Row, Tile, lanes, rows, word_after, zeros }
+import ./word { Width, mask, product }
 
 // A chain, divided into the parts that a trial treats differently.
 //
@@ -18,14 +21,73 @@ pub data Plan {
   last_shift: Distance? = none,
 }
 
+// Says whether a plan's parts, one after another, do just what a chain does.
+pub spec fn Plan.is_for(self, mixer: Chain) -> Bool {
+  opaque
+
+  (width, packing) = (mixer.width, tiles.packing_of(mixer.width))
+  tiles.all_suit(@linear, packing)
+    and tiles.all_are_linear(@linear)
+    and tiles.all_suit(@middle, packing)
+    and (@last_shift else 0) < width
+    and every x: u64 {
+      if x <= mask(width) {
+        last = @word_before_last_shift(width, x)
+        after(mixer.steps, width, x)
+          == if @last_shift is some(n) { tiles.done(:xor_right(n), width, last) } else { last }
+      }
+    }
+}
+
+spec fn Plan.word_before_last_shift(self, width: Width, x: u64) -> u64 {
+  word_after(@middle, width, product(word_after(@linear, width, x), @factor, width))
+}
+
+// What a slot ends up as, given how it is after the linear steps.
+pub spec fn Plan.output(self, bits: Int, slot: u64) -> u64 {
+  @finished(bits, tiles.slot_times(bits, slot, @factor))
+}
+
+// The same, given how it is after the first multiplication.
+pub spec fn Plan.finished(self, bits: Int, slot: u64) -> u64 {
+  shifted(bits, tiles.slot_after(@middle, bits, slot), @last_shift)
+}
+
+spec fn shifted(bits: Int, slot: u64, last_shift: Distance?) -> u64 {
+  if last_shift is some(n) { tiles.slot_last_xor_right(bits, slot, n) } else { slot }
+}
+
 pub fn Plan.load(edit self, mixer: Chain) {
+  claim @is_for(mixer)
+
   layout = Layout.of(mixer.width)
   @linear.clear()
   @middle.clear()
   @factor = 1
   @last_shift = none
-  for step in mixer.steps {
+  spec (width, packing) = (mixer.width, tiles.packing_of(mixer.width))
+  prove every x: u64 {
+    if x <= mask(width) { product(x, 1, width) == x }
+  } by {
+    one_changes_nothing(x, width)
+  }
+
+  for at, step in mixer.steps {
+    invariant tiles.all_suit(@linear, packing) and tiles.all_are_linear(@linear)
+    invariant tiles.all_suit(@middle, packing) and @last_shift is none
+    invariant every x: u64 {
+      if x <= mask(width) {
+        @word_before_last_shift(width, x) == after(mixer.steps[..at], width, x)
+      }
+    }
+
     if @middle.is_empty() and tiles.factor_of(step) is some(factor) {
+      prove every x: u64 {
+        product(x, @factor *% factor, width) == tiles.done(step, width, product(x, @factor, width))
+      } by {
+        factor_grows(x, @factor, step, width)
+      }
+
       @factor *%= factor
     } else if @middle.is_empty() and @factor == 1 {
       layout.compile(step, mixer.width, edit @linear)
@@ -41,11 +103,21 @@ pub fn Plan.load(edit self, mixer: Chain) {
 }
 
 pub inline fn Plan.multiply<bits>(self, edit tile: Tile) {
+  claim every row in 0..rows {
+    every lane in 0..lanes {
+      tile[row][lane] == tiles.slot_times(bits, (old tile)[row][lane], @factor)
+    }
+  }
+
   for row in 0..rows { tile[row] = tiles.times<bits>(tile[row], @factor) }
 }
 
 // Runs the steps after the first multiplication.
 pub inline fn Plan.finish<bits>(self, edit tile: Tile) {
+  claim every row in 0..rows {
+    every lane in 0..lanes { tile[row][lane] == @finished(bits, (old tile)[row][lane]) }
+  }
+
   tiles.run<bits, rows>(@middle, edit tile)
   if @last_shift is some(n) {
     for row in 0..rows { tile[row] = tiles.last_xor_right<bits>(tile[row], n) }
@@ -103,37 +175,37 @@ pub simd fn by_adding(
   })
 }
 
-// `product` gives a row of a tile, as it is after the first multiplication.
+// `multiplied` gives a row of a tile, as it is after the first multiplication.
 inline fn count_tiles<bits>(
   plan: Plan,
   outputs: [u64],
   edit sixteens: [Row],
-  product: fn(Size, Int) -> Row,
+  multiplied: fn(Size, Int) -> Row,
 ) -> Digits {
   // The commonest middles get loops with no branches.
   middle = plan.middle[..]
   if middle is [:xor_right_multiply(n, keep, factor)] {
     return count_rows<bits>(plan, outputs, edit sixteens, (index, row) => {
-      tiles.times<bits>(tiles.xor_right(product(index, row), n, keep), factor)
+      tiles.times<bits>(tiles.xor_right(multiplied(index, row), n, keep), factor)
     })
   }
 
   if middle is [:rotate_field(turn), :xor_right_multiply(n, keep, factor)] {
     return count_rows<bits>(plan, outputs, edit sixteens, (index, row) => {
-      turned = tiles.rotated<bits>(product(index, row), turn)
+      turned = tiles.rotated<bits>(multiplied(index, row), turn)
       tiles.times<bits>(tiles.xor_right(turned, n, keep), factor)
     })
   }
 
   if middle is [:xor_right(n, keep), :rotate_field(turn), :multiply(factor)] {
     return count_rows<bits>(plan, outputs, edit sixteens, (index, row) => {
-      shifted = tiles.xor_right(product(index, row), n, keep)
+      shifted = tiles.xor_right(multiplied(index, row), n, keep)
       tiles.times<bits>(tiles.rotated<bits>(shifted, turn), factor)
     })
   }
 
   count_changes<bits>(plan.last_shift, outputs, edit sixteens, (index, edit tile) => {
-    for row in 0..rows { tile[row] = product(index, row) }
+    for row in 0..rows { tile[row] = multiplied(index, row) }
     tiles.run<bits, rows>(middle, edit tile)
   })
 }

@@ -502,3 +502,13 @@ pub proof fn sum_has_fields(packing: Packing, a: u64, b: u64, c: u64, d: u64, k:
 
   cases k
 }
+
+pub proof fn holding_shows(packing: Packing, slot: u64, k: Int, x: u64) {
+  require packing.holds(slot, k, x)
+  claim packing.shows(slot, k, x)
+}
+
+pub proof fn shown_bit(packing: Packing, slot: u64, k: Int, x: u64, bit: Int) {
+  require packing.shows(slot, k, x), 0 <= bit < packing.width
+  claim has_bit(slot, packing.low(k) + bit) == has_bit(x, bit)
+}
