@@ -213,16 +213,32 @@ simd fn Bench.count_lanes<bits>(edit self, group: Int, flipped: Row) {
 
   inputs = @batch.inputs[..]
   edit carries = @sixteens[..whole]
+  spec changes = range_list(0, whole * rows).map(at => @changes_at(bits, delta, at))
   var digits = if bits == 64 and delta == flipped {
     byte = tally.max_groups - tally.group_count(@source.width) + group
-    trials.by_adding(@plan, delta, inputs[byte..], @batch.products, @batch.outputs, edit carries)
+    trials.by_adding(
+      @plan,
+      delta,
+      inputs[byte..],
+      @batch.products,
+      @batch.outputs,
+      edit carries,
+      proof_only(changes),
+    )
   } else {
-    trials.by_multiplying<bits>(@plan, delta, inputs, @batch.outputs, edit carries)
+    trials.by_multiplying<bits>(
+      @plan,
+      delta,
+      inputs,
+      @batch.outputs,
+      edit carries,
+      proof_only(changes),
+    )
   }
 
   if whole * words_per_tile < @batch.size {
-    changes = @last_changes<bits>(delta, whole * rows)
-    @sixteens[whole] = counters.add_rows(edit digits, proof_only(changes), row => changes[row])
+    last = @last_changes<bits>(delta, whole * rows)
+    @sixteens[whole] = counters.add_rows(edit digits, proof_only(last), row => last[row])
   }
 
   @counts.add<bits>(group, counters.counts(digits, @sixteens[..padded]))
@@ -246,4 +262,9 @@ simd fn Bench.last_changes<bits>(self, delta: Row, first_slot: Size) -> Tile {
   }
 
   tile
+}
+
+spec fn Bench.changes_at(self, bits: Int, delta: Row, at: Int) -> Row {
+  input = @batch.inputs.le64(8 * at) else 0
+  tiles.row_of(lane => @plan.output(bits, input ^ delta[lane]) ^ (@batch.outputs.get(at) else 0))
 }

@@ -5,7 +5,7 @@
 part proofs/trials
 
 import ./chain { Chain, Distance, Step, after }
-import ./counters { Digits }
+import ./counters { Counter, Digits }
 import ./tiles { Layout, Operation, Row, Tile, lanes, rows, word_after, zeros }
 import ./word { Width, mask, product }
 
@@ -124,26 +124,52 @@ pub inline fn Plan.finish<bits>(self, edit tile: Tile) {
   }
 }
 
+// Says whether some counters, with the carries out of them, have counted just these rows.
+pub spec fn add_up(digits: Digits, sixteens: [Row], changes: [Row]) -> Bool {
+  opaque
+
+  every counter: Counter {
+    counter.reading(digits) + 16 * counter.ones(sixteens) == counter.ones(changes)
+  }
+}
+
 // Counts a tile of trials for each row of `sixteens`, and leaves the tile's carries there. `inputs`
-// has the slots after the linear steps, and `delta` the bits of them that each lane flips.
+// has the slots after the linear steps, and `delta` the bits of them that each lane flips. For the
+// proofs, `changes` has the output bits that change in each row of trials.
 pub simd fn by_multiplying<bits>(
   plan: Plan,
   delta: Row,
   inputs: [u8],
   outputs: [u64],
   edit sixteens: [Row],
+  changes: ProofOnly<List<Row>>,
 ) -> Digits {
   require inputs.size >= 8 * rows * sixteens.size, outputs.size >= rows * sixteens.size
+  proved require changes.size == rows * sixteens.size
+  proved require every at, changed in changes {
+    every lane in 0..lanes {
+      changed[lane] == plan.output(bits, inputs.load_le64(8 * at) ^ delta[lane]) ^ outputs[at]
+    }
+  }
+
+  claim add_up(result, sixteens, changes)
 
   var flipped = zeros  // A local row stays in a register.
   for lane in 0..lanes { flipped[lane] = delta[lane] }
   factor = plan.factor
-  count_tiles<bits>(plan, outputs, edit sixteens, (index, row) => {
-    slot = inputs.load_le64(8 * (index * rows + row))
-    var words = copy flipped
-    for lane in 0..lanes { words[lane] ^= slot }
-    tiles.times<bits>(words, factor)
+  count_tiles<bits>(plan, outputs, edit sixteens, changes, (index, row) => {
+    flipped_times<bits>(inputs.load_le64(8 * (index * rows + row)), flipped, factor)
   })
+}
+
+inline fn flipped_times<bits>(slot: u64, flipped: Row, factor: u64) -> Row {
+  claim every lane in 0..lanes {
+    result[lane] == tiles.slot_times(bits, slot ^ flipped[lane], factor)
+  }
+
+  var words = copy flipped
+  for lane in 0..lanes { words[lane] ^= slot }
+  tiles.times<bits>(words, factor)
 }
 
 // Does the same as `by_multiplying<64>` if each lane flips its own bit of one byte, or nothing.
@@ -156,23 +182,64 @@ pub simd fn by_adding(
   products: [u64],
   outputs: [u64],
   edit sixteens: [Row],
+  changes: ProofOnly<List<Row>>,
 ) -> Digits {
   require bytes.size >= 8 * rows * sixteens.size - 6
   require products.size >= rows * sixteens.size, outputs.size >= rows * sixteens.size
+  proved require changes.size == rows * sixteens.size
+  proved require every at, changed in changes {
+    every lane in 0..lanes {
+      first = adjusted(products[at], delta[lane] *% plan.factor, has_bit(bytes[8 * at], lane))
+      changed[lane] == plan.finished(64, first) ^ outputs[at]
+    }
+  }
+
+  claim add_up(result, sixteens, changes)
 
   once = tiles.times<64>(delta, plan.factor)
   twice = tiles.times<64>(once, 2)
-  count_tiles<64>(plan, outputs, edit sixteens, (index, row) => {
-    // The second byte isn't used, but two go straight to a mask register, and one doesn't.
-    ones = bytes.load_le16(8 * (index * rows + row))
-    var words = zeros
-    for lane in 0..lanes { words[lane] = once[lane] +% products[index * rows + row] }
-    for lane in 0..lanes {
-      words[lane] = if (ones >> lane) & 1 == 1 { words[lane] -% twice[lane] } else { words[lane] }
-    }
-
-    words
+  count_tiles<64>(plan, outputs, edit sixteens, changes, (index, row) => {
+    adjusted_row(bytes, products, index * rows + row, once, twice)
   })
+}
+
+pub spec fn adjusted(first: u64, difference: u64, was_set: Bool) -> u64 {
+  if was_set { first -% difference } else { first +% difference }
+}
+
+inline fn adjusted_row(bytes: [u8], products: [u64], at: Int, once: Row, twice: Row) -> Row {
+  require 0 <= at < products.size, 8 * at + 2 <= bytes.size
+  claim every lane in 0..lanes {
+    if twice[lane] == once[lane] *% 2 {
+      result[lane] == adjusted(products[at], once[lane], has_bit(bytes[8 * at], lane))
+    }
+  }
+
+  // The second byte isn't used, but two go straight to a mask register, and one doesn't.
+  ones = bytes.load_le16(8 * at)
+  prove every lane in 0..lanes { ((ones >> lane) & 1 == 1) == has_bit(bytes[8 * at], lane) }
+  var words = zeros
+  for lane in 0..lanes { words[lane] = once[lane] +% products[at] }
+  for lane in 0..lanes {
+    words[lane] = if (ones >> lane) & 1 == 1 { words[lane] -% twice[lane] } else { words[lane] }
+  }
+
+  words
+}
+
+// Says whether some operations and a last shift take `start` to a row with these changes.
+spec fn ends_with_changes(
+  bits: Int,
+  start: Row,
+  rest: [Operation],
+  last_shift: Distance?,
+  unflipped: u64,
+  changed: Row,
+) -> Bool {
+  every lane in 0..lanes {
+    changed[lane]
+      == shifted(bits, tiles.slot_after(rest, bits, start[lane]), last_shift) ^ unflipped
+  }
 }
 
 // `multiplied` gives a row of a tile, as it is after the first multiplication.
@@ -180,87 +247,179 @@ inline fn count_tiles<bits>(
   plan: Plan,
   outputs: [u64],
   edit sixteens: [Row],
+  changes: ProofOnly<List<Row>>,
   multiplied: fn(Size, Int) -> Row,
 ) -> Digits {
+  proved require changes.size == rows * sixteens.size and outputs.size >= changes.size
+  proved require every at in 0..changes.size {
+    if multiplied(at / rows, at % rows) returns start {
+      ends_with_changes(bits, start, plan.middle, plan.last_shift, outputs[at], changes[at])
+    }
+  }
+
+  claim add_up(result, sixteens, changes)
+
   // The commonest middles get loops with no branches.
   middle = plan.middle[..]
+  proof short_lists_unfold(middle, bits)
   if middle is [:xor_right_multiply(n, keep, factor)] {
-    return count_rows<bits>(plan, outputs, edit sixteens, (index, row) => {
-      tiles.times<bits>(tiles.xor_right(multiplied(index, row), n, keep), factor)
-    })
+    return count_changes<bits>(
+      [],
+      plan.last_shift,
+      outputs,
+      edit sixteens,
+      changes,
+      (index, row) => {
+        tiles.times<bits>(tiles.xor_right(multiplied(index, row), n, keep), factor)
+      },
+    )
   }
 
   if middle is [:rotate_field(turn), :xor_right_multiply(n, keep, factor)] {
-    return count_rows<bits>(plan, outputs, edit sixteens, (index, row) => {
-      turned = tiles.rotated<bits>(multiplied(index, row), turn)
-      tiles.times<bits>(tiles.xor_right(turned, n, keep), factor)
-    })
+    return count_changes<bits>(
+      [],
+      plan.last_shift,
+      outputs,
+      edit sixteens,
+      changes,
+      (index, row) => {
+        turned = tiles.rotated<bits>(multiplied(index, row), turn)
+        tiles.times<bits>(tiles.xor_right(turned, n, keep), factor)
+      },
+    )
   }
 
   if middle is [:xor_right(n, keep), :rotate_field(turn), :multiply(factor)] {
-    return count_rows<bits>(plan, outputs, edit sixteens, (index, row) => {
-      shifted = tiles.xor_right(multiplied(index, row), n, keep)
-      tiles.times<bits>(tiles.rotated<bits>(shifted, turn), factor)
-    })
+    return count_changes<bits>(
+      [],
+      plan.last_shift,
+      outputs,
+      edit sixteens,
+      changes,
+      (index, row) => {
+        mixed = tiles.xor_right(multiplied(index, row), n, keep)
+        tiles.times<bits>(tiles.rotated<bits>(mixed, turn), factor)
+      },
+    )
   }
 
-  count_changes<bits>(plan.last_shift, outputs, edit sixteens, (index, edit tile) => {
-    for row in 0..rows { tile[row] = multiplied(index, row) }
-    tiles.run<bits, rows>(middle, edit tile)
-  })
+  count_changes<bits>(
+    middle,
+    plan.last_shift,
+    outputs,
+    edit sixteens,
+    changes,
+    (index, row) => multiplied(index, row),
+  )
 }
 
-inline fn count_rows<bits>(
-  plan: Plan,
-  outputs: [u64],
-  edit sixteens: [Row],
-  mix: fn(Size, Int) -> Row,
-) -> Digits {
-  count_changes<bits>(plan.last_shift, outputs, edit sixteens, (index, edit tile) => {
-    for row in 0..rows { tile[row] = mix(index, row) }
-  })
-}
-
-// `mix` makes a tile, as it is before the last shift.
+// `start` gives a row of a tile, as it is before the `rest` of the operations and the last shift.
 inline fn count_changes<bits>(
+  rest: [Operation],
   last_shift: Distance?,
   outputs: [u64],
   edit sixteens: [Row],
-  mix: fn(Size, edit Tile),
+  changes: ProofOnly<List<Row>>,
+  start: fn(Size, Int) -> Row,
 ) -> Digits {
-  require (last_shift else 0) < bits
+  // Each case gets its own loop.
+  if last_shift is some(n) {
+    count_each_tile<bits>(rest, n, outputs, edit sixteens, changes, start)
+  } else {
+    count_each_tile<bits>(rest, none, outputs, edit sixteens, changes, start)
+  }
+}
+
+inline fn count_each_tile<bits>(
+  rest: [Operation],
+  last_shift: Distance?,
+  outputs: [u64],
+  edit sixteens: [Row],
+  changes: ProofOnly<List<Row>>,
+  start: fn(Size, Int) -> Row,
+) -> Digits {
+  proved require changes.size == rows * sixteens.size and outputs.size >= changes.size
+  proved require every at in 0..changes.size {
+    if start(at / rows, at % rows) returns first {
+      ends_with_changes(bits, first, rest, last_shift, outputs[at], changes[at])
+    }
+  }
+
+  claim add_up(result, sixteens, changes)
 
   var digits = [zeros; 4], tile = [zeros; rows]
-  if last_shift is some(n) {
-    for index in 0..sixteens.size {
-      mix(index, edit tile)
-      unflipped = outputs[index * rows..index * rows + rows]
-      spec added =
-        range_list(0, rows).map(row => last_changes_of(bits, tile[row], n, unflipped[row]))
-      sixteens[index] = counters.add_rows(edit digits, proof_only(added), row => {
-        last_changes<bits>(tile[row], n, unflipped[row])
-      })
+  for index in 0..sixteens.size {
+    invariant add_up(digits, sixteens[..index], changes[..index * rows])
+
+    unflipped = outputs[index * rows..index * rows + rows]
+    spec added = changes[index * rows..index * rows + rows]
+    for row in 0..rows {
+      invariant every done in 0..row {
+        ends_with_changes(bits, tile[done], rest, last_shift, unflipped[done], added[done])
+      }
+
+      tile[row] = start(index, row)
+      spec at = index * rows + row
+      prove at / rows == index and at % rows == row
+      prove ends_with_changes(bits, tile[row], rest, last_shift, outputs[at], changes[at])
     }
-  } else {
-    for index in 0..sixteens.size {
-      mix(index, edit tile)
-      unflipped = outputs[index * rows..index * rows + rows]
-      sixteens[index] = counters.add_changes(edit digits, tile, unflipped)
-    }
+
+    spec (before, carries) = (digits, sixteens[..index])
+    sixteens[index] =
+      add_tile<bits>(edit digits, edit tile, rest, last_shift, unflipped, proof_only(added))
+    proof tile_adds_up(before, carries, digits, sixteens[..index + 1], changes)
   }
 
   digits
 }
 
+// Finishes a tile of trials, counts the bits that they change, and returns the carries.
+inline fn add_tile<bits>(
+  edit digits: Digits,
+  edit tile: Tile,
+  rest: [Operation],
+  last_shift: Distance?,
+  unflipped: [u64],
+  changes: ProofOnly<List<Row>>,
+) -> Row {
+  require (last_shift else 0) < bits, unflipped.size == rows
+  proved require changes.size == rows and every row in 0..rows {
+    ends_with_changes(bits, tile[row], rest, last_shift, unflipped[row], changes[row])
+  }
+
+  claim every counter: Counter {
+    counter.reading(digits) + 16 * counter.one(result)
+      == counter.reading(old digits) + counter.ones(changes)
+  }
+
+  tiles.run<bits, rows>(rest, edit tile)
+  prove every row in 0..rows {
+    every lane in 0..lanes {
+      changes[row][lane] == shifted(bits, tile[row][lane], last_shift) ^ unflipped[row]
+    }
+  } by {
+    unfold ends_with_changes(bits, (old tile)[row], rest, last_shift, unflipped[row], changes[row])
+  }
+
+  if last_shift is some(n) {
+    return counters.add_rows(
+      edit digits,
+      changes,
+      row => last_changes<bits>(tile[row], n, unflipped[row]),
+    )
+  }
+
+  proof changes_are_rows(tile, unflipped, changes)
+  counters.add_changes(edit digits, tile, unflipped)
+}
+
 inline fn last_changes<bits>(row: Row, n: Distance, unflipped: u64) -> Row {
   require n < bits
-  claim result == last_changes_of(bits, row, n, unflipped)
+  claim every lane in 0..lanes {
+    result[lane] == tiles.slot_last_xor_right(bits, row[lane], n) ^ unflipped
+  }
 
   var changed = tiles.last_xor_right<bits>(row, n)
   for lane in 0..lanes { changed[lane] ^= unflipped }
   changed
-}
-
-spec fn last_changes_of(bits: Int, row: Row, n: Distance, unflipped: u64) -> Row {
-  tiles.row_of(lane => tiles.slot_last_xor_right(bits, row[lane], n) ^ unflipped)
 }

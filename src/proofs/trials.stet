@@ -123,3 +123,56 @@ pub proof fn trial_is_right(
     output,
   )
 }
+
+// One more tile of changes is counted, with its row of carries.
+pub proof fn tile_adds_up(
+  before: Digits,
+  earlier: [Row],
+  digits: Digits,
+  sixteens: [Row],
+  changes: [Row],
+) {
+  spec done = earlier.size * rows
+
+  require sixteens.size == earlier.size + 1,
+    sixteens[..earlier.size] == earlier,
+    changes.size >= done + rows
+  require add_up(before, earlier, changes[..done])
+  require every counter: Counter {
+    counter.reading(digits) + 16 * counter.one(sixteens[earlier.size])
+      == counter.reading(before) + counter.ones(changes[done..done + rows])
+  }
+
+  claim add_up(digits, sixteens, changes[..done + rows])
+
+  prove changes[..done + rows] == changes[..done] + changes[done..done + rows]
+  prove sixteens == earlier + [sixteens[earlier.size]]
+}
+
+proof fn changes_are_rows(tile: Tile, slots: [u64], changes: [Row]) {
+  require slots.size == rows, changes.size == rows
+  require every row in 0..rows {
+    every lane in 0..lanes { changes[row][lane] == tile[row][lane] ^ slots[row] }
+  }
+
+  claim every counter: Counter {
+    range_list(0, rows).sum(row => counter.change(tile[row], slots[row])) == counter.ones(changes)
+  } by {
+    prove range_list(0, rows).sum(row => counter.change(tile[row], slots[row]))
+      == range_list(0, rows).sum(row => counter.one(changes[row]))
+  }
+}
+
+proof fn short_lists_unfold(operations: [Operation], bits: Int) {
+  claim every slot: u64 {
+    whole = tiles.slot_after(operations, bits, slot)
+    match operations {
+      [a] => whole == a.on_slot(bits, slot)
+      [a, b] => whole == b.on_slot(bits, a.on_slot(bits, slot))
+      [a, b, c] => whole == c.on_slot(bits, b.on_slot(bits, a.on_slot(bits, slot)))
+      else => true
+    }
+  } by {
+    unfold tiles.slot_after(operations, bits, slot) 4
+  }
+}
