@@ -4,6 +4,7 @@
 // the cell's bias is |2p - 1|, which is 0 for a fair coin and 1 if it flips always or never.
 import ./chain { Chain }
 import ./flips { Bench }
+import ./model
 import ./samples { Count, Samples }
 import ./tally { Tally }
 import ./word { Width }
@@ -14,10 +15,19 @@ pub type Score = Int where 0 <= it <= 1_000_000
 pub type Avalanche {
   pub readonly width: Width,
   pub readonly sample_count: Count,
-  flips: List<Int>,  // There's a row of output bits for each input bit.
+  pub readonly flips: List<Int>,  // There's a row of output bits for each input bit.
 } where flips.size == width * width
 
 pub fn measure(mixer: Chain, samples: Samples) -> Avalanche {
+  // These are the flips of just this chain, on just these samples, each counted once.
+  claim result.width == mixer.width and result.sample_count == samples.size
+  claim every input in 0..mixer.width {
+    every output in 0..mixer.width {
+      result.flips[input * mixer.width + output]
+        == model.flip_count(mixer, samples, 0, samples.size, input, output)
+    }
+  }
+
   var bench = Bench.new(samples)
   bench.load(mixer)
   bench.count_up_to(samples.size, () => false)

@@ -49,6 +49,8 @@ pub fn run(mixer: Chain, bar: F64, edit bench: Bench, has_other_work: fn() -> Bo
   :exactly(first_mean_square) = record else return dropped
   var samples_used = first.size, mean_square = first_mean_square
   loop {
+    invariant if is_loaded { bench.is_right() }
+
     estimate = Estimate.of(mean_square, samples_used, mixer.width)
     if is_behind(estimate, bar) { return Outcome { winner: none, samples_used } }
 
@@ -118,6 +120,9 @@ fn Stage.certain_squares(self, mixer: Chain) -> [Int; tally.max_groups] {
 }
 
 fn Stage.measure_until_behind(self, certain: [Int], edit bench: Bench) -> Record {
+  proved require bench.counted == 0
+  claim bench.is_right() and bench.source == old bench.source
+
   if not avalanche.is_exact(@size) {
     bench.count_up_to(@size, () => true)
     return :exactly(avalanche.mean_square_of(bench.counts, @size))

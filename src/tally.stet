@@ -2,8 +2,11 @@
 //
 // The input bits are in groups of eight, one for each lane, and a group has a row for each output
 // bit. If the width isn't a multiple of eight, the first group begins with lanes that stay at 0.
+part proofs/tally
+
+import ./counters { Counter }
 import ./samples { Count, SampledWidth }
-import ./tiles { Row, Tile, lanes, rows, zeros }
+import ./tiles { Lane, Row, Tile, lanes, rows, zeros }
 
 pub const max_groups = 64 / lanes
 
@@ -18,28 +21,107 @@ pub fn group_end(width: SampledWidth, group: Int) -> Int {
 }
 
 pub type Tally { pub readonly width: SampledWidth, cells: List<Row> }
+  claim @cells.size == group_count(@width) * @width
+  claim every method { @width == old @width }
+
+// Where the flips of one output bit by one input bit are counted.
+pub spec data Cell { group: Int, lane: Lane, output: Int }
+
+pub spec fn Cell.is_in(self, width: SampledWidth) -> Bool {
+  0 <= @group < group_count(width) and 0 <= @output < width
+}
+
+// This is negative in an idle lane.
+pub spec fn Cell.input(self, width: SampledWidth) -> Int {
+  width - (group_count(width) - @group) * lanes + @lane
+}
+
+pub spec fn Cell.of(input: Int, output: Int, width: SampledWidth) -> Cell {
+  place = max(input + group_count(width) * lanes - width, 0)
+  Cell { group: place / lanes, lane: place % lanes, output }
+}
+
+spec fn Cell.row(self, width: SampledWidth) -> Int { @group * width + @output }
+
+// A cell has a counter in each field of its lane.
+pub spec fn Cell.counters(self, width: SampledWidth) -> List<Counter> {
+  if not @is_in(width) { return [] }
+  bits = tiles.packing_of(width).bits
+  first = Counter { lane: @lane, bit: bits - width + @output }
+  if bits == 64 { return [first] }
+  second = Counter { lane: @lane, bit: first.bit + bits }
+  if bits == 32 { return [first, second] }
+  [
+    first,
+    second,
+    Counter { lane: @lane, bit: first.bit + 32 },
+    Counter { lane: @lane, bit: first.bit + 48 },
+  ]
+}
+
+pub spec fn Tally.count(self, cell: Cell) -> u64 {
+  if cell.is_in(@width) and @cells.get(cell.row(@width)) is some(row) { row[cell.lane] } else { 0 }
+}
 
 pub fn Tally.new(width: SampledWidth) -> Tally {
+  claim result.width == width and every cell: Cell { result.count(cell) == 0 }
+
   Tally { width, cells: List.filled(group_count(width) * width, zeros) }
 }
 
 pub fn Tally.clear(edit self, group: Int) {
+  claim every cell: Cell {
+    @count(cell) == if cell.group == group { 0 } else { (old self).count(cell) }
+  } by {
+    if cell.is_in(@width) { groups_are_apart(@width, group, cell) }
+  }
+
   @cells[group * @width..(group + 1) * @width].fill(zeros)
 }
+
+// Four counts of this size fit in 16 bits.
+pub const max_count = 0x3fff
 
 // Adds a batch's counts for one group, as `counters.counts` gives them. No sum can overflow, since
 // a batch has under 2^16 samples, and a pool at most 2^62.
 pub inline fn Tally.add<bits>(edit self, group: Int, take counts: Tile) {
-  // Each of a slot's fields has its own counts.
+  proved require bits == tiles.packing_of(@width).bits
+  proved require every counter: Counter { counter.count_in(counts) <= max_count }
+  claim every cell: Cell {
+    added = cell.counters(@width).sum(counter => counter.count_in(counts))
+    @count(cell) == (old self).count(cell) +% u64.wrap(if cell.group == group { added } else { 0 })
+  } by {
+    if cell.is_in(@width) {
+      groups_are_apart(@width, group, cell)
+      folding_adds_fields(counts, @width, cell)
+    }
+  }
+
+  fold_fields<bits>(edit counts)
+  add_quarters<bits>(edit @cells[group * @width..(group + 1) * @width], counts)
+}
+
+// Each of a slot's fields has its own counts. This adds them up in the first.
+inline fn fold_fields<bits>(edit counts: Tile) {
+  claim every row in 0..rows {
+    every lane in 0..lanes { counts[row][lane] == folded(bits, (old counts)[row][lane]) }
+  }
+
   for row in 0..rows {
     for lane in 0..lanes {
       if bits <= 32 { counts[row][lane] +%= counts[row][lane] >> 32 }
       if bits == 16 { counts[row][lane] +%= counts[row][lane] >> 16 }
     }
   }
+}
 
-  edit cells = @cells[group * @width..(group + 1) * @width]
+inline fn add_quarters<bits>(edit cells: [Row], counts: Tile) {
+  proved require cells.size <= bits
+  claim has_added(bits, cells.size, counts, old cells, cells)
+
   for bit in 0..bits {
+    invariant has_added(bits, bit - (bits - cells.size), counts, old cells, cells)
+
     output = bit - (bits - cells.size)
     if output < 0 { continue }
     edit cell = cells[output]
@@ -51,10 +133,22 @@ pub inline fn Tally.add<bits>(edit self, group: Int, take counts: Tile) {
 
 pub simd fn Tally.add_all(edit self, other: Tally) {
   require other.cells.size == @cells.size
+  proved require other.width == @width
+  claim every cell: Cell { @count(cell) == (old self).count(cell) +% other.count(cell) }
 
-  for at, edit row in @cells {
-    for lane in 0..lanes { row[lane] +%= other.cells[at][lane] }
+  for at, edit row in @cells { add_row(edit row, other.cells[at]) }
+
+  prove every at in 0..@cells.size {
+    every lane in 0..lanes {
+      @cells[at][lane] == (old @cells)[at][lane] +% other.cells[at][lane]
+    }
   }
+}
+
+inline fn add_row(edit row: Row, other: Row) {
+  claim every lane in 0..lanes { row[lane] == (old row)[lane] +% other[lane] }
+
+  for lane in 0..lanes { row[lane] +%= other[lane] }
 }
 
 // Squares the number of trials by which flips outnumber the others, and sums that over a group.
@@ -77,12 +171,34 @@ pub simd fn Tally.squares(self, group: Int, sample_count: Count) -> Int {
 
 // Returns the counts, with a row of output bits for each input bit.
 pub fn Tally.by_input(self) -> List<Int> {
+  claim result.size == @width * @width
+  claim every input in 0..@width {
+    every output in 0..@width {
+      result[input * @width + output] == @count(Cell.of(input, output, @width))
+    }
+  }
+
   idle_lanes = lanes - group_end(@width, 0)
   var flips = List<Int>()
   flips.reserve(@width * @width)
   for place in idle_lanes..idle_lanes + @width {
+    invariant flips.size == (place - idle_lanes) * @width
+    invariant every input in 0..place - idle_lanes {
+      every output in 0..@width {
+        flips[input * @width + output] == @count(Cell.of(input, output, @width))
+      }
+    }
+
     group = place / lanes
-    for row in @cells[group * @width..(group + 1) * @width] { flips.push(Int(row[place % lanes])) }
+    spec earlier = flips
+    for at, row in @cells[group * @width..(group + 1) * @width] {
+      invariant flips.size == earlier.size + at and flips[..earlier.size] == earlier
+      invariant every output in 0..at {
+        flips[earlier.size + output] == @count(Cell { group, lane: place % lanes, output })
+      }
+
+      flips.push(Int(row[place % lanes]))
+    }
   }
 
   flips

@@ -75,7 +75,7 @@ proof fn plan_mixes_word(plan: Plan, mixer: Chain, slot: u64, k: Int, x: u64) {
 pub proof fn trial_is_right(
   plan: Plan,
   mixer: Chain,
-  slot: u64,
+  input: u64,
   flipped: u64,
   k: Int,
   x: u64,
@@ -85,16 +85,16 @@ pub proof fn trial_is_right(
   spec (width, packing) = (mixer.width, tiles.packing_of(mixer.width))
 
   require plan.is_for(mixer), packing.has_field(k), 0 <= output < width
-  require packing.holds(slot, k, x), packing.holds(flipped, k, bits)
+  require x <= mask(width),
+    packing.holds(input, k, word_after(plan.linear, width, x)),
+    packing.holds(flipped, k, bits)
 
-  spec input = tiles.slot_after(plan.linear, packing.bits, slot)
   spec delta = tiles.slot_after(plan.linear, packing.bits, flipped)
   claim has_bit(
     plan.output(packing.bits, input ^ delta) ^ plan.output(packing.bits, input),
     packing.low(k) + output,
   ) == has_bit(after(mixer.steps, width, x) ^ after(mixer.steps, width, x ^ bits), output)
 
-  tiles.operations_mix_each_word(plan.linear, packing, slot, k, x)
   tiles.operations_mix_each_word(plan.linear, packing, flipped, k, bits)
   tiles.xor_holds(
     packing,
@@ -174,5 +174,15 @@ proof fn short_lists_unfold(operations: [Operation], bits: Int) {
     }
   } by {
     unfold tiles.slot_after(operations, bits, slot) 4
+  }
+}
+
+pub proof fn empty_plan_does_nothing(width: Width) {
+  claim Plan {}.is_for(Chain { width, steps: [] })
+
+  prove every x: u64 {
+    if x <= mask(width) { product(x, 1, width) == x }
+  } by {
+    one_changes_nothing(x, width)
   }
 }
