@@ -4,7 +4,7 @@
 // the cell's bias is |2p - 1|, which is 0 for a fair coin and 1 if it flips always or never.
 import ./chain { Chain }
 import ./flips { Bench }
-import ./model
+import ./model { Measurement }
 import ./samples { Count, Samples }
 import ./tally { Tally }
 import ./word { Width }
@@ -62,13 +62,61 @@ pub fn to_score(bias: F64) -> Score {
 }
 
 fn Avalanche.mean_square(self) -> F64 {
+  claim identical(result, summed_squares(@flips, @sample_count) / F64(@flips.size))
+
   var total = 0.0
-  for count in @flips {
+  for at, count in @flips {
+    invariant identical(total, summed_squares(@flips[..at], @sample_count))
+
     bias = @bias_of(count)
     total += bias * bias
   }
 
   total / F64(@flips.size)
+}
+
+spec fn summed_squares(flips: [Int], sample_count: Count) -> F64 {
+  count = flips.last() else return 0.0
+  bias = F64(min((2 * count - sample_count).abs(), Int.max_value())) / F64(sample_count)
+  summed_squares(flips[..flips.size - 1], sample_count) + bias * bias
+}
+
+// The mean square that the model's counts come to.
+pub spec fn true_mean_square(measured: Measurement) -> F64 {
+  opaque
+
+  (width, size) = (measured.source.width, measured.size)
+  if is_exact(size) {
+    return F64(measured.squares_before(width)) / F64(size * size) / F64(width * width)
+  }
+
+  summed_squares(true_flips(measured), size) / F64(width * width)
+}
+
+spec fn true_flips(measured: Measurement) -> List<Int> {
+  width = measured.source.width
+  range_list(0, width * width).map(at => measured.flips(at / width, at % width))
+}
+
+spec fn are_flips_of(flips: [Int], measured: Measurement) -> Bool {
+  width = measured.source.width
+  flips.size == width * width and every input in 0..width {
+    every output in 0..width {
+      flips[input * width + output] == measured.flips(input, output)
+    }
+  }
+}
+
+proof fn flips_are_true(flips: [Int], measured: Measurement) {
+  require are_flips_of(flips, measured)
+  claim flips == true_flips(measured)
+
+  width = measured.source.width
+  prove every at in 0..width * width { flips[at] == measured.flips(at / width, at % width) } by {
+    (input, output) = (at / width, at % width)
+    prove at == input * width + output and 0 <= input < width and 0 <= output < width
+    prove flips[input * width + output] == measured.flips(input, output)
+  }
 }
 
 // Says whether no square of a bias is rounded on this many samples, and no sum of them. They can
@@ -78,12 +126,28 @@ pub fn is_exact(sample_count: Count) -> Bool {
 }
 
 // Returns the mean square of the cells' biases.
-pub fn mean_square_of(counts: Tally, sample_count: Count) -> F64 {
-  if not is_exact(sample_count) { return Avalanche.of(counts, sample_count).mean_square() }
+pub fn mean_square_of(bench: Bench) -> F64 {
+  proved require bench.is_right() and 1 <= bench.counted <= bench.source.size
+  spec measured = Measurement { mixer: bench.mixer, source: bench.source, size: bench.counted }
+  claim identical(result, true_mean_square(measured))
+
+  (width, sample_count) = (bench.source.width, Count(bench.counted))
+  proof { unfold true_mean_square(measured) }
+  if not is_exact(sample_count) {
+    whole = Avalanche.of(bench.counts, sample_count)
+    proof flips_are_true(whole.flips, measured)
+    return whole.mean_square()
+  }
 
   var squares = 0
-  for group in 0..tally.group_count(counts.width) { squares += counts.squares(group, sample_count) }
-  mean_of_squares(squares, sample_count, counts.width)
+  for group in 0..tally.group_count(width) {
+    invariant squares == tally.squares_before(group, measured)
+
+    prove bench.counts.has_group(group, measured)
+    squares += bench.counts.squares(group, sample_count, proof_only(measured))
+  }
+
+  mean_of_squares(squares, sample_count, width)
 }
 
 // Turns a sum of `Tally.squares` into a mean square.

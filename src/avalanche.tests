@@ -37,7 +37,7 @@ test "adding up the squares as integers gives the same mean square, to the last 
   var bench = Bench.new(samples.for_search(width, size, 1))
   bench.load(mixer)
   bench.count_up_to(size, () => false)
-  expect mean_square_of(bench.counts, size) == Avalanche.of(bench.counts, size).mean_square()
+  expect mean_square_of(bench) == Avalanche.of(bench.counts, size).mean_square()
 }
 
 test "a good mixer looks like a fair coin, and half of one doesn't" {

@@ -1,6 +1,6 @@
 // What a trial is, said as plainly as possible. The tuned code is proved against these definitions.
 import ./chain { Chain, after }
-import ./samples { Samples }
+import ./samples { Count, Samples }
 import ./word { mask }
 
 // The output bits that change when one bit of x is flipped.
@@ -28,6 +28,41 @@ pub spec fn flip_count(
   claim 0 <= result <= max(end - start, 0)
 
   range_list(start, end).count(index => flips(mixer, source, index, input, output))
+}
+
+// A chain, and the first `size` samples of a source.
+pub spec data Measurement { mixer: Chain, source: Samples, size: Count }
+  where mixer.width == source.width and size <= source.size
+
+pub spec fn Measurement.flips(self, input: Int, output: Int) -> Int {
+  claim 0 <= result <= @size
+
+  flip_count(@mixer, @source, 0, @size, input, output)
+}
+
+// The square of the number of trials by which flips outnumber the others.
+pub spec fn Measurement.square(self, input: Int, output: Int) -> Int {
+  opaque
+
+  claim 0 <= result <= @size * @size
+
+  lead = 2 * @flips(input, output) - @size
+  lead * lead
+}
+
+pub spec fn Measurement.squares_of(self, input: Int) -> Int {
+  opaque
+
+  claim 0 <= result <= @source.width * @size * @size
+
+  range_list(0, @source.width).sum(output => @square(input, output))
+}
+
+// The sum of the squares for the input bits before `end`.
+pub spec fn Measurement.squares_before(self, end: Int) -> Int {
+  claim 0 <= result <= max(end, 0) * @source.width * @size * @size
+
+  if end <= 0 { 0 } else { @squares_before(end - 1) + @squares_of(end - 1) }
 }
 
 // Says whether an input bit flips an output bit in every word, or in none.
@@ -70,4 +105,15 @@ pub proof fn counts_join(
   claim flip_count(mixer, source, start, end, input, output)
     == flip_count(mixer, source, start, middle, input, output)
       + flip_count(mixer, source, middle, end, input, output)
+}
+
+pub proof fn nothing_flips(measured: Measurement, input: Int, output: Int) {
+  require input < 0
+  claim measured.flips(input, output) == 0
+
+  prove every index: Int {
+    not flips(measured.mixer, measured.source, index, input, output)
+  }
+
+  unfold flip_count(measured.mixer, measured.source, 0, measured.size, input, output)
 }

@@ -5,6 +5,7 @@ import ./avalanche { Estimate }
 import ./certainty
 import ./chain { Chain }
 import ./flips { Bench }
+import ./model { Measurement }
 import ./records { Key, Record }
 import ./samples { Count, SampledWidth }
 import ./tally
@@ -73,7 +74,7 @@ pub fn run(mixer: Chain, bar: F64, edit bench: Bench, has_other_work: fn() -> Bo
     if not is_loaded { bench.load(mixer) }
     is_loaded = true
     bench.count_up_to(samples_used, has_other_work)
-    mean_square = avalanche.mean_square_of(bench.counts, samples_used)
+    mean_square = avalanche.mean_square_of(bench)
     keep(key, :exactly(mean_square))
   }
 }
@@ -120,18 +121,20 @@ fn Stage.certain_squares(self, mixer: Chain) -> [Int; tally.max_groups] {
 }
 
 fn Stage.measure_until_behind(self, certain: [Int], edit bench: Bench) -> Record {
-  proved require bench.counted == 0
+  proved require bench.counted == 0 and @size <= bench.source.size
   claim bench.is_right() and bench.source == old bench.source
 
   if not avalanche.is_exact(@size) {
     bench.count_up_to(@size, () => true)
-    return :exactly(avalanche.mean_square_of(bench.counts, @size))
+    return :exactly(avalanche.mean_square_of(bench))
   }
 
   // Until a group is counted, its certain cells stand in for it.
   var squares = certain.sum()
+  measured: ProofOnly<Measurement> =
+    proof_only(Measurement { mixer: bench.mixer, source: bench.source, size: @size })
   is_whole = bench.count_while(@size, (counts, group) => {
-    squares += counts.squares(group, @size) - certain[group]
+    squares += counts.squares(group, @size, measured) - certain[group]
     not @is_behind(@mean_of(squares))
   })
 

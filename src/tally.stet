@@ -5,6 +5,7 @@
 part proofs/tally
 
 import ./counters { Counter }
+import ./model { Measurement }
 import ./samples { Count, SampledWidth }
 import ./tiles { Lane, Row, Tile, lanes, rows, zeros }
 
@@ -151,22 +152,80 @@ inline fn add_row(edit row: Row, other: Row) {
   for lane in 0..lanes { row[lane] +%= other[lane] }
 }
 
+pub spec fn Tally.has_group(self, group: Int, measured: Measurement) -> Bool {
+  measured.source.width == @width and every cell: Cell {
+    if cell.group == group and cell.is_in(@width) {
+      @count(cell) == measured.flips(cell.input(@width), cell.output)
+    }
+  }
+}
+
+// The sum of a measurement's squares in the groups before this one.
+pub spec fn squares_before(group: Int, measured: Measurement) -> Int {
+  width = measured.source.width
+  measured.squares_before(width - (group_count(width) - group) * lanes)
+}
+
 // Squares the number of trials by which flips outnumber the others, and sums that over a group.
-pub simd fn Tally.squares(self, group: Int, sample_count: Count) -> Int {
+pub simd fn Tally.squares(
+  self,
+  group: Int,
+  sample_count: Count,
+  measured: ProofOnly<Measurement>,
+) -> Int {
   require sample_count <= max_squared_samples
+  spec is_counted = @has_group(group, measured)
+    and measured.size == sample_count
+    and 0 <= group < group_count(@width)
+  claim if is_counted {
+    result == squares_before(group + 1, measured) - squares_before(group, measured)
+  }
 
   // (flips - others)^2 is samples^2 - 4 * flips * others. Both counts fit in 21 bits.
   all = u64(sample_count)
   var products = zeros
-  for row in @cells[group * @width..(group + 1) * @width] {
-    for lane in 0..lanes {
-      products[lane] +%= u64(u32.wrap(row[lane])) * u64(u32.wrap(all -% row[lane]))
+  spec first = group_end(@width, group) - lanes
+  for output, row in @cells[group * @width..(group + 1) * @width] {
+    invariant if is_counted {
+      every lane in 0..lanes {
+        products[lane] == products_of(measured, first + lane, output)
+      }
     }
+
+    prove every lane in 0..lanes {
+      if is_counted { row[lane] == measured.flips(first + lane, output) }
+    } by {
+      prove @count(Cell { group, lane, output }) == row[lane]
+    }
+
+    add_products(edit products, row, all)
   }
 
   var total: u64 = 0
-  for lane in 0..lanes { total +%= products[lane] }
+  for lane in 0..lanes {
+    invariant if is_counted {
+      total <= lane << 46
+        and 4 * total + measured.squares_before(first + lane) - measured.squares_before(first)
+          == (max(first + lane, 0) - max(first, 0)) * @width * sample_count * sample_count
+    }
+
+    proof products_give_squares(measured, first + lane)
+    total +%= products[lane]
+  }
+
   min(group_end(@width, group), lanes) * @width * sample_count * sample_count - 4 * Int(total)
+}
+
+inline fn add_products(edit products: Row, flips: Row, all: u64) {
+  claim every lane in 0..lanes {
+    if flips[lane] <= all <= max_squared_samples and (old products)[lane] <= 1 << 46 {
+      products[lane] == (old products)[lane] + flips[lane] * (all - flips[lane])
+    }
+  }
+
+  for lane in 0..lanes {
+    products[lane] +%= u64(u32.wrap(flips[lane])) * u64(u32.wrap(all -% flips[lane]))
+  }
 }
 
 // Returns the counts, with a row of output bits for each input bit.

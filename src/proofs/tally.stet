@@ -55,3 +55,37 @@ spec fn has_added(bits: Int, end: Int, counts: Tile, before: [Row], now: [Row]) 
     }
   }
 }
+
+// The sum of flips times others, for the output bits before `end`.
+spec fn products_of(measured: Measurement, input: Int, end: Int) -> Int {
+  claim result >= 0
+  claim if measured.size <= max_squared_samples { result <= max(end, 0) << 40 }
+
+  if end <= 0 { return 0 }
+  flips = measured.flips(input, end - 1)
+  products_of(measured, input, end - 1) + flips * (measured.size - flips)
+}
+
+proof fn products_give_squares(measured: Measurement, input: Int) {
+  spec (width, size) = (measured.source.width, measured.size)
+  claim 4 * products_of(measured, input, width)
+      + measured.squares_before(input + 1)
+      - measured.squares_before(input)
+    == if input >= 0 { width * size * size } else { 0 }
+
+  some_products_give_squares(measured, input, width)
+  unfold measured.squares_of(input)
+}
+
+proof fn some_products_give_squares(measured: Measurement, input: Int, end: Int) {
+  require end >= 0
+  claim 4 * products_of(measured, input, end)
+      + range_list(0, end).sum(output => measured.square(input, output))
+    == end * measured.size * measured.size
+  claim if input < 0 { products_of(measured, input, end) == 0 }
+
+  if end == 0 { return }
+  some_products_give_squares(measured, input, end - 1)
+  unfold measured.square(input, end - 1)
+  if input < 0 { model.nothing_flips(measured, input, end - 1) }
+}
