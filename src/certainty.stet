@@ -14,6 +14,7 @@ import ./word { Width, mask }
 // There may be others.
 pub simd fn cells(mixer: Chain, end: Int) -> Int {
   require 1 <= end <= mixer.width
+  claim result >= 0
   claim result
     <= range_list(max(end - lanes, 0), end).sum(input => model.certain_outputs(mixer, input))
 
@@ -53,7 +54,7 @@ pub simd fn cells(mixer: Chain, end: Int) -> Int {
 
   var unsure_cells: u64 = 0
   for lane in 0..lanes {
-    invariant unsure_cells <= 64 * lane
+    invariant unsure_cells <= min(end, lane) * width
     invariant min(end, lane) * width - unsure_cells
       <= range_list(max(end - lane, 0), end).sum(input => model.certain_outputs(mixer, input))
 
@@ -61,6 +62,9 @@ pub simd fn cells(mixer: Chain, end: Int) -> Int {
       if lane < end {
         prove top >> lane == u64(1) << (end - 1 - lane)
         sure_bits_are_certain(mixer, end - 1 - lane)
+      } else {
+        prove top >> lane == 0
+        idle_lane_stays_empty(mixer.steps, width)
       }
     }
 

@@ -4,9 +4,9 @@ part proofs/flips
 import parallel
 import ./chain { Chain }
 import ./counters { Counter, Digits }
-import ./model
+import ./model { Measurement }
 import ./pace { Pace }
-import ./samples { SampledWidth, Samples }
+import ./samples { Count, SampledWidth, Samples }
 import ./supply { Supply }
 import ./tally { Cell, Tally }
 import ./tiles { Lane, Layout, Packing, Row, Tile, lanes, rows, zeros }
@@ -189,17 +189,33 @@ fn Bench.count_part(self, start: Int, end: Int) -> Tally {
   take helper.counts
 }
 
-// Counts the first samples of a chain that was just loaded, and asks after each group whether to go
-// on. If that leaves a group out, it returns false, and a chain has to be loaded again.
-pub fn Bench.count_while(edit self, size: Size, goes_on: fn(Tally, Int) -> Bool) -> Bool {
-  require @counted == 0, 1 <= size <= min(@source.size, batch_slots)
+// Counts the first samples of a chain that was just loaded, and returns the sum of their squares.
+// Until a group is counted, the `least` that it can have stands in for it. If the sum `is_enough`
+// before the last group, that's returned, nothing is counted, and a chain has to be loaded again.
+pub fn Bench.count_squares(
+  edit self,
+  size: Count,
+  least: [Int],
+  is_enough: fn(Int) -> Bool,
+) -> Int {
+  require @counted == 0, size <= min(@source.size, batch_slots)
+  spec measured = Measurement { mixer: old @mixer, source: old @source, size }
+  spec whole = measured.squares_before(measured.source.width)
+  proved require are_least_squares(least, measured)
   claim before Supply.tile(used, _) { used.source == old @source }
-  claim @is_right() and @counted == if result { size } else { 0 }
+  claim @is_right()
+  claim if @counted == size {
+    result == whole
+  } else {
+    @counted == 0 and 0 <= result <= whole and is_enough(result)
+  }
 
   @fill(0, size)
   groups = tally.group_count(@source.width)
+  var squares = least.sum()
   for group in 0..groups {
     invariant @counted == 0 and @mixer == old @mixer and @has_batch(0, size)
+    invariant squares == tally.squares_before(group, measured) + least[group..].sum()
     invariant every cell: Cell {
       if cell.group < group {
         @counts.count(cell) == flips_in(cell, @mixer, @source, 0, size)
@@ -208,11 +224,28 @@ pub fn Bench.count_while(edit self, size: Size, goes_on: fn(Tally, Int) -> Bool)
 
     @counts.clear(group)
     @count_group(group)
-    if not goes_on(@counts, group) and group < groups - 1 { return false }
+    prove @counts.has_group(group, measured)
+    squares += @counts.squares(group, size, proof_only(measured)) - least[group]
+    proof least_squares_add_up(least, measured, group + 1)
+    if group < groups - 1 and is_enough(squares) { return squares }
   }
 
+  proof least_squares_add_up(least, measured, groups)
   @counted = size
-  true
+  squares
+}
+
+// Says whether no group has fewer squares than its number here.
+pub spec fn are_least_squares(least: [Int], measured: Measurement) -> Bool {
+  least.size == tally.max_groups and every group, squares in least {
+    if group < tally.group_count(measured.source.width) {
+      0
+        <= squares
+        <= tally.squares_before(group + 1, measured) - tally.squares_before(group, measured)
+    } else {
+      squares == 0
+    }
+  }
 }
 
 fn Bench.count_range(edit self, start: Int, end: Int) {
@@ -426,7 +459,7 @@ simd fn Bench.count_lanes<bits>(edit self, group: Int, flipped: Row) {
 
   counts = @batch.count<bits>(@plan, delta, byte, edit @sixteens)
 
-  spec count = Count {
+  spec count = GroupCount {
     batch: @batch,
     plan: @plan,
     mixer: @mixer,

@@ -7,7 +7,7 @@ import ./chain { Chain }
 import ./flips { Bench }
 import ./model { Measurement }
 import ./records { Key, Record }
-import ./samples { Count, SampledWidth }
+import ./samples { Count, SampledWidth, Samples }
 import ./tally
 import ./word { Width }
 
@@ -25,18 +25,86 @@ pub data Outcome {
   samples_used: Int,  // This includes samples whose counts were recalled, or weren't needed.
 }
 
+// How a race ends from a stage of `size` samples on, if every cell is measured afresh at each
+// stage.
+spec fn plain_outcome(mixer: Chain, source: Samples, bar: F64, size: Count) -> Outcome {
+  opaque
+
+  require mixer.width == source.width, size <= source.size
+  decreases source.size - size
+
+  mean_square = avalanche.true_mean_square(Measurement { mixer, source, size })
+  estimate = Estimate.of(mean_square, size, source.width)
+  if is_behind(estimate, bar) { return Outcome { winner: none, samples_used: size } }
+  if size == source.size or estimate.error < enough_precision * estimate.excess {
+    return Outcome {
+      winner: if estimate.excess < bar { estimate } else { none },
+      samples_used: size,
+    }
+  }
+
+  plain_outcome(mixer, source, bar, min(2 * size, source.size))
+}
+
+spec fn stage_size(source: Samples, stage: Int) -> Count {
+  claim result <= source.size
+
+  min(if stage <= 0 { first_stage } else { 2 * stage_size(source, stage - 1) }, source.size)
+}
+
+// Says whether a record is true of one stage of a chain's race, whatever the bar.
+spec fn is_true(record: Record, mixer: Chain, source: Samples, stage: Int) -> Bool {
+  if mixer.width != source.width { return false }
+  measured = Measurement { mixer, source, size: stage_size(source, stage) }
+  match record {
+    :exactly(mean_square) => identical(mean_square, avalanche.true_mean_square(measured))
+    :at_least(part) => stage > 0 or is_bound(part, measured)
+    :underway => stage > 0
+  }
+}
+
+spec fn recalls_are_true(mixer: Chain, source: Samples) -> Bool {
+  every records.recall(key) returned found {
+    if found is some(record) { is_true(record, mixer, source, key.stage) }
+  }
+}
+
 // Doubles the number of samples until it's clear whether the chain's excess bias is under the bar.
 //
 // `has_other_work` says whether a core that left this race would find something else to do. If so,
 // it returns none when it needs what another race is measuring, and has to be run again later.
 pub fn run(mixer: Chain, bar: F64, edit bench: Bench, has_other_work: fn() -> Bool) -> Outcome? {
+  spec source = old bench.source
+  require mixer.width == bench.source.width
   proved require bench.source.pool == :search
+  claim bench.source == source
+
+  // It only touches its own chain's records, and all that it keeps there is true.
+  claim before records.recall(key) { key.is_for(mixer) }
+  claim before records.keep(key, record) {
+    key.is_for(mixer) and is_true(record, mixer, source, key.stage)
+  }
+
+  // So neither records, nor waits, nor dropping a chain on some of its cells changes how it ends.
+  claim if recalls_are_true(mixer, source) and result is some(outcome) {
+    identical(outcome, plain_outcome(mixer, source, bar, min(first_stage, source.size)))
+  }
 
   available = bench.source.size
   first = Stage { width: bench.source.width, size: min(first_stage, available), bar }
   dropped = Outcome { winner: none, samples_used: first.size }
-  certain = first.certain_squares(mixer)
-  if first.is_behind(first.mean_of(certain.sum())) { return dropped }
+  spec measured = Measurement { mixer, source, size: first.size }
+  certain = first.certain_squares(mixer, proof_only(measured))
+  proof flips.least_squares_add_up(certain, measured, 0)
+  prove certain[0..] == certain
+  proof fewer_squares_are_a_bound(measured, certain.sum())
+  proof fewer_squares_are_a_bound(measured, 0)
+  spec plain = plain_outcome(mixer, source, bar, min(first_stage, source.size))
+  proof bound_drops_chain(measured, bar, first.mean_of(certain.sum()))
+  if first.is_behind(first.mean_of(certain.sum())) {
+    prove identical(plain, dropped)
+    return dropped
+  }
 
   var key = Key.of(mixer), is_loaded = false
   var record = recalled(key) else :at_least(0.0)
@@ -47,19 +115,52 @@ pub fn run(mixer: Chain, bar: F64, edit bench: Bench, has_other_work: fn() -> Bo
     keep(key, record)
   }
 
+  prove if recalls_are_true(mixer, source) { is_true(record, mixer, source, 0) }
+  proof {
+    if record is :at_least(part) { bound_drops_chain(measured, bar, part) }
+  }
+
+  prove if recalls_are_true(mixer, source) and record is not :exactly(_) {
+    identical(plain, dropped)
+  }
+
   :exactly(first_mean_square) = record else return dropped
   var samples_used = first.size, mean_square = first_mean_square
+  spec var stage = 0
   loop {
-    invariant if is_loaded { bench.is_right() }
+    invariant bench.source == source and if is_loaded { bench.is_right() and bench.mixer == mixer }
+    invariant stage >= 0 and samples_used == stage_size(source, stage)
+    invariant if key is some(known) { known.is_for(mixer) and known.stage == stage }
+    invariant if recalls_are_true(mixer, source) {
+      is_true(:exactly(mean_square), mixer, source, stage)
+        and identical(plain_outcome(mixer, source, bar, samples_used), plain)
+    }
 
     estimate = Estimate.of(mean_square, samples_used, mixer.width)
-    if is_behind(estimate, bar) { return Outcome { winner: none, samples_used } }
+    proof {
+      if recalls_are_true(mixer, source) { stage_ends(mixer, source, bar, samples_used, estimate) }
+    }
+
+    if is_behind(estimate, bar) {
+      prove if recalls_are_true(mixer, source) {
+        identical(plain, Outcome { winner: none, samples_used })
+      }
+
+      return Outcome { winner: none, samples_used }
+    }
 
     if samples_used == available or estimate.error < enough_precision * estimate.excess {
-      return Outcome { winner: if estimate.excess < bar { estimate } else { none }, samples_used }
+      outcome = Outcome {
+        winner: if estimate.excess < bar { estimate } else { none },
+        samples_used,
+      }
+
+      prove if recalls_are_true(mixer, source) { identical(plain, outcome) }
+      return outcome
     }
 
     samples_used += min(samples_used, available - samples_used)
+    spec stage += 1
     key = key.map(earlier => earlier.next_stage())
     match recalled(key) {
       some(:exactly(known)) => {
@@ -109,34 +210,66 @@ fn Stage.is_behind(self, mean_square: F64) -> Bool {
 fn Stage.mean_of(self, squares: Int) -> F64 { avalanche.mean_of_squares(squares, @size, @width) }
 
 // Returns the least that each group's squares can add up to.
-fn Stage.certain_squares(self, mixer: Chain) -> [Int; tally.max_groups] {
+fn Stage.certain_squares(
+  self,
+  mixer: Chain,
+  measured: ProofOnly<Measurement>,
+) -> [Int; tally.max_groups] {
+  proved require @is_of(measured) and measured.mixer == mixer
+  claim flips.are_least_squares(result, measured)
+  claim if not avalanche.is_exact(@size) { result.sum() == 0 }
+
   var squares = [0; tally.max_groups]
-  if not avalanche.is_exact(@size) { return squares }
+  if not avalanche.is_exact(@size) {
+    prove every group: Int {
+      tally.squares_before(group, measured) <= tally.squares_before(group + 1, measured)
+    } by {
+      squares_grow(measured, group)
+    }
+
+    return squares
+  }
 
   for group in 0..tally.group_count(@width) {
-    squares[group] = certainty.cells(mixer, tally.group_end(@width, group)) * @size * @size
+    invariant every other, least in squares {
+      if other < group {
+        0
+          <= least
+          <= tally.squares_before(other + 1, measured) - tally.squares_before(other, measured)
+      } else {
+        least == 0
+      }
+    }
+
+    end = tally.group_end(@width, group)
+    cells = certainty.cells(mixer, end)
+    proof cells_have_squares(measured, cells, end)
+    squares[group] = cells * @size * @size
   }
 
   squares
 }
 
 fn Stage.measure_until_behind(self, certain: [Int], edit bench: Bench) -> Record {
-  proved require bench.counted == 0 and @size <= bench.source.size
-  claim bench.is_right() and bench.source == old bench.source
+  spec measured = Measurement {
+    mixer: old bench.mixer,
+    source: old bench.source,
+    size: min(first_stage, old bench.source.size),
+  }
+
+  proved require bench.counted == 0
+    and @is_of(measured)
+    and flips.are_least_squares(certain, measured)
+  claim bench.is_right() and bench.source == old bench.source and bench.mixer == old bench.mixer
+  claim is_true(result, measured.mixer, measured.source, 0)
+  claim if result is :at_least(part) { @is_behind(part) }
 
   if not avalanche.is_exact(@size) {
     bench.count_up_to(@size, () => true)
     return :exactly(avalanche.mean_square_of(bench))
   }
 
-  // Until a group is counted, its certain cells stand in for it.
-  var squares = certain.sum()
-  measured: ProofOnly<Measurement> =
-    proof_only(Measurement { mixer: bench.mixer, source: bench.source, size: @size })
-  is_whole = bench.count_while(@size, (counts, group) => {
-    squares += counts.squares(group, @size, measured) - certain[group]
-    not @is_behind(@mean_of(squares))
-  })
-
-  if is_whole { :exactly(@mean_of(squares)) } else { :at_least(@mean_of(squares)) }
+  squares = bench.count_squares(@size, certain, part => @is_behind(@mean_of(part)))
+  proof fewer_squares_are_a_bound(measured, squares)
+  if bench.counted == @size { :exactly(@mean_of(squares)) } else { :at_least(@mean_of(squares)) }
 }

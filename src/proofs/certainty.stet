@@ -171,7 +171,7 @@ proof fn sure_bits_are_certain(mixer: Chain, input: Int) {
   require 0 <= input < mixer.width
 
   spec unsure = traced(mixer.steps, mixer.width, u64(1) << input).unsure
-  claim mixer.width - unsure.count_ones() <= model.certain_outputs(mixer, input)
+  claim 0 <= mixer.width - unsure.count_ones() <= model.certain_outputs(mixer, input)
 
   trace_is_right(mixer.steps, mixer.width, 0, u64(1) << input)
   prove every output in 0..mixer.width {
@@ -196,6 +196,12 @@ proof fn sure_bit_is_certain(mixer: Chain, input: Int, output: Int) {
   } by {
     trace_is_right(mixer.steps, mixer.width, x, u64(1) << input)
   }
+}
+
+proof fn idle_lane_stays_empty(steps: [Step], width: Width) {
+  claim traced(steps, width, 0) == Trace { flipped: 0, unsure: 0 }
+
+  if steps.size > 0 { idle_lane_stays_empty(steps[..steps.size - 1], width) }
 }
 
 proof fn ones_are_counted(x: u64, size: Int) {

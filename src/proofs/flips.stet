@@ -201,7 +201,7 @@ proof fn bit_is_used(packing: Packing, left: Int, k: Int, output: Int) {
 }
 
 // All that the counts of one group of a batch rest on.
-spec data Count {
+spec data GroupCount {
   batch: Batch,
   plan: Plan,
   mixer: Chain,
@@ -211,9 +211,9 @@ spec data Count {
   delta: Row,
 }
 
-spec fn Count.bits(self) -> Int { tiles.packing_of(@source.width).bits }
+spec fn GroupCount.bits(self) -> Int { tiles.packing_of(@source.width).bits }
 
-spec fn Count.is_ready(self) -> Bool {
+spec fn GroupCount.is_ready(self) -> Bool {
   @plan.is_for(@mixer)
     and @mixer.width == @source.width
     and @batch.is_filled(@plan, @source)
@@ -224,7 +224,7 @@ spec fn Count.is_ready(self) -> Bool {
 }
 
 // One field of one row counts one sample's trial, if the batch has that sample.
-proof fn field_counts_trial(count: Count, cell: Cell, at: Int, k: Int) {
+proof fn field_counts_trial(count: GroupCount, cell: Cell, at: Int, k: Int) {
   spec (batch, width, packing) =
     (count.batch, count.source.width, tiles.packing_of(count.source.width))
 
@@ -266,12 +266,12 @@ proof fn field_counts_trial(count: Count, cell: Cell, at: Int, k: Int) {
 }
 
 // The flips in the first `size` samples of the batch.
-spec fn Count.flips(self, cell: Cell, size: Int) -> Int {
+spec fn GroupCount.flips(self, cell: Cell, size: Int) -> Int {
   end = @batch.first + min(size, @batch.size)
   model.flip_count(@mixer, @source, @batch.first, end, cell.input(@source.width), cell.output)
 }
 
-proof fn field_adds_flip(count: Count, cell: Cell, at: Int, k: Int) {
+proof fn field_adds_flip(count: GroupCount, cell: Cell, at: Int, k: Int) {
   spec (batch, width, packing) =
     (count.batch, count.source.width, tiles.packing_of(count.source.width))
 
@@ -295,7 +295,7 @@ proof fn field_adds_flip(count: Count, cell: Cell, at: Int, k: Int) {
   )
 }
 
-proof fn rows_count_flips(count: Count, cell: Cell, done: Int) {
+proof fn rows_count_flips(count: GroupCount, cell: Cell, done: Int) {
   spec (width, bits) = (count.source.width, count.bits())
   spec changes = count.batch.changes(count.plan, bits, count.delta)
 
@@ -334,7 +334,7 @@ proof fn one_more_row(cell: Cell, width: SampledWidth, changes: [Row], row: Row)
   cases packing.bits == 16, packing.bits == 32
 }
 
-proof fn counters_count_flips(count: Count, cell: Cell, counts: Tile) {
+proof fn counters_count_flips(count: GroupCount, cell: Cell, counts: Tile) {
   spec (width, batch) = (count.source.width, count.batch)
   spec changes = batch.changes(count.plan, count.bits(), count.delta)
 
@@ -468,4 +468,21 @@ proof fn full_slot_changes(batch: Batch, plan: Plan, bits: Int, delta: Row, at: 
   prove batch.changes(plan, bits, delta)[at] == batch.changed_row(plan, bits, at, delta)
   changed = plan.output(bits, batch.input(at) ^ delta[lane]) ^ plan.output(bits, batch.input(at))
   prove changed & u64.max_value() == changed
+}
+
+pub proof fn least_squares_add_up(least: [Int], measured: Measurement, group: Int) {
+  spec groups = tally.group_count(measured.source.width)
+
+  require are_least_squares(least, measured), 0 <= group <= groups
+  decreases groups - group
+
+  claim 0
+    <= least[group..].sum()
+    <= tally.squares_before(groups, measured) - tally.squares_before(group, measured)
+
+  if group == groups {
+    prove every squares in least[group..] { squares == 0 }
+  } else {
+    least_squares_add_up(least, measured, group + 1)
+  }
 }

@@ -80,3 +80,102 @@ proof fn one_square_raises_mean(fewer: Int, more: Int, size: Count, width: Width
   spec high = avalanche.mean_of_squares(more, size, width)
   claim 0.0 <= low, low + 1e-10 <= high, high <= 1.01
 }
+
+spec fn Stage.is_of(self, measured: Measurement) -> Bool {
+  @width == measured.source.width and @size == measured.size
+}
+
+// Says whether a chain is behind every bar that this mean square is behind.
+spec fn is_bound(part: F64, measured: Measurement) -> Bool {
+  (size, width) = (measured.size, measured.source.width)
+  every bar: F64 {
+    if is_behind(Estimate.of(part, size, width), bar) {
+      is_behind(Estimate.of(avalanche.true_mean_square(measured), size, width), bar)
+    }
+  }
+}
+
+// Squares can only be added up as integers if they're exact. Otherwise all that's known is 0.
+proof fn fewer_squares_are_a_bound(measured: Measurement, squares: Int) {
+  spec (size, width) = (measured.size, measured.source.width)
+
+  require size <= first_stage,
+    0 <= squares <= measured.squares_before(width),
+    avalanche.is_exact(size) or squares == 0
+
+  spec part = avalanche.mean_of_squares(squares, size, width)
+  spec whole = avalanche.true_mean_square(measured)
+  claim is_bound(part, measured)
+  claim if squares == 0 { identical(part, 0.0) }
+  claim if avalanche.is_exact(size) and squares == measured.squares_before(width) {
+    identical(part, whole)
+  }
+
+  unfold avalanche.true_mean_square(measured)
+  prove every bar: F64 {
+    if is_behind(Estimate.of(part, size, width), bar) {
+      is_behind(Estimate.of(whole, size, width), bar)
+    }
+  } by {
+    stage = Stage { width, size, bar }
+    if avalanche.is_exact(size) {
+      more_squares_stay_behind(stage, squares, measured.squares_before(width))
+    } else {
+      avalanche.small_sample_has_clear_bias(measured)
+      if whole >= 1e-10 { more_bias_stays_behind(stage, 0.0, whole) }
+    }
+  }
+}
+
+proof fn cells_have_squares(measured: Measurement, cells: Int, end: Int) {
+  spec certain =
+    range_list(max(end - 8, 0), end).sum(input => model.certain_outputs(measured.mixer, input))
+
+  require end >= 1, 0 <= cells <= certain
+
+  claim 0
+    <= cells * measured.size * measured.size
+    <= measured.squares_before(end) - measured.squares_before(end - 8)
+
+  model.certain_cells_have_squares(measured, max(end - 8, 0), end)
+  prove cells * (measured.size * measured.size) <= certain * (measured.size * measured.size)
+}
+
+proof fn squares_grow(measured: Measurement, group: Int) {
+  claim tally.squares_before(group, measured) <= tally.squares_before(group + 1, measured)
+
+  width = measured.source.width
+  unfold measured.squares_before(width - (tally.group_count(width) - (group + 1)) * 8) 8
+}
+
+proof fn stage_ends(mixer: Chain, source: Samples, bar: F64, size: Count, estimate: Estimate) {
+  require mixer.width == source.width, size <= source.size
+
+  spec mean_square = avalanche.true_mean_square(Measurement { mixer, source, size })
+
+  require identical(estimate, Estimate.of(mean_square, size, source.width))
+
+  spec plain = plain_outcome(mixer, source, bar, size)
+  claim if is_behind(estimate, bar) {
+    identical(plain, Outcome { winner: none, samples_used: size })
+  } else if size == source.size or estimate.error < enough_precision * estimate.excess {
+    identical(plain, Outcome {
+      winner: if estimate.excess < bar { estimate } else { none },
+      samples_used: size,
+    })
+  } else {
+    identical(plain, plain_outcome(mixer, source, bar, min(2 * size, source.size)))
+  }
+}
+
+proof fn bound_drops_chain(measured: Measurement, bar: F64, part: F64) {
+  spec (size, width) = (measured.size, measured.source.width)
+  claim if is_bound(part, measured) and is_behind(Estimate.of(part, size, width), bar) {
+    identical(plain_outcome(measured.mixer, measured.source, bar, size), Outcome {
+      winner: none,
+      samples_used: size,
+    })
+  }
+
+  unfold plain_outcome(measured.mixer, measured.source, bar, size)
+}
