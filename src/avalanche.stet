@@ -110,13 +110,6 @@ spec fn are_flips_of(flips: [Int], measured: Measurement) -> Bool {
 proof fn flips_are_true(flips: [Int], measured: Measurement) {
   require are_flips_of(flips, measured)
   claim flips == true_flips(measured)
-
-  width = measured.source.width
-  prove every at in 0..width * width { flips[at] == measured.flips(at / width, at % width) } by {
-    (input, output) = (at / width, at % width)
-    prove at == input * width + output and 0 <= input < width and 0 <= output < width
-    prove flips[input * width + output] == measured.flips(input, output)
-  }
 }
 
 // On a few samples, a mean square is either 0 or well above any rounding error.
@@ -128,7 +121,6 @@ pub proof fn small_sample_has_clear_bias(measured: Measurement) {
   claim identical(whole, 0.0) or 1e-10 <= whole <= 1.01
 
   width = measured.source.width
-  unfold true_mean_square(measured)
   squares_are_clear(true_flips(measured), measured.size)
   mean_is_clear(summed_squares(true_flips(measured), measured.size), width * width)
 }
@@ -159,14 +151,6 @@ proof fn square_is_clear(total: F64, cells: Int, lead: Int, size: Count) {
   spec bias = F64(lead) / F64(size)
   spec next = total + bias * bias
   claim identical(next, 0.0) or (1e-6 <= next <= 5000.0 and next <= 1.001 * F64(cells + 1))
-
-  if lead == 0 {
-    prove identical(bias, 0.0)
-    prove identical(next, total)
-  } else {
-    prove 0.0019 <= bias <= 1.0001
-    prove 0.0 <= total <= 5000.0 and total <= 1.001 * F64(cells)
-  }
 }
 
 // Says whether no square of a bias is rounded on this many samples, and no sum of them. They can
@@ -182,7 +166,6 @@ pub fn mean_square_of(bench: Bench) -> F64 {
   claim identical(result, true_mean_square(measured))
 
   (width, sample_count) = (bench.source.width, Count(bench.counted))
-  proof { unfold true_mean_square(measured) }
   if not is_exact(sample_count) {
     whole = Avalanche.of(bench.counts, sample_count)
     proof flips_are_true(whole.flips, measured)
@@ -193,7 +176,6 @@ pub fn mean_square_of(bench: Bench) -> F64 {
   for group in 0..tally.group_count(width) {
     invariant squares == tally.squares_before(group, measured)
 
-    prove bench.counts.has_group(group, measured)
     squares += bench.counts.squares(group, sample_count, proof_only(measured))
   }
 

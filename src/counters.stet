@@ -163,18 +163,12 @@ pub inline fn counts(low: Digits, sixteens: [Row]) -> Tile {
 
   var middle = [zeros; 4], digits = [zeros; rows]
   for index in 0..sixteens.size / rows {
-    invariant every place in 13..rows { digits[place] == zeros }
     invariant every counter: Counter {
       counter.reading(middle) + 16 * high_reading(digits, counter)
         == counter.ones(sixteens[..index * rows])
     }
 
     tile = sixteens[index * rows..index * rows + rows]
-    prove sixteens[..index * rows + rows] == sixteens[..index * rows] + tile
-    prove every counter: Counter {
-      counter.ones(sixteens[..index * rows + rows])
-        == counter.ones(sixteens[..index * rows]) + counter.ones(tile)
-    }
 
     add_high(edit digits, add_rows(edit middle, proof_only(tile), row => tile[row]))
   }
@@ -205,7 +199,6 @@ inline fn add_high(edit digits: Tile, added: Row) {
 
   var carry = added
   for place in 8..13 {
-    invariant every later in place..rows { digits[later] == (old digits)[later] }
     invariant every counter: Counter {
       high_reading(digits, counter) + (counter.one(carry) << (place - 8))
         == high_reading(old digits, counter) + counter.one(added)

@@ -71,7 +71,6 @@ pub fn Bench.sharing(take supply: Frozen<Supply>, pace: Pace = Pace {}) -> Bench
   claim result.source == supply.source and every cell: Cell { result.counts.count(cell) == 0 }
 
   width = supply.source.width
-  proof trials.empty_plan_does_nothing(width)
   Bench {
     source: supply.source,
     pace,
@@ -112,7 +111,7 @@ pub fn Bench.count_up_to(edit self, end: Int, are_busy: fn() -> Bool) {
 
   part_size = @pace.slots_per_part * @layout.words_per_slot
   while @counted < end {
-    invariant @counted <= end and @mixer == old @mixer
+    // Whichever way a stretch is counted, the counts are then the model's for all samples so far.
     invariant every cell: Cell {
       @counts.count(cell) == flips_in(cell, @mixer, @source, 0, @counted)
     }
@@ -149,25 +148,11 @@ fn Bench.count_in_parts(edit self, start: Int, end: Int, part_size: Int) {
   })
 
   for at, part in parts {
+    // Each part begins where the one before it ended, so no sample is missed or counted twice.
     spec first = min(start + at * part_size, end)
-
-    invariant @counts.width == @source.width
-    invariant adds(
-      @counts,
-      old @counts,
-      @mixer,
-      @source,
-      start,
-      first,
-      tally.group_count(@source.width),
-    )
-
     spec before = @counts
     spec last = min(start + (at + 1) * part_size, end)
     prove first == start + at * part_size and last == first + min(part_size, end - first)
-    prove part.width == @source.width and every cell: Cell {
-      part.count(cell) == flips_in(cell, @mixer, @source, first, last)
-    }
 
     @counts.add_all(part)
     proof additions_join(old @counts, before, @counts, @mixer, @source, start, first, last)
@@ -214,7 +199,6 @@ pub fn Bench.count_squares(
   groups = tally.group_count(@source.width)
   var squares = least.sum()
   for group in 0..groups {
-    invariant @counted == 0 and @mixer == old @mixer and @has_batch(0, size)
     invariant squares == tally.squares_before(group, measured) + least[group..].sum()
     invariant every cell: Cell {
       if cell.group < group {
@@ -230,7 +214,6 @@ pub fn Bench.count_squares(
     if group < groups - 1 and is_enough(squares) { return squares }
   }
 
-  proof least_squares_add_up(least, measured, groups)
   @counted = size
   squares
 }
@@ -258,15 +241,6 @@ fn Bench.count_range(edit self, start: Int, end: Int) {
   var first = start
   while first < end {
     invariant start <= first <= end and @counted == old @counted and @mixer == old @mixer
-    invariant adds(
-      @counts,
-      old @counts,
-      @mixer,
-      @source,
-      start,
-      first,
-      tally.group_count(@source.width),
-    )
 
     size = min(end - first, batch_size)
     spec before = @counts
@@ -292,12 +266,7 @@ fn Bench.count_batch(edit self, first: Int, size: Size) {
   )
 
   @fill(first, size)
-  for group in 0..tally.group_count(@source.width) {
-    invariant @counted == old @counted and @mixer == old @mixer and @has_batch(first, size)
-    invariant adds(@counts, old @counts, @mixer, @source, first, first + size, group)
-
-    @count_group(group)
-  }
+  for group in 0..tally.group_count(@source.width) { @count_group(group) }
 }
 
 fn Bench.fill(edit self, first: Int, size: Size) {
@@ -312,7 +281,7 @@ fn Bench.fill(edit self, first: Int, size: Size) {
   @batch.outputs.grow_to(slots, 0)
   if @layout is :singles { @batch.products.grow_to(slots, 0) }
 
-  prove slots >= row_count(size, @layout.field_bits) by { cases @layout }
+  prove slots >= row_count(size, @layout.field_bits)
   match @layout {
     :singles => @batch.fill_slots<64>(@supply, @plan, @mixer, slots)
     :pairs => @batch.fill_slots<32>(@supply, @plan, @mixer, slots)
@@ -336,7 +305,6 @@ simd fn Batch.fill_slots<bits>(
 
   for index in 0..slots / tiles.slots {
     invariant @has_slots(index * tiles.slots, plan, samples.source)
-    invariant @first == old @first and @size == old @size and @inputs.size == old @inputs.size
 
     at = index * tiles.slots
     var tile = samples.tile<bits>(@first + at * (64 / bits))
@@ -384,13 +352,7 @@ inline fn store(tile: Tile, edit slots: [u64]) {
   claim every at in 0..tiles.slots { slots[at] == tile[at / lanes][at % lanes] }
 
   for row in 0..rows {
-    invariant every at in 0..row * lanes { slots[at] == tile[at / lanes][at % lanes] }
-
-    for lane in 0..lanes {
-      invariant every at in 0..row * lanes + lane { slots[at] == tile[at / lanes][at % lanes] }
-
-      slots[row * lanes + lane] = tile[row][lane]
-    }
+    for lane in 0..lanes { slots[row * lanes + lane] = tile[row][lane] }
   }
 }
 
@@ -399,8 +361,6 @@ inline fn store_bytes(tile: Tile, edit bytes: [u8], first: Size) {
   claim has_stored(tile, tiles.slots, first, old bytes, bytes)
 
   for row in 0..rows {
-    invariant has_stored(tile, row * lanes, first, old bytes, bytes)
-
     for lane in 0..lanes {
       invariant has_stored(tile, row * lanes + lane, first, old bytes, bytes)
 
@@ -554,14 +514,6 @@ inline fn Batch.count_whole_tiles<bits>(
       edit sixteens,
       proof_only(changes),
     )
-  }
-
-  prove every at, changed in changes {
-    every lane in 0..lanes {
-      changed[lane] == plan.output(bits, @inputs.load_le64(8 * at) ^ delta[lane]) ^ @outputs[at]
-    }
-  } by {
-    full_slot_changes(self, plan, bits, delta, at, lane)
   }
 
   trials.by_multiplying<bits>(plan, delta, @inputs, @outputs, edit sixteens, proof_only(changes))

@@ -92,30 +92,9 @@ pub proof fn one_more_sample(
       + Int(flips(mixer, source, end, input, output))
 }
 
-pub proof fn counts_join(
-  mixer: Chain,
-  source: Samples,
-  start: Int,
-  middle: Int,
-  end: Int,
-  input: Int,
-  output: Int,
-) {
-  require start <= middle <= end
-  claim flip_count(mixer, source, start, end, input, output)
-    == flip_count(mixer, source, start, middle, input, output)
-      + flip_count(mixer, source, middle, end, input, output)
-}
-
 pub proof fn nothing_flips(measured: Measurement, input: Int, output: Int) {
   require input < 0
   claim measured.flips(input, output) == 0
-
-  prove every index: Int {
-    not flips(measured.mixer, measured.source, index, input, output)
-  }
-
-  unfold flip_count(measured.mixer, measured.source, 0, measured.size, input, output)
 }
 
 // A certain cell has the largest square that there is, on any samples.
@@ -146,14 +125,8 @@ proof fn certain_outputs_have_squares(measured: Measurement, input: Int, end: In
 
   if end == 0 { return }
   certain_outputs_have_squares(measured, input, end - 1)
-  earlier = range_list(0, end - 1).count(output => is_certain(measured.mixer, input, output))
   if is_certain(measured.mixer, input, end - 1) {
     certain_cell_is_all_or_none(measured.mixer, measured.source, measured.size, input, end - 1)
-    unfold measured.square(input, end - 1)
-    prove measured.square(input, end - 1) == measured.size * measured.size
-    prove certain == earlier + 1
-  } else {
-    prove certain == earlier
   }
 }
 
@@ -170,5 +143,4 @@ proof fn certain_cell_is_all_or_none(
 
   if end == 0 { return }
   certain_cell_is_all_or_none(mixer, source, end - 1, input, output)
-  one_more_sample(mixer, source, 0, end - 1, input, output)
 }

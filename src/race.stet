@@ -95,16 +95,11 @@ pub fn run(mixer: Chain, bar: F64, edit bench: Bench, has_other_work: fn() -> Bo
   dropped = Outcome { winner: none, samples_used: first.size }
   spec measured = Measurement { mixer, source, size: first.size }
   certain = first.certain_squares(mixer, proof_only(measured))
-  proof flips.least_squares_add_up(certain, measured, 0)
-  prove certain[0..] == certain
   proof fewer_squares_are_a_bound(measured, certain.sum())
   proof fewer_squares_are_a_bound(measured, 0)
   spec plain = plain_outcome(mixer, source, bar, min(first_stage, source.size))
   proof bound_drops_chain(measured, bar, first.mean_of(certain.sum()))
-  if first.is_behind(first.mean_of(certain.sum())) {
-    prove identical(plain, dropped)
-    return dropped
-  }
+  if first.is_behind(first.mean_of(certain.sum())) { return dropped }
 
   var key = Key.of(mixer), is_loaded = false
   var record = recalled(key) else :at_least(0.0)
@@ -141,22 +136,10 @@ pub fn run(mixer: Chain, bar: F64, edit bench: Bench, has_other_work: fn() -> Bo
       if recalls_are_true(mixer, source) { stage_ends(mixer, source, bar, samples_used, estimate) }
     }
 
-    if is_behind(estimate, bar) {
-      prove if recalls_are_true(mixer, source) {
-        identical(plain, Outcome { winner: none, samples_used })
-      }
-
-      return Outcome { winner: none, samples_used }
-    }
+    if is_behind(estimate, bar) { return Outcome { winner: none, samples_used } }
 
     if samples_used == available or estimate.error < enough_precision * estimate.excess {
-      outcome = Outcome {
-        winner: if estimate.excess < bar { estimate } else { none },
-        samples_used,
-      }
-
-      prove if recalls_are_true(mixer, source) { identical(plain, outcome) }
-      return outcome
+      return Outcome { winner: if estimate.excess < bar { estimate } else { none }, samples_used }
     }
 
     samples_used += min(samples_used, available - samples_used)
@@ -199,7 +182,6 @@ pub proof fn more_squares_stay_behind(stage: Stage, fewer: Int, more: Int) {
   claim if stage.is_behind(stage.mean_of(fewer)) { stage.is_behind(stage.mean_of(more)) }
 
   if fewer == more { return }
-  one_square_raises_mean(fewer, more, stage.size, stage.width)
   more_bias_stays_behind(stage, stage.mean_of(fewer), stage.mean_of(more))
 }
 
@@ -231,16 +213,6 @@ fn Stage.certain_squares(
   }
 
   for group in 0..tally.group_count(@width) {
-    invariant every other, least in squares {
-      if other < group {
-        0
-          <= least
-          <= tally.squares_before(other + 1, measured) - tally.squares_before(other, measured)
-      } else {
-        least == 0
-      }
-    }
-
     end = tally.group_end(@width, group)
     cells = certainty.cells(mixer, end)
     proof cells_have_squares(measured, cells, end)

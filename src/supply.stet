@@ -35,11 +35,8 @@ pub fn Supply.new(source: Samples, ready_tiles: Size) -> Supply {
   width = source.width
   layout = Layout.of(width)
   var shuffle = List<Operation>()
-  for at, step in source.shuffle.steps {
+  for step in source.shuffle.steps {
     invariant tiles.all_suit(shuffle, layout.packing(width - 1))
-    invariant every x: u64 {
-      tiles.word_after(shuffle, width - 1, x) == after(source.shuffle.steps[..at], width - 1, x)
-    }
 
     layout.compile(step, width - 1, edit shuffle)
   }
@@ -64,11 +61,7 @@ simd fn Supply.make_ready<bits>(edit self, count: Size) {
   claim @source == old @source
 
   @ready.reserve(count)
-  for index in 0..count {
-    invariant @ready.size == index
-
-    @ready.push(@tile<bits>(index * tiles.slots * (64 / bits)))
-  }
+  for index in 0..count { @ready.push(@tile<bits>(index * tiles.slots * (64 / bits))) }
 }
 
 // Returns the samples from `first` on. Any that are past the last one are meaningless.

@@ -73,8 +73,6 @@ pub fn Tally.new(width: SampledWidth) -> Tally {
 pub fn Tally.clear(edit self, group: Int) {
   claim every cell: Cell {
     @count(cell) == if cell.group == group { 0 } else { (old self).count(cell) }
-  } by {
-    if cell.is_in(@width) { groups_are_apart(@width, group, cell) }
   }
 
   @cells[group * @width..(group + 1) * @width].fill(zeros)
@@ -121,8 +119,6 @@ inline fn add_quarters<bits>(edit cells: [Row], counts: Tile) {
   claim has_added(bits, cells.size, counts, old cells, cells)
 
   for bit in 0..bits {
-    invariant has_added(bits, bit - (bits - cells.size), counts, old cells, cells)
-
     output = bit - (bits - cells.size)
     if output < 0 { continue }
     edit cell = cells[output]
@@ -138,12 +134,6 @@ pub simd fn Tally.add_all(edit self, other: Tally) {
   claim every cell: Cell { @count(cell) == (old self).count(cell) +% other.count(cell) }
 
   for at, edit row in @cells { add_row(edit row, other.cells[at]) }
-
-  prove every at in 0..@cells.size {
-    every lane in 0..lanes {
-      @cells[at][lane] == (old @cells)[at][lane] +% other.cells[at][lane]
-    }
-  }
 }
 
 inline fn add_row(edit row: Row, other: Row) {

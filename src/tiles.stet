@@ -101,9 +101,7 @@ fn joined(first: Operation, second: Operation) -> Operation? {
 pub fn Layout.operation(self, step: Step, width: Width) -> Operation {
   proved require width <= @field_bits and step.fits(width)
   claim result.suits(@packing(width)) and result.is_linear() == (factor_of(step) is none)
-  claim every x: u64 { result.on_word(width, x) == done(step, width, x) } by {
-    step_is_product(step, width, x)
-  }
+  claim every x: u64 { result.on_word(width, x) == done(step, width, x) }
 
   match step {
     :xor_right(n) => :xor_right(n, @repeat(mask(width) >> n, width))

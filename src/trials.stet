@@ -68,8 +68,6 @@ pub fn Plan.load(edit self, mixer: Chain) {
   spec (width, packing) = (mixer.width, tiles.packing_of(mixer.width))
   prove every x: u64 {
     if x <= mask(width) { product(x, 1, width) == x }
-  } by {
-    one_changes_nothing(x, width)
   }
 
   for at, step in mixer.steps {
@@ -359,9 +357,6 @@ inline fn count_each_tile<bits>(
       }
 
       tile[row] = start(index, row)
-      spec at = index * rows + row
-      prove at / rows == index and at % rows == row
-      prove ends_with_changes(bits, tile[row], rest, last_shift, outputs[at], changes[at])
     }
 
     spec (before, carries) = (digits, sixteens[..index])

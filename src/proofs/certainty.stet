@@ -72,7 +72,6 @@ proof fn step_keeps_trace(step: Step, width: Width, trace: Trace, a: u64, b: u64
   claim next.describes(step.apply(width, a), step.apply(width, b), width)
 
   chain.step_stays_in_word(step, width, a)
-  chain.step_stays_in_word(step, width, b)
   trace_stays_in_word(step, width, trace)
   prove every k in 0..64 {
     next.is_right_at(step.apply(width, a), step.apply(width, b), k)
@@ -92,7 +91,6 @@ proof fn trace_stays_in_word(step: Step, width: Width, trace: Trace) {
 
   (flipped, unsure) = (trace.flipped, trace.unsure)
   chain.step_stays_in_word(step, width, flipped)
-  chain.step_stays_in_word(step, width, unsure)
   chain.bits_stay_in_word(unsure, above_lowest(flipped | unsure) & mask(width), width)
   if step is :xor_right(n) | :xor_left(n) {
     chain.bits_stay_in_word(unsure, unsure >> n, width)
@@ -109,16 +107,7 @@ proof fn shift_keeps_trace(step: Step, width: Width, trace: Trace, a: u64, b: u6
   chain.bit_of_linear_step(step, width, b, k)
   chain.bit_of_linear_step(step, width, trace.flipped, k)
   chain.bit_of_linear_step(step, width, trace.unsure, k)
-  word.bit_of_mask(width, k)
   word.high_bits_are_clear(trace.flipped, width, k)
-  match step {
-    :xor_right(n) => { prove trace.is_right_at(a, b, k + n) }
-    :xor_left(n) => { prove trace.is_right_at(a, b, k - n) }
-    :rotate_left(n) => {
-      prove trace.is_right_at(a, b, if k >= n { k - n } else { k + width - n })
-    }
-    else => {}
-  }
 }
 
 proof fn product_keeps_trace(step: Step, width: Width, trace: Trace, a: u64, b: u64, k: Int) {
@@ -132,15 +121,9 @@ proof fn product_keeps_trace(step: Step, width: Width, trace: Trace, a: u64, b: 
   changing = trace.flipped | trace.unsure
   tiles.step_is_product(step, width, a)
   tiles.step_is_product(step, width, b)
-  prove every j in 0..64 { not has_bit((a ^ b) & ~changing, j) } by {
-    prove trace.is_right_at(a, b, j)
-  }
+  prove every j in 0..64 { not has_bit((a ^ b) & ~changing, j) }
 
-  word.same_bits_are_equal((a ^ b) & ~changing, 0)
   low_bits_pass(a, b, factor, changing)
-  prove not has_bit(((a *% factor) ^ (b *% factor) ^ a ^ b) & ~above_lowest(changing), k)
-  prove trace.is_right_at(a, b, k)
-  word.bit_of_mask(width, k)
   word.high_bits_are_clear(trace.flipped, width, k)
 }
 
@@ -155,7 +138,6 @@ proof fn low_bits_pass(a: u64, b: u64, factor: u64, changing: u64) {
   prove a == b +% (high <<% low)
   prove factor == 1 +% 2 *% (factor >> 1)
   extra = (high *% (factor >> 1)) <<% low
-  prove (high <<% low) *% (factor >> 1) == extra
   prove a *% factor == b *% factor +% (a -% b) +% 2 *% extra
   sum_passes_low_bits(a, b, b *% factor, high *% (factor >> 1), changing)
 }

@@ -69,9 +69,7 @@ proof fn bit_is_swapped(size: Int, now: Tile, before: Tile, row: Int, lane: Int,
     == has_bit(before[moved(size, row, bit)][lane], moved(size, bit, row))
 
   prove is_swapped(size, now, before, row, lane)
-  prove has_bit(low_blocks(size), bit) == not is_upper(bit, size) by { cases size, bit }
-
-  cases size
+  prove has_bit(low_blocks(size), bit) == not is_upper(bit, size)
 }
 
 proof fn rounds_transpose(
@@ -140,11 +138,6 @@ proof fn quarter_has_bits(place: Int, x: u64, start: Int) {
 
   if place == rows { return }
   quarter_has_bits(place + 1, x, start)
-  quarter = (x >> start) & 0xffff
-  prove has_bit(x, start + place) == has_bit(quarter, place)
-  prove quarter >> place == Int(has_bit(quarter, place)) + 2 * (quarter >> (place + 1)) by {
-    cases place
-  }
 }
 
 proof fn column_is_count(place: Int, counts: Tile, digits: Tile, counter: Counter) {
@@ -156,7 +149,6 @@ proof fn column_is_count(place: Int, counts: Tile, digits: Tile, counter: Counte
   if place == rows { return }
   column_is_count(place + 1, counts, digits, counter)
   bit = counter.bit / 16 * 16 + place
-  prove bit % 16 == place and bit / 16 * 16 + counter.bit % 16 == counter.bit and 0 <= bit < 64
   bit_is_transposed(counts, digits, counter.bit % 16, counter.lane, bit)
 }
 
@@ -177,18 +169,5 @@ proof fn count_is_read(counts: Tile, digits: Tile, low: Digits, middle: Digits, 
 
   column_is_count(0, counts, digits, counter)
   quarter_has_bits(0, counts[counter.bit % 16][counter.lane], counter.bit / 16 * 16)
-  prove number_from(13, digits, counter) == 0 by { unfold number_from(13, digits, counter) 4 }
-  prove number_from(8, digits, counter) == high_reading(digits, counter) by {
-    unfold number_from(8, digits, counter) 5
-  }
-
-  prove number_from(4, digits, counter)
-      == counter.reading(middle) + 16 * number_from(8, digits, counter) by {
-    unfold number_from(4, digits, counter) 4
-  }
-
-  prove number_from(0, digits, counter)
-      == counter.reading(low) + 16 * number_from(4, digits, counter) by {
-    unfold number_from(0, digits, counter) 4
-  }
+  prove number_from(13, digits, counter) == 0
 }

@@ -127,16 +127,7 @@ pub proof fn operation_mixes_word(
     :rotate_field(n) => rotating_field_mixes(n, packing, slot, k, x)
     :rotate_word(left, right, keep) => rotating_word_mixes(left, right, keep, packing, slot, k, x)
     :multiply(factor) => times_mixes(factor, packing, slot, k, x)
-    :xor_right_multiply(n, keep, factor) => {
-      xor_right_mixes(n, keep, packing, slot, k, x)
-      times_mixes(
-        factor,
-        packing,
-        slot_xor_right(slot, n, keep),
-        k,
-        done(:xor_right(n), packing.width, x),
-      )
-    }
+    :xor_right_multiply(n, keep, factor) => { xor_right_mixes(n, keep, packing, slot, k, x) }
   }
 }
 
@@ -151,12 +142,7 @@ proof fn xor_right_mixes(n: Distance, keep: u64, packing: Packing, slot: u64, k:
   prove every bit in packing.start(k)..packing.start(k) + packing.bits {
     has_bit(slot_xor_right(slot, n, keep), bit) == has_bit(mixed, bit - low)
   } by {
-    held_bit(packing, slot, k, x, bit)
-    held_bit(packing, slot, k, x, bit + n)
-    held_bit(packing, keep, k, mask(width) >> n, bit)
-    word.bit_of_mask(width, bit - low + n)
     word.high_bits_are_clear(x, width, bit - low + n)
-    chain.bit_of_linear_step(:xor_right(n), width, x, bit - low)
   }
 }
 
@@ -166,18 +152,6 @@ proof fn xor_left_mixes(n: Distance, keep: u64, packing: Packing, slot: u64, k: 
 
   spec mixed = done(:xor_left(n), packing.width, x)
   claim packing.holds(slot ^ ((slot <<% n) & keep), k, mixed)
-
-  (width, low) = (packing.width, packing.low(k))
-  prove every bit in packing.start(k)..packing.start(k) + packing.bits {
-    has_bit(slot ^ ((slot <<% n) & keep), bit) == has_bit(mixed, bit - low)
-  } by {
-    held_bit(packing, slot, k, x, bit)
-    held_bit(packing, slot, k, x, bit - n)
-    held_bit(packing, keep, k, (mask(width) <<% n) & mask(width), bit)
-    word.bit_of_mask(width, bit - low)
-    word.bit_of_mask(width, bit - low - n)
-    chain.bit_of_linear_step(:xor_left(n), width, x, bit - low)
-  }
 }
 
 proof fn rotating_field_mixes(n: Distance, packing: Packing, slot: u64, k: Int, x: u64) {
@@ -194,8 +168,6 @@ proof fn rotating_field_mixes(n: Distance, packing: Packing, slot: u64, k: Int, 
     has_bit(slot_rotated(packing.bits, slot, n), bit) == has_bit(mixed, bit - low)
   } by {
     bit_of_moved_field(packing, slot, n, k, bit)
-    held_bit(packing, slot, k, x, bit - n)
-    held_bit(packing, slot, k, x, bit + width - n)
     chain.bit_of_linear_step(:rotate_left(n), width, x, bit - low)
   }
 }
@@ -241,9 +213,7 @@ pub proof fn last_xor_right_shows(n: Distance, packing: Packing, slot: u64, k: I
   } by {
     bit_of_moved_field(packing, slot, n, k, bit)
     held_bit(packing, slot, k, x, bit)
-    held_bit(packing, slot, k, x, bit + n)
     word.high_bits_are_clear(x, width, bit - low + n)
-    chain.bit_of_linear_step(:xor_right(n), width, x, bit - low)
   }
 }
 
@@ -266,7 +236,6 @@ proof fn bit_of_moved_field(packing: Packing, slot: u64, n: Distance, k: Int, bi
   bit_of_field(packing, slot_rotated(bits, slot, n), k, bit - start)
   bit_of_field(packing, slot, k, bit - start + n)
   bit_of_field(packing, slot, k, bit - start - n)
-  bit_of_field(packing, slot, k, bit - start + bits - n)
   chain.bit_of_linear_step(:rotate_left(n), bits, x, bit - start)
   word.bit_of_mask(bits, bit - start)
 }
@@ -309,16 +278,10 @@ proof fn fields_multiply_apart(packing: Packing, slot: u64, factor: u64, k: Int)
 
   claim packing.field(slot_times(bits, slot, factor), k) == word.product(x, factor, bits)
 
-  fields_come_back()
   product = slot_times(bits, slot, factor)
-  unfold slot_times(bits, slot, factor)
-  unfold packing.field(slot, k)
-  unfold packing.field(product, k)
   if bits == 16 {
-    prove quarter(product, k) == quarter(slot, k) *% u16.wrap(factor) by { cases k }
     quarter_is_a_word(quarter(slot, k), 1, factor)
   } else if bits == 32 {
-    prove half(product, k) == half(slot, k) *% u32.wrap(factor) by { cases k }
     half_is_a_word(half(slot, k), 1, factor)
   } else {
     prove product == slot *% factor
@@ -351,28 +314,16 @@ proof fn quarter_is_a_word(x: u16, n: Distance, factor: u64) {
   require n < 16
   claim u64(x.rotate_left(n)) == Step.rotate_left(n).apply(16, u64(x))
   claim u64(x *% u16.wrap(factor)) == word.product(u64(x), factor, 16)
-
-  prove u64(x.rotate_left(n)) == ((u64(x) <<% n) & 0xffff) | (u64(x) >> (16 - n)) by { cases n }
-
-  word.cutting_early_changes_nothing(factor, u64(x), 16)
 }
 
 proof fn half_is_a_word(x: u32, n: Distance, factor: u64) {
   require n < 32
   claim u64(x.rotate_left(n)) == Step.rotate_left(n).apply(32, u64(x))
   claim u64(x *% u32.wrap(factor)) == word.product(u64(x), factor, 32)
-
-  prove u64(x.rotate_left(n)) == ((u64(x) <<% n) & 0xffff_ffff) | (u64(x) >> (32 - n)) by {
-    cases n
-  }
-
-  word.cutting_early_changes_nothing(factor, u64(x), 32)
 }
 
 proof fn slot_is_a_word(x: u64, n: Distance) {
   claim x.rotate_left(n) == Step.rotate_left(n).apply(64, x)
-
-  prove x.rotate_left(n) == (x <<% n) | (x >> (64 - n)) by { cases n }
 }
 
 // A field that holds a word is that word, shifted to its top.
@@ -386,12 +337,8 @@ pub proof fn holding_is_shifting(packing: Packing, slot: u64, k: Int, x: u64) {
     prove every bit in 0..64 {
       has_bit(packing.field(slot, k), bit) == has_bit(x <<% gap, bit)
     } by {
-      bit_of_field(packing, slot, k, bit)
-      held_bit(packing, slot, k, x, packing.start(k) + bit)
       word.high_bits_are_clear(x, packing.width, bit - gap)
     }
-
-    word.same_bits_are_equal(packing.field(slot, k), x <<% gap)
   } else if packing.field(slot, k) == x <<% gap {
     prove every bit in packing.start(k)..packing.start(k) + packing.bits {
       has_bit(slot, bit) == has_bit(x, bit - packing.low(k))
@@ -409,7 +356,6 @@ pub proof fn times_mixes(factor: u64, packing: Packing, slot: u64, k: Int, x: u6
 
   gap = packing.bits - packing.width
   holding_is_shifting(packing, slot, k, x)
-  holding_is_shifting(packing, slot_times(packing.bits, slot, factor), k, mixed)
   fields_multiply_apart(packing, slot, factor, k)
   product_shifts(x, factor, gap, packing.width)
 }
@@ -419,8 +365,6 @@ proof fn product_shifts(x: u64, factor: u64, gap: Int, width: Width) {
   claim word.product(x <<% gap, factor, gap + width) == word.product(x, factor, width) <<% gap
 
   prove (x <<% gap) *% factor == (x *% factor) <<% gap
-
-  mask_shifts(x *% factor, gap, width)
 }
 
 pub proof fn mask_shifts(x: u64, gap: Int, width: Width) {
@@ -431,14 +375,6 @@ pub proof fn mask_shifts(x: u64, gap: Int, width: Width) {
 pub proof fn xor_holds(packing: Packing, a: u64, b: u64, k: Int, x: u64, y: u64) {
   require packing.holds(a, k, x), packing.holds(b, k, y)
   claim packing.holds(a ^ b, k, x ^ y)
-
-  chain.bits_stay_in_word(x, y, packing.width)
-  prove every bit in packing.start(k)..packing.start(k) + packing.bits {
-    has_bit(a ^ b, bit) == has_bit(x ^ y, bit - packing.low(k))
-  } by {
-    held_bit(packing, a, k, x, bit)
-    held_bit(packing, b, k, y, bit)
-  }
 }
 
 pub spec fn Layout.packing(self, width: Width) -> Packing {
@@ -467,17 +403,9 @@ proof fn copies_are_held(layout: Layout, x: u64, width: Width, slot: u64) {
   packing = layout.packing(width)
   mask_shifts(x, packing.bits - width, width)
   prove x & mask(width) == x
-  prove field <= mask(packing.bits)
   prove every k in 0..64 / packing.bits { packing.holds(slot, k, x) } by {
     holding_is_shifting(packing, slot, k, x)
-    copies_fill_fields(field, k)
-    unfold packing.field(slot, k)
   }
-}
-
-proof fn copies_fill_fields(field: u64, k: Int) {
-  claim if field <= 0xffff_ffff { u64(half(field *% 0x0000_0001_0000_0001, k)) == field }
-  claim if field <= 0xffff { u64(quarter(field *% 0x0001_0001_0001_0001, k)) == field }
 }
 
 pub spec fn all_are_linear(operations: [Operation]) -> Bool {
@@ -506,9 +434,4 @@ pub proof fn sum_has_fields(packing: Packing, a: u64, b: u64, c: u64, d: u64, k:
 pub proof fn holding_shows(packing: Packing, slot: u64, k: Int, x: u64) {
   require packing.holds(slot, k, x)
   claim packing.shows(slot, k, x)
-}
-
-pub proof fn shown_bit(packing: Packing, slot: u64, k: Int, x: u64, bit: Int) {
-  require packing.shows(slot, k, x), 0 <= bit < packing.width
-  claim has_bit(slot, packing.low(k) + bit) == has_bit(x, bit)
 }

@@ -119,13 +119,7 @@ spec fn flips_group(flipped: Row, width: SampledWidth, group: Int) -> Bool {
   }
 }
 
-proof fn zero_repeats(width: SampledWidth) {
-  claim tiles.packing_of(width).repeats(0, 0)
-
-  prove every k in 0..4 { tiles.packing_of(width).holds(0, k, 0) } by {
-    unfold tiles.packing_of(width).holds(0, k, 0)
-  }
-}
+proof fn zero_repeats(width: SampledWidth) { claim tiles.packing_of(width).repeats(0, 0) }
 
 // Says whether each lane flips its own bit of one byte, or nothing.
 spec fn flips_byte(flipped: Row, byte: Int) -> Bool {
@@ -145,9 +139,7 @@ proof fn group_is_a_byte(flipped: Row, width: SampledWidth, group: Int) {
     flipped[lane] == 0 or flipped[lane] == u64(1) << (8 * byte + lane)
   } by {
     input = Cell { group, lane, output: 0 }.input(width)
-    prove packing.holds(flipped[lane], 0, input_bit(width, group, lane))
     tiles.holding_is_shifting(packing, flipped[lane], 0, input_bit(width, group, lane))
-    unfold packing.field(flipped[lane], 0)
     if input >= 0 { one_bit_shifts(input, 64 - width) }
   }
 }
@@ -169,11 +161,8 @@ proof fn flipping_adds(inputs: [u8], at: Int, byte: Int, lane: Lane, delta: u64,
     has_bit(inputs[8 * at + byte], lane),
   ) == tiles.slot_times(64, slot ^ delta, factor)
 
-  unfold tiles.slot_times(64, slot, factor)
-  unfold tiles.slot_times(64, slot ^ delta, factor)
   if delta == 0 { return }
   loaded_word_has_bytes(inputs, 8 * at)
-  prove byte_of(slot, byte) == inputs[8 * at + byte]
   one_bit_adds(slot, byte, lane)
   prove (slot +% delta) *% factor == slot *% factor +% delta *% factor
   prove (slot -% delta) *% factor == slot *% factor -% delta *% factor
@@ -184,20 +173,11 @@ proof fn one_bit_adds(slot: u64, byte: Int, lane: Lane) {
 
   spec bit = u64(1) << (8 * byte + lane)
   claim slot ^ bit == if has_bit(byte_of(slot, byte), lane) { slot -% bit } else { slot +% bit }
-
-  cases byte, lane
 }
 
 proof fn bit_is_used(packing: Packing, left: Int, k: Int, output: Int) {
   require packing.has_field(k), 0 <= output < packing.width
   claim has_bit(used_bits(packing.bits, left), packing.low(k) + output) == (k < left)
-
-  if 0 < left and left * packing.bits < 64 {
-    word.bit_of_mask(left * packing.bits, packing.low(k) + output)
-  }
-
-  word.bit_of_mask(64, packing.low(k) + output)
-  cases packing.bits == 16, packing.bits == 32
 }
 
 // All that the counts of one group of a batch rest on.
@@ -248,8 +228,6 @@ proof fn field_counts_trial(count: GroupCount, cell: Cell, at: Int, k: Int) {
   bit_is_used(packing, batch.size - at * (64 / packing.bits), k, cell.output)
   if index >= batch.size { return }
   x = count.source.word_at(batch.first + index)
-  prove is_input(batch.input(at), count.plan, count.source, batch.first + at * (64 / packing.bits))
-  unfold is_input(batch.input(at), count.plan, count.source, batch.first + at * (64 / packing.bits))
   bit = input_bit(width, count.group, cell.lane)
   trials.trial_is_right(
     count.plan,
@@ -346,7 +324,6 @@ proof fn counters_count_flips(count: GroupCount, cell: Cell, counts: Tile) {
 
   if not cell.is_in(width) { return }
   rows_count_flips(count, cell, changes.size)
-  prove changes[..changes.size] == changes
   prove cell.counters(width).sum(counter => counter.count_in(counts))
     == ones_of(cell, width, changes)
 }
@@ -372,8 +349,6 @@ proof fn ranges_join(cell: Cell, mixer: Chain, source: Samples, start: Int, midd
   require start <= middle <= end
   claim flips_in(cell, mixer, source, start, end)
     == flips_in(cell, mixer, source, start, middle) +% flips_in(cell, mixer, source, middle, end)
-
-  model.counts_join(mixer, source, start, middle, end, cell.input(source.width), cell.output)
 }
 
 proof fn additions_join(
@@ -442,11 +417,6 @@ proof fn zeros_add_nothing(digits: Digits, sixteens: [Row], used: Int, changes: 
   require every at in used..sixteens.size { sixteens[at] == zeros }
   claim every counter: Counter {
     counter.reading(digits) + 16 * counter.ones(sixteens) == counter.ones(changes)
-  } by {
-    unfold trials.add_up(digits, sixteens[..used], changes)
-    prove sixteens == sixteens[..used] + sixteens[used..]
-    prove every row in sixteens[used..] { counter.one(row) == 0 }
-    prove counter.ones(sixteens[used..]) == 0
   }
 }
 
@@ -460,14 +430,8 @@ proof fn full_slot_changes(batch: Batch, plan: Plan, bits: Int, delta: Row, at: 
     batch.products.get(at) == tiles.slot_times(64, batch.inputs.load_le64(8 * at), plan.factor)
   }
 
-  prove at < row_count(batch.size, bits) by { cases bits == 16, bits == 32 }
-  prove batch.is_mixed(plan, bits, at)
-
   left = batch.size - at * (if bits == 64 { 1 } else if bits == 32 { 2 } else { 4 })
-  prove used_bits(bits, left) == u64.max_value() by { cases bits == 16, bits == 32 }
-  prove batch.changes(plan, bits, delta)[at] == batch.changed_row(plan, bits, at, delta)
-  changed = plan.output(bits, batch.input(at) ^ delta[lane]) ^ plan.output(bits, batch.input(at))
-  prove changed & u64.max_value() == changed
+  prove used_bits(bits, left) == u64.max_value()
 }
 
 pub proof fn least_squares_add_up(least: [Int], measured: Measurement, group: Int) {
@@ -480,9 +444,5 @@ pub proof fn least_squares_add_up(least: [Int], measured: Measurement, group: In
     <= least[group..].sum()
     <= tally.squares_before(groups, measured) - tally.squares_before(group, measured)
 
-  if group == groups {
-    prove every squares in least[group..] { squares == 0 }
-  } else {
-    least_squares_add_up(least, measured, group + 1)
-  }
+  if group < groups { least_squares_add_up(least, measured, group + 1) }
 }

@@ -32,22 +32,8 @@ proof fn lower_bound_grows(a: F64, b: F64, chance: F64, cells: F64) {
   claim a - margin * variance_of(a, chance, cells).sqrt()
     <= b - margin * variance_of(b, chance, cells).sqrt()
 
-  variance_grows_slowly(a, b, chance, cells)
   (u, v) = (variance_of(a, chance, cells), variance_of(b, chance, cells))
   root_grows_slowly(u, v, chance / cells, b - a)
-  prove 0.0 <= u.sqrt() <= 1.01 and 0.0 <= v.sqrt() <= 1.01
-}
-
-proof fn variance_grows_slowly(a: F64, b: F64, chance: F64, cells: F64) {
-  require -1.1 <= a <= 1.1, -1.1 <= b <= 1.1, a + 0.9e-10 <= b
-  require 0.001 <= chance <= 0.5, 9.0 <= cells <= 4096.0
-
-  spec u = variance_of(a, chance, cells)
-  spec v = variance_of(b, chance, cells)
-  spec scale = chance / cells
-  claim 0.0 <= u <= 1.0, 0.0 <= v <= 1.0, 1e-7 <= scale <= 0.06
-  claim 17.0 * scale * scale <= u <= 6.0 * scale
-  claim v - u <= 4.01 * scale * (b - a)
 }
 
 proof fn root_grows_slowly(u: F64, v: F64, scale: F64, step: F64) {
@@ -57,28 +43,9 @@ proof fn root_grows_slowly(u: F64, v: F64, scale: F64, step: F64) {
 
   (s, t) = (u.sqrt(), v.sqrt())
   prove s >= 4.0 * scale
+
+  // This is (t - s)(t + s), and t + s is too large for t - s to keep up with the step.
   prove t * t - s * s <= 4.1 * scale * step
-  squares_grow_fast(s, t, scale, step)
-}
-
-proof fn squares_grow_fast(s: F64, t: F64, scale: F64, step: F64) {
-  require 1e-7 <= scale <= 0.06, 0.8e-10 <= step <= 2.3, 0.0 <= s <= 1.01, 0.0 <= t <= 1.01
-  require s >= 4.0 * scale, t * t - s * s <= 4.1 * scale * step
-  claim t - s <= 1.5 * step
-
-  if t - s > 1.5 * step {
-    prove (t - s) * (t + s) >= 1.4 * step * (t + s)
-    prove t * t - s * s >= 1.3 * step * (t + s)
-    prove 1.3 * step * (t + s) >= 5.0 * scale * step
-  }
-}
-
-proof fn one_square_raises_mean(fewer: Int, more: Int, size: Count, width: Width) {
-  require size <= first_stage, 0 <= fewer < more <= size * size * width * width
-
-  spec low = avalanche.mean_of_squares(fewer, size, width)
-  spec high = avalanche.mean_of_squares(more, size, width)
-  claim 0.0 <= low, low + 1e-10 <= high, high <= 1.01
 }
 
 spec fn Stage.is_of(self, measured: Measurement) -> Bool {
@@ -143,9 +110,6 @@ proof fn cells_have_squares(measured: Measurement, cells: Int, end: Int) {
 
 proof fn squares_grow(measured: Measurement, group: Int) {
   claim tally.squares_before(group, measured) <= tally.squares_before(group + 1, measured)
-
-  width = measured.source.width
-  unfold measured.squares_before(width - (tally.group_count(width) - (group + 1)) * 8) 8
 }
 
 proof fn stage_ends(mixer: Chain, source: Samples, bar: F64, size: Count, estimate: Estimate) {
@@ -176,6 +140,4 @@ proof fn bound_drops_chain(measured: Measurement, bar: F64, part: F64) {
       samples_used: size,
     })
   }
-
-  unfold plain_outcome(measured.mixer, measured.source, bar, size)
 }

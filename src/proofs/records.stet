@@ -69,11 +69,7 @@ proof fn spelling_grows(steps: [Step], width: Width) {
   claim every k: Int {
     spelled_bit(steps, width, k)
       == (spelled_bit(others, width, k) or step_bit(last, k - packed_size(others, width)))
-  } by {
-    bit_after_append(others, last, width, k)
   }
-
-  prove steps == others + [last]
 }
 
 proof fn bit_after_append(steps: [Step], last: Step, width: Width, k: Int) {
@@ -84,7 +80,6 @@ proof fn bit_after_append(steps: [Step], last: Step, width: Width, k: Int) {
 
   step_bits_fit(last, width, k)
   first = steps.first() else return
-  prove (steps + [last])[1..] == steps[1..] + [last]
   bit_after_append(steps[1..], last, width, k - step_size(first, width))
 }
 
@@ -95,15 +90,12 @@ proof fn spellings_differ(a: [Step], b: [Step], width: Width) {
   require packed_size(a, width) <= 256, packed_size(b, width) <= 256
   claim a == b
 
-  prove spelled_bit(a, width, 0) == spelled_bit(b, width, 0)
   prove spelled_bit(a, width, 1) == spelled_bit(b, width, 1)
   prove spelled_bit(a, width, 2) == spelled_bit(b, width, 2)
-  prove a.is_empty() == b.is_empty()
 
   if a.is_empty() { return }
   kind_is_in_three_bits(a[0], b[0])
   size = step_size(a[0], width)
-  prove step_size(b[0], width) == size
   prove every k in 0..64 { has_bit(number_of(a[0]), k) == has_bit(number_of(b[0]), k) } by {
     step_bits_fit(a[0], width, k + 3)
     step_bits_fit(b[0], width, k + 3)
@@ -111,7 +103,6 @@ proof fn spellings_differ(a: [Step], b: [Step], width: Width) {
   }
 
   word.same_bits_are_equal(number_of(a[0]), number_of(b[0]))
-  prove a[0] == b[0]
   prove every k in 0..256 {
     spelled_bit(a[1..], width, k) == spelled_bit(b[1..], width, k)
   } by {

@@ -50,7 +50,6 @@ proof fn slot_is_made(operations: [Operation], source: Samples, first: Int, at: 
   position = source.first_position() + first + at * (64 / bits)
   narrow = Layout.of(source.width).packing(source.width - 1)
   strides_add_up(bits, one, u64(source.first_position() + first), u64(at))
-  prove slot == numbered(bits, one, u64(position))
   samples.both_pools_fit(source.width)
   prove every k in 0..64 / bits {
     if first + at * (64 / bits) + k < source.size {
@@ -134,7 +133,6 @@ proof fn fields_are_numbered(packing: Packing, position: u64, k: Int) {
     k,
   )
   tiles.holding_is_shifting(packing, slot, k, u64(position + k))
-  cases k
 }
 
 proof fn number_fits_field(packing: Packing, position: u64, k: u64) {
@@ -170,8 +168,6 @@ proof fn number_becomes_word(
   before = tiles.slot_after(others, wide.bits, slot)
   tiles.operations_mix_each_word(others, narrow, slot, k, number)
   doubling_makes_even(shuffled, width)
-  tiles.holding_is_shifting(narrow, before, k, shuffled)
-  tiles.holding_is_shifting(wide, before, k, shuffled <<% 1)
   shifts_add_up(shuffled, wide.bits - width)
   tiles.operation_mixes_word(last, wide, before, k, shuffled <<% 1)
 }
@@ -185,6 +181,4 @@ proof fn doubling_makes_even(x: u64, width: SampledWidth) {
   require x <= mask(width - 1)
   claim x <<% 1 <= mask(width)
   claim tiles.done(:xor_right(1), width, x <<% 1) == Step.xor_left(1).apply(width, x)
-
-  samples.make_even_loses_no_bit(x, width)
 }

@@ -74,7 +74,6 @@ proof fn products_give_squares(measured: Measurement, input: Int) {
     == if input >= 0 { width * size * size } else { 0 }
 
   some_products_give_squares(measured, input, width)
-  unfold measured.squares_of(input)
 }
 
 proof fn some_products_give_squares(measured: Measurement, input: Int, end: Int) {
@@ -86,6 +85,5 @@ proof fn some_products_give_squares(measured: Measurement, input: Int, end: Int)
 
   if end == 0 { return }
   some_products_give_squares(measured, input, end - 1)
-  unfold measured.square(input, end - 1)
   if input < 0 { model.nothing_flips(measured, input, end - 1) }
 }

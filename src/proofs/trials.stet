@@ -11,10 +11,6 @@ proof fn factor_grows(x: u64, factor: u64, step: Step, width: Width) {
   word.products_combine(x, factor, tiles.factor_of(step) else 1, width)
 }
 
-proof fn one_changes_nothing(x: u64, width: Width) {
-  claim if x <= mask(width) { product(x, 1, width) == x }
-}
-
 // A slot and the bits that flip in it can go through the linear steps separately.
 proof fn linear_steps_add(operations: [Operation], width: Width, x: u64, y: u64) {
   require tiles.all_are_linear(operations), x <= mask(width), y <= mask(width)
@@ -38,7 +34,6 @@ proof fn linear_step_adds(step: Step, width: Width, x: u64, y: u64) {
   claim tiles.done(step, width, x ^ y) == tiles.done(step, width, x) ^ tiles.done(step, width, y)
 
   if not step.fits(width) { return }
-  chain.bits_stay_in_word(x, y, width)
   both = step.apply(width, x) ^ step.apply(width, y)
   prove every k in 0..64 { has_bit(step.apply(width, x ^ y), k) == has_bit(both, k) } by {
     chain.bit_of_linear_step(step, width, x, k)
@@ -105,23 +100,8 @@ pub proof fn trial_is_right(
     word_after(plan.linear, width, bits),
   )
   linear_steps_add(plan.linear, width, x, bits)
-  chain.bits_stay_in_word(x, bits, width)
   plan_mixes_word(plan, mixer, input, k, x)
   plan_mixes_word(plan, mixer, input ^ delta, k, x ^ bits)
-  tiles.shown_bit(
-    packing,
-    plan.output(packing.bits, input),
-    k,
-    after(mixer.steps, width, x),
-    output,
-  )
-  tiles.shown_bit(
-    packing,
-    plan.output(packing.bits, input ^ delta),
-    k,
-    after(mixer.steps, width, x ^ bits),
-    output,
-  )
 }
 
 // One more tile of changes is counted, with its row of carries.
@@ -144,9 +124,6 @@ pub proof fn tile_adds_up(
   }
 
   claim add_up(digits, sixteens, changes[..done + rows])
-
-  prove changes[..done + rows] == changes[..done] + changes[done..done + rows]
-  prove sixteens == earlier + [sixteens[earlier.size]]
 }
 
 proof fn changes_are_rows(tile: Tile, slots: [u64], changes: [Row]) {
@@ -157,9 +134,6 @@ proof fn changes_are_rows(tile: Tile, slots: [u64], changes: [Row]) {
 
   claim every counter: Counter {
     range_list(0, rows).sum(row => counter.change(tile[row], slots[row])) == counter.ones(changes)
-  } by {
-    prove range_list(0, rows).sum(row => counter.change(tile[row], slots[row]))
-      == range_list(0, rows).sum(row => counter.one(changes[row]))
   }
 }
 
@@ -172,17 +146,5 @@ proof fn short_lists_unfold(operations: [Operation], bits: Int) {
       [a, b, c] => whole == c.on_slot(bits, b.on_slot(bits, a.on_slot(bits, slot)))
       else => true
     }
-  } by {
-    unfold tiles.slot_after(operations, bits, slot) 4
-  }
-}
-
-pub proof fn empty_plan_does_nothing(width: Width) {
-  claim Plan {}.is_for(Chain { width, steps: [] })
-
-  prove every x: u64 {
-    if x <= mask(width) { product(x, 1, width) == x }
-  } by {
-    one_changes_nothing(x, width)
   }
 }
