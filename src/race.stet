@@ -6,7 +6,7 @@ import ./certainty
 import ./chain { Chain }
 import ./flips { Bench }
 import ./model { Measurement }
-import ./records { Key, Record }
+import ./records { Key, Record, Records }
 import ./samples { Count, SampledWidth, Samples }
 import ./tally
 import ./word { Width }
@@ -80,6 +80,7 @@ pub fn run(mixer: Chain, bar: F64, edit bench: Bench, has_other_work: fn() -> Bo
   claim bench.source == source
 
   // It only touches its own chain's records, and all that it keeps there is true.
+  claim never uses Records except [records.recall, records.keep]
   claim before records.recall(key) { key.is_for(mixer) }
   claim before records.keep(key, record) {
     key.is_for(mixer) and is_true(record, mixer, source, key.stage)

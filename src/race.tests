@@ -2,7 +2,6 @@ import cores
 import ./chain { Step }
 import ./examples
 import ./pace { Pace }
-import ./records { Records }
 import ./samples { SampledWidth, Samples }
 import ./supply { Supply }
 
