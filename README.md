@@ -38,23 +38,47 @@ bias by chance, and "less chance" estimates what's left without it. On that scal
 cryptographic functions, and every chain maps 0 to 0.
 
 ## What's proved
-- A chain's inverse restores every word exactly, for every chain and width. Writing the two as C is
-  only tested.
-- No listed chain costs more than the budget. Adding up a chain's cost is only tested.
-- Each listed chain scores better than every cheaper one in the list, and the final scores remove a
-  winner only if a cheaper one does at least as well.
-- Final scores are measured on the held-out samples, and the search races its candidates on the
-  others. No pair of inputs that's compared for one set is compared for the other, even in a narrow
-  word. That the vector code makes just those samples is only tested.
+The proofs are about runs that finish. None says that a search finds good chains.
+
+- **Inverses.** A chain's inverse restores every word exactly, for every chain and width. Writing
+  the two as C is only tested.
+- **The budget.** A chain's cost pays for each of its steps once, at the price given for its kind,
+  and no listed chain costs more than the budget. One link in this is checked on every round, and
+  not proved: that the jobs which come back from the cores have this search's settings.
+- **The list.** It's never empty, its costs rise, and each chain scores better than every cheaper
+  one. The final scores remove a winner only if a cheaper one does at least as well.
+- **Held-out samples.** Final scores are measured on the held-out samples, and the search races its
+  candidates on the others. No pair of inputs that's compared for one set is compared for the other,
+  even in a narrow word.
+- **The counts.** The vector code makes just those samples, and counts exactly how often each input
+  bit of a chain flips each output bit, as src/model.stet defines that. This holds at every width,
+  however a count is batched or divided between cores. Turning counts into scores, estimates and
+  maps is only tested.
+- **Shortcuts in a race.** A race that ends does so just as one would that measured every cell
+  afresh at each stage, provided that the records it recalls are true. So dropping a candidate on
+  some of its cells, or on cells that are certain from its steps, never changes the outcome. The two
+  share their formulas for an estimate and for being behind, which are only tested.
+- **Records.** A race keeps only true records, under its own chain's key. Different chains of one
+  width have different keys, a record is only recalled by the key that it was kept under, and each
+  table is made by one search for its own samples. These are separate claims: no proof follows a
+  record from one core to another.
+- **Jobs.** Neither the line of jobs nor a worker loses or repeats one. That each of a round's jobs
+  then comes back exactly once is checked on every round, and the program panics if one doesn't.
+- **From options to output.** There's one search, with the options as they were parsed. Apart from
+  `--help`, a run that succeeds prints just the report on that search's list. The report has
+  each listed chain's function and its inverse's, and no other function is written. Parsing the
+  options and the wording of the report are only tested.
 
 ## What's only tested
-- The vector code counts the same flips as a plain version, and finds the published bias of
-  MurmurHash3's finalizer.
-- The printed C compiles without warnings at ten widths from 3 to 64. Its inverses, test values, costs,
-  scores and maps are checked from the compiled code, by test/compiled.py.
-- Dropping a candidate on some of its cells, recalling earlier measurements and having jobs take
-  turns don't change what's found. Plain versions of a race and of a job are compared with them.
-- The output is the same on one core as on several.
+- The printed C does what its chain does. The tests read and run it themselves, so they need no
+  compiler. They try every kind of step at every width and distance, and recompute a run's costs,
+  scores, maps and test values from its printed code, to the last digit.
+- A real compiler takes that C without warnings at ten widths from 3 to 64, and gives the same
+  answers. test/compiled.py checks that, and is skipped where there's no `cc`.
+- A measurement finds the published bias of MurmurHash3's finalizer.
+- The output is the same on any number of cores. Searches are compared with a plain version in which
+  no job takes turns or waits. Simulations vary the order of cores that share records, wait for each
+  other and divide their counts, and test/run.sh compares real runs with 1, 2, 3 and 16 workers.
 - The search finds good chains. slow/full_size.sh checks that at full size, as in
   `PROGRAM=tmp/mixers slow/full_size.sh`.
 
@@ -63,8 +87,12 @@ cryptographic functions, and every chain maps 0 to 0.
 |-|-|
 | word, chain, costs | Steps, their inverses and their costs |
 | samples, supply | The inputs, divided between the search and the final scores |
+| model | What a trial and a count are, for the claims |
 | tiles, trials, counters | Running a chain on 128 to 512 words at once, and bit-sliced counters |
 | flips, tally, avalanche | Counting a batch at a time, the counts, and scores |
 | race, certainty, records | Dropping weak candidates early, and not measuring a chain twice |
-| mutation, frontier, jobs, search | Making candidates and keeping the best, on all cores |
+| mutation, frontier, jobs, pace, search | Making candidates and keeping the best, on all cores |
 | listing, report, bias_map, c_code, main | The final scores and the output |
+| proofs/ | The lemmas behind the claims |
+
+To read a module without its proofs, use `stet doc src/flips.stet --code`.
