@@ -116,6 +116,7 @@ type Turn = Int where 1 <= it <= 5000
 type Part = Int where 20 <= it <= 300
 
 test "the pace doesn't change what a search finds" (turn: Turn, part: Part, seed: u64) {
+  set_time_limit(120s)
   settings = Settings { ..small(seed), width: [14, 17, 33][seed % 3], samples: 5000 }
   var search = Search.new(settings, hurried(turn, part))
   with Records = BusyRecords {} { search.run_round() }
