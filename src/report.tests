@@ -59,4 +59,27 @@ test "a chain is marked if the samples are too few to show its bias" {
   expect report_on(examples.murmur(), 1024).contains("* These samples can't tell")
 }
 
+// Returns the words in the summary's row for a report's only chain, from its cost on.
+fn row_of(report: Str) -> List<Str> { report.lines()[4].words().list()[1..] }
+
+// Running this chain's C on all 65,536 words gives it a bias of 0.5506%.
+test "less chance is close to a 16-bit chain's bias on all inputs" {
+  steps: List<Step> = [
+    :xor_right(8),
+    :multiply(0xc4a3),
+    :xor_right(6),
+    :subtract_left(3),
+    :xor_right(5),
+    :multiply(0x0533),
+    :xor_right(7),
+  ]
+
+  row = row_of(report_on(Chain { width: 16, steps }, 16_384)).filter(word => word != "*")
+  expect row[2].strip_suffix("%")?.to_float() is some(printed) and 0.45 < printed < 0.65
+}
+
+test "one sample doesn't make a lone shift look unbiased" {
+  expect row_of(report_on(Chain { width: 32, steps: [:xor_right(1)] }, 1)).has("unknown")
+}
+
 test "a score keeps its leading zeros" { expect percent(549) == "0.0549%" }
