@@ -59,6 +59,9 @@ fn Avalanche.bias_of(self, flip_count: Int) -> F64 {
 // Returns the root mean square of the cells' biases.
 pub fn Avalanche.score(self) -> Score { to_score(@mean_square().sqrt()) }
 
+// Estimates the mean square that all of the word's trials would give. Luck can put it below 0.
+pub fn Avalanche.overall_mean_square(self) -> F64? { @estimate().excess }
+
 pub fn to_score(bias: F64) -> Score {
   (bias * 1e6).round().to_int(0, 1_000_000) else panic("a bias is always from 0 to 1")
 }

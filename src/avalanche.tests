@@ -19,6 +19,42 @@ test "a chain that leaves nothing to chance has the same excess on any number of
   expect measure(mixer, samples.for_search(16, each(2, 7, 512), 1)).estimate().excess == 1.0
 }
 
+// The number of ways to choose k of n things.
+fn ways(n: Int, k: Int) -> F64 {
+  if not (0 <= k <= n) { return 0.0 }
+  var product = 1.0
+  for i in 0..k { product = product * F64(n - i) / F64(i + 1) }
+  product
+}
+
+type NarrowWidth = Int where 3 <= it <= 9
+
+// A cell flips in some of its trials, and the samples are equally likely to be any of them.
+test "over every choice of samples, the overall estimate averages to the true mean square" (
+  width: NarrowWidth,
+  flipping: u16,
+  wanted: u8,
+) {
+  trials = 1 << (width - 1)
+  all_flips = Int(flipping) % (trials + 1)
+  sample_count = 1 + Int(wanted) % (trials / 2)
+
+  var average = 0.0
+  for count in 0..=sample_count {
+    measured = Avalanche { width, sample_count, flips: List.filled(width * width, count) }
+    estimate = measured.overall_mean_square() else {
+      expect sample_count == 1
+      return
+    }
+
+    choices = ways(all_flips, count) * ways(trials - all_flips, sample_count - count)
+    average += estimate * choices / ways(trials, sample_count)
+  }
+
+  true_bias = F64(2 * all_flips - trials) / F64(trials)
+  expect (average - true_bias * true_bias).abs() < 1e-9
+}
+
 test "counting in two parts gives the same counts" {
   mixer = examples.murmur()
   used = samples.for_search(32, 50, 1)

@@ -62,18 +62,23 @@ fn summary(settings: Settings, sample_count: Count, entries: [Entry]) -> Text {
 fn overview(entries: [Entry]) -> Text {
   var rows: List<List<Text>> = [["cost", "bias", "less chance", "worst", "steps"]]
   for entry in entries {
-    // Luck can put the estimate below 0, where no true bias is.
-    less_chance = avalanche.to_score(max(entry.measured.estimate().excess, 0.0).sqrt())
     rows.push([
       "{entry.cost}",
       percent(entry.score),
-      (if looks_perfect(entry) { "* " } else { "" }) + percent(less_chance),
+      (if looks_perfect(entry) { "* " } else { "" }) + less_chance(entry),
       percent(avalanche.to_score(entry.measured.worst_cell_bias())),
       entry.mixer.steps.map(shorthand).join(" "),
     ])
   }
 
   unicode.format_table(rows, [:right, :right, :right, :right])
+}
+
+fn less_chance(entry: Entry) -> Text {
+  mean_square = entry.measured.overall_mean_square() else return "unknown"
+
+  // Luck can put the estimate below 0, where no true bias is.
+  percent(avalanche.to_score(max(mean_square, 0.0).sqrt()))
 }
 
 fn looks_perfect(entry: Entry) -> Bool {
