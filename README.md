@@ -15,7 +15,7 @@ The output begins with a summary. Here are some rows of the first one:
     //    3  75.5386%     75.5386%  100.0000%  mul
     //    7  14.5853%     14.5852%  100.0000%  mul rot1 mul
     //   10   6.6877%      6.6876%   63.7472%  mul ^>>24 mul ^>>8
-    //   12   0.0549%      0.0251%    0.2094%  ^>>15 mul ^>>15 mul ^>>17
+    //   12   0.0549%      0.0252%    0.2094%  ^>>15 mul ^>>15 mul ^>>17
 
 | Option | Default | Meaning |
 |-|-|-|
@@ -33,9 +33,10 @@ The search is a heuristic, so another seed or more rounds may find better chains
 
 **Bias** is `|2p - 1|`, where p is how often flipping one input bit flips one output bit. A chain's
 score is the root mean square of that over every pair of bits, so lower is better. Samples add some
-bias by chance, and "less chance" estimates what's left without it. On that scale MurmurHash3's
-32-bit finalizer, which costs 12, has 0.026%. Avalanche is all that's measured: these aren't
-cryptographic functions, and every chain maps 0 to 0.
+bias by chance, and "less chance" estimates the score that all of the word's inputs would give. On
+that scale MurmurHash3's 32-bit finalizer, which costs 12, has 0.026%. Even a random function has
+some, such as 0.55% at 16 bits. Avalanche is all that's measured: these aren't cryptographic
+functions, and every chain maps 0 to 0.
 
 ## What's proved
 The proofs are about runs that finish. None says that a search finds good chains.
@@ -75,7 +76,8 @@ The proofs are about runs that finish. None says that a search finds good chains
   scores, maps and test values from its printed code, to the last digit.
 - A real compiler takes that C without warnings at ten widths from 3 to 64, and gives the same
   answers. test/compiled.py checks that, and is skipped where there's no `cc`.
-- A measurement finds the published bias of MurmurHash3's finalizer.
+- A measurement finds the published bias of MurmurHash3's finalizer. The estimate behind "less
+  chance" is right on average over every choice of samples, in words of up to 9 bits.
 - The output is the same on any number of cores. Searches are compared with a plain version in which
   no job takes turns or waits. Simulations vary the order of cores that share records, wait for each
   other and divide their counts, and test/run.sh compares real runs with 1, 2, 3 and 16 workers.

@@ -59,8 +59,13 @@ fn Avalanche.bias_of(self, flip_count: Int) -> F64 {
 // Returns the root mean square of the cells' biases.
 pub fn Avalanche.score(self) -> Score { to_score(@mean_square().sqrt()) }
 
-// Estimates the mean square that all of the word's trials would give. Luck can put it below 0.
-pub fn Avalanche.overall_mean_square(self) -> F64? { @estimate().excess }
+// Estimates the mean square that all of the word's trials would give. Luck can put it below 0. One
+// sample makes every chain look alike, and gives no estimate.
+pub fn Avalanche.overall_mean_square(self) -> F64? {
+  if @sample_count == 1 { return none }
+  excess = @estimate().excess
+  excess + (1.0 - excess) * overall_noise(@width)
+}
 
 pub fn to_score(bias: F64) -> Score {
   (bias * 1e6).round().to_int(0, 1_000_000) else panic("a bias is always from 0 to 1")
@@ -140,9 +145,15 @@ pub fn mean_of_squares(squares: Int, sample_count: Count, width: Width) -> F64 {
 // Returns the mean square that a fair coin would get, from chance alone.
 pub fn noise(sample_count: Count) -> F64 { 1.0 / F64(sample_count) }
 
-// `excess` estimates the mean square that endless samples would give, so that measurements of
+// Returns what a fair coin would get on all of a cell's trials. There's one for each pair of words.
+pub fn overall_noise(width: Width) -> F64 { 0.5.powi(width - 1) }
+
+// `excess` estimates how far a chain's mean square is above a fair coin's, so that measurements of
 // different sizes can be compared. It's negative if the chain did better than a fair coin usually
 // does. `error` is its standard error, as if the cells were independent.
+//
+// No trial is made twice, so even on all of them a fair coin has some bias, which `excess` leaves
+// out. For the chain's own bias, see `Avalanche.overall_mean_square`.
 pub data Estimate { excess: F64, error: F64 }
 
 pub fn Avalanche.estimate(self) -> Estimate { Estimate.of(@mean_square(), @sample_count, @width) }
@@ -150,8 +161,8 @@ pub fn Avalanche.estimate(self) -> Estimate { Estimate.of(@mean_square(), @sampl
 pub fn Estimate.of(mean_square: F64, sample_count: Count, width: Width) -> Estimate {
   chance = noise(sample_count)
 
-  // A cell whose true bias is b is expected to show b^2 + (1 - b^2) * chance. One sample makes
-  // every chain look alike, so it's no evidence of any bias.
+  // A cell with an excess of e is expected to show e + (1 - e) * chance. One sample makes every
+  // chain look alike, so it's no evidence of any bias.
   excess = if sample_count == 1 { 0.0 } else { (mean_square - chance) / (1.0 - chance) }
   variance = (2.0 * chance + 4.0 * max(excess, 0.0)) * chance / F64(width * width)
   Estimate { excess, error: variance.sqrt() }

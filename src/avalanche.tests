@@ -89,7 +89,9 @@ test "a good mixer looks like a fair coin, and half of one doesn't" {
 // The hash-prospector project tried all 2^32 inputs, and reports 0.26398 parts in a thousand.
 test "MurmurHash3's finalizer has its published bias" {
   set_time_limit(120s)
-  estimate = measure(examples.murmur(), samples.for_search(32, 1 << 22, 1).held_out()).estimate()
-  expect (estimate.excess - 0.000_263_98.powi(2)).abs() < 3.0 * estimate.error
+  measured = measure(examples.murmur(), samples.for_search(32, 1 << 22, 1).held_out())
+  estimate = measured.estimate()
+  overall = measured.overall_mean_square() else panic("there are many samples")
+  expect (overall - 0.000_263_98.powi(2)).abs() < 3.0 * estimate.error
   expect estimate.excess > 3.0 * estimate.error
 }

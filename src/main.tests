@@ -77,13 +77,17 @@ fn is_printed_as(bias: F64, percentage: Str) -> Bool {
 }
 
 // `row` has the words of the chain's line in the summary, without its star.
-fn check_biases(biases: [F64], sample_count: Int, row: [Str], section: Str) {
+fn check_biases(biases: [F64], source: Samples, row: [Str], section: Str) {
   var squares = 0.0, worst = 0.0
   for bias in biases { (squares, worst) = (squares + bias * bias, max(worst, bias)) }
   mean_square = squares / F64(biases.size)
-  chance = 1.0 / F64(sample_count)
+  chance = 1.0 / F64(source.size)
   expect is_printed_as(mean_square.sqrt(), row[2])
-  expect is_printed_as(max((mean_square - chance) / (1.0 - chance), 0.0).sqrt(), row[3])
+
+  // The samples are drawn without replacement, so the trials that they leave out cause the noise.
+  trials = 2.0.powi(source.width - 1)
+  noise = chance * (trials - F64(source.size)) / (trials - 1.0)
+  expect is_printed_as(max((mean_square - noise) / (1.0 - noise), 0.0).sqrt(), row[3])
   expect is_printed_as(worst, row[4])
   expect section.starts_with("{row[1]}, with a bias of {row[2]} ====")
 
@@ -135,7 +139,7 @@ fn check_output(output: Str, settings: Settings) {
     inverse_cost = unmix.cost(prices.shift, prices.rotate, prices.multiply)
     expect section.contains("The inverse costs {inverse_cost}.")
     check_test_values(mix, unmix, section)
-    check_biases(biases_of(mix, held_out), held_out.size, row, section)
+    check_biases(biases_of(mix, held_out), held_out, row, section)
   }
 }
 

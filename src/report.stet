@@ -40,6 +40,7 @@ pub fn text(settings: Settings, sample_count: Count, entries: [Entry]) -> Text {
 fn summary(settings: Settings, sample_count: Count, entries: [Entry]) -> Text {
   prices = settings.prices
   chance = avalanche.to_score(avalanche.noise(sample_count).sqrt())
+  overall_chance = avalanche.to_score(avalanche.overall_noise(settings.width).sqrt())
   var out = """
     Mixers of {settings.width}-bit words, for a budget of {settings.budget}, from seed {settings.seed}.
     A shift costs {prices.shift}, a rotation {prices.rotate} and a multiplication {prices.multiply}.
@@ -48,7 +49,8 @@ fn summary(settings: Settings, sample_count: Count, entries: [Entry]) -> Text {
     A pair of bits has a bias of 0% if the input bit flips the output bit half of the time, and
     100% if always or never. "bias" is the root mean square of all pairs, and "worst" the largest.
     They're measured on {sample_count.with_noun("sample", "samples")} that the search didn't use.
-    There a perfect mixer would get about {percent(chance)} by chance, which "less chance" takes out.
+    There a perfect mixer, whose outputs look random, would get about {percent(chance)} by chance.
+    "less chance" estimates the bias on all inputs, where it would get about {percent(overall_chance)}.
     A cost is left out if nothing that was found at it beats a cheaper chain.
 
     """

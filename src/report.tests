@@ -20,7 +20,8 @@ test "a whole report" {
     // A pair of bits has a bias of 0% if the input bit flips the output bit half of the time, and
     // 100% if always or never. "bias" is the root mean square of all pairs, and "worst" the largest.
     // They're measured on 4 samples that the search didn't use.
-    // There a perfect mixer would get about 50.0000% by chance, which "less chance" takes out.
+    // There a perfect mixer, whose outputs look random, would get about 50.0000% by chance.
+    // "less chance" estimates the bias on all inputs, where it would get about 35.3553%.
     // A cost is left out if nothing that was found at it beats a cheaper chain.
 
     #include <stdint.h>
