@@ -83,4 +83,21 @@ test "one sample doesn't make a lone shift look unbiased" {
   expect row_of(report_on(Chain { width: 32, steps: [:xor_right(1)] }, 1)).has("unknown")
 }
 
+// Its score is close to a perfect mixer's, but one pair of bits is eight standard errors from fair.
+test "a chain isn't starred if its worst pair shows a bias" {
+  steps: List<Step> = [
+    :xor_right(21),
+    :multiply(0x9a84_4d14_1dd3),
+    :xor_right(16),
+    :multiply(0x2188_cd11_9ba5),
+    :xor_right(35),
+  ]
+
+  expect not row_of(report_on(Chain { width: 48, steps }, 4096)).has("*")
+}
+
+test "a chain isn't starred if its score shows a bias, even on four samples" {
+  expect not row_of(report_on(Chain { width: 4, steps: [:add_left(1)] }, 4)).has("*")
+}
+
 test "a score keeps its leading zeros" { expect percent(549) == "0.0549%" }
