@@ -14,6 +14,9 @@ import ./word { Width }
 // A bias in parts per million, which is as exactly as a score is printed and compared.
 pub type Score = Int where 0 <= it <= 1_000_000
 
+// A chain whose excess bias is within this many standard errors of none may be flawless.
+const errors_by_chance = 3.0
+
 pub type Avalanche {
   pub readonly width: Width,
   pub readonly sample_count: Count,
@@ -65,6 +68,11 @@ pub fn Avalanche.overall_mean_square(self) -> F64? {
   if @sample_count == 1 { return none }
   excess = @estimate().excess
   excess + (1.0 - excess) * overall_noise(@width)
+}
+
+pub fn Avalanche.looks_perfect(self) -> Bool {
+  estimate = @estimate()
+  estimate.excess <= errors_by_chance * estimate.error
 }
 
 pub fn to_score(bias: F64) -> Score {

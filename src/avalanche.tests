@@ -1,4 +1,6 @@
+import random
 import ./examples
+import ./samples { SampledWidth }
 
 test "a rotation always flips one output bit, and never the others" {
   measured = measure(Chain { width: 4, steps: [:rotate_left(1)] }, samples.for_search(4, 4, 1))
@@ -53,6 +55,58 @@ test "over every choice of samples, the overall estimate averages to the true me
 
   true_bias = F64(2 * all_flips - trials) / F64(trials)
   expect (average - true_bias * true_bias).abs() < 1e-9
+}
+
+fn fair_flips(width: Width, sample_count: Count, edit rng: random.Rng) -> List<Int> {
+  var flips = List.filled(width * width, 0)
+  for edit count in flips {
+    for done in 0..sample_count by 64 {
+      count += (rng.next() >> max(done + 64 - sample_count, 0)).count_ones()
+    }
+  }
+
+  flips
+}
+
+// Chernoff's bound on the chance that this many fair cells have at least this root mean square.
+fn chance_at_most(bias: F64, cells: Int, sample_count: Count) -> F64 {
+  ratio = bias * bias * F64(sample_count)
+  if ratio <= 1.0 { 1.0 } else { (ratio * (1.0 - ratio).exp()).pow(F64(cells) / 2.0) }
+}
+
+// Each flip that's added makes fair counts a little worse, so some are just under the limit.
+test "counts never look perfect if fair coins would hardly ever score as badly" (
+  width: SampledWidth,
+  wanted: u8,
+  spread: u16,
+  seed: u64,
+) {
+  var rng = random.new(seed)
+  sample_count = min(1 + Int(wanted), 1 << (width - 2))
+  cells = width * width
+  flawed = if spread % 2 == 0 { 1 } else { 1 + Int(spread) % cells }
+
+  var measured = Avalanche { width, sample_count, flips: fair_flips(width, sample_count, edit rng) }
+  for _ in 0..sample_count {
+    if not measured.looks_perfect() { return }
+    expect chance_at_most(measured.mean_square().sqrt(), cells, sample_count) > 0.001
+    expect F64(cells) * chance_at_most(measured.worst_cell_bias(), 1, sample_count) > 0.001
+
+    for at in 0..flawed {
+      measured.flips[at] = min(measured.flips[at] + 1, sample_count)
+    }
+  }
+}
+
+test "fair coins nearly always look perfect" {
+  (width, sample_count) = each((3, 2), (4, 4), (8, 64), (32, 1), (32, 3), (32, 100), (64, 128))
+  var rng = random.new(1), passed = 0
+  for _ in 0..200 {
+    flips = fair_flips(width, sample_count, edit rng)
+    if (Avalanche { width, sample_count, flips }).looks_perfect() { passed += 1 }
+  }
+
+  expect passed >= 195
 }
 
 test "counting in two parts gives the same counts" {

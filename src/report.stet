@@ -10,9 +10,6 @@ import ./samples { Count }
 import ./search { Settings }
 import ./word { Width, mask }
 
-// A chain whose excess bias is within this many standard errors of none may be flawless.
-const errors_by_chance = 3.0
-
 pub fn text(settings: Settings, sample_count: Count, entries: [Entry]) -> Text {
   // It ends with a section for each entry, in order.
   claim result.ends_with(entries.flat_map(entry => section(entry, settings.prices).bytes))
@@ -54,7 +51,7 @@ fn summary(settings: Settings, sample_count: Count, entries: [Entry]) -> Text {
     A cost is left out if nothing that was found at it beats a cheaper chain.
 
     """
-  if entries.any(looks_perfect) {
+  if entries.any(entry => entry.measured.looks_perfect()) {
     out.add("* These samples can't tell this chain from a perfect mixer.\n")
   }
 
@@ -67,7 +64,7 @@ fn overview(entries: [Entry]) -> Text {
     rows.push([
       "{entry.cost}",
       percent(entry.score),
-      (if looks_perfect(entry) { "* " } else { "" }) + less_chance(entry),
+      (if entry.measured.looks_perfect() { "* " } else { "" }) + less_chance(entry),
       percent(avalanche.to_score(entry.measured.worst_cell_bias())),
       entry.mixer.steps.map(shorthand).join(" "),
     ])
@@ -81,11 +78,6 @@ fn less_chance(entry: Entry) -> Text {
 
   // Luck can put the estimate below 0, where no true bias is.
   percent(avalanche.to_score(max(mean_square, 0.0).sqrt()))
-}
-
-fn looks_perfect(entry: Entry) -> Bool {
-  estimate = entry.measured.estimate()
-  estimate.excess <= errors_by_chance * estimate.error
 }
 
 fn shorthand(step: Step) -> Text {
