@@ -32,6 +32,8 @@
 - A chain without multiplications gets an inverse without any.
 - The C functions expect an argument that fits in the width, and don't mask it.
 - A map shows a pair of bits as chance if it's within four standard errors of fair, unless its bias
-  is 90% or more. The summary stars a chain that's within three.
+  is 90% or more.
+- The summary stars a chain if a perfect mixer could get both its bias and its worst pair by chance.
+  For each, that means in about one run of 700 or more often, as for three standard errors.
 - Progress goes to standard error, and only if that's a terminal.
 - Bad options exit with 2, and output that can't be written exits with 1.

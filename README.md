@@ -78,6 +78,8 @@ The proofs are about runs that finish. None says that a search finds good chains
   answers. test/compiled.py checks that, and is skipped where there's no `cc`.
 - A measurement finds the published bias of MurmurHash3's finalizer. The estimate behind "less
   chance" is right on average over every choice of samples, in words of up to 9 bits.
+- A chain isn't starred if a perfect mixer would hardly ever get its bias or its worst pair, and fair
+  coins are nearly always starred.
 - The output is the same on any number of cores. Searches are compared with a plain version in which
   no job takes turns or waits. Simulations vary the order of cores that share records, wait for each
   other and divide their counts, and test/run.sh compares real runs with 1, 2, 3 and 16 workers.

@@ -14,7 +14,7 @@ import ./word { Width }
 // A bias in parts per million, which is as exactly as a score is printed and compared.
 pub type Score = Int where 0 <= it <= 1_000_000
 
-// A chain whose excess bias is within this many standard errors of none may be flawless.
+// Chance explains a figure that's as likely as being this many standard errors too high.
 const errors_by_chance = 3.0
 
 pub type Avalanche {
@@ -70,10 +70,23 @@ pub fn Avalanche.overall_mean_square(self) -> F64? {
   excess + (1.0 - excess) * overall_noise(@width)
 }
 
+// Says whether fair coins could get both this score and this worst cell by chance. The score alone
+// would hide one bad cell among a thousand good ones.
 pub fn Avalanche.looks_perfect(self) -> Bool {
-  estimate = @estimate()
-  estimate.excess <= errors_by_chance * estimate.error
+  chance = noise(@sample_count)
+  cells = F64(@flips.size)
+
+  // This is the error that fair coins have. An Estimate's grows with the very bias that's in doubt.
+  fair_error = chance * (2.0 * (1.0 - chance) / cells).sqrt()
+
+  // Any of the cells could have been the worst, in either direction.
+  as_bad_by_chance = 2.0 * cells * normal_tail(@worst_cell_bias() / chance.sqrt())
+  @mean_square() <= chance + errors_by_chance * fair_error
+    and as_bad_by_chance >= normal_tail(errors_by_chance)
 }
+
+// Returns the probability of being at least this many standard errors too high.
+fn normal_tail(errors: F64) -> F64 { (errors / 2.0.sqrt()).erfc() / 2.0 }
 
 pub fn to_score(bias: F64) -> Score {
   (bias * 1e6).round().to_int(0, 1_000_000) else panic("a bias is always from 0 to 1")

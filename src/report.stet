@@ -52,7 +52,9 @@ fn summary(settings: Settings, sample_count: Count, entries: [Entry]) -> Text {
 
     """
   if entries.any(entry => entry.measured.looks_perfect()) {
-    out.add("* These samples can't tell this chain from a perfect mixer.\n")
+    out.add(
+      "* On these samples, a perfect mixer could get this bias and this worst pair by chance.\n"
+    )
   }
 
   out

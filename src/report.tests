@@ -57,7 +57,7 @@ test "a whole report" {
 }
 
 test "a chain is marked if the samples are too few to show its bias" {
-  expect report_on(examples.murmur(), 1024).contains("* These samples can't tell")
+  expect report_on(examples.murmur(), 1024).contains("* On these samples, a perfect mixer")
 }
 
 // Returns the words in the summary's row for a report's only chain, from its cost on.
