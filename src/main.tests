@@ -38,6 +38,14 @@ test "the smallest and largest settings work" with scenarios {
   })
 }
 
+test "asking for every sample of a narrow word is the same search as the default" with scenarios {
+  with_tool(() => {
+    usual = run_command("-w 8 -b 3 --rounds 1")
+    expect usual.exit_code == 0
+    expect run_command("-w 8 -b 3 --rounds 1 --samples {Int.max_value()}") == usual
+  })
+}
+
 test "settings that make no sense are refused" with scenarios {
   with_tool(() => {
     expect refusal("-b 1").contains("--budget has to cover one shift or one multiplication")
