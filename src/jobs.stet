@@ -8,6 +8,7 @@ import ./flips { Bench }
 import ./frontier { Frontier, Leader }
 import ./mutation
 import ./race
+import ./samples
 import ./search { Settings, is_affordable }
 
 // Work is counted in samples. Making a candidate and reading its counters take about this much.
@@ -31,6 +32,8 @@ pub type Job {
 }
   claim is_affordable(@best, @settings)
   claim if @stalled is some(candidate) { candidate.is_affordable(@settings) }
+  // Samples that the word doesn't have never give a job more work than usual.
+  claim @work_left <= max(1 << (@settings.width - 2), samples.usual_count)
   claim every method { @number == old @number and @settings == old @settings }
 
 data Candidate { mixer: Chain, cost: Int, bar: F64 }

@@ -8,7 +8,7 @@ import ./listing
 import ./race
 import ./records { Records }
 import ./report
-import ./samples { Count, SampledWidth }
+import ./samples { Count, SampledWidth, usual_count }
 import ./search { Search, Settings }
 
 // Records are only kept and recalled by a search's races, in the table that it has made for them.
@@ -18,14 +18,14 @@ claim never uses Records except [race.run]
 // Searches short chains of shifts, rotations and multiplications for reversible integer mixers, and
 // prints the best at each cost as C code, with its inverse, a bias map and test values.
 data Options {
-  width: SampledWidth = 32,    // the bits in a word
-  budget: Cost = 12,           // the most that a chain may cost
-  shift: Cost = 2,             // the cost of a shift with its xor, addition or subtraction
-  rotate: Cost = 1,            // the cost of a rotation
-  multiply: Cost = 3,          // the cost of a multiplication
-  rounds: Count = 20,          // how long to search
-  samples: Count = 4_194_304,  // more of them can tell smaller biases apart, and take longer
-  seed: u64 = 1,               // another seed finds other chains
+  width: SampledWidth = 32,      // the bits in a word
+  budget: Cost = 12,             // the most that a chain may cost
+  shift: Cost = 2,               // the cost of a shift with its xor, addition or subtraction
+  rotate: Cost = 1,              // the cost of a rotation
+  multiply: Cost = 3,            // the cost of a multiplication
+  rounds: Count = 20,            // how long to search
+  samples: Count = usual_count,  // more of them can tell smaller biases apart, and take longer
+  seed: u64 = 1,                 // another seed finds other chains
 } where budget >= min(shift, multiply), "--budget has to cover one shift or one multiplication"
 
 Options is cli.Cli {

@@ -78,6 +78,7 @@ pub fn run(mixer: Chain, bar: F64, edit bench: Bench, has_other_work: fn() -> Bo
   require mixer.width == bench.source.width
   proved require bench.source.pool == :search
   claim bench.source == source
+  claim if result is some(outcome) { outcome.samples_used >= 1 }
 
   // It only touches its own chain's records, and all that it keeps there is true.
   claim never uses Records except [records.recall, records.keep]

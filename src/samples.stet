@@ -13,6 +13,9 @@ import ./word { mask }
 pub type SampledWidth = Int where 3 <= it <= 64
 pub type Count = Int where it >= 1
 
+// How many samples are wanted if the user doesn't say.
+pub const usual_count = 4_194_304
+
 pub type Pool = search | final
 
 pub type Samples {
