@@ -29,6 +29,7 @@ The output begins with a summary. Here are some rows of the first one:
 | `--seed` | 1 | Chooses the samples and the mutations. The same options always give the same output |
 
 The time grows with `--rounds` times `--samples`, and 64 bits take three to four times as long as 32.
+Past the default, samples that a narrow word doesn't have add no time.
 The search is a heuristic, so another seed or more rounds may find better chains.
 
 **Bias** is `|2p - 1|`, where p is how often flipping one input bit flips one output bit. A chain's

@@ -54,8 +54,14 @@ pub fn Job.new(number: Int, seed: u64, settings: Settings, best: Frontier) -> Jo
     parent: best.leaders[first],
     rng,
     heat,
-    work_left: settings.samples,
+    work_left: allowance(settings),
   }
+}
+
+// Returns a job's work for a round, which is enough to measure one chain on every sample. A narrow
+// word has so few that it needs more than that, but no more than it gets by default.
+fn allowance(settings: Settings) -> Int {
+  min(settings.samples, max(samples.pool_size(settings.width), samples.usual_count))
 }
 
 spec fn Candidate.is_affordable(self, settings: Settings) -> Bool {
@@ -65,7 +71,7 @@ spec fn Candidate.is_affordable(self, settings: Settings) -> Bool {
 fn Job.next_candidate(edit self) -> Candidate? {
   claim if result is some(candidate) { candidate.is_affordable(@settings) }
 
-  slack = @heat * @rng.float() * F64(@work_left) / F64(@settings.samples)
+  slack = @heat * @rng.float() * F64(@work_left) / F64(allowance(@settings))
   @work_left -= work_per_try
   mixer = try mutation.mutate(@parent.mixer, @settings.prices, @settings.budget, edit @rng)
   cost = @settings.prices.of_chain(mixer)

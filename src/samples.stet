@@ -25,7 +25,7 @@ pub type Samples {
   pub readonly shuffle: Chain,
 } where shuffle.width == width - 1 and size <= pool_size(width)
 
-fn pool_size(width: SampledWidth) -> Int { 1 << (width - 2) }
+pub fn pool_size(width: SampledWidth) -> Int { 1 << (width - 2) }
 
 // Returns as many samples as are wanted, or the whole pool if it's smaller than that.
 pub fn for_search(width: SampledWidth, wanted: Count, seed: u64) -> Samples {
