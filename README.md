@@ -50,8 +50,8 @@ The proofs are about runs that finish. None says that a search finds good chains
 - **The list.** It's never empty, its costs rise, and each chain scores better than every cheaper
   one. The final scores remove a winner only if a cheaper one does at least as well.
 - **Held-out samples.** Final scores are measured on the held-out samples, and the search races its
-  candidates on the others. No pair of inputs that's compared for one set is compared for the other,
-  even in a narrow word.
+  candidates on the others, and makes no samples but those. No pair of inputs is compared twice, in
+  one set or across the two, even in a narrow word. That the samples are well spread is only tested.
 - **The counts.** The vector code makes just those samples, and counts exactly how often each input
   bit of a chain flips each output bit, as src/model.stet defines that. This holds at every width,
   however a count is batched or divided between cores. Turning counts into scores, estimates and

@@ -96,6 +96,18 @@ pub proof fn no_final_trial_is_a_search_trial(used: Samples, i: Int, j: Int, a: 
   even_words_are_apart(used.shuffle.apply(first), used.shuffle.apply(second), used.width, b)
 }
 
+// Nor is a trial repeated within a pool, which the estimates of chance rely on.
+pub proof fn no_trial_is_made_twice(used: Samples, i: Int, j: Int, a: Bit, b: Bit) {
+  require 0 <= i < j < used.size
+  claim not is_same_trial(used.word(i), a, used.word(j), b)
+
+  first = u64(used.first_position() + i)
+  second = u64(used.first_position() + j)
+  both_pools_fit(used.width)
+  chain.different_words_stay_different(used.shuffle, first, second)
+  even_words_are_apart(used.shuffle.apply(first), used.shuffle.apply(second), used.width, b)
+}
+
 pub proof fn both_pools_fit(width: SampledWidth) {
   claim 2 * pool_size(width) == mask(width - 1) + 1
 }

@@ -47,6 +47,7 @@ pub spec fn is_affordable(best: Frontier, settings: Settings) -> Bool {
 // Each makes its own, and races only on the search's samples.
 pub fn Search.new(settings: Settings, pace: Pace = Pace {}) -> Search uses nothing {
   claim result.settings == settings
+  claim samples.for_search.calls.size <= 1
   claim if succeeds {
     every race.run(_, _, raced_on, _) returned _ { raced_on.source == result.source }
   }
@@ -74,6 +75,9 @@ pub fn Search.new(settings: Settings, pace: Pace = Pace {}) -> Search uses nothi
 pub fn Search.run(edit self, rounds: Int, starting: fn(Int)) uses tasks {
   claim @settings == old @settings and @source == old @source
   claim before race.run(_, _, raced_on, _) { raced_on.source == old @source }
+
+  // Samples from another shuffle would overlap the held-out ones.
+  claim samples.for_search never called
 
   with Records = records.empty_shelves() {
     for round in 1..=rounds {
