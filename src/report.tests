@@ -63,6 +63,20 @@ test "a chain is marked if the samples are too few to show its bias" {
 // Returns the words in the summary's row for a report's only chain, from its cost on.
 fn row_of(report: Str) -> List<Str> { report.lines()[4].words().list()[1..] }
 
+test "the summary writes each kind of step as README.md says" {
+  steps: List<Step> = [
+    :xor_right(1),
+    :xor_left(2),
+    :add_left(3),
+    :subtract_left(4),
+    :rotate_left(5),
+    :multiply(7),
+  ]
+
+  row = row_of(report_on(Chain { width: 8, steps }, 4))
+  expect row.last_items(6).join(" ") == "^>>1 ^<<2 +<<3 -<<4 rot5 mul"
+}
+
 // Running this chain's C on all 65,536 words gives it a bias of 0.5506%.
 test "less chance is close to a 16-bit chain's bias on all inputs" {
   steps: List<Step> = [
