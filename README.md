@@ -17,6 +17,8 @@ The output begins with a summary. Here are some rows of the first one:
     //   10   6.6877%      6.6876%   63.7472%  mul ^>>24 mul ^>>8
     //   12   0.0549%      0.0252%    0.2094%  ^>>15 mul ^>>15 mul ^>>17
 
+The C functions expect an argument that fits in the width, and don't mask it.
+
 | Option | Default | Meaning |
 |-|-|-|
 | `-w`, `--width` | 32 | The bits in a word, from 3 to 64 |
@@ -30,7 +32,8 @@ The output begins with a summary. Here are some rows of the first one:
 
 The time grows with `--rounds` times `--samples`, and 64 bits take three to four times as long as 32.
 Past the default, samples that a narrow word doesn't have add no time.
-The search is a heuristic, so another seed or more rounds may find better chains.
+The search is a heuristic, so another seed or more rounds may find better chains. A word of 8 bits
+or fewer has so few samples that its scores are rough.
 
 **Bias** is `|2p - 1|`, where p is how often flipping one input bit flips one output bit. A chain's
 score is the root mean square of that over every pair of bits, so lower is better. Samples add some
@@ -48,10 +51,11 @@ The proofs are about runs that finish. None says that a search finds good chains
   and no listed chain costs more than the budget. One link in this is checked on every round, and
   not proved: that the jobs which come back from the cores have this search's settings.
 - **The list.** It's never empty, its costs rise, and each chain scores better than every cheaper
-  one. The final scores remove a winner only if a cheaper one does at least as well.
+  one on the held-out samples, though a small lead may be chance. The final scores remove a winner
+  only if a cheaper one does at least as well.
 - **Held-out samples.** Final scores are measured on the held-out samples, and the search races its
-  candidates on the others, and makes no samples but those. No pair of inputs is compared twice, in
-  one set or across the two, even in a narrow word. That the samples are well spread is only tested.
+  candidates on the others. No pair of inputs belongs to two samples, in one set or across the two,
+  even in a narrow word. That the samples are well spread is only tested.
 - **The counts.** The vector code makes just those samples, and counts exactly how often each input
   bit of a chain flips each output bit, as src/model.stet defines that. This holds at every width,
   however a count is batched or divided between cores. Turning counts into scores, estimates and
@@ -79,8 +83,8 @@ The proofs are about runs that finish. None says that a search finds good chains
   answers. test/compiled.py checks that, and is skipped where there's no `cc`.
 - A measurement finds the published bias of MurmurHash3's finalizer. The estimate behind "less
   chance" is right on average over every choice of samples, in words of up to 9 bits.
-- A chain isn't starred if a perfect mixer would hardly ever get its bias or its worst pair, and fair
-  coins are nearly always starred.
+- A chain isn't starred if a perfect mixer would hardly ever get its bias or its worst pair, and
+  fair coins are nearly always starred.
 - The output is the same on any number of cores. Searches are compared with a plain version in which
   no job takes turns or waits. Simulations vary the order of cores that share records, wait for each
   other and divide their counts, and test/run.sh compares real runs with 1, 2, 3 and 16 workers.
