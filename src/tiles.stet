@@ -179,8 +179,6 @@ pub inline fn run<bits, count>(operations: [Operation], edit tile: [Row; count])
         tile[row] = times<bits>(xor_right(tile[row], n, keep), factor)
       }
     }
-
-    prove has_done(operation, bits, count, before, tile)
   }
 }
 

@@ -215,7 +215,6 @@ inline fn adjusted_row(bytes: [u8], products: [u64], at: Int, once: Row, twice: 
 
   // The second byte isn't used, but two go straight to a mask register, and one doesn't.
   ones = bytes.load_le16(8 * at)
-  prove every lane in 0..lanes { ((ones >> lane) & 1 == 1) == has_bit(bytes[8 * at], lane) }
   var words = zeros
   for lane in 0..lanes { words[lane] = once[lane] +% products[at] }
   for lane in 0..lanes {
@@ -359,6 +358,7 @@ inline fn count_each_tile<bits>(
       tile[row] = start(index, row)
     }
 
+    // The sum so far and this tile's sum make the sum for one more tile, which keeps the invariant.
     spec (before, carries) = (digits, sixteens[..index])
     sixteens[index] =
       add_tile<bits>(edit digits, edit tile, rest, last_shift, unflipped, proof_only(added))
@@ -388,13 +388,6 @@ inline fn add_tile<bits>(
   }
 
   tiles.run<bits, rows>(rest, edit tile)
-  prove every row in 0..rows {
-    every lane in 0..lanes {
-      changes[row][lane] == shifted(bits, tile[row][lane], last_shift) ^ unflipped[row]
-    }
-  } by {
-    unfold ends_with_changes(bits, (old tile)[row], rest, last_shift, unflipped[row], changes[row])
-  }
 
   if last_shift is some(n) {
     return counters.add_rows(

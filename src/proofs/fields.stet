@@ -278,13 +278,10 @@ proof fn fields_multiply_apart(packing: Packing, slot: u64, factor: u64, k: Int)
 
   claim packing.field(slot_times(bits, slot, factor), k) == word.product(x, factor, bits)
 
-  product = slot_times(bits, slot, factor)
   if bits == 16 {
     quarter_is_a_word(quarter(slot, k), 1, factor)
   } else if bits == 32 {
     half_is_a_word(half(slot, k), 1, factor)
-  } else {
-    prove product == slot *% factor
   }
 }
 

@@ -429,9 +429,6 @@ proof fn full_slot_changes(batch: Batch, plan: Plan, bits: Int, delta: Row, at: 
   claim if bits == 64 {
     batch.products.get(at) == tiles.slot_times(64, batch.inputs.load_le64(8 * at), plan.factor)
   }
-
-  left = batch.size - at * (if bits == 64 { 1 } else if bits == 32 { 2 } else { 4 })
-  prove used_bits(bits, left) == u64.max_value()
 }
 
 pub proof fn least_squares_add_up(least: [Int], measured: Measurement, group: Int) {
