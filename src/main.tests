@@ -105,7 +105,7 @@ fn check_biases(biases: [F64], source: Samples, row: [Str], section: Str) {
     if bias >= 0.5 { '#' } else if bias >= 0.1 { '*' } else if bias >= 0.01 { '+' } else { ':' }
   })
 
-  map_rows = section.cut_text("// bias:").0.lines()[3..].map(line => line[9..].replace(" ", ""))
+  map_rows = section.cut_text("// bias:").0.lines()[4..].map(line => line[9..].replace(" ", ""))
   expect map_rows.join("").char_list() == symbols
 }
 

@@ -3,9 +3,9 @@ import unicode
 import ./avalanche { Score }
 import ./bias_map
 import ./c_code
-import ./chain { Step }
 import ./costs { Costs }
 import ./listing { Entry }
+import ./notation
 import ./samples { Count }
 import ./search { Settings }
 import ./word { Width, mask }
@@ -68,7 +68,7 @@ fn overview(entries: [Entry]) -> Text {
       percent(entry.score),
       (if entry.measured.looks_perfect() { "* " } else { "" }) + less_chance(entry),
       percent(avalanche.to_score(entry.measured.worst_cell_bias())),
-      entry.mixer.steps.map(shorthand).join(" "),
+      entry.mixer.steps.map(notation.shorthand).join(" "),
     ])
   }
 
@@ -80,17 +80,6 @@ fn less_chance(entry: Entry) -> Text {
 
   // Luck can put the estimate below 0, where no true bias is.
   percent(avalanche.to_score(max(mean_square, 0.0).sqrt()))
-}
-
-fn shorthand(step: Step) -> Text {
-  match step {
-    :xor_right(n) => "^>>{n}"
-    :xor_left(n) => "^<<{n}"
-    :add_left(n) => "+<<{n}"
-    :subtract_left(n) => "-<<{n}"
-    :rotate_left(n) => "rot{n}"
-    :multiply(_) => "mul"
-  }
 }
 
 fn name_of(entry: Entry) -> Text { "mix{entry.mixer.width}_cost{entry.cost}" }
@@ -106,9 +95,10 @@ fn section(entry: Entry, prices: Costs) -> Text {
     "{name}({c_code.literal(x, mixer.width)}) == {c_code.literal(mixer.apply(x), mixer.width)}"
   })
 
+  title = "==== Cost {entry.cost}, with a bias of {percent(entry.score)} ===="
   [
     "",
-    comment("==== Cost {entry.cost}, with a bias of {percent(entry.score)} ===="),
+    comment("{title}\n--chain '{notation.write(mixer)}'"),
     comment(bias_map.draw(entry.measured).join("\n") + "\n" + bias_map.legend),
     comment(values.join("\n")) + c_code.function(name, mixer),
     comment("The inverse costs {prices.of_chain(inverse)}.") + c_code.function("un{name}", inverse),

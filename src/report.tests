@@ -1,4 +1,4 @@
-import ./chain { Chain }
+import ./chain { Chain, Step }
 import ./examples
 
 fn report_on(mixer: Chain, sample_count: Count) -> Text {
@@ -27,6 +27,7 @@ test "a whole report" {
     #include <stdint.h>
 
     // ==== Cost 2, with a bias of 100.0000% ====
+    // --chain '^>>1'
 
     //   out 0
     // in  0 @ @ @ @
