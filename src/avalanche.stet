@@ -179,6 +179,19 @@ pub data Estimate { excess: F64, error: F64 }
 
 pub fn Avalanche.estimate(self) -> Estimate { Estimate.of(@mean_square(), @sample_count, @width) }
 
+// The same, but its squares are added up as integers. So two chains that are equally good get equal
+// estimates, where `estimate` can favor one by how its sum happens to be rounded.
+pub fn Avalanche.exact_estimate(self) -> Estimate {
+  var squares: i128 = 0
+  for count in @flips {
+    lead = 2 * i128(count) - @sample_count
+    squares += lead * lead
+  }
+
+  mean_square = F64(squares) / (F64(@sample_count) * F64(@sample_count)) / F64(@flips.size)
+  Estimate.of(mean_square, @sample_count, @width)
+}
+
 pub fn Estimate.of(mean_square: F64, sample_count: Count, width: Width) -> Estimate {
   chance = noise(sample_count)
 

@@ -21,6 +21,24 @@ test "a chain that leaves nothing to chance has the same excess on any number of
   expect measure(mixer, samples.for_search(16, each(2, 7, 512), 1)).estimate().excess == 1.0
 }
 
+test "renumbering a chain's output bits doesn't change its exact estimate" {
+  source = samples.for_search(12, each(7, 300, 512, 1000), 1)
+  estimates = List.filled_by(11, at => {
+    mixer = Chain { width: 12, steps: [:multiply(0xa5b), :xor_right(5), :rotate_left(at + 1)] }
+    measured = measure(mixer, source)
+    expect (measured.exact_estimate().excess - measured.estimate().excess).abs() < 1e-14
+    measured.exact_estimate()
+  })
+
+  expect estimates.all(estimate => estimate == estimates[0])
+}
+
+test "the exact estimate has room for a trillion samples" {
+  sample_count = 1_000_000_000_000
+  measured = Avalanche { width: 64, sample_count, flips: List.filled(64 * 64, sample_count) }
+  expect measured.exact_estimate().excess == 1.0
+}
+
 // The number of ways to choose k of n things.
 fn ways(n: Int, k: Int) -> F64 {
   if not (0 <= k <= n) { return 0.0 }
