@@ -3,8 +3,13 @@
 // In a round, each job works on its own copy of the frontier, with its own random numbers and a
 // fixed allowance of work. The copies are then merged in order, so the result doesn't depend on the
 // number of cores or on the clock. The jobs share their measurements, which only saves time.
+//
+// A race can stop early, on an estimate that's lucky, and the user's chains mustn't lose to that.
+// So in a search that's given any, no chain leads until it has been measured on every sample.
 import cores
+import parallel
 import random { Rng }
+import ./avalanche
 import ./chain { Chain }
 import ./costs { Cost, Costs }
 import ./flips { Bench }
@@ -21,8 +26,16 @@ const jobs_per_round = 16
 // Every race begins with the same samples, so this many tiles of them are only made once.
 const ready_tiles = 256
 
-pub data Settings { width: SampledWidth, prices: Costs, budget: Cost, samples: Count, seed: u64 }
+pub data Settings {
+  width: SampledWidth,
+  prices: Costs,
+  budget: Cost,
+  samples: Count,
+  seed: u64,
+  given: List<Chain> = [],  // The user's own chains.
+}
   where budget >= prices.of_cheapest_mixer()
+    and every mixer in given { mixer.width == width and prices.of_chain(mixer) <= budget }
 
 pub type Search {
   pub readonly settings: Settings,
@@ -54,13 +67,15 @@ pub fn Search.new(settings: Settings, pace: Pace = Pace {}) -> Search uses nothi
 
   var rng = random.new(settings.seed)
   source = samples.for_search(settings.width, settings.samples, rng.next())
+  supply = Frozen.of(Supply.new(source, ready_tiles))
   prices = settings.prices
-  start = Chain {
-    width: settings.width,
-    steps: [if prices.shift <= prices.multiply { :xor_right(1) } else { :multiply(3) }],
+  if settings.given is [first, ..] {
+    var best = Frontier.of(measured_in_full(first, prices, source))
+    admit(edit best, settings.given, prices, source)
+    return Search { settings, source, best, supply, rng, pace }
   }
 
-  supply = Frozen.of(Supply.new(source, ready_tiles))
+  start = simplest_mixer(settings)
   var bench = Bench.sharing(supply, pace)
   outcome = with Records = records.empty_shelves() {
     race.run(start, F64.infinity(), edit bench, () => false)
@@ -71,6 +86,27 @@ pub fn Search.new(settings: Settings, pace: Pace = Pace {}) -> Search uses nothi
   Search { settings, source, best, supply, rng, pace }
 }
 
+fn simplest_mixer(settings: Settings) -> Chain {
+  prices = settings.prices
+  Chain {
+    width: settings.width,
+    steps: [if prices.shift <= prices.multiply { :xor_right(1) } else { :multiply(3) }],
+  }
+}
+
+fn measured_in_full(mixer: Chain, prices: Costs, source: Samples) -> Leader {
+  estimate = avalanche.measure(mixer, source).exact_estimate()
+  Leader { mixer, cost: prices.of_chain(mixer), estimate }
+}
+
+// Measures the chains that don't lead yet on every sample, and offers them in order.
+fn admit(edit best: Frontier, mixers: [Chain], prices: Costs, source: Samples) {
+  newcomers = mixers.filter(mixer => not best.leaders.any(leader => leader.mixer == mixer))
+  for leader in parallel.map(newcomers, mixer => measured_in_full(mixer, prices, source)) {
+    best.offer(leader)
+  }
+}
+
 // `starting` is told the number of each round, from 1.
 pub fn Search.run(edit self, rounds: Int, starting: fn(Int)) uses tasks {
   claim @settings == old @settings and @source == old @source
@@ -78,6 +114,11 @@ pub fn Search.run(edit self, rounds: Int, starting: fn(Int)) uses tasks {
 
   // Samples from another shuffle would overlap the held-out ones.
   claim samples.for_search never called
+
+  // With no rounds, the user's chains compete alone. Otherwise the search has its usual start too.
+  if rounds > 0 and not @settings.given.is_empty() {
+    admit(edit @best, [simplest_mixer(@settings)], @settings.prices, @source)
+  }
 
   with Records = records.empty_shelves() {
     for round in 1..=rounds {
@@ -95,8 +136,15 @@ fn Search.run_round(edit self) {
   workers = List.filled(min(cores.count(), jobs_per_round), 0)
   finished = with Waiting = Line.of(waiting) { cores.map(workers, _ => @work()).flatten() }
   ordered = in_order(finished, @settings) else panic("each of the round's jobs comes back once")
+  var found = @best
   for job in ordered {
-    for leader in job.best.leaders { @best.offer(leader) }
+    for leader in job.best.leaders { found.offer(leader) }
+  }
+
+  if @settings.given.is_empty() {
+    @best = found
+  } else {
+    admit(edit @best, found.leaders.map(leader => leader.mixer), @settings.prices, @source)
   }
 }
 

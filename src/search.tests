@@ -1,5 +1,7 @@
-import ./avalanche
+import ./chain { Step }
+import ./examples
 import ./mutation
+import ./notation
 
 const usual = Costs { shift: 2, rotate: 1, multiply: 3 }
 
@@ -41,8 +43,19 @@ BusyRecords is Records {
 fn Search.plain_round(edit self) {
   seed = @rng.next()
   copies = List.filled_by(jobs_per_round, job => @plain_job(seed, job))
+  var merged = @best
   for found in copies {
-    for leader in found.leaders { @best.offer(leader) }
+    for leader in found.leaders { merged.offer(leader) }
+  }
+
+  if @settings.given.is_empty() {
+    @best = merged
+    return
+  }
+
+  for leader in merged.leaders {
+    estimate = avalanche.measure(leader.mixer, @source).exact_estimate()
+    @best.offer(Leader { ..leader, estimate })
   }
 }
 
@@ -156,4 +169,123 @@ test "a round is refused if a job is lost, comes back twice or is from another s
   for last in [List<Job>(), [all[0]], [foreign], [all[jobs_per_round - 1], all[0]]] {
     expect in_order(others + last, small(1)) is none
   }
+}
+
+fn Settings.giving(self, typed: [Str]) -> Settings {
+  Settings { ..self, given: typed.map(steps => notation.read(steps, @width, @prices, @budget)) }
+}
+
+fn written(leaders: [Leader]) -> List<Text> { leaders.map(leader => notation.write(leader.mixer)) }
+
+test "with no rounds, my chains compete alone" {
+  settings =
+    small(1).giving(["mul3 rot1 mul3", "mul0xa5b ^>>6 mul0x5d3", "^>>1 ^>>2 ^<<3 ^>>4 rot1"])
+  expect written(searched(settings, 0)) == ["mul0x003 rot1 mul0x003", "mul0xa5b ^>>6 mul0x5d3"]
+}
+
+// These only differ in how their output bits are numbered. Most of the sample counts aren't powers
+// of two, so a sum of floats would part them.
+test "of my chains that tie at one cost, the first wins" {
+  rotated = List.filled_by(11, at => "mul0xa5b rot{at + 1}")
+  first = each(0..11)
+  typed = rotated[first..] + rotated[..first]
+  settings = Settings { ..small(1), samples: each(1, 7, 300, 512) }
+  expect written(searched(settings.giving(typed.map(text => text[..])), 0)) == [rotated[first]]
+}
+
+test "my chain gives way to a cheaper one that ties it" {
+  settings = Settings { ..small(1), samples: each(7, 300) }
+  rotated = "mul0xa5b rot{each(1..12)}"
+  expect written(searched(settings.giving([rotated, "mul0xa5b"]), 0)) == ["mul0xa5b"]
+}
+
+test "my chain doesn't give way to the search's own start, which only ties it" {
+  prices = Costs { shift: 2, rotate: 9, multiply: 9 }
+  settings = Settings { width: 8, prices, budget: 2, samples: 1, seed: 1 }
+  expect written(searched(settings.giving(["^<<5"]), 2)) == ["^<<5"]
+}
+
+test "the search mutates my chain, and finds cheaper ones of its own" {
+  // This is MurmurHash3's finalizer, but its last shift is far too long.
+  mine = "^>>16 mul0x85ebca6b ^>>13 mul0xc2b2ae35 ^>>29"
+  leaders = written(searched(Settings { ..small(1), width: 32 }.giving([mine]), 2))
+  expect not leaders.has(mine) and leaders[leaders.size - 1].contains("mul0x85ebca6b")
+  expect leaders[0].words().count() == 1
+}
+
+// Adds up the squares of how far each cell is from fair, on all of the search's samples.
+fn Search.squares_of(self, mixer: Chain) -> Int {
+  avalanche.measure(mixer, @source).flips.sum(count => (2 * count - @source.size).pow(2))
+}
+
+// Says whether the ticket lets a chain of mine give way to a rival. It doesn't use the estimates.
+fn Search.may_give_way(self, mine: Chain, rival: Chain) -> Bool {
+  (my_cost, rival_cost) = (@settings.prices.of_chain(mine), @settings.prices.of_chain(rival))
+  if rival_cost > my_cost { return false }
+
+  // A perfect mixer's squares add up to about this, give or take `error`.
+  cells = F64(@source.width * @source.width)
+  perfect = cells * F64(@source.size)
+  error = perfect * (2.0 / cells).sqrt() * (1.0 - 1.0 / F64(@source.size))
+  squares = @squares_of(rival)
+  if F64(squares) < perfect - 1.999 * error { return true }
+
+  is_earlier = @settings.given.find(rival) is some(at)
+    and @settings.given.find(mine) is some(my_at)
+    and at < my_at
+  if rival_cost < my_cost or is_earlier {
+    squares <= @squares_of(mine)
+  } else {
+    squares < @squares_of(mine)
+  }
+}
+
+fn check_my_chains(settings: Settings, rounds: Int) {
+  var search = Search.new(settings)
+  for round in 0..=rounds {
+    if round > 0 {
+      search.run(1, _ => {})
+    }
+
+    for mine in settings.given {
+      expect search.best.leaders.any(leader => {
+        leader.mixer == mine or search.may_give_way(mine, leader.mixer)
+      })
+    }
+  }
+}
+
+test "my chains give way only to rivals that have earned it" (
+  width: SampledWidth,
+  chains: (List<Step>, List<Step>, List<Step>),
+  size: u8,
+  seed: u64,
+) {
+  narrow = 3 + width % 14
+  given = [chains.0, chains.1, chains.2].map(steps => examples.fitted(narrow, steps.first_items(4)))
+  samples = [1, 7, 64, 300, 1500][size % 5]
+  check_my_chains(Settings { ..small(seed), width: narrow, samples, given }, 2)
+}
+
+// A race of such a weak chain stops early. Each of these has a neighbor that looks better by then,
+// and is worse on all of the samples.
+test "an earlier search's winner doesn't give way to a lucky estimate" {
+  (width, seed, mine) = each(
+    (32, u64(1), "mul0x954aaaab ^>>15"),
+    (64, u64(1), "mul0x6b6a9aab2a65a6ad ^>>31"),
+    (64, u64(2), "mul0x26d2d5aa4aa554ad"),
+  )
+
+  check_my_chains(Settings { ..small(seed), width, budget: 5, samples: 20_000 }.giving([mine]), 2)
+}
+
+test "jobs that wait for each other find what the plain version does from my chains" {
+  settings = Settings { ..small(1), samples: 1000 }.giving(["rot3 mul0xa5b ^>>5", "-<<3"])
+  expected = plainly_searched(settings)
+  var search = Search.new(settings, hurried(600, 100))
+  simulate(() => {
+    with Records = records.empty_shelves() { search.run_round() }
+  })
+
+  expect search.best.leaders == expected
 }
