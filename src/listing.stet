@@ -8,6 +8,9 @@ import ./search { Search }
 
 pub data Entry { mixer: Chain, cost: Int, measured: Avalanche, score: Score }
 
+// How one of the user's chains did.
+pub data Verdict { cost: Int, score: Score, is_listed: Bool }
+
 // No two entries have the same cost, which would give their functions the same name.
 spec fn rise_in_cost(entries: [Entry]) -> Bool {
   every j in 0..entries.size {
@@ -42,6 +45,27 @@ pub fn of(finished: Search) -> List<Entry> {
   }
 
   unbeaten(all_winners(finished))
+}
+
+// Returns a verdict on each of the user's chains, in the order given.
+pub fn verdicts(finished: Search, entries: [Entry]) -> List<Verdict> {
+  claim result.size == finished.settings.given.size
+  claim every i, mixer in finished.settings.given {
+    result[i].cost == finished.settings.prices.of_chain(mixer)
+      and result[i].score == avalanche.measure(mixer, finished.source.held_out()).score()
+      and result[i].is_listed == any entry in entries { entry.mixer == mixer }
+  }
+
+  held_out = finished.source.held_out()
+  prices = finished.settings.prices
+  parallel.map(finished.settings.given, mixer => {
+    own = scored(mixer, prices, held_out)
+    Verdict {
+      cost: own.cost,
+      score: own.score,
+      is_listed: entries.any(entry => entry.mixer == mixer),
+    }
+  })
 }
 
 fn all_winners(finished: Search) -> List<Entry> {

@@ -1,3 +1,4 @@
+import ./notation
 import ./search { Settings }
 
 fn kept(costs_and_scores: [(Int, Score)]) -> List<(Int, Score)> {
@@ -31,4 +32,18 @@ test "the final scores come from the held-out samples" {
 
   best = entries[entries.size - 1]
   expect best.score > avalanche.measure(best.mixer, finished.source).score()
+}
+
+test "each of my chains gets its held-out score, and is listed only if its very steps are" {
+  prices = Costs { shift: 2, rotate: 1, multiply: 3 }
+  given = ["mul43 rot2", "mul43 rot1", "mul3 rot1 mul3", "mul0x2b rot2"].map(
+    typed => notation.read(typed, 8, prices, 12)
+  )
+  finished = Search.new(Settings { width: 8, prices, budget: 12, samples: 64, seed: 1, given })
+  expect verdicts(finished, of(finished)) == [
+    Verdict { cost: 4, score: 790_000, is_listed: true },
+    Verdict { cost: 4, score: 790_000, is_listed: false },
+    Verdict { cost: 7, score: 715_484, is_listed: true },
+    Verdict { cost: 4, score: 790_000, is_listed: true },
+  ]
 }

@@ -68,14 +68,17 @@ fn search_and_print(options: Options) {
   // What's printed is the report on that search's listing, and nothing else.
   claim if succeeds {
     any listing.of(finished) returned entries {
-      io.printed() == report.text(finished.settings, finished.source.size, entries).bytes
+      verdicts = listing.verdicts(finished, entries)
+      io.printed() == report.text(finished.settings, finished.source.size, entries, verdicts).bytes
     }
   }
 
   var search = Search.new(options.settings())
   search.run(options.rounds, round => show_progress("round {round} of {options.rounds}"))
   show_progress("final scores")
-  output = report.text(search.settings, search.source.size, listing.of(search))
+  entries = listing.of(search)
+  verdicts = listing.verdicts(search, entries)
+  output = report.text(search.settings, search.source.size, entries, verdicts)
   show_progress("")
   io.with_stdout(add => add(output))
 }

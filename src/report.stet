@@ -4,13 +4,18 @@ import ./avalanche { Score }
 import ./bias_map
 import ./c_code
 import ./costs { Costs }
-import ./listing { Entry }
+import ./listing { Entry, Verdict }
 import ./notation
 import ./samples { Count }
 import ./search { Settings }
 import ./word { Width, mask }
 
-pub fn text(settings: Settings, sample_count: Count, entries: [Entry]) -> Text {
+pub fn text(
+  settings: Settings,
+  sample_count: Count,
+  entries: [Entry],
+  verdicts: [Verdict],
+) -> Text {
   // It ends with a section for each entry, in order.
   claim result.ends_with(entries.flat_map(entry => section(entry, settings.prices).bytes))
 
@@ -22,7 +27,7 @@ pub fn text(settings: Settings, sample_count: Count, entries: [Entry]) -> Text {
     }
   }
 
-  var out = comment(summary(settings, sample_count, entries)) + "\n#include <stdint.h>\n"
+  var out = comment(summary(settings, sample_count, entries, verdicts)) + "\n#include <stdint.h>\n"
   spec heading = out.bytes
   for at, entry in entries {
     invariant out.bytes
@@ -34,7 +39,7 @@ pub fn text(settings: Settings, sample_count: Count, entries: [Entry]) -> Text {
   out
 }
 
-fn summary(settings: Settings, sample_count: Count, entries: [Entry]) -> Text {
+fn summary(settings: Settings, sample_count: Count, entries: [Entry], verdicts: [Verdict]) -> Text {
   prices = settings.prices
   chance = avalanche.to_score(avalanche.noise(sample_count).sqrt())
   overall_chance = avalanche.to_score(avalanche.overall_noise(settings.width).sqrt())
@@ -42,7 +47,7 @@ fn summary(settings: Settings, sample_count: Count, entries: [Entry]) -> Text {
     Mixers of {settings.width}-bit words, for a budget of {settings.budget}, from seed {settings.seed}.
     A shift costs {prices.shift}, a rotation {prices.rotate} and a multiplication {prices.multiply}.
 
-    {overview(entries)}
+    {overview(entries)}{verdict_lines(verdicts)}
     A pair of bits has a bias of 0% if the input bit flips the output bit half of the time, and
     100% if always or never. "bias" is the root mean square of all pairs, and "worst" the largest.
     They're measured on {sample_count.with_noun("sample", "samples")} that the search didn't use.
@@ -73,6 +78,20 @@ fn overview(entries: [Entry]) -> Text {
   }
 
   unicode.format_table(rows, [:right, :right, :right, :right])
+}
+
+// Returns an empty line and then a line for each of the user's chains, or nothing if there are
+// none.
+fn verdict_lines(verdicts: [Verdict]) -> Text {
+  if verdicts.is_empty() { return "" }
+
+  var out = "\n"
+  for at, verdict in verdicts {
+    out.add("Your chain {at + 1} costs {verdict.cost} and has a bias of {percent(verdict.score)}. ")
+    out.add(if verdict.is_listed { "It is listed.\n" } else { "It is left out.\n" })
+  }
+
+  out
 }
 
 fn less_chance(entry: Entry) -> Text {

@@ -1,12 +1,12 @@
 import ./chain { Chain, Step }
 import ./examples
 
-fn report_on(mixer: Chain, sample_count: Count) -> Text {
+fn report_on(mixer: Chain, sample_count: Count, verdicts: [Verdict] = []) -> Text {
   prices = Costs { shift: 2, rotate: 1, multiply: 3 }
   settings = Settings { width: mixer.width, prices, budget: 12, samples: sample_count, seed: 7 }
   measured = avalanche.measure(mixer, samples.for_search(mixer.width, sample_count, 1))
   entry = Entry { mixer, cost: prices.of_chain(mixer), measured, score: measured.score() }
-  text(settings, sample_count, [entry])
+  text(settings, sample_count, [entry], verdicts)
 }
 
 test "a whole report" {
@@ -55,6 +55,22 @@ test "a whole report" {
     }
 
     """
+}
+
+test "the verdicts come between the table and its notes" {
+  verdicts = [
+    Verdict { cost: 2, score: 1_000_000, is_listed: true },
+    Verdict { cost: 1200, score: 549, is_listed: false },
+  ]
+
+  expect report_on(Chain { width: 4, steps: [:xor_right(1)] }, 4, verdicts).contains("""
+    //    2  100.0000%    100.0000%  100.0000%  ^>>1
+    //
+    // Your chain 1 costs 2 and has a bias of 100.0000%. It is listed.
+    // Your chain 2 costs 1200 and has a bias of 0.0549%. It is left out.
+    //
+    // A pair of bits
+    """)
 }
 
 test "a chain is marked if the samples are too few to show its bias" {
