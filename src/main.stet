@@ -3,8 +3,11 @@
 // Searches for integer mixers, and prints the best one at each cost as C code.
 import cli
 import io
+import system
+import ./chain { Chain }
 import ./costs { Cost, Costs }
 import ./listing
+import ./notation { Fault }
 import ./race
 import ./records { Records }
 import ./report
@@ -23,22 +26,51 @@ data Options {
   shift: Cost = 2,               // the cost of a shift with its xor, addition or subtraction
   rotate: Cost = 1,              // the cost of a rotation
   multiply: Cost = 3,            // the cost of a multiplication
-  rounds: Count = 20,            // how long to search
+  rounds: Rounds = 20,           // how long to search, or 0 to only score your chains
   samples: Count = usual_count,  // more of them can tell smaller biases apart, and take longer
   seed: u64 = 1,                 // another seed finds other chains
-} where budget >= min(shift, multiply), "--budget has to cover one shift or one multiplication"
+  chain: List<cli.AnyText>,      // a chain of yours, such as '^>>16 mul0x85ebca6b ^>>13'
+}
+  where budget >= min(shift, multiply), "--budget has to cover one shift or one multiplication",
+    rounds >= 1 or not chain.is_empty(), "--rounds must be at least 1 without --chain"
+
+type Rounds = Int where it >= 0
 
 Options is cli.Cli {
   width as "-w --width BITS",
   budget as "-b --budget COST",
   shift as "--shift COST",
   rotate as "--rotate COST",
-  multiply as "--multiply COST"
+  multiply as "--multiply COST",
+  chain as "--chain STEPS"
 }
+
+// The user's chains are numbered from 1.
+type BadChain { number: Int, fault: Fault }
 
 fn Options.settings(self) -> Settings {
   prices = Costs { shift: @shift, rotate: @rotate, multiply: @multiply }
-  Settings { width: @width, prices, budget: @budget, samples: @samples, seed: @seed }
+  var given = List<Chain>()
+  for at, typed in @chain {
+    mixer = notation.read(typed.text(), @width, prices, @budget) catch fault {
+      fail BadChain { number: at + 1, fault }
+    }
+
+    given.push(mixer)
+  }
+
+  Settings { width: @width, prices, budget: @budget, samples: @samples, seed: @seed, given }
+}
+
+fn BadChain.message(self) -> LogLine {
+  problem: Text = match @fault {
+    :bad_step(typed) => "has a bad step: {typed}"
+    :no_steps => "has no steps"
+    :only_rotations => "has only rotations, which mix nothing"
+    :over_budget(cost) => "costs {cost}, which is over the budget"
+  }
+
+  system.unquoted_line("chain {@number} {problem}")
 }
 
 // Replaces the line of progress, if someone is watching.
@@ -93,7 +125,12 @@ fn main() -> u8 {
   claim never uses Stdout except [cli.read, cli.report, search_and_print]
 
   options = cli.read<Options>("mixers") catch e { return cli.report(e) }
-  search_and_print(options) catch e { return io.report(1, "mixers: output was lost: {e}") }
+  search_and_print(options) catch e {
+    return match e {
+      BadChain(refused) => cli.report(cli.invalid("mixers", refused.message()))
+      io.Error(reason) => io.report(1, "mixers: output was lost: {reason}")
+    }
+  }
 
   0
 }

@@ -57,6 +57,37 @@ test "settings that make no sense are refused" with scenarios {
   })
 }
 
+test "a bad chain is refused, with its number and its fault" with scenarios {
+  (arguments, message) = each(
+    (
+      "--chain '^>>16 mul0xed5ad4bb ^>>11 mul0xac4c1b51 ^>>15 mul0x31848bab ^>>14'",
+      "chain 1 costs 17, which is over the budget",
+    ),
+    (
+      "--width 16 --chain '^>>8 mul0x88b5' --chain '^>>8 mul0x88B4 ^>>7'",
+      "chain 2 has a bad step: mul0x88B4",
+    ),
+    ("--width 8 --rounds 0 --chain 'mul3 ^>>8'", "chain 1 has a bad step: ^>>8"),
+    ("--chain '-<<0' --chain rot1", "chain 1 has a bad step: -<<0"),
+    ("--chain mul3 --chain mul3 --chain ''", "chain 3 has no steps"),
+    ("--chain 'rot1 rot2'", "chain 1 has only rotations, which mix nothing"),
+  )
+
+  with_tool(() => {
+    expect refusal(arguments) == "mixers: {message} (see --help)"
+  })
+}
+
+test "no rounds are only allowed with a chain, which may begin with a dash" with scenarios {
+  with_tool(() => {
+    expect refusal("-w 8 --rounds 0").contains("--rounds must be at least 1 without --chain")
+    expect refusal("-w 8 --rounds -1 --chain mul3").contains("--rounds")
+    result = run_command("-w 8 --rounds 0 {each("--chain '-<<3'", "'--chain=-<<3'")}")
+    expect result.exit_code == 0 and result.stdout.count("static inline") == 2
+    expect result.stdout.contains("\n// --chain '-<<3'\n")
+  })
+}
+
 // Returns each cell's bias, with a row for each input bit, by running the C one trial at a time.
 fn biases_of(mix: Function, source: Samples) -> List<F64> {
   width = source.width
