@@ -1,7 +1,10 @@
 // These tests run the real main on a simulated machine.
 import server/scenarios { CommandResult, run_command }
 import ./c_reader { Function }
+import ./chain { Step }
+import ./examples
 import ./samples { Samples }
+import ./word
 
 fn with_tool(scene: fn()) { scenarios.run(main, autostart: false, scene) }
 
@@ -216,5 +219,101 @@ test "the printed C has them whatever the options are" (
     budget,
     samples: 24,
     seed,
+  })
+}
+
+const murmur_report: [u8] = embed "golden/murmur.txt"
+const ties_report: [u8] = embed "golden/ties.txt"
+const unsimplified_report: [u8] = embed "golden/unsimplified.txt"
+const unbeaten_report: [u8] = embed "golden/unbeaten.txt"
+const no_chains_report: [u8] = embed "golden/no_chains.txt"
+
+fn chain_options(chains: [Str]) -> Text { chains.map(steps => " --chain '{steps}'").join("") }
+
+fn check_report(options: Str, chains: [Str], expected: [u8]) {
+  with_tool(() => {
+    expect run_command(options + chain_options(chains))
+      == CommandResult { stdout: expected.utf8_lossy() }
+  })
+}
+
+test "a known mixer is scored, and a worse one of its cost is left out" with scenarios {
+  chains = [
+    "^>>16 mul0x85ebca6b ^>>13 mul0xc2b2ae35 ^>>16",
+    "mul0x85ebca6b ^>>16 mul0xc2b2ae35 ^>>13 ^<<7",
+  ]
+
+  check_report("--rounds 0 --samples 4096", chains, murmur_report)
+}
+
+test "the first of a tie is listed, and so is a repeat of a listed chain" with scenarios {
+  chains = [
+    "mul3 rot1 mul3",
+    "-<<3 rot1 mul171",
+    "mul0xab rot1 mul0xab",
+    "^>>1 ^>>2 ^<<3 ^>>4",
+    "mul43 rot2",
+    "mul43 rot1",
+    "mul171 rot1 mul171",
+  ]
+
+  check_report("--width 8 --rounds 0", chains, ties_report)
+}
+
+test "my chain is priced, scored and printed as given" with scenarios {
+  options = "--width 12 --rounds 0 --seed 5 --samples 300"
+  check_report(options, ["rot3  mul0xA5B mul1 ^>>5 +<<2 rot7"], unsimplified_report)
+}
+
+test "my chain stays if the search finds none that's better" with scenarios {
+  options = "--width 12 --budget 3 --shift 9 --rotate 9 --rounds 2 --samples 64"
+  check_report(options, ["mul5", "mul3243"], unbeaten_report)
+}
+
+test "without a chain there are no verdicts" with scenarios {
+  set_time_limit(120s)
+  check_report("--width 8 --budget 3", [], no_chains_report)
+}
+
+fn sections_of(output: Str) -> List<Text> {
+  output.split_text("\n// ==== ").map(section => "{section}")[1..]
+}
+
+test "any printed chain, given back alone, prints the same section" (
+  width: SampledWidth,
+  steps: List<Step>,
+  is_given: Bool,
+  seed: u64,
+) with scenarios {
+  mine = examples.fitted(width, steps.first_items(3) + [:add_left(1)])
+  options = "-w {width} --samples {[1, 24, 64][seed % 3]} --seed {seed}"
+  with_tool(() => {
+    given = if is_given { " --chain '{notation.write(mine)}'" } else { "" }
+    sections = sections_of(run_command("{options} --rounds 2{given}").stdout)
+    expect not sections.is_empty()
+    for section in sections {
+      line = section.lines()[1].trim_prefix("// ")
+      expect sections_of(run_command("{options} --rounds 0 {line}").stdout) == [section]
+    }
+  })
+}
+
+test "the C for my chain does just my steps, and its inverse undoes them" (
+  width: SampledWidth,
+  ends: (List<Step>, List<Step>),
+  bits: u64,
+) with scenarios {
+  mine = examples.fitted(width, ends.0 + [:xor_right(1)] + ends.1)
+  with_tool(() => {
+    result =
+      run_command("-w {width} -b 9999 --samples 24 --rounds 0 --chain '{notation.write(mine)}'")
+    [mix, unmix] = c_reader.functions(result.stdout) else panic("one chain has two functions")
+    expect mix.cost(1, 1, 1) == mine.steps.size
+    for x in [bits & word.mask(width), ~bits & word.mask(width)] {
+      expect mix.call(x) == mine.apply(x) and unmix.call(mix.call(x)) == x
+    }
+
+    prices = Costs { shift: 2, rotate: 1, multiply: 3 }
+    check_output(result.stdout, Settings { width, prices, budget: 9999, samples: 24, seed: 1 })
   })
 }
