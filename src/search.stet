@@ -3,14 +3,10 @@
 // In a round, each job works on its own copy of the frontier, with its own random numbers and a
 // fixed allowance of work. The copies are then merged in order, so the result doesn't depend on the
 // number of cores or on the clock. The jobs share their measurements, which only saves time.
-//
-// A race can stop early, on an estimate that's lucky, and the user's chains mustn't lose to that.
-// So in a search that's given any, no chain leads until it has been measured on every sample.
 import cores
-import parallel
 import random { Rng }
-import ./avalanche
 import ./chain { Chain }
+import ./contest
 import ./costs { Cost, Costs }
 import ./flips { Bench }
 import ./frontier { Frontier, Leader }
@@ -69,9 +65,8 @@ pub fn Search.new(settings: Settings, pace: Pace = Pace {}) -> Search uses nothi
   source = samples.for_search(settings.width, settings.samples, rng.next())
   supply = Frozen.of(Supply.new(source, ready_tiles))
   prices = settings.prices
-  if settings.given is [first, ..] {
-    var best = Frontier.of(measured_in_full(first, prices, source))
-    admit(edit best, settings.given, prices, source)
+  if not settings.given.is_empty() {
+    best = contest.open(settings.given, prices, source)
     return Search { settings, source, best, supply, rng, pace }
   }
 
@@ -94,19 +89,6 @@ fn simplest_mixer(settings: Settings) -> Chain {
   }
 }
 
-fn measured_in_full(mixer: Chain, prices: Costs, source: Samples) -> Leader {
-  estimate = avalanche.measure(mixer, source).exact_estimate()
-  Leader { mixer, cost: prices.of_chain(mixer), estimate }
-}
-
-// Measures the chains that don't lead yet on every sample, and offers them in order.
-fn admit(edit best: Frontier, mixers: [Chain], prices: Costs, source: Samples) {
-  newcomers = mixers.filter(mixer => not best.leaders.any(leader => leader.mixer == mixer))
-  for leader in parallel.map(newcomers, mixer => measured_in_full(mixer, prices, source)) {
-    best.offer(leader)
-  }
-}
-
 // `starting` is told the number of each round, from 1.
 pub fn Search.run(edit self, rounds: Int, starting: fn(Int)) uses tasks {
   claim @settings == old @settings and @source == old @source
@@ -117,7 +99,7 @@ pub fn Search.run(edit self, rounds: Int, starting: fn(Int)) uses tasks {
 
   // With no rounds, the user's chains compete alone. Otherwise the search has its usual start too.
   if rounds > 0 and not @settings.given.is_empty() {
-    admit(edit @best, [simplest_mixer(@settings)], @settings.prices, @source)
+    contest.admit(edit @best, [simplest_mixer(@settings)], @settings.prices, @source)
   }
 
   with Records = records.empty_shelves() {
@@ -144,7 +126,7 @@ fn Search.run_round(edit self) {
   if @settings.given.is_empty() {
     @best = found
   } else {
-    admit(edit @best, found.leaders.map(leader => leader.mixer), @settings.prices, @source)
+    contest.admit(edit @best, found.leaders.map(leader => leader.mixer), @settings.prices, @source)
   }
 }
 

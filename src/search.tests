@@ -1,3 +1,4 @@
+import ./avalanche
 import ./chain { Step }
 import ./examples
 import ./mutation
