@@ -25,7 +25,7 @@ pub type Avalanche {
 
 pub fn measure(mixer: Chain, samples: Samples) -> Avalanche {
   // These are the flips of just this chain, on just these samples, each counted once.
-  claim result.width == mixer.width and result.sample_count == samples.size
+  claim result.width == mixer.width == samples.width and result.sample_count == samples.size
   claim every input in 0..mixer.width {
     every output in 0..mixer.width {
       result.flips[input * mixer.width + output]
@@ -179,17 +179,56 @@ pub data Estimate { excess: F64, error: F64 }
 
 pub fn Avalanche.estimate(self) -> Estimate { Estimate.of(@mean_square(), @sample_count, @width) }
 
-// The same, but its squares are added up as integers. So two chains that are equally good get equal
-// estimates, where `estimate` can favor one by how its sum happens to be rounded.
+// This has room for 2^56 samples of the widest word, which would take years to count.
+const max_squares: i128 = (1 << 126) - 1
+
+type Squares = i128 where 0 <= it <= max_squares
+
+// This is `estimate`, but its squares are added up as integers. So two chains that are equally
+// good get equal estimates, where a sum of floats can favor one by how it happens to be rounded.
 pub fn Avalanche.exact_estimate(self) -> Estimate {
-  var squares: i128 = 0
-  for count in @flips {
+  spec total = squared_leads(@flips, @sample_count)
+  claim total <= max_squares
+    and identical(result, Estimate.of_squares(Squares(total), @sample_count, @width))
+
+  var squares: Squares = 0
+  for at, count in @flips {
+    invariant squares == squared_leads(@flips[..at], @sample_count)
+
     lead = 2 * i128(count) - @sample_count
     squares += lead * lead
   }
 
-  mean_square = F64(squares) / (F64(@sample_count) * F64(@sample_count)) / F64(@flips.size)
-  Estimate.of(mean_square, @sample_count, @width)
+  Estimate.of_squares(squares, @sample_count, @width)
+}
+
+spec fn squared_leads(flips: [Int], sample_count: Count) -> Int {
+  claim result >= 0
+
+  flips.sum(count => (2 * count - sample_count) * (2 * count - sample_count))
+}
+
+// The exact estimate that the model's counts come to, on all of a source's samples.
+pub spec fn true_estimate(mixer: Chain, source: Samples) -> Estimate {
+  opaque
+
+  claim is_comparable(result, source.size, source.width)
+
+  (width, size) = (source.width, source.size)
+  flips = if mixer.width == width { true_flips(Measurement { mixer, source, size }) } else { [] }
+  squares = Squares(min(squared_leads(flips, size), max_squares))
+  proof squares_give_comparable_estimate(squares, size, width)
+  Estimate.of_squares(squares, size, width)
+}
+
+fn Estimate.of_squares(squares: Squares, sample_count: Count, width: Width) -> Estimate {
+  mean_square = to_float(squares) / (F64(sample_count) * F64(sample_count)) / F64(width * width)
+  Estimate.of(mean_square, sample_count, width)
+}
+
+// This converts 63 bits at a time, since the prover only knows the range of an Int's float.
+fn to_float(squares: Squares) -> F64 {
+  F64(Int(squares / (1 << 63))) * 9_223_372_036_854_775_808.0 + F64(Int(squares % (1 << 63)))
 }
 
 pub fn Estimate.of(mean_square: F64, sample_count: Count, width: Width) -> Estimate {

@@ -2,33 +2,91 @@
 //
 // A race can stop early, on an estimate that's lucky, and the user's chains mustn't lose to that.
 // So here no chain leads until it has been measured on all of the search's samples.
+part proofs/contest
+
 import parallel
 import ./avalanche
 import ./chain { Chain }
-import ./costs { Costs }
 import ./frontier { Frontier, Leader }
 import ./samples { Samples }
+import ./search { Settings, is_affordable }
+
+// Each of the user's chains leads, or has lost to one that does, on all of these samples.
+pub spec fn is_fair(best: Frontier, settings: Settings, source: Samples) -> Bool {
+  (every leader in best.leaders { is_measured(leader, settings, source) })
+    and every at in 0..settings.given.size { is_answered(best, at, settings, source) }
+}
+
+spec fn is_measured(leader: Leader, settings: Settings, source: Samples) -> Bool {
+  leader.cost == settings.prices.of_chain(leader.mixer)
+    and identical(leader.estimate, avalanche.true_estimate(leader.mixer, source))
+}
+
+spec fn is_answered(best: Frontier, at: Int, settings: Settings, source: Samples) -> Bool {
+  any leader in best.leaders { answers(leader, at, settings, source) }
+}
+
+// Says whether a leader is the user's chain at this position, or one that it may give way to.
+spec fn answers(leader: Leader, at: Int, settings: Settings, source: Samples) -> Bool {
+  mine = settings.given.get(at) else return false
+  my_cost = settings.prices.of_chain(mine)
+  my_excess = avalanche.true_estimate(mine, source).excess
+  wins_a_tie = leader.cost < my_cost or any i in 0..=at { settings.given[i] == leader.mixer }
+  leader.cost <= my_cost
+    and (leader.estimate.excess < my_excess
+      or (leader.estimate.excess == my_excess and wins_a_tie)
+      or leader.is_unbeatable())
+}
 
 // Returns the frontier of the user's chains alone.
-pub fn open(given: [Chain], prices: Costs, source: Samples) -> Frontier {
-  require not given.is_empty()
+pub fn open(settings: Settings, source: Samples) -> Frontier {
+  require not settings.given.is_empty()
+  claim is_fair(result, settings, source) and is_affordable(result, settings)
+  claim every leader in result.leaders { settings.given.has(leader.mixer) }
 
-  entrants = parallel.map(given, mixer => measured(mixer, prices, source))
+  entrants = parallel.map(settings.given, mixer => measured(mixer, settings, source))
   var best = Frontier.of(entrants[0])
-  for at in 1..entrants.size { best.offer(entrants[at]) }
+  for at in 1..entrants.size {
+    invariant every leader in best.leaders {
+      is_measured(leader, settings, source) and any i in 0..at { settings.given[i] == leader.mixer }
+    }
+
+    invariant every done in 0..at { is_answered(best, done, settings, source) }
+
+    spec before = best
+    best.offer(entrants[at])
+    prove every done in 0..at { is_answered(best, done, settings, source) } by {
+      answer_stays(before, entrants[at], best, done, settings, source)
+    }
+
+    proof entrant_is_answered(before, entrants[at], best, at, settings, source)
+  }
 
   best
 }
 
 // Measures the chains that don't lead yet, and offers them in order.
-pub fn admit(edit best: Frontier, mixers: [Chain], prices: Costs, source: Samples) {
+pub fn admit(edit best: Frontier, mixers: [Chain], settings: Settings, source: Samples) {
+  proved require is_fair(best, settings, source) and is_affordable(best, settings)
+  proved require every mixer in mixers { settings.prices.of_chain(mixer) <= settings.budget }
+  claim is_fair(best, settings, source) and is_affordable(best, settings)
+
   newcomers = mixers.filter(mixer => not best.leaders.any(leader => leader.mixer == mixer))
-  for leader in parallel.map(newcomers, mixer => measured(mixer, prices, source)) {
-    best.offer(leader)
+  for newcomer in parallel.map(newcomers, mixer => measured(mixer, settings, source)) {
+    invariant is_fair(best, settings, source) and is_affordable(best, settings)
+
+    spec before = best
+    best.offer(newcomer)
+    prove every at in 0..settings.given.size { is_answered(best, at, settings, source) } by {
+      answer_stays(before, newcomer, best, at, settings, source)
+    }
   }
 }
 
-fn measured(mixer: Chain, prices: Costs, source: Samples) -> Leader {
-  estimate = avalanche.measure(mixer, source).exact_estimate()
-  Leader { mixer, cost: prices.of_chain(mixer), estimate }
+fn measured(mixer: Chain, settings: Settings, source: Samples) -> Leader {
+  claim result.mixer == mixer and is_measured(result, settings, source)
+
+  counts = avalanche.measure(mixer, source)
+  proof avalanche.exact_estimate_is_true(counts, mixer, source)
+  Leader { mixer, cost: settings.prices.of_chain(mixer), estimate: counts.exact_estimate() }
 }

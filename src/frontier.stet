@@ -8,7 +8,18 @@ const luck_needed = 2.0
 
 pub data Leader { mixer: Chain, cost: Int, estimate: Estimate }
 
-fn Leader.is_unbeatable(self) -> Bool { @estimate.excess <= -luck_needed * @estimate.error }
+pub fn Leader.is_unbeatable(self) -> Bool { @estimate.excess <= -luck_needed * @estimate.error }
+
+// Says whether a candidate has earned a leader's place.
+pub spec fn Leader.ousts(self, leader: Leader) -> Bool {
+  if @cost == leader.cost { return not (@estimate.excess >= leader.estimate.excess) }
+  @cost < leader.cost and (not (leader.estimate.excess < @estimate.excess) or @is_unbeatable())
+}
+
+// Says whether a leader is reason enough to turn a candidate away.
+pub spec fn Leader.bars(self, candidate: Leader) -> Bool {
+  @cost <= candidate.cost and (@estimate.excess <= candidate.estimate.excess or @is_unbeatable())
+}
 
 pub type Frontier { pub readonly leaders: List<Leader> }
   claim not @leaders.is_empty()
@@ -29,11 +40,28 @@ pub fn Frontier.bar(self, cost: Int) -> F64? {
   if rival.is_unbeatable() { none } else { rival.estimate.excess }
 }
 
+spec fn Frontier.has(self, wanted: Leader) -> Bool {
+  any leader in @leaders { identical(leader, wanted) }
+}
+
+// Says whether this can be what's left when a candidate has been offered to an earlier frontier.
+pub spec fn Frontier.follows(self, before: Frontier, candidate: Leader) -> Bool {
+  (every leader in @leaders { identical(leader, candidate) or before.has(leader) })
+    and (every leader in before.leaders {
+      @has(leader) or (@has(candidate) and candidate.ousts(leader))
+    })
+    and (@has(candidate)
+      or candidate.estimate.excess == F64.infinity()
+      or any leader in before.leaders { @has(leader) and leader.bars(candidate) })
+}
+
 // Adds the candidate if it's under the bar, and removes the leaders that it makes pointless.
 pub fn Frontier.offer(edit self, take candidate: Leader) {
   claim every leader in @leaders {
     identical(leader, candidate) or any earlier in old @leaders { identical(leader, earlier) }
   }
+
+  claim @follows(old self, candidate)
 
   bar = @bar(candidate.cost) else return
   if candidate.estimate.excess >= bar { return }

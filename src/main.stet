@@ -49,6 +49,12 @@ Options is cli.Cli {
 type BadChain { number: Int, fault: Fault }
 
 fn Options.settings(self) -> Settings {
+  claim if succeeds {
+    @ask_for(result) and every at, typed in @chain {
+      result.given[at] == notation.read(typed.text(), @width, result.prices, @budget)
+    }
+  }
+
   prices = Costs { shift: @shift, rotate: @rotate, multiply: @multiply }
   var given = List<Chain>()
   for at, typed in @chain {
@@ -83,19 +89,27 @@ spec fn Options.ask_for(self, settings: Settings) -> Bool {
   (settings.width, settings.budget, settings.samples, settings.seed)
       == (@width, @budget, @samples, @seed)
     and (prices.shift, prices.rotate, prices.multiply) == (@shift, @rotate, @multiply)
+    and settings.given.size == @chain.size
 }
 
 fn search_and_print(options: Options) {
   // There's one search, which has the user's settings and runs for the user's number of rounds.
   claim Search.new.calls.size <= 1 and Search.run.calls.size <= 1
   claim before Search.run(search, rounds, _) {
-    options.ask_for(search.settings) and rounds == options.rounds
+    options.ask_for(search.settings)
+      and rounds == options.rounds
+      and any Options.settings(asked) returned settings {
+        asked == options and search.settings == settings
+      }
   }
 
   claim before listing.of(finished) {
     options.ask_for(finished.settings)
       and any Search.run(search, _, _) returned _ { identical(search, finished) }
   }
+
+  // A chain that's refused stops the run before it searches or prints.
+  claim if fails BadChain { Search.new never called and io.with_stdout never called }
 
   // What's printed is the report on that search's listing, and nothing else.
   claim if succeeds {

@@ -45,6 +45,7 @@ pub type Search {
   claim @source.pool == :search and @source.width == @settings.width
   claim @source.size == min(@settings.samples, 1 << (@settings.width - 2))
   claim is_affordable(@best, @settings)
+  claim if not @settings.given.is_empty() { contest.is_fair(@best, @settings, @source) }
 
 pub spec fn is_affordable(best: Frontier, settings: Settings) -> Bool {
   every leader in best.leaders {
@@ -56,6 +57,10 @@ pub spec fn is_affordable(best: Frontier, settings: Settings) -> Bool {
 // Each makes its own, and races only on the search's samples.
 pub fn Search.new(settings: Settings, pace: Pace = Pace {}) -> Search uses nothing {
   claim result.settings == settings
+  claim if not settings.given.is_empty() {
+    every leader in result.best.leaders { settings.given.has(leader.mixer) }
+  }
+
   claim samples.for_search.calls.size <= 1
   claim if succeeds {
     every race.run(_, _, raced_on, _) returned _ { raced_on.source == result.source }
@@ -64,9 +69,8 @@ pub fn Search.new(settings: Settings, pace: Pace = Pace {}) -> Search uses nothi
   var rng = random.new(settings.seed)
   source = samples.for_search(settings.width, settings.samples, rng.next())
   supply = Frozen.of(Supply.new(source, ready_tiles))
-  prices = settings.prices
   if not settings.given.is_empty() {
-    best = contest.open(settings.given, prices, source)
+    best = contest.open(settings, source)
     return Search { settings, source, best, supply, rng, pace }
   }
 
@@ -77,7 +81,7 @@ pub fn Search.new(settings: Settings, pace: Pace = Pace {}) -> Search uses nothi
   }
 
   estimate = outcome?.winner else panic("any bias is finite")
-  best = Frontier.of(Leader { mixer: start, cost: prices.of_chain(start), estimate })
+  best = Frontier.of(Leader { mixer: start, cost: settings.prices.of_chain(start), estimate })
   Search { settings, source, best, supply, rng, pace }
 }
 
@@ -92,6 +96,7 @@ fn simplest_mixer(settings: Settings) -> Chain {
 // `starting` is told the number of each round, from 1.
 pub fn Search.run(edit self, rounds: Int, starting: fn(Int)) uses tasks {
   claim @settings == old @settings and @source == old @source
+  claim if rounds == 0 { identical(@best, old @best) }
   claim before race.run(_, _, raced_on, _) { raced_on.source == old @source }
 
   // Samples from another shuffle would overlap the held-out ones.
@@ -99,7 +104,7 @@ pub fn Search.run(edit self, rounds: Int, starting: fn(Int)) uses tasks {
 
   // With no rounds, the user's chains compete alone. Otherwise the search has its usual start too.
   if rounds > 0 and not @settings.given.is_empty() {
-    contest.admit(edit @best, [simplest_mixer(@settings)], @settings.prices, @source)
+    contest.admit(edit @best, [simplest_mixer(@settings)], @settings, @source)
   }
 
   with Records = records.empty_shelves() {
@@ -112,6 +117,7 @@ pub fn Search.run(edit self, rounds: Int, starting: fn(Int)) uses tasks {
 
 fn Search.run_round(edit self) {
   claim @settings == old @settings and @source == old @source
+  claim before race.run(_, _, raced_on, _) { raced_on.source == old @source }
 
   seed = @rng.next()
   waiting = List.filled_by(jobs_per_round, number => Job.new(number, seed, @settings, @best))
@@ -126,7 +132,7 @@ fn Search.run_round(edit self) {
   if @settings.given.is_empty() {
     @best = found
   } else {
-    contest.admit(edit @best, found.leaders.map(leader => leader.mixer), @settings.prices, @source)
+    contest.admit(edit @best, found.leaders.map(leader => leader.mixer), @settings, @source)
   }
 }
 

@@ -15,6 +15,51 @@ proof fn flips_are_true(flips: [Int], measured: Measurement) {
   claim flips == true_flips(measured)
 }
 
+pub proof fn exact_estimate_is_true(counts: Avalanche, mixer: Chain, source: Samples) {
+  require counts.width == mixer.width == source.width, counts.sample_count == source.size
+  require are_flips_of(counts.flips, Measurement { mixer, source, size: source.size })
+  claim if counts.exact_estimate() returns estimate {
+    identical(estimate, true_estimate(mixer, source))
+  }
+
+  flips_are_true(counts.flips, Measurement { mixer, source, size: source.size })
+  unfold true_estimate(mixer, source)
+}
+
+// An excess is a number, and all those that aren't above 0 have the same error.
+pub spec fn is_comparable(estimate: Estimate, size: Count, width: Width) -> Bool {
+  chance = noise(size)
+  estimate.excess < F64.infinity()
+    and estimate.error >= 0.0
+    and if estimate.excess <= 0.0 {
+      estimate.error == (2.0 * chance * chance / F64(width * width)).sqrt()
+    } else {
+      true
+    }
+}
+
+proof fn squares_give_comparable_estimate(squares: Squares, size: Count, width: Width) {
+  claim is_comparable(Estimate.of_squares(squares, size, width), size, width)
+
+  mean_square = to_float(squares) / (F64(size) * F64(size)) / F64(width * width)
+  prove 0.0 <= to_float(squares) <= 1e39
+  prove 1.0 <= F64(size) * F64(size) <= 1e39
+  prove 0.0 <= mean_square <= 1e40
+  mean_gives_comparable_estimate(mean_square, size, width)
+}
+
+proof fn mean_gives_comparable_estimate(mean_square: F64, size: Count, width: Width) {
+  require 0.0 <= mean_square <= 1e40
+  claim is_comparable(Estimate.of(mean_square, size, width), size, width)
+
+  chance = noise(size)
+  prove 1e-20 <= chance <= 1.0
+  prove if size > 1 { chance <= 0.51 }
+  excess = Estimate.of(mean_square, size, width).excess
+  prove -2.0 <= excess <= 1e41
+  prove if excess <= 0.0 { 2.0 * chance + 4.0 * max(excess, 0.0) == 2.0 * chance }
+}
+
 // On a few samples, a mean square is either 0 or well above any rounding error.
 pub proof fn small_sample_has_clear_bias(measured: Measurement) {
   spec whole = true_mean_square(measured)
