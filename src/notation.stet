@@ -55,6 +55,10 @@ pub fn read(typed: Str, width: Width, prices: Costs, budget: Cost) -> Chain {
   mixer
 }
 
+pub proof fn a_written_step_reads_back(step: Step, width: Width) {
+  claim read_step(in_full(step, width)) == step
+}
+
 fn read_step(word: Str) -> Step? {
   if word.strip_prefix("mul") is some(constant) { return :multiply(try read_factor(constant)) }
 
