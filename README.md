@@ -26,9 +26,10 @@ The C functions expect an argument that fits in the width, and don't mask it.
 | `--shift` | 2 | The cost of `x ^= x >> n`, `x ^= x << n`, `x += x << n` or `x -= x << n`. The summary writes these as `^>>n`, `^<<n`, `+<<n` and `-<<n` |
 | `--rotate` | 1 | The cost of a rotation to the left (`rot`) |
 | `--multiply` | 3 | The cost of multiplying by an odd constant (`mul`) |
-| `--rounds` | 20 | How long to search |
+| `--rounds` | 20 | How long to search. With `--chain`, 0 only scores your chains |
 | `--samples` | 4194304 | The inputs behind a score. Four times as many can show half as much bias |
 | `--seed` | 1 | Chooses the samples and the mutations. The same options always give the same output |
+| `--chain` | | A chain of your own, as below. It may be repeated |
 
 The time grows with `--rounds` times `--samples`, and 64 bits take three to four times as long as 32.
 Past the default, samples that a narrow word doesn't have add no time.
@@ -42,6 +43,38 @@ that scale MurmurHash3's 32-bit finalizer, which costs 12, has 0.026%. Even a ra
 some, such as 0.55% at 16 bits. Avalanche is all that's measured: these aren't cryptographic
 functions, and every chain maps 0 to 0.
 
+## Your own chains
+This scores and inverts MurmurHash3's 32-bit finalizer:
+
+    tmp/mixers --rounds 0 --chain '^>>16 mul0x85ebca6b ^>>13 mul0xc2b2ae35 ^>>16'
+
+Each of your chains gets a verdict under the table. One that's left out gets no row, map or code.
+
+    // Your chain 1 costs 12 and has a bias of 0.0554%. It is listed.
+
+Steps are separated by spaces and written as in the summary, but `mul` is followed by its constant.
+A distance is decimal, from 1 to one less than the width. A constant is odd, fits the width, and is
+decimal, or hexadecimal after `0x`. A chain is priced, scored and printed as given, so it may begin
+or end with a rotation. It's refused if it has a bad step, no steps, only rotations, or a cost over
+the budget.
+
+Leave out `--rounds 0` to search on from your chains. Each is measured on all of the search's
+samples, and gives way only to a cheaper chain that does as well there, to one of the same cost that
+does better, or to one costing no more that's already clearly better than a perfect mixer. Of your
+chains that tie at one cost, the first wins. The final scores then thin the list as usual. Such a
+search can take over half as long again, since its own leaders are measured on every sample too.
+
+Each section of a report gives its chain as a `// --chain '…'` line. Given back alone with the same
+options and `--rounds 0`, that prints the same section. To merge two reports, give back all of their
+lines, with the same width, costs and budget:
+
+    tmp/mixers --seed 1 > tmp/first.h
+    tmp/mixers --seed 2 > tmp/second.h
+    sed -n 's|^// --chain|--chain|p' tmp/first.h tmp/second.h | xargs tmp/mixers --rounds 0
+
+A chain that was found under another seed may have met this run's final samples, which can flatter
+it in a narrow word.
+
 ## What's proved
 The proofs are about runs that finish. None says that a search finds good chains.
 
@@ -53,9 +86,16 @@ The proofs are about runs that finish. None says that a search finds good chains
 - **The list.** It's never empty, its costs rise, and each chain scores better than every cheaper
   one on the held-out samples, though a small lead may be chance. The final scores remove a winner
   only if a cheaper one does at least as well.
-- **Held-out samples.** Final scores are measured on the held-out samples, and the search races its
-  candidates on the others. No pair of inputs belongs to two samples, in one set or across the two,
-  even in a narrow word. That the samples are well spread is only tested.
+- **Your chains.** Before and after every round, each of them is among the search's best, or one of
+  those has beaten it by the rules above, on all of the search's samples. With no rounds, only yours
+  are there. A verdict has its chain's cost and held-out score, and says "listed" just if a listed
+  chain has the same steps. The claim and the code share their formulas for an estimate, which has
+  about 16 digits, and for being clearly better than a perfect mixer. Those are only tested.
+- **`--chain` lines.** Each step that's written there reads back as the same step. Joining the steps
+  into a line and splitting it again are only tested.
+- **Held-out samples.** Final scores are measured on the held-out samples, and the search compares
+  its candidates on the others. No pair of inputs belongs to two samples, in one set or across the
+  two, even in a narrow word. That the samples are well spread is only tested.
 - **The counts.** The vector code makes just those samples, and counts exactly how often each input
   bit of a chain flips each output bit, as src/model.stet defines that. This holds at every width,
   however a count is batched or divided between cores. Turning counts into scores, estimates and
@@ -72,13 +112,16 @@ The proofs are about runs that finish. None says that a search finds good chains
   then comes back exactly once is checked on every round, and the program panics if one doesn't.
 - **From options to output.** There's one search, with the options as they were parsed. Apart from
   `--help`, a run that succeeds prints just the report on that search's list. The report has
-  each listed chain's function and its inverse's, and no other function is written. Parsing the
-  options and the wording of the report are only tested.
+  each listed chain's function and its inverse's, and no other function is written. A chain that's
+  refused stops the run before it searches or prints. Parsing the options and your chains, and the
+  wording of the report, are only tested.
 
 ## What's only tested
 - The printed C does what its chain does. The tests read and run it themselves, so they need no
   compiler. They try every kind of step at every width and distance, and recompute a run's costs,
   scores, maps and test values from its printed code, to the last digit.
+- A printed `--chain` line, given back alone, prints the same section, and the C for your chain does
+  just its steps. test/own_chains.sh merges two real reports, and scores a chain of 26,000 steps.
 - A real compiler takes that C without warnings at ten widths from 3 to 64, and gives the same
   answers. test/compiled.py checks that, and is skipped where there's no `cc`.
 - A measurement finds the published bias of MurmurHash3's finalizer. The estimate behind "less
@@ -95,13 +138,16 @@ The proofs are about runs that finish. None says that a search finds good chains
 | In src/ | What it has |
 |-|-|
 | word, chain, costs | Steps, their inverses and their costs |
+| notation | Reading and writing a chain's steps |
 | samples, supply | The inputs, divided between the search and the final scores |
 | model | What a trial and a count are, for the claims |
 | tiles, trials, counters | Running a chain on 128 to 512 words at once, and bit-sliced counters |
 | flips, tally, avalanche | Counting a batch at a time, the counts, and scores |
 | race, certainty, records | Dropping weak candidates early, and not measuring a chain twice |
 | mutation, frontier, jobs, pace, search | Making candidates and keeping the best, on all cores |
+| contest | When your chains give way |
 | listing, report, bias_map, c_code, main | The final scores and the output |
 | proofs/ | The lemmas behind the claims |
+| golden/ | Whole reports, for the tests to compare with |
 
 To read a module without its proofs, use `stet doc src/flips.stet --code`.
