@@ -23,7 +23,6 @@ pub proof fn exact_estimate_is_true(counts: Avalanche, mixer: Chain, source: Sam
   }
 
   flips_are_true(counts.flips, Measurement { mixer, source, size: source.size })
-  unfold true_estimate(mixer, source)
 }
 
 // An excess is a number, and all those that aren't above 0 have the same error.
@@ -42,9 +41,6 @@ proof fn squares_give_comparable_estimate(squares: Squares, size: Count, width: 
   claim is_comparable(Estimate.of_squares(squares, size, width), size, width)
 
   mean_square = to_float(squares) / (F64(size) * F64(size)) / F64(width * width)
-  prove 0.0 <= to_float(squares) <= 1e39
-  prove 1.0 <= F64(size) * F64(size) <= 1e39
-  prove 0.0 <= mean_square <= 1e40
   mean_gives_comparable_estimate(mean_square, size, width)
 }
 
