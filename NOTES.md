@@ -36,8 +36,8 @@ None.
   star.
 - My chains enter in the order given, ahead of the search's own. So once one is clearly better than
   a perfect mixer, a later one that costs as much or more is left out, even if it does better.
-- A chain may have spaces around it, and a number may have leading zeros. A tab, a sign or `0X` makes
-  a bad step. Only the first fault of the first chain that has one is reported.
+- A chain may have spaces around it, and a number may have leading zeros. A tab, a sign or `0X`
+  makes a bad step. Only the first fault of the first chain that has one is reported.
 - A chain without multiplications gets an inverse without any.
 - A map shows a pair of bits as chance if it's within four standard errors of fair, unless its bias
   is 90% or more.

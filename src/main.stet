@@ -31,7 +31,9 @@ data Options {
   seed: u64 = 1,                 // another seed finds other chains
   chain: List<cli.AnyText>,      // a chain of yours, such as '^>>16 mul0x85ebca6b ^>>13'
 }
-  where budget >= min(shift, multiply), "--budget has to cover one shift or one multiplication",
+  // A chain of the user's is over such a budget too, and is refused with its number and cost.
+  where budget >= min(shift, multiply) or not chain.is_empty(),
+    "--budget has to cover one shift or one multiplication",
     rounds >= 1 or not chain.is_empty(), "--rounds must be at least 1 without --chain"
 
 type Rounds = Int where it >= 0

@@ -71,6 +71,7 @@ test "a bad chain is refused, with its number and its fault" with scenarios {
       "chain 2 has a bad step: mul0x88B4",
     ),
     ("--width 8 --rounds 0 --chain 'mul3 ^>>8'", "chain 1 has a bad step: ^>>8"),
+    ("--budget 1 --chain mul3", "chain 1 costs 3, which is over the budget"),
     ("--chain '-<<0' --chain rot1", "chain 1 has a bad step: -<<0"),
     ("--chain mul3 --chain mul3 --chain ''", "chain 3 has no steps"),
     ("--chain 'rot1 rot2'", "chain 1 has only rotations, which mix nothing"),
