@@ -7,7 +7,7 @@ None.
 1. The inverse that I'm given restores every integer exactly.
 2. No chain that I'm shown costs more than my budget.
 3. I'm never shown a chain if another one in the list is both cheaper and better.
-4. A score isn't flattered by the search: it comes from trials that this run's search never made.
+4. A score isn't flattered by the search: it comes from trials that none of this run's tries made.
 5. The scores, bias maps and test values are those of the code that's printed beside them.
 6. The same options give me the same output, on any number of cores.
 7. Any printed `--chain` line, given back alone with the same options and `--rounds 0`, prints that
@@ -17,6 +17,10 @@ None.
    samples, to one of the same cost that does better there, or to one costing no more that's already
    clearly better than a perfect mixer. Of my chains that tie at one cost, the first wins. The final
    samples have no say in any of that.
+10. Every try searches afresh, with my chains, and each try's winners compete for the one list. At
+    each cost the best of them is kept, and an earlier try wins a tie.
+11. The first try is the search that my seed gives without `--tries`, and `--tries 1` changes
+    nothing.
 
 ## Other rules
 - A word of w bits has only 2^(w-2) samples for the search and as many for the final scores. If
@@ -30,7 +34,12 @@ None.
   its bits.
 - The budget covers the mixer, and not its inverse. A mask in the C is part of its step's price.
 - Once a chain scores clearly better in the search than a perfect mixer is expected to, nothing
-  costlier is measured, so the list can end well below the budget. More samples move that point.
+  costlier is measured in that try, so the list can end well below the budget. More samples move
+  that point.
+- All tries share the seed's samples, and differ only in their mutations. So a later try isn't the
+  run that another `--seed` gives. Asking for more tries doesn't change the earlier ones.
+- Winners of different tries are compared on all of the search's samples, and only with those of
+  the same cost. Between costs, the final scores alone thin the list.
 - The final scores only decide which winners are left out. They never choose between chains of the
   same cost. A costlier chain that only ties a cheaper one is left out, and the list goes on past a
   star.
@@ -43,6 +52,7 @@ None.
   is 90% or more.
 - The summary stars a chain if a perfect mixer could get both its bias and its worst pair by chance.
   For each, that means in about one run of 700 or more often, as for three standard errors.
-- Progress goes to standard error, and only if that's a terminal.
+- Progress goes to standard error, and only if that's a terminal. With several tries it reads
+  "try 2 of 4, round 3 of 20".
 - Bad options exit with 2, and a report that can't be written exits with 1, or with 141 if a pipe
   was closed.
