@@ -83,7 +83,7 @@ pub fn admit(edit best: Frontier, mixers: [Chain], settings: Settings, source: S
   }
 }
 
-fn measured(mixer: Chain, settings: Settings, source: Samples) -> Leader {
+pub fn measured(mixer: Chain, settings: Settings, source: Samples) -> Leader {
   claim result.mixer == mixer and is_measured(result, settings, source)
 
   counts = avalanche.measure(mixer, source)

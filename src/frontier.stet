@@ -1,4 +1,5 @@
-// The best chains found so far. Each costs more than the one before it, and has less bias.
+// The best chains found so far. Each costs more than the one before it, and within one try it also
+// has less bias.
 import ./avalanche { Estimate }
 import ./chain { Chain }
 
@@ -71,5 +72,17 @@ pub fn Frontier.offer(edit self, take candidate: Leader) {
       or (leader.estimate.excess < candidate.estimate.excess and not candidate.is_unbeatable())
   })
 
+  @leaders.insert(@leaders.count(leader => leader.cost < candidate.cost), candidate)
+}
+
+// Adds the candidate unless a leader of its own cost does as well. The other costs are left alone.
+pub fn Frontier.offer_at_cost(edit self, take candidate: Leader) {
+  is_matched = @leaders.any(leader => {
+    leader.cost == candidate.cost and leader.estimate.excess <= candidate.estimate.excess
+  })
+
+  if is_matched { return }
+
+  @leaders.retain(leader => leader.cost != candidate.cost)
   @leaders.insert(@leaders.count(leader => leader.cost < candidate.cost), candidate)
 }
