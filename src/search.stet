@@ -12,6 +12,7 @@ import ./flips { Bench }
 import ./frontier { Frontier, Leader }
 import ./jobs { Job, Line, Waiting }
 import ./pace { Pace }
+import ./pool
 import ./race
 import ./records { Records }
 import ./samples { Count, SampledWidth, Samples }
@@ -22,12 +23,15 @@ const jobs_per_round = 16
 // Every race begins with the same samples, so this many tiles of them are only made once.
 const ready_tiles = 256
 
+pub type Tries = Int where it >= 1
+
 pub data Settings {
   width: SampledWidth,
   prices: Costs,
   budget: Cost,
   samples: Count,
   seed: u64,
+  tries: Tries = 1,
   given: List<Chain> = [],  // The user's own chains.
 }
   where budget >= prices.of_cheapest_mixer()
@@ -93,7 +97,24 @@ fn simplest_mixer(settings: Settings) -> Chain {
   }
 }
 
-// `starting` is told the number of each round, from 1.
+// Makes each of the tries from this start, and ends with the best of their winners at each cost.
+// They all use this search's samples, since another seed's would overlap the held-out ones.
+//
+// `starting` is told the number of the try and of its round, both from 1.
+pub fn Search.run_tries(edit self, rounds: Int, starting: fn(Int, Int)) uses tasks {
+  start = self
+  @run(rounds, round => starting(1, round))
+  if @settings.tries == 1 or rounds == 0 { return }
+
+  @best = pool.open(@best, @settings, @source)
+  for number in 2..=@settings.tries {
+    var later = Search { ..start, rng: random.stream(@settings.seed, number) }
+    later.run(rounds, round => starting(number, round))
+    pool.add(edit @best, later.best, @settings, @source)
+  }
+}
+
+// Makes one try. `starting` is told the number of each round, from 1.
 pub fn Search.run(edit self, rounds: Int, starting: fn(Int)) uses tasks {
   claim @settings == old @settings and @source == old @source
   claim if rounds == 0 { identical(@best, old @best) }

@@ -290,3 +290,84 @@ test "jobs that wait for each other find what the plain version does from my cha
 
   expect search.best.leaders == expected
 }
+
+fn tried(settings: Settings, rounds: Int) -> Search {
+  var search = Search.new(settings)
+  search.run_tries(rounds, (_, _) => {})
+  search
+}
+
+test "one try is the search alone, and so are any number without rounds" {
+  mine = small(1).giving(["mul3 rot1 mul3", "mul0xa5b ^>>6"])
+  expect tried(small(1), 2).best.leaders == searched(small(1), 2)
+  expect tried(mine, 2).best.leaders == searched(mine, 2)
+  expect tried(Settings { ..mine, tries: Int.max_value() }, 0).best.leaders == searched(mine, 0)
+}
+
+// Makes one of the tries by itself, as a new search.
+fn plain_try(settings: Settings, number: Int, rounds: Int) -> Search {
+  var search = Search.new(settings)
+  if number > 1 { search.rng = random.stream(settings.seed, number) }
+  search.run(rounds, _ => {})
+  search
+}
+
+// The plain version, which keeps every try's winners, and then returns the best at each cost. It
+// doesn't use the estimates.
+fn plainly_tried(settings: Settings, rounds: Int) -> List<Chain> {
+  var winners = List<(Int, Int, Chain)>()
+  for number in 1..=settings.tries {
+    search = plain_try(settings, number, rounds)
+    for leader in search.best.leaders {
+      winners.push((leader.cost, search.squares_of(leader.mixer), leader.mixer))
+    }
+  }
+
+  winners.sort_by(winner => (winner.0, winner.1))
+  winners.dedup_by(winner => winner.0)
+  winners.map(winner => winner.2)
+}
+
+type FewTries = Int where 2 <= it <= 4
+
+test "tries find the best of what separate searches do, and my chains give way as in one" (
+  width: SampledWidth,
+  tries: FewTries,
+  chains: List<List<Step>>,
+  size: u8,
+  seed: u64,
+) {
+  narrow = 3 + width % 14
+  given = chains.first_items(size % 3).map(steps => examples.fitted(narrow, steps.first_items(4)))
+  samples = [1, 7, 64, 300, 1500][size % 5]
+  settings = Settings { ..small(seed), width: narrow, samples, tries, given }
+  search = tried(settings, 2)
+  found = search.best.leaders.map(leader => leader.mixer)
+  expect found == plainly_tried(settings, 2)
+  expect search.source == Search.new(settings).source
+  for mine in given {
+    expect found.any(rival => rival == mine or search.may_give_way(mine, rival))
+  }
+}
+
+// Races of such weak chains stop early, so their estimates aren't those of all the samples.
+test "each further try has luck of its own, and makes no cost worse" {
+  set_time_limit(120s)
+  settings = Settings { ..small(each(u64(0), u64.max_value())), width: 32, samples: 10_000 }
+  alone = List.filled_by(4, at => written(plain_try(settings, at + 1, 2).best.leaders))
+  expect Set.of(alone).size == 4
+
+  var fewer = tried(settings, 2)
+  for tries in 2..=4 {
+    more = tried(Settings { ..settings, tries }, 2)
+    expect more.best.leaders.map(leader => leader.mixer) == plainly_tried(more.settings, 2)
+    expect written(more.best.leaders) != alone[0]
+    for earlier in fewer.best.leaders {
+      now = more.best.leaders.first_where(leader => leader.cost == earlier.cost)?.mixer
+      expect now is some(mixer)
+        and (mixer == earlier.mixer or more.squares_of(mixer) < more.squares_of(earlier.mixer))
+    }
+
+    fewer = more
+  }
+}
