@@ -12,7 +12,7 @@ import ./race
 import ./records { Records }
 import ./report
 import ./samples { Count, SampledWidth, usual_count }
-import ./search { Search, Settings }
+import ./search { Search, Settings, Tries }
 
 // Records are only kept and recalled by a search's races, in the table that it has made for them.
 claim never uses Records except [Search.new, Search.run]
@@ -27,6 +27,7 @@ data Options {
   rotate: Cost = 1,              // the cost of a rotation
   multiply: Cost = 3,            // the cost of a multiplication
   rounds: Rounds = 20,           // how long to search, or 0 to only score your chains
+  tries: Tries = 1,              // how many searches to make afresh, keeping the best of them all
   samples: Count = usual_count,  // more of them can tell smaller biases apart, and take longer
   seed: u64 = 1,                 // another seed finds other chains
   chain: List<cli.AnyText>,      // a chain of yours, such as '^>>16 mul0x85ebca6b ^>>13'
@@ -67,7 +68,15 @@ fn Options.settings(self) -> Settings {
     given.push(mixer)
   }
 
-  Settings { width: @width, prices, budget: @budget, samples: @samples, seed: @seed, given }
+  Settings {
+    width: @width,
+    prices,
+    budget: @budget,
+    samples: @samples,
+    seed: @seed,
+    tries: @tries,
+    given,
+  }
 }
 
 fn BadChain.message(self) -> LogLine {
@@ -81,6 +90,11 @@ fn BadChain.message(self) -> LogLine {
   system.unquoted_line("chain {@number} {problem}")
 }
 
+fn Options.progress(self, try_number: Int, round: Int) -> Text {
+  which_try = if @tries > 1 { "try {try_number} of {@tries}, " } else { "" }
+  "{which_try}round {round} of {@rounds}"
+}
+
 // Replaces the line of progress, if someone is watching.
 fn show_progress(line: Str) {
   if Terminal.is_terminal(:error) { _ = Stderr.write("\r{line.pad_end(40)}\r") }
@@ -88,16 +102,16 @@ fn show_progress(line: Str) {
 
 spec fn Options.ask_for(self, settings: Settings) -> Bool {
   prices = settings.prices
-  (settings.width, settings.budget, settings.samples, settings.seed)
-      == (@width, @budget, @samples, @seed)
+  (settings.width, settings.budget, settings.samples, settings.seed, settings.tries)
+      == (@width, @budget, @samples, @seed, @tries)
     and (prices.shift, prices.rotate, prices.multiply) == (@shift, @rotate, @multiply)
     and settings.given.size == @chain.size
 }
 
 fn search_and_print(options: Options) {
-  // There's one search, which has the user's settings and runs for the user's number of rounds.
-  claim Search.new.calls.size <= 1 and Search.run.calls.size <= 1
-  claim before Search.run(search, rounds, _) {
+  // There's one search, which has the user's settings and makes its tries with the user's rounds.
+  claim Search.new.calls.size <= 1 and Search.run_tries.calls.size <= 1
+  claim before Search.run_tries(search, rounds, _) {
     options.ask_for(search.settings)
       and rounds == options.rounds
       and any Options.settings(asked) returned settings {
@@ -107,7 +121,7 @@ fn search_and_print(options: Options) {
 
   claim before listing.of(finished) {
     options.ask_for(finished.settings)
-      and any Search.run(search, _, _) returned _ { identical(search, finished) }
+      and any Search.run_tries(search, _, _) returned _ { identical(search, finished) }
   }
 
   // A chain that's refused stops the run before it searches or prints.
@@ -122,7 +136,10 @@ fn search_and_print(options: Options) {
   }
 
   var search = Search.new(options.settings())
-  search.run(options.rounds, round => show_progress("round {round} of {options.rounds}"))
+  search.run_tries(
+    options.rounds,
+    (number, round) => show_progress(options.progress(number, round)),
+  )
   show_progress("final scores")
   entries = listing.of(search)
   verdicts = listing.verdicts(search, entries)

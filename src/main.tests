@@ -1,5 +1,5 @@
 // These tests run the real main on a simulated machine.
-import server/scenarios { CommandResult, run_command }
+import server/scenarios { CommandResult, run_command, start_command }
 import ./c_reader { Function }
 import ./chain { Step }
 import ./examples
@@ -192,6 +192,7 @@ fn check_command(settings: Settings) {
     result = run_command(
       "-w {settings.width} -b {settings.budget} --samples {settings.samples} --seed {settings.seed}"
         + " --shift {prices.shift} --rotate {prices.rotate} --multiply {prices.multiply} --rounds 6"
+        + (if settings.tries > 1 { " --tries {settings.tries}" } else { "" })
     )
     expect result.exit_code == 0
     check_output(result.stdout, settings)
@@ -202,6 +203,13 @@ test "the printed C has exactly the printed costs, scores, maps and test values"
   prices = Costs { shift: 2, rotate: 1, multiply: 3 }
   (width, samples) = each((3, 9), (12, 2000), (32, 100), (33, 64), (64, 40))
   check_command(Settings { width, prices, budget: 12, samples, seed: 1 })
+}
+
+// The scores are checked on the held-out samples of a search without tries.
+test "the printed C has them after several tries" with scenarios {
+  prices = Costs { shift: 2, rotate: 1, multiply: 3 }
+  (width, samples) = each((3, 9), (8, 64), (12, 2000), (33, 64))
+  check_command(Settings { width, prices, budget: 12, samples, seed: 1, tries: 3 })
 }
 
 type SmallCost = u32 where 1 <= it <= 9
@@ -228,6 +236,9 @@ const ties_report: [u8] = embed "golden/ties.txt"
 const unsimplified_report: [u8] = embed "golden/unsimplified.txt"
 const unbeaten_report: [u8] = embed "golden/unbeaten.txt"
 const no_chains_report: [u8] = embed "golden/no_chains.txt"
+const tries_no_rounds_report: [u8] = embed "golden/tries_no_rounds.txt"
+const tries_verdicts_report: [u8] = embed "golden/tries_verdicts.txt"
+const tries_last_seed_report: [u8] = embed "golden/tries_last_seed.txt"
 
 fn chain_options(chains: [Str]) -> Text { chains.map(steps => " --chain '{steps}'").join("") }
 
@@ -276,6 +287,66 @@ test "without a chain there are no verdicts" with scenarios {
   check_report("--width 8 --budget 3", [], no_chains_report)
 }
 
+test "one try prints what a run without the option does" with scenarios {
+  set_time_limit(120s)
+  check_report("--width 8 --budget 3 --tries 1", [], no_chains_report)
+}
+
+test "without rounds, tries only change the first line" with scenarios {
+  chains = ["^>>16 mul0x85ebca6b ^>>13 mul0xc2b2ae35 ^>>16", "mul0x9e3779b1 ^>>16"]
+  tries = each(4, Int.max_value())
+  expected = tries_no_rounds_report.replace("in 4 tries", "in {tries} tries")
+  check_report("--rounds 0 --samples 4096 --tries {tries}", chains, expected)
+}
+
+test "each of my chains gets one verdict after several tries" with scenarios {
+  set_time_limit(120s)
+  options = "--width 40 --budget 2 --rounds 1 --samples 131072 --seed 7 --tries 3"
+  check_report(options, ["^>>20", "+<<4"], tries_verdicts_report)
+}
+
+test "the largest seed can have several tries" with scenarios {
+  set_time_limit(120s)
+  options = "--width 40 --budget 2 --rounds 1 --samples 131072 --seed 18446744073709551615"
+  check_report("{options} --tries 2", ["+<<4", "+<<4"], tries_last_seed_report)
+}
+
+test "tries are a whole number from 1, and don't stand in for rounds" with scenarios {
+  with_tool(() => {
+    for tries in ["0", "-1", "2.5", "two", "''", "9223372036854775808"] {
+      expect refusal("--tries {tries}").contains("--tries")
+    }
+
+    expect refusal("--tries 3 --rounds 0").contains("--rounds")
+    expect run_command("--help").stdout.contains("--tries N")
+  })
+}
+
+// Returns the lines of progress that a terminal is shown, until the final scores.
+fn progress_of(options: Str) -> List<Text> {
+  run = start_command("-w 8 -b 3 --samples 64 {options}", has_terminal: true)
+  expect run.wait_for_exit(60s) == 0
+  shown = run.terminal_output()
+  shown.cut_text("final scores").0
+    .split('\r')
+    .map(line => "{line.trim()}")
+    .filter(line => line != "")
+}
+
+test "progress names the try only if there are several" with scenarios {
+  with_tool(() => {
+    expect progress_of("--rounds 2 --tries 1") == ["round 1 of 2", "round 2 of 2"]
+    expect progress_of("--rounds 2 --tries 3") == [
+      "try 1 of 3, round 1 of 2",
+      "try 1 of 3, round 2 of 2",
+      "try 2 of 3, round 1 of 2",
+      "try 2 of 3, round 2 of 2",
+      "try 3 of 3, round 1 of 2",
+      "try 3 of 3, round 2 of 2",
+    ]
+  })
+}
+
 fn sections_of(output: Str) -> List<Text> {
   output.split_text("\n// ==== ").map(section => "{section}")[1..]
 }
@@ -284,10 +355,12 @@ test "any printed chain, given back alone, prints the same section" (
   width: SampledWidth,
   steps: List<Step>,
   is_given: Bool,
+  has_two_tries: Bool,
   seed: u64,
 ) with scenarios {
   mine = examples.fitted(width, steps.first_items(3) + [:add_left(1)])
   options = "-w {width} --samples {[1, 24, 64][seed % 3]} --seed {seed}"
+    + (if has_two_tries { " --tries 2" } else { "" })
   with_tool(() => {
     given = if is_given { " --chain '{notation.write(mine)}'" } else { "" }
     sections = sections_of(run_command("{options} --rounds 2{given}").stdout)

@@ -43,8 +43,9 @@ fn summary(settings: Settings, sample_count: Count, entries: [Entry], verdicts: 
   prices = settings.prices
   chance = avalanche.to_score(avalanche.noise(sample_count).sqrt())
   overall_chance = avalanche.to_score(avalanche.overall_noise(settings.width).sqrt())
+  in_tries = if settings.tries > 1 { ", in {settings.tries} tries" } else { "" }
   var out = """
-    Mixers of {settings.width}-bit words, for a budget of {settings.budget}, from seed {settings.seed}.
+    Mixers of {settings.width}-bit words, for a budget of {settings.budget}, from seed {settings.seed}{in_tries}.
     A shift costs {prices.shift}, a rotation {prices.rotate} and a multiplication {prices.multiply}.
 
     {overview(entries)}{verdict_lines(verdicts)}
