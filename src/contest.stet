@@ -17,7 +17,7 @@ pub spec fn is_fair(best: Frontier, settings: Settings, source: Samples) -> Bool
     and every at in 0..settings.given.size { is_answered(best, at, settings, source) }
 }
 
-spec fn is_measured(leader: Leader, settings: Settings, source: Samples) -> Bool {
+pub spec fn is_measured(leader: Leader, settings: Settings, source: Samples) -> Bool {
   leader.cost == settings.prices.of_chain(leader.mixer)
     and identical(leader.estimate, avalanche.true_estimate(leader.mixer, source))
 }
@@ -77,9 +77,24 @@ pub fn admit(edit best: Frontier, mixers: [Chain], settings: Settings, source: S
 
     spec before = best
     best.offer(newcomer)
-    prove every at in 0..settings.given.size { is_answered(best, at, settings, source) } by {
-      answer_stays(before, newcomer, best, at, settings, source)
-    }
+    proof stays_fair(before, newcomer, best, settings, source)
+  }
+}
+
+// A fair frontier stays so when it's offered a chain that has been measured in full.
+pub proof fn stays_fair(
+  before: Frontier,
+  offered: Leader,
+  after: Frontier,
+  settings: Settings,
+  source: Samples,
+) {
+  require is_fair(before, settings, source), is_measured(offered, settings, source)
+  require after.follows(before, offered)
+  claim is_fair(after, settings, source)
+
+  prove every at in 0..settings.given.size { is_answered(after, at, settings, source) } by {
+    answer_stays(before, offered, after, at, settings, source)
   }
 }
 

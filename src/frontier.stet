@@ -77,6 +77,16 @@ pub fn Frontier.offer(edit self, take candidate: Leader) {
 
 // Adds the candidate unless a leader of its own cost does as well. The other costs are left alone.
 pub fn Frontier.offer_at_cost(edit self, take candidate: Leader) {
+  claim @follows(old self, candidate)
+  claim any leader in @leaders {
+    leader.cost == candidate.cost
+      and (identical(leader, candidate) or leader.estimate.excess <= candidate.estimate.excess)
+  }
+
+  claim every leader in old @leaders {
+    @has(leader) or (@has(candidate) and candidate.cost == leader.cost and candidate.ousts(leader))
+  }
+
   is_matched = @leaders.any(leader => {
     leader.cost == candidate.cost and leader.estimate.excess <= candidate.estimate.excess
   })

@@ -3,13 +3,50 @@
 // A race can stop early, on an estimate that's lucky, so a winner is measured on all of the
 // search's samples before it meets another try's. Only the final scores compare different costs.
 import parallel
+import ./avalanche
+import ./chain { Chain }
 import ./contest
-import ./frontier { Frontier }
+import ./frontier { Frontier, Leader }
 import ./samples { Samples }
-import ./search { Settings }
+import ./search { Settings, is_affordable }
+
+spec fn excess_of(leader: Leader, source: Samples) -> F64 {
+  avalanche.true_estimate(leader.mixer, source).excess
+}
+
+// For each of a try's winners, the pool has a chain of its cost that does as well on these samples.
+pub spec fn matches(pooled: Frontier, tried: Frontier, source: Samples) -> Bool {
+  every winner in tried.leaders { is_matched(winner, pooled, source) }
+}
+
+spec fn is_matched(winner: Leader, pooled: Frontier, source: Samples) -> Bool {
+  any kept in pooled.leaders {
+    kept.cost == winner.cost and excess_of(kept, source) <= excess_of(winner, source)
+  }
+}
+
+// Each of the earlier winners is still in the pool, unless a chain of its cost does better.
+pub spec fn keeps(pooled: Frontier, earlier: Frontier, source: Samples) -> Bool {
+  every winner in earlier.leaders {
+    any kept in pooled.leaders {
+      kept.cost == winner.cost
+        and (kept.mixer == winner.mixer or excess_of(kept, source) < excess_of(winner, source))
+    }
+  }
+}
+
+pub spec fn has(best: Frontier, mixer: Chain) -> Bool {
+  any leader in best.leaders { leader.mixer == mixer }
+}
 
 // Returns a pool of the first try's winners.
 pub fn open(first: Frontier, settings: Settings, source: Samples) -> Frontier {
+  proved require is_affordable(first, settings)
+  proved require if not settings.given.is_empty() { contest.is_fair(first, settings, source) }
+  claim contest.is_fair(result, settings, source) and is_affordable(result, settings)
+  claim matches(result, first, source)
+  claim every kept in result.leaders { has(first, kept.mixer) }
+
   // With chains of the user's, every leader has been measured in full already.
   if not settings.given.is_empty() { return first }
 
@@ -20,12 +57,23 @@ pub fn open(first: Frontier, settings: Settings, source: Samples) -> Frontier {
 
 // Adds a later try's winners. Those that are there already win any tie.
 pub fn add(edit pooled: Frontier, later: Frontier, settings: Settings, source: Samples) {
+  proved require contest.is_fair(pooled, settings, source) and is_affordable(pooled, settings)
+  proved require is_affordable(later, settings)
+  claim contest.is_fair(pooled, settings, source) and is_affordable(pooled, settings)
+  claim keeps(pooled, old pooled, source) and matches(pooled, later, source)
+  claim every kept in pooled.leaders { has(old pooled, kept.mixer) or has(later, kept.mixer) }
+
   newcomers =
     later.leaders.filter(winner => not pooled.leaders.any(kept => kept.mixer == winner.mixer))
-  for entrant in parallel.map(
-    newcomers,
-    winner => contest.measured(winner.mixer, settings, source),
-  ) {
+  entrants = parallel.map(newcomers, winner => contest.measured(winner.mixer, settings, source))
+  for at, entrant in entrants {
+    invariant contest.is_fair(pooled, settings, source) and is_affordable(pooled, settings)
+    invariant keeps(pooled, old pooled, source)
+    invariant every done in 0..at { is_matched(newcomers[done], pooled, source) }
+    invariant every kept in pooled.leaders { has(old pooled, kept.mixer) or has(later, kept.mixer) }
+
+    spec before = pooled
     pooled.offer_at_cost(entrant)
+    proof contest.stays_fair(before, entrant, pooled, settings, source)
   }
 }

@@ -102,12 +102,53 @@ fn simplest_mixer(settings: Settings) -> Chain {
 //
 // `starting` is told the number of the try and of its round, both from 1.
 pub fn Search.run_tries(edit self, rounds: Int, starting: fn(Int, Int)) uses tasks {
+  claim @settings == old @settings and @source == old @source
+  claim if rounds == 0 { identical(@best, old @best) }
+  claim before race.run(_, _, raced_on, _) { raced_on.source == old @source }
+  claim samples.for_search never called
+
+  // Every try is made, for all of the rounds, and none starts from another's winners.
+  claim if succeeds {
+    Search.run.calls.size == if rounds == 0 { 1 } else { @settings.tries }
+  }
+
+  claim before Search.run(search, its_rounds, _) {
+    number = Search.run.calls.size + 1
+    its_rounds == rounds
+      and (search.settings, search.source) == (old @settings, old @source)
+      and identical(search.best, old @best)
+      and identical(
+        search.rng,
+        if number == 1 { old @rng } else { random.stream(search.settings.seed, number) },
+      )
+  }
+
+  // At each cost, it ends with one try's winner, and no try had a better one.
+  claim if succeeds {
+    every kept in @best.leaders {
+      any Search.run(tried, _, _) returned _ { pool.has(tried.best, kept.mixer) }
+    }
+  }
+
+  claim if succeeds {
+    every Search.run(tried, _, _) returned _ { pool.matches(@best, tried.best, @source) }
+  }
+
   start = self
   @run(rounds, round => starting(1, round))
   if @settings.tries == 1 or rounds == 0 { return }
 
   @best = pool.open(@best, @settings, @source)
   for number in 2..=@settings.tries {
+    invariant @settings == old @settings and @source == old @source
+    invariant contest.is_fair(@best, @settings, @source) and is_affordable(@best, @settings)
+    invariant Search.run.calls.size == number - 1
+    invariant every kept in @best.leaders {
+      any Search.run(tried, _, _) returned _ { pool.has(tried.best, kept.mixer) }
+    }
+
+    invariant every Search.run(tried, _, _) returned _ { pool.matches(@best, tried.best, @source) }
+
     var later = Search { ..start, rng: random.stream(@settings.seed, number) }
     later.run(rounds, round => starting(number, round))
     pool.add(edit @best, later.best, @settings, @source)
