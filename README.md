@@ -7,6 +7,7 @@ and test values.
     stet build -o tmp/mixers
     tmp/mixers > tmp/mixers.h        # 32 bits and a budget of 12: about 1.5 s on four cores with AVX-512
     tmp/mixers --width 16 --budget 17 --seed 2
+    tmp/mixers --tries 4             # the best of four searches, in four times as long
     tmp/mixers --width 24 --budget 14 --multiply 99    # a cost over the budget rules a step out
 
 The output begins with a summary. Here are some rows of the first one:
@@ -27,13 +28,14 @@ The C functions expect an argument that fits in the width, and don't mask it.
 | `--rotate` | 1 | The cost of a rotation to the left (`rot`) |
 | `--multiply` | 3 | The cost of multiplying by an odd constant (`mul`) |
 | `--rounds` | 20 | How long to search. With `--chain`, 0 only scores your chains |
+| `--tries` | 1 | How many searches to make, each of `--rounds` rounds, as below |
 | `--samples` | 4194304 | The inputs behind a score. Four times as many can show half as much bias |
 | `--seed` | 1 | Chooses the samples and the mutations. The same options always give the same output |
 | `--chain` | | A chain of your own, as below. It may be repeated |
 
-The time grows with `--rounds` times `--samples`, and 64 bits take three to four times as long as 32.
-Past the default, samples that a narrow word doesn't have add no time.
-The search is a heuristic, so another seed or more rounds may find better chains. A word of 8 bits
+The time grows with `--tries` times `--rounds` times `--samples`, and 64 bits take three to four
+times as long as 32. Past the default, samples that a narrow word doesn't have add no time.
+The search is a heuristic, so more tries or more rounds may find better chains. A word of 8 bits
 or fewer has so few samples that its scores are rough.
 
 **Bias** is `|2p - 1|`, where p is how often flipping one input bit flips one output bit. A chain's
@@ -42,6 +44,19 @@ bias by chance, and "less chance" estimates the score that all of the word's inp
 that scale MurmurHash3's 32-bit finalizer, which costs 12, has 0.026%. Even a random function has
 some, such as 0.55% at 16 bits. Avalanche is all that's measured: these aren't cryptographic
 functions, and every chain maps 0 to 0.
+
+## Several tries
+A search is partly luck. `--tries N` makes N searches and prints one report. With the other options
+left alone, the chain of cost 11 has a bias of 3.66% after one try, 3.60% after 4 and 2.13% after 40.
+
+The first try is the search that `--seed` gives by itself. Each later one starts afresh, with
+mutations of its own. They all use that seed's samples, so none meets the final ones, and a later
+try isn't the run that another seed gives. Your chains take part in every try, and get one verdict
+each. With `--rounds 0`, only the report's first line changes.
+
+At each cost, the winner that does best on all of the search's samples is kept, and an earlier try
+wins a tie. The final scores then thin the list as usual. They come from other samples, so where two
+winners are close, more tries can print a slightly higher bias.
 
 ## Your own chains
 This scores and inverts MurmurHash3's 32-bit finalizer:
@@ -86,11 +101,17 @@ The proofs are about runs that finish. None says that a search finds good chains
 - **The list.** It's never empty, its costs rise, and each chain scores better than every cheaper
   one on the held-out samples, though a small lead may be chance. The final scores remove a winner
   only if a cheaper one does at least as well.
-- **Your chains.** Before and after every round, each of them is among the search's best, or one of
-  those has beaten it by the rules above, on all of the search's samples. With no rounds, only yours
-  are there. A verdict has its chain's cost and held-out score, and says "listed" just if a listed
-  chain has the same steps. The claim and the code share their formulas for an estimate, which has
-  about 16 digits, and for being clearly better than a perfect mixer. Those are only tested.
+- **Your chains.** Before and after every round, and once the tries are pooled, each of them is
+  among the search's best, or one of those has beaten it by the rules above, on all of the search's
+  samples. With no rounds, only yours are there. A verdict has its chain's cost and held-out score,
+  and says "listed" just if a listed chain has the same steps. The claim and the code share their
+  formulas for an estimate, which has about 16 digits, and for being clearly better than a perfect
+  mixer. Those are only tested.
+- **Tries.** Unless there are no rounds, every try is made. Each has the same samples and starts
+  from the same chains, and a later one has its own stream of the seed's random numbers. At each cost
+  where a try has a winner, one try's winner goes on to the final scores, and none is better on all
+  of the search's samples, by the estimate above. Adding a try's winners to the pool only displaces
+  chains that are worse. That they're added in order, so that the earliest wins a tie, is only tested.
 - **`--chain` lines.** Each step that's written there reads back as the same step. Joining the steps
   into a line and splitting it again are only tested.
 - **Held-out samples.** Final scores are measured on the held-out samples, and the search compares
@@ -110,8 +131,8 @@ The proofs are about runs that finish. None says that a search finds good chains
   record from one core to another.
 - **Jobs.** Neither the line of jobs nor a worker loses or repeats one. That each of a round's jobs
   then comes back exactly once is checked on every round, and the program panics if one doesn't.
-- **From options to output.** There's one search, with the options as they were parsed. Apart from
-  `--help`, a run that succeeds prints just the report on that search's list. The report has
+- **From options to output.** There's one set of tries, with the options as they were parsed. Apart
+  from `--help`, a run that succeeds prints just the report on their list. The report has
   each listed chain's function and its inverse's, and no other function is written. A chain that's
   refused stops the run before it searches or prints. Parsing the options and your chains, and the
   wording of the report, are only tested.
@@ -131,6 +152,8 @@ The proofs are about runs that finish. None says that a search finds good chains
 - The output is the same on any number of cores. Searches are compared with a plain version in which
   no job takes turns or waits. Simulations vary the order of cores that share records, wait for each
   other and divide their counts, and test/run.sh compares real runs with 1, 2, 3 and 16 workers.
+- Several tries end with the best chains of as many separate searches, which differ from each other.
+  test/tries.sh compares real runs with 1 and 16 workers, and checks that more tries do better.
 - The search finds good chains. slow/full_size.sh checks that at full size, as in
   `PROGRAM=tmp/mixers slow/full_size.sh`.
 
@@ -146,6 +169,7 @@ The proofs are about runs that finish. None says that a search finds good chains
 | race, certainty, records | Dropping weak candidates early, and not measuring a chain twice |
 | mutation, frontier, jobs, pace, search | Making candidates and keeping the best, on all cores |
 | contest | When your chains give way |
+| pool | Keeping the best of several tries at each cost |
 | listing, report, bias_map, c_code, main | The final scores and the output |
 | proofs/ | The lemmas behind the claims |
 | golden/ | Whole reports, for the tests to compare with |
