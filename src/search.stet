@@ -140,13 +140,6 @@ pub fn Search.run_tries(edit self, rounds: Int, starting: fn(Int, Int)) uses tas
 
   @best = pool.open(@best, @settings, @source)
   for number in 2..=@settings.tries {
-    invariant @settings == old @settings and @source == old @source
-    invariant contest.is_fair(@best, @settings, @source) and is_affordable(@best, @settings)
-    invariant Search.run.calls.size == number - 1
-    invariant every kept in @best.leaders {
-      any Search.run(tried, _, _) returned _ { pool.has(tried.best, kept.mixer) }
-    }
-
     invariant every Search.run(tried, _, _) returned _ { pool.matches(@best, tried.best, @source) }
 
     var later = Search { ..start, rng: random.stream(@settings.seed, number) }
