@@ -91,51 +91,52 @@ A chain that was found under another seed may have met this run's final samples,
 it in a narrow word.
 
 ## What's proved
-The proofs are about runs that finish. None says that a search finds good chains.
+The proofs are about runs that finish. None says that a search finds good chains. They also leave
+out these jobs, which all of the rules below rely on, and which are only tested:
 
-- **Inverses.** A chain's inverse restores every word exactly, for every chain and width. Writing
-  the two as C is only tested.
-- **The budget.** A chain's cost pays for each of its steps once, at the price given for its kind,
-  and no listed chain costs more than the budget. One link in this is checked on every round, and
-  not proved: that the jobs which come back from the cores have this search's settings.
-- **The list.** It's never empty, its costs rise, and each chain scores better than every cheaper
-  one on the held-out samples, though a small lead may be chance. The final scores remove a winner
-  only if a cheaper one does at least as well.
-- **Your chains.** Before and after every round, and once the tries are pooled, each of them is
-  among the search's best, or one of those has beaten it by the rules above, on all of the search's
-  samples. With no rounds, only yours are there. A verdict has its chain's cost and held-out score,
-  and says "listed" just if a listed chain has the same steps. The claim and the code share their
-  formulas for an estimate, which has about 16 digits, and for being clearly better than a perfect
-  mixer. Those are only tested.
-- **Tries.** Unless there are no rounds, every try is made. Each has the same samples and starts
-  from the same chains, and a later one has its own stream of the seed's random numbers. At each cost
-  where a try has a winner, one try's winner goes on to the final scores, and none is better on all
-  of the search's samples, by the estimate above. Adding a try's winners to the pool only displaces
-  chains that are worse. That they're added in order, so that the earliest wins a tie, is only tested.
-- **`--chain` lines.** Each step that's written there reads back as the same step. Joining the steps
-  into a line and splitting it again are only tested.
-- **Held-out samples.** Final scores are measured on the held-out samples, and the search compares
-  its candidates on the others. No pair of inputs belongs to two samples, in one set or across the
-  two, even in a narrow word. That the samples are well spread is only tested.
-- **The counts.** The vector code makes just those samples, and counts exactly how often each input
-  bit of a chain flips each output bit, as src/model.stet defines that. This holds at every width,
-  however a count is batched or divided between cores. Turning counts into scores, estimates and
-  maps is only tested.
-- **Shortcuts in a race.** A race that ends does so just as one would that measured every cell
-  afresh at each stage, provided that the records it recalls are true. So dropping a candidate on
-  some of its cells, or on cells that are certain from its steps, never changes the outcome. The two
-  share their formulas for an estimate and for being behind, which are only tested.
-- **Records.** A race keeps only true records, under its own chain's key. Different chains of one
-  width have different keys, a record is only recalled by the key that it was kept under, and each
-  table is made by one search for its own samples. These are separate claims: no proof follows a
-  record from one core to another.
-- **Jobs.** Neither the line of jobs nor a worker loses or repeats one. That each of a round's jobs
-  then comes back exactly once is checked on every round, and the program panics if one doesn't.
-- **From options to output.** There's one set of tries, with the options as they were parsed. Apart
-  from `--help`, a run that succeeds prints just the report on their list. The report has
-  each listed chain's function and its inverse's, and no other function is written. A chain that's
-  refused stops the run before it searches or prints. Parsing the options and your chains, and the
-  wording of the report, are only tested.
+- Reading the options and your chains.
+- The formulas that turn counts of flipped bits into a bias, and that judge whether a chain is
+  falling behind or is clearly better than a perfect mixer.
+- Writing the report. That includes its C, and putting the right figures in its table, verdicts,
+  maps and test values.
+
+The rules:
+
+- **Inverses.** A chain's inverse restores every word exactly, for every chain and width.
+- **The budget.** A chain's cost counts each of its steps once, at the price that you gave, and no
+  listed chain costs more than the budget. That work from other cores used your prices and budget is
+  checked on every round, and not proved.
+- **The list.** It's never empty, its costs rise, and each chain has a lower final score than every
+  cheaper one, though a small lead may be chance. The final scores remove a winner only if a cheaper
+  one does at least as well.
+- **Held-out samples.** The search compares chains on one set of samples, and the final scores come
+  from another. No pair of inputs is in both sets, or twice in one, even in a narrow word. This
+  holds within a run, so it doesn't cover a chain that you bring from another seed. That the samples
+  are well spread is only tested.
+- **The counts.** The program counts exactly how often each input bit flips each output bit on those
+  samples, at every width, however the work is divided between cores.
+- **Your chains.** In a search, yours give way only by the rules under "Your own chains", however
+  many tries there are. With `--rounds 0`, only yours compete. A verdict is made from its chain's
+  cost and final score, and counts the chain as listed just if a listed one has the same steps.
+- **Tries.** Unless `--rounds` is 0, every try is made. Each has the same samples and starts from
+  the same chains, and a later one has its own random numbers. At each cost, the winner that does
+  best on all of the search's samples goes on to the final scores. That each try makes all of its
+  rounds, and that the earliest wins a tie, are only tested.
+- **`--chain` lines.** Each step, as it's written there, reads back as the same step. That a whole
+  line reads back as its chain is only tested.
+- **Dropping weak candidates.** The search measures a candidate on more and more samples, and drops
+  it once it falls behind. That can lose one that would have won on all of them. What's proved is
+  that skipping some pairs of bits, or reusing a true measurement, never changes who is dropped.
+- **Reused measurements.** The search saves only true measurements, finds each only for its own
+  chain, and shares none with another search. These are proved separately, and that they hold
+  together across cores is only tested.
+- **Sharing out the work.** Neither the queue of jobs nor a core's worker loses or repeats a job.
+  That each then comes back exactly once is checked on every round, and the program panics if one
+  doesn't.
+- **From options to output.** The search uses the options as they were read. Apart from `--help`, a
+  run that succeeds prints just one report, on that search's list. It has a function for each listed
+  chain and for its inverse, and no other. A chain that's refused stops the run before it searches
+  or prints.
 
 ## What's only tested
 - The printed C does what its chain does. The tests read and run it themselves, so they need no
