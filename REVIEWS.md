@@ -38,3 +38,46 @@ Each of these is allowed by README.md or NOTES.md, but could hurt a user.
   a search, and progress on a terminal.
 - The order of given chains can decide which is listed, once one is clearly better than a perfect
   mixer. That was rare, and the chains differed only by chance.
+
+## 2027-01-07, of 0ef9987
+**No bug was found.** This review looked where the one above didn't.
+
+### For the owner to decide
+The three questions above are still open. These too are allowed by README.md or NOTES.md.
+
+4. **A merge can drop a report's best chain, though its verdict shows that it's the best.**
+   `-w 16 -b 20 --seed 2 --tries 4` ends with 0.8590% at cost 16 and 0.7678% at cost 17. Give back
+   all of its `--chain` lines, with `-w 16 -b 20 --seed 2 --rounds 0`, and the list ends at cost 16:
+   "Your chain 12 costs 17 and has a bias of 0.7678%. It is left out." That chain is better on all
+   inputs too, at 0.51% against 0.60%, and it gets no code. The header's only reason is "A cost is
+   left out if nothing that was found at it beats a cheaper chain", which isn't so here. The rule
+   for your own chains allows it, since it goes by the search's samples. Of 168 reports at 6 to 32
+   bits, half of them from four tries, 24 lost a row like this. At worst the bias went from 5.88% to
+   7.38%. Should `--rounds 0` compare costs by the final scores alone, as the pooling of tries does,
+   or should a verdict say why its chain lost?
+5. **`--samples` also sets how hard the search works.** A 12-bit word has 1,024 samples, and both
+   `-w 12` and `-w 12 --samples 1024` say that they used that many. But at cost 12 the first gets
+   3.90% and the second 7.47%. Over 20 seeds the medians were 3.85% and 4.71%, and at 8 bits, with
+   64 samples, 12.9% and 17.7%. README.md and `--help` say that the option changes the time, but not
+   that it changes how many chains are tried. Should they, or should `--rounds` alone decide that?
+6. **A larger budget can give a worse chain at the same cost.** At cost 12, `--seed 16` lists
+   0.0584%, and with `-b 17` it lists 0.1564%, whose worst pair is 1.9% against 0.23%. That was the
+   worst of 30 seeds, and the median hardly moved. Should README.md advise a budget no larger than
+   the cost that's wanted?
+
+### What was tried
+- The search, against trying every chain on every input: up to cost 8 at 8 bits, 7 at 10 bits and 6
+  at 12 bits. At each cost, at least one of ten seeds found the true best, and the median was within
+  3% of it. At the default prices and budget, none of 200 runs at 16 to 64 bits stalled short of
+  cost 12. Of 1,077 listed chains, none multiplied by 1, or had a shift that undid the one before.
+- "Less chance", against the exact bias of about 400 winners at 9 to 20 bits. It was 1% to 4% too
+  high on average, and ranged from 14% too low to 26% too high.
+- Counts of 2^32 samples and more, and the whole held-out half at 32 and 34 bits. MurmurHash3's
+  finalizer got 0.0265% and lowbias32 0.0174%, as published.
+- README.md's example searches and their figures. Ten tries took at most ten times as long as one,
+  with one round, a narrow word or a given chain. 200,000 rounds stayed under 15 MB.
+- A reader that waits 40 s, a non-blocking pipe, stopping and continuing, a terminal that pauses or
+  goes away, 16 workers on one core, 64 workers, and eight runs at once. The output never changed.
+- Headers at eight widths, as C99 under the undefined-behavior sanitizer and as C++11, with
+  `-pedantic -Wconversion`. There was no warning, the test values held, and the inverses worked both
+  ways on the words tried.
