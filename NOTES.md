@@ -36,6 +36,9 @@ None.
 - Once a chain scores clearly better in the search than a perfect mixer is expected to, nothing
   costlier is measured in that try, so the list can end well below the budget. More samples move
   that point.
+- If a round finds nothing costlier, and its best chain is still clearly biased, the search also
+  tries random chains of many lengths. So with `--shift 99 -b 40`, each of seeds 1 to 12 ends under
+  3% at 16, 24 and 32 bits.
 - All tries share the seed's samples, and differ only in their mutations. So a later try isn't the
   run that another `--seed` gives. Asking for more tries doesn't change the earlier ones.
 - Winners of different tries are compared on all of the search's samples, and only with those of

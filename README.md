@@ -156,7 +156,9 @@ The rules:
 - Several tries end with the best chains of as many separate searches, which differ from each other.
   test/tries.sh compares real runs with 1 and 16 workers, and checks that more tries do better.
 - The search finds good chains. slow/full_size.sh checks that at full size, as in
-  `PROGRAM=tmp/mixers slow/full_size.sh`.
+  `PROGRAM=tmp/mixers slow/full_size.sh`. Without shifts, slow/no_shifts.sh checks that 12 seeds each
+  end under 3% at 16, 24 and 32 bits. Short searches with many mixes of prices are compared with
+  chains picked at random.
 
 ## The code
 | In src/ | What it has |
@@ -168,7 +170,7 @@ The rules:
 | tiles, trials, counters | Running a chain on 128 to 512 words at once, and bit-sliced counters |
 | flips, tally, avalanche | Counting a batch at a time, the counts, and scores |
 | race, certainty, records | Dropping weak candidates early, and not measuring a chain twice |
-| mutation, frontier, jobs, pace, search | Making candidates and keeping the best, on all cores |
+| mutation, frontier, jobs, leaps, pace, search | Making candidates and keeping the best, on all cores |
 | contest | When your chains give way |
 | pool | Keeping the best of several tries at each cost |
 | listing, report, bias_map, c_code, main | The final scores and the output |

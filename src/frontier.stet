@@ -34,6 +34,8 @@ pub fn Frontier.of(take first: Leader) -> Frontier {
   Frontier { leaders: [first] }
 }
 
+pub fn Frontier.costliest(self) -> read Leader { @leaders[@leaders.size - 1] }
+
 // Returns the excess bias that a chain of this cost has to get under, or none if it's not worth
 // measuring.
 pub fn Frontier.bar(self, cost: Int) -> F64? {

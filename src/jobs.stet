@@ -12,7 +12,7 @@ import ./samples
 import ./search { Settings, is_affordable }
 
 // Work is counted in samples. Making a candidate and reading its counters take about this much.
-const work_per_try = 256
+pub const work_per_try = 256
 
 // A job's step can raise the excess bias by at most this share of it.
 const max_heat = 0.3
@@ -60,7 +60,7 @@ pub fn Job.new(number: Int, seed: u64, settings: Settings, best: Frontier) -> Jo
 
 // Returns a job's work for a round, which is enough to measure one chain on every sample. A narrow
 // word has so few that it needs more than that, but no more than it gets by default.
-fn allowance(settings: Settings) -> Int {
+pub fn allowance(settings: Settings) -> Int {
   min(settings.samples, max(samples.pool_size(settings.width), samples.usual_count))
 }
 

@@ -1,4 +1,4 @@
-// Makes new chains from old ones, by small random changes.
+// Makes new chains, by small random changes to old ones or from nothing.
 import random { Rng }
 import ./chain { Chain, Distance, Step }
 import ./costs { Costs }
@@ -29,6 +29,34 @@ pub fn mutate(parent: Chain, prices: Costs, budget: Int, edit rng: Rng) -> Chain
   child = Chain { width: parent.width, steps: simplified(steps, parent.width) }
   if child.steps.is_empty() or child == parent or prices.of_chain(child) > budget { return none }
   child
+}
+
+// Returns a random chain of at most `size` steps that's within the budget, or none if this try
+// didn't make one. Cheap steps come up far more often, so one dear step seldom takes the budget.
+pub fn from_scratch(width: Width, size: Int, prices: Costs, budget: Int, edit rng: Rng) -> Chain? {
+  claim if result is some(mixer) { mixer.width == width and prices.of_chain(mixer) <= budget }
+
+  var steps = List<Step>(), budget_left = budget
+  for _ in 0..size {
+    choices = one_of_each_kind(width, edit rng).filter(step => {
+      prices.of_step(step) <= budget_left
+        and not (steps.last() is some(last) and combined(last, step, width) is not none)
+    })
+
+    chosen = rng.weighted(choices.map(step => F64(prices.of_step(step)).powi(-2))) else break
+    budget_left -= prices.of_step(choices[chosen])
+    steps.push(choices[chosen])
+  }
+
+  mixer = Chain { width, steps: simplified(steps, width) }
+  if mixer.steps.is_empty() or prices.of_chain(mixer) > budget { return none }
+  mixer
+}
+
+fn one_of_each_kind(width: Width, edit rng: Rng) -> [Step; 6] {
+  n = rng.between(1, width - 1)
+  factor = random_factor(width, edit rng)
+  [:xor_right(n), :xor_left(n), :add_left(n), :subtract_left(n), :rotate_left(n), :multiply(factor)]
 }
 
 fn change_once(edit steps: List<Step>, width: Width, edit rng: Rng) {

@@ -26,6 +26,25 @@ test "mutation grows, shrinks and tunes a chain, and uses every kind of step" {
   expect all_steps.any(step => step is :rotate_left(_))
 }
 
+test "a chain from scratch keeps to its size and budget, and has no step that can't help" (
+  width: Width,
+  prices: Costs,
+  size: u8,
+  budget: u32,
+  seed: u64,
+) {
+  var rng = random.new(seed)
+  mixer = from_scratch(width, size, prices, budget, edit rng) else return
+  expect 0 < mixer.steps.size <= size and prices.of_chain(mixer) <= budget
+  expect simplified(mixer.steps, width) == mixer.steps
+}
+
+test "without shifts, a chain from scratch can still spend the budget" {
+  prices = Costs { ..usual, shift: 99 }
+  var rng = random.new(each(u64(1), u64(2), u64(3)))
+  expect from_scratch(32, 40, prices, 40, edit rng) is some(mixer) and prices.of_chain(mixer) == 39
+}
+
 test "steps that can't help are removed" {
   steps: List<Step> = [
     :rotate_left(1),

@@ -11,6 +11,7 @@ import ./costs { Cost, Costs }
 import ./flips { Bench }
 import ./frontier { Frontier, Leader }
 import ./jobs { Job, Line, Waiting }
+import ./leaps
 import ./pace { Pace }
 import ./pool
 import ./race
@@ -182,6 +183,11 @@ fn Search.run_round(edit self) {
   var found = @best
   for job in ordered {
     for leader in job.best.leaders { found.offer(leader) }
+  }
+
+  if leaps.is_stuck(@best, found) {
+    var rng = random.stream(seed, jobs_per_round), bench = Bench.sharing(copy @supply, @pace)
+    leaps.offer(edit found, @settings, edit rng, edit bench)
   }
 
   if @settings.given.is_empty() {

@@ -49,6 +49,11 @@ fn Search.plain_round(edit self) {
     for leader in found.leaders { merged.offer(leader) }
   }
 
+  top = merged.costliest()
+  if top.cost <= @best.costliest().cost and top.estimate.excess > 10.0 * top.estimate.error {
+    merged = @plain_leaps(seed, merged)
+  }
+
   if @settings.given.is_empty() {
     @best = merged
     return
@@ -84,6 +89,36 @@ fn Search.plain_job(self, seed: u64, job: Int) -> Frontier {
   }
 
   best
+}
+
+fn Search.plain_leaps(self, seed: u64, take best: Frontier) -> Frontier {
+  var rng = random.stream(seed, 16), bench = Bench.new(@source), work = 0
+  longest = best.costliest().mixer.steps.size + 16
+  while 32 * work < @settings.samples {
+    work += 256
+    size = rng.between(1, longest)
+    mixer = mutation.from_scratch(@source.width, size, @settings.prices, @settings.budget, edit rng)
+      else continue
+    cost = @settings.prices.of_chain(mixer)
+    bar = best.bar(cost) else continue
+    outcome = race.run(mixer, bar, edit bench, () => false) else panic("it can't wait")
+    work += outcome.samples_used
+    estimate = outcome.winner else continue
+    best.offer(Leader { mixer, cost, estimate })
+  }
+
+  best
+}
+
+test "records and waits don't change where a search that's stuck leaps to" {
+  prices = Costs { ..usual, shift: 99 }
+  settings = Settings { width: 16, prices, budget: 40, samples: 40_000, seed: 1 }
+  var plain = Search.new(settings)
+  with Records = BusyRecords {} {
+    for _ in 0..4 { plain.plain_round() }
+  }
+
+  expect plain.best.costliest().cost > 20 and searched(settings, 4) == plain.best.leaders
 }
 
 test "records, turns and waits don't change what a search finds" {

@@ -1,0 +1,48 @@
+// Gets a search that's stuck going again, with whole chains that are made from scratch.
+//
+// Jobs only walk from leaders, a small change at a time. But a well-tuned leader can beat every
+// chain that's a few steps longer, as it does without shifts, and still lose to far longer ones.
+import random { Rng }
+import ./flips { Bench }
+import ./frontier { Frontier, Leader }
+import ./jobs
+import ./mutation
+import ./race
+import ./search { Settings, is_affordable }
+
+// A leap has at most this many more steps than the costliest leader.
+const reach = 16
+
+// The other cores wait for the leaps, so those get only one part in this many of a job's work.
+const parts_of_allowance = 32
+
+// Nearer to a fair coin than this many standard errors, a long chain could only win by luck.
+const errors_of_clear_bias = 10.0
+
+// Says whether a round has found nothing costlier, though its best chain is clearly biased.
+pub fn is_stuck(before: Frontier, after: Frontier) -> Bool {
+  best = after.costliest()
+  best.cost <= before.costliest().cost
+    and best.estimate.excess > errors_of_clear_bias * best.estimate.error
+}
+
+// Races random chains of many lengths, and offers those that get under the bar.
+pub fn offer(edit best: Frontier, settings: Settings, edit rng: Rng, edit bench: Bench) {
+  proved require is_affordable(best, settings) and bench.source.pool == :search
+  claim is_affordable(best, settings)
+  claim before race.run(_, _, raced_on, _) { raced_on.source == old bench.source }
+
+  longest = best.costliest().mixer.steps.size + reach
+  var work_left = jobs.allowance(settings).ceil_div(parts_of_allowance)
+  while work_left > 0 {
+    work_left -= jobs.work_per_try
+    size = rng.between(1, longest)
+    mixer = mutation.from_scratch(settings.width, size, settings.prices, settings.budget, edit rng)
+      else continue
+    cost = settings.prices.of_chain(mixer)
+    bar = best.bar(cost) else continue
+    outcome = race.run(mixer, bar, edit bench, () => false) else panic("it has no reason to wait")
+    work_left -= outcome.samples_used
+    if outcome.winner is some(estimate) { best.offer(Leader { mixer, cost, estimate }) }
+  }
+}
