@@ -239,6 +239,7 @@ const no_chains_report: [u8] = embed "golden/no_chains.txt"
 const tries_no_rounds_report: [u8] = embed "golden/tries_no_rounds.txt"
 const tries_verdicts_report: [u8] = embed "golden/tries_verdicts.txt"
 const tries_last_seed_report: [u8] = embed "golden/tries_last_seed.txt"
+const other_seed_report: [u8] = embed "golden/other_seed.txt"
 
 fn chain_options(chains: [Str]) -> Text { chains.map(steps => " --chain '{steps}'").join("") }
 
@@ -280,6 +281,11 @@ test "my chain is priced, scored and printed as given" with scenarios {
 test "my chain stays if the search finds none that's better" with scenarios {
   options = "--width 12 --budget 3 --shift 9 --rotate 9 --rounds 2 --samples 64"
   check_report(options, ["mul5", "mul3243"], unbeaten_report)
+}
+
+test "a chain from another seed is scored with a warning" with scenarios {
+  chains = ["-<<3 ^>>5 +<<2 ^>>4 mul0xb27 ^>>6"]
+  check_report("--width 12 --budget 17 --rounds 0", chains, other_seed_report)
 }
 
 test "without a chain there are no verdicts" with scenarios {
