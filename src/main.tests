@@ -378,6 +378,31 @@ test "any printed chain, given back alone, prints the same section" (
   })
 }
 
+const warning =
+  "// A chain found under another seed may have met this run's samples, which can flatter it."
+
+test "the warning is directly under my last verdict, in just the runs that I give a chain" (
+  width: SampledWidth,
+  chains: List<List<Step>>,
+  has_rounds: Bool,
+  has_two_tries: Bool,
+  seed: u64,
+) with scenarios {
+  given = chains.first_items(3).map(steps => {
+    notation.write(examples.fitted(width, steps.first_items(3) + [:add_left(1)]))
+  })
+
+  options = "-w {width} --samples 24 --seed {seed} --rounds {Int(has_rounds or given.is_empty())}"
+    + (if has_two_tries { " --tries 2" } else { "" })
+  with_tool(() => {
+    result = run_command(options + chain_options(given.map(steps => steps[..])))
+    lines = result.stdout.lines()
+    expect result.exit_code == 0 and result.stdout.count(warning) == Int(not given.is_empty())
+    expect lines.find_last_where(line => line.starts_with("// Your chain ")).map(at => at + 1)
+      == lines.find(warning)
+  })
+}
+
 test "the C for my chain does just my steps, and its inverse undoes them" (
   width: SampledWidth,
   ends: (List<Step>, List<Step>),
