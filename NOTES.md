@@ -7,7 +7,8 @@ None.
 1. The inverse that I'm given restores every integer exactly.
 2. No chain that I'm shown costs more than my budget.
 3. I'm never shown a chain if another one in the list is both cheaper and better.
-4. A score isn't flattered by the search: it comes from trials that none of this run's tries made.
+4. A score isn't flattered by the search: it comes from trials that none of this run's tries made. If I
+   give a chain, the line under the last verdict warns that another run's search may have made them.
 5. The scores, bias maps and test values are those of the code that's printed beside them.
 6. The same options give me the same output, on any number of cores.
 7. Any printed `--chain` line, given back alone with the same options and `--rounds 0`, prints that

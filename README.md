@@ -66,6 +66,7 @@ This scores and inverts MurmurHash3's 32-bit finalizer:
 Each of your chains gets a verdict under the table. One that's left out gets no row, map or code.
 
     // Your chain 1 costs 12 and has a bias of 0.0554%. It is listed.
+    // A chain found under another seed may have met this run's samples, which can flatter it.
 
 Steps are separated by spaces and written as in the summary, but `mul` is followed by its constant.
 A distance is decimal, from 1 to one less than the width. A constant is odd, fits the width, and is
@@ -88,7 +89,8 @@ lines, with the same width, costs and budget:
     sed -n 's|^// --chain|--chain|p' tmp/first.h tmp/second.h | xargs tmp/mixers --rounds 0
 
 A chain that was found under another seed may have met this run's final samples, which can flatter
-it in a narrow word.
+it in a narrow word. The program can't tell where a chain came from, so the warning under the
+verdicts is printed whenever you give one.
 
 ## What's proved
 The proofs are about runs that finish. None says that a search finds good chains. They also leave

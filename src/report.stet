@@ -81,8 +81,8 @@ fn overview(entries: [Entry]) -> Text {
   unicode.format_table(rows, [:right, :right, :right, :right])
 }
 
-// Returns an empty line and then a line for each of the user's chains, or nothing if there are
-// none.
+// Returns an empty line, a line for each of the user's chains and a warning, or nothing if there
+// are none.
 fn verdict_lines(verdicts: [Verdict]) -> Text {
   if verdicts.is_empty() { return "" }
 
@@ -92,7 +92,7 @@ fn verdict_lines(verdicts: [Verdict]) -> Text {
     out.add(if verdict.is_listed { "It is listed.\n" } else { "It is left out.\n" })
   }
 
-  out
+  out + "A chain found under another seed may have met this run's samples, which can flatter it.\n"
 }
 
 fn less_chance(entry: Entry) -> Text {

@@ -68,6 +68,7 @@ test "the verdicts come between the table and its notes" {
     //
     // Your chain 1 costs 2 and has a bias of 100.0000%. It is listed.
     // Your chain 2 costs 1200 and has a bias of 0.0549%. It is left out.
+    // A chain found under another seed may have met this run's samples, which can flatter it.
     //
     // A pair of bits
     """)

@@ -6,6 +6,7 @@
 //
 // Your chain 1 costs 12 and has a bias of 1.5186%. It is listed.
 // Your chain 2 costs 12 and has a bias of 9.8019%. It is left out.
+// A chain found under another seed may have met this run's samples, which can flatter it.
 //
 // A pair of bits has a bias of 0% if the input bit flips the output bit half of the time, and
 // 100% if always or never. "bias" is the root mean square of all pairs, and "worst" the largest.

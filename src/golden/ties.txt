@@ -13,6 +13,7 @@
 // Your chain 5 costs 4 and has a bias of 79.0000%. It is listed.
 // Your chain 6 costs 4 and has a bias of 79.0000%. It is left out.
 // Your chain 7 costs 7 and has a bias of 29.2004%. It is listed.
+// A chain found under another seed may have met this run's samples, which can flatter it.
 //
 // A pair of bits has a bias of 0% if the input bit flips the output bit half of the time, and
 // 100% if always or never. "bias" is the root mean square of all pairs, and "worst" the largest.

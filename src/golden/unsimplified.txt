@@ -5,6 +5,7 @@
 //   12  51.0874%     50.8806%  100.0000%  rot3 mul mul ^>>5 +<<2 rot7
 //
 // Your chain 1 costs 12 and has a bias of 51.0874%. It is listed.
+// A chain found under another seed may have met this run's samples, which can flatter it.
 //
 // A pair of bits has a bias of 0% if the input bit flips the output bit half of the time, and
 // 100% if always or never. "bias" is the root mean square of all pairs, and "worst" the largest.
