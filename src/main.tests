@@ -240,6 +240,7 @@ const tries_no_rounds_report: [u8] = embed "golden/tries_no_rounds.txt"
 const tries_verdicts_report: [u8] = embed "golden/tries_verdicts.txt"
 const tries_last_seed_report: [u8] = embed "golden/tries_last_seed.txt"
 const other_seed_report: [u8] = embed "golden/other_seed.txt"
+const narrow_report: [u8] = embed "golden/narrow.txt"
 
 fn chain_options(chains: [Str]) -> Text { chains.map(steps => " --chain '{steps}'").join("") }
 
@@ -286,6 +287,11 @@ test "my chain stays if the search finds none that's better" with scenarios {
 test "a chain from another seed is scored with a warning" with scenarios {
   chains = ["-<<3 ^>>5 +<<2 ^>>4 mul0xb27 ^>>6"]
   check_report("--width 12 --budget 17 --rounds 0", chains, other_seed_report)
+}
+
+// On all inputs, the second chain has a bias of 6.25%.
+test "less chance is unknown in an 8-bit word, even beside a star" with scenarios {
+  check_report("--width 8 --seed 6 --rounds 0", ["+<<1", "^>>2 ^<<1 -<<4 ^>>2 ^>>4"], narrow_report)
 }
 
 test "without a chain there are no verdicts" with scenarios {
