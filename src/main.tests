@@ -156,15 +156,21 @@ fn check_test_values(mix: Function, unmix: Function, section: Str) {
   }
 }
 
+// Returns the words of each row of a report's table, without its star.
+fn rows_of(output: Str) -> List<List<Str>> {
+  output.cut_text("// ==== Cost ").0
+    .lines()
+    .map(line => line.words().filter(word => word != "*"))
+    .filter(row => row.size > 5 and row[1].to_int() is not none)
+}
+
 // Checks every rule in the spec against the printed text alone.
 fn check_output(output: Str, settings: Settings) {
   held_out = Search.new(settings).source.held_out()
   expect output.contains("measured on {held_out.size.with_commas()} samples")
 
   parts = output.split_text("// ==== Cost ").list()
-  rows = parts[0].lines()
-    .map(line => line.words().filter(word => word != "*"))
-    .filter(row => row.size > 5 and row[1].to_int() is not none)
+  rows = rows_of(output)
   expect rows.size > 0 and rows.size == parts.size - 1
   expect c_reader.functions(output).size == 2 * rows.size
 
@@ -228,6 +234,36 @@ test "the printed C has them whatever the options are" (
     budget,
     samples: 24,
     seed,
+  })
+}
+
+// Returns the root mean square of the cells' biases, by running the C on every word.
+fn bias_on_all_inputs(mix: Function, width: SampledWidth) -> F64 {
+  mixed = List.filled_by(1 << width, x => mix.call(u64(x)))
+  var squares = 0.0
+  for input in 0..width {
+    changes = List.filled_by(mixed.size, x => mixed[x] ^ mixed[x ^ (1 << input)])
+    for output in 0..width {
+      flips = changes.count(changed => (changed >> output) & 1 == 1)
+      squares += (2.0 * F64(flips) / F64(mixed.size) - 1.0).powi(2)
+    }
+  }
+
+  (squares / F64(width * width)).sqrt()
+}
+
+test "on all of a word's samples, a figure for less chance is near the true bias" with scenarios {
+  set_time_limit(120s)
+  (width, seed) = (SampledWidth(each(3..=11)), each(1..=4))
+  with_tool(() => {
+    output = run_command("-w {width} -b 20 --rounds 4 --samples 8192 --seed {seed}").stdout
+    (rows, functions) = (rows_of(output), c_reader.functions(output))
+    expect not rows.is_empty()
+    for at, row in rows {
+      if width <= 8 and row[3] == "unknown" { continue }
+      true_bias = bias_on_all_inputs(functions[2 * at], width)
+      expect (share_of(row[3]) - true_bias).abs() <= true_bias / 3.0
+    }
   })
 }
 
