@@ -27,7 +27,6 @@ None.
 - A word of w bits has only 2^(w-2) samples for the search and as many for the final scores. If
   `--samples` asks for more, all of them are used, and the summary says how many that was. Even the
   narrowest word is scored on its held-out half alone.
-- With only one sample, "less chance" is given as unknown.
 - A word under 3 bits is refused, since its trials are too few to shuffle and divide.
 - Costs and the budget are whole numbers from 1 to 4,294,967,295.
 - A budget that covers neither a shift nor a multiplication is refused, since rotations alone mix

@@ -45,6 +45,9 @@ that scale MurmurHash3's 32-bit finalizer, which costs 12, has 0.026%. Even a ra
 some, such as 0.55% at 16 bits. Avalanche is all that's measured: these aren't cryptographic
 functions, and every chain maps 0 to 0.
 
+"Less chance" is `unknown` for a word of 8 bits or fewer, and with only one sample, since it would
+mislead. It's still rough just above 8 bits, or when it's far below the bias that chance gives.
+
 ## Several tries
 A search is partly luck. `--tries N` makes N searches and prints one report. With the other options
 left alone, the chain of cost 11 has a bias of 3.66% after one try, 3.60% after 4 and 2.13% after 40.
@@ -149,7 +152,8 @@ The rules:
 - A real compiler takes that C without warnings at ten widths from 3 to 64, and gives the same
   answers. test/compiled.py checks that, and is skipped where there's no `cc`.
 - A measurement finds the published bias of MurmurHash3's finalizer. The estimate behind "less
-  chance" is right on average over every choice of samples, in words of up to 9 bits.
+  chance" is right on average over every choice of samples, in words of up to 9 bits. In short
+  searches at 9 to 11 bits, each printed figure is within a third of the bias on all inputs.
 - A chain isn't starred if a perfect mixer would hardly ever get its bias or its worst pair, and
   fair coins are nearly always starred.
 - The output is the same on any number of cores. Searches are compared with a plain version in which

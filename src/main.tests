@@ -130,7 +130,12 @@ fn check_biases(biases: [F64], source: Samples, row: [Str], section: Str) {
   // The samples are drawn without replacement, so the trials that they leave out cause the noise.
   trials = 2.0.powi(source.width - 1)
   noise = chance * (trials - F64(source.size)) / (trials - 1.0)
-  expect is_printed_as(max((mean_square - noise) / (1.0 - noise), 0.0).sqrt(), row[3])
+  if source.width <= 8 {
+    expect row[3] == "unknown"
+  } else {
+    expect is_printed_as(max((mean_square - noise) / (1.0 - noise), 0.0).sqrt(), row[3])
+  }
+
   expect is_printed_as(worst, row[4])
   expect section.starts_with("{row[1]}, with a bias of {row[2]} ====")
 

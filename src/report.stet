@@ -10,6 +10,9 @@ import ./samples { Count }
 import ./search { Settings }
 import ./word { Width, mask }
 
+// A narrower word has so few samples that "less chance" is often far from its bias on all inputs.
+const narrowest_estimated = 9
+
 pub fn text(
   settings: Settings,
   sample_count: Count,
@@ -96,6 +99,7 @@ fn verdict_lines(verdicts: [Verdict]) -> Text {
 }
 
 fn less_chance(entry: Entry) -> Text {
+  if entry.mixer.width < narrowest_estimated { return "unknown" }
   mean_square = entry.measured.overall_mean_square() else return "unknown"
 
   // Luck can put the estimate below 0, where no true bias is.

@@ -15,7 +15,7 @@ test "a whole report" {
     // A shift costs 2, a rotation 1 and a multiplication 3.
     //
     // cost       bias  less chance      worst  steps
-    //    2  100.0000%    100.0000%  100.0000%  ^>>1
+    //    2  100.0000%      unknown  100.0000%  ^>>1
     //
     // A pair of bits has a bias of 0% if the input bit flips the output bit half of the time, and
     // 100% if always or never. "bias" is the root mean square of all pairs, and "worst" the largest.
@@ -64,7 +64,7 @@ test "the verdicts come between the table and its notes" {
   ]
 
   expect report_on(Chain { width: 4, steps: [:xor_right(1)] }, 4, verdicts).contains("""
-    //    2  100.0000%    100.0000%  100.0000%  ^>>1
+    //    2  100.0000%      unknown  100.0000%  ^>>1
     //
     // Your chain 1 costs 2 and has a bias of 100.0000%. It is listed.
     // Your chain 2 costs 1200 and has a bias of 0.0549%. It is left out.

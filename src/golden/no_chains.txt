@@ -2,8 +2,8 @@
 // A shift costs 2, a rotation 1 and a multiplication 3.
 //
 // cost      bias  less chance      worst  steps
-//    2  86.4535%     86.3375%  100.0000%  +<<2
-//    3  79.0000%     78.8109%  100.0000%  mul
+//    2  86.4535%      unknown  100.0000%  +<<2
+//    3  79.0000%      unknown  100.0000%  mul
 //
 // A pair of bits has a bias of 0% if the input bit flips the output bit half of the time, and
 // 100% if always or never. "bias" is the root mean square of all pairs, and "worst" the largest.

@@ -2,9 +2,9 @@
 // A shift costs 2, a rotation 1 and a multiplication 3.
 //
 // cost      bias  less chance      worst  steps
-//    4  79.0000%     78.8109%  100.0000%  mul rot2
-//    6  51.8458%     51.2831%  100.0000%  -<<3 rot1 mul
-//    7  29.2004%     27.9296%  100.0000%  mul rot1 mul
+//    4  79.0000%      unknown  100.0000%  mul rot2
+//    6  51.8458%      unknown  100.0000%  -<<3 rot1 mul
+//    7  29.2004%      unknown  100.0000%  mul rot1 mul
 //
 // Your chain 1 costs 7 and has a bias of 71.5484%. It is left out.
 // Your chain 2 costs 6 and has a bias of 51.8458%. It is listed.
