@@ -282,6 +282,9 @@ const tries_verdicts_report: [u8] = embed "golden/tries_verdicts.txt"
 const tries_last_seed_report: [u8] = embed "golden/tries_last_seed.txt"
 const other_seed_report: [u8] = embed "golden/other_seed.txt"
 const narrow_report: [u8] = embed "golden/narrow.txt"
+const merged_report: [u8] = embed "golden/merged.txt"
+const merged_same_cost_report: [u8] = embed "golden/merged_same_cost.txt"
+const merged_thinned_report: [u8] = embed "golden/merged_thinned.txt"
 
 fn chain_options(chains: [Str]) -> Text { chains.map(steps => " --chain '{steps}'").join("") }
 
@@ -333,6 +336,36 @@ test "a chain from another seed is scored with a warning" with scenarios {
 // On all inputs, the second chain has a bias of 6.25%.
 test "less chance is unknown in an 8-bit word, even beside a star" with scenarios {
   check_report("--width 8 --seed 6 --rounds 0", ["+<<1", "^>>2 ^<<1 -<<4 ^>>2 ^>>4"], narrow_report)
+}
+
+// In these two, the first chain is clearly better than a perfect mixer on the search's samples.
+test "a merge keeps a costlier chain whose final score is better" with scenarios {
+  chains = [
+    "^>>9 mul0x26ad ^>>4 -<<5 ^>>8 mul0x366b ^>>8",
+    "^>>9 mul0x62ad ^>>7 mul0xc393 ^>>6 mul0xc755 ^>>7",
+  ]
+
+  check_report("--width 16 --budget 20 --seed 2 --rounds 0", chains, merged_report)
+}
+
+test "a merge keeps the best of a cost on the search's samples, even a later one" with scenarios {
+  chains = [
+    "^>>1 ^>>2 +<<4 ^>>5 mul0x059 ^>>5",
+    "^>>1 ^>>2 -<<5 ^>>3 mul0x173 ^>>5",
+    "^>>3 rot4 -<<2 ^>>3 mul0x0b3 ^>>4 ^>>8",
+  ]
+
+  check_report("--width 9 --budget 20 --seed 13 --rounds 0", chains, merged_same_cost_report)
+}
+
+test "the final scores thin a merged list" with scenarios {
+  chains = [
+    "^>>1 ^>>2 -<<5 ^>>3 mul0x173 ^>>5",
+    "+<<3 ^>>4 mul0x0eb ^>>3 +<<2 ^>>4",
+    "^>>3 rot4 -<<2 ^>>3 mul0x0b3 ^>>4 ^>>8",
+  ]
+
+  check_report("--width 9 --budget 20 --rounds 0", chains, merged_thinned_report)
 }
 
 test "without a chain there are no verdicts" with scenarios {
