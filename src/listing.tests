@@ -17,9 +17,10 @@ test "a chain is left out if a cheaper one is better, or as good" {
 // In a word this narrow, the search's own scores are far too kind.
 test "the final scores come from the held-out samples" {
   prices = Costs { shift: 2, rotate: 1, multiply: 3 }
+  seed = each(u64(1), u64(2))
   var finished =
-    Search.new(Settings { width: 8, prices, budget: 14, samples: 8192, seed: each(u64(1), u64(2)) })
-  finished.run(6, _ => {})
+    Search.new(Settings { width: 8, prices, budget: 14, samples: 8192, seed, rounds: 6 })
+  finished.run(_ => {})
 
   entries = of(finished)
   for i, entry in entries {
@@ -39,7 +40,8 @@ test "each of my chains gets its held-out score, and is listed only if its very 
   given = ["mul43 rot2", "mul43 rot1", "mul3 rot1 mul3", "mul0x2b rot2"].map(
     typed => notation.read(typed, 8, prices, 12)
   )
-  finished = Search.new(Settings { width: 8, prices, budget: 12, samples: 64, seed: 1, given })
+  finished =
+    Search.new(Settings { width: 8, prices, budget: 12, samples: 64, seed: 1, rounds: 0, given })
   expect verdicts(finished, of(finished)) == [
     Verdict { cost: 4, score: 790_000, is_listed: true },
     Verdict { cost: 4, score: 790_000, is_listed: false },

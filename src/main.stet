@@ -12,7 +12,7 @@ import ./race
 import ./records { Records }
 import ./report
 import ./samples { Count, SampledWidth, usual_count }
-import ./search { Search, Settings, Tries }
+import ./search { Rounds, Search, Settings, Tries }
 
 // Records are only kept and recalled by a search's races, in the table that it has made for them.
 claim never uses Records except [Search.new, Search.run]
@@ -36,8 +36,6 @@ data Options {
   where budget >= min(shift, multiply) or not chain.is_empty(),
     "--budget has to cover one shift or one multiplication",
     rounds >= 1 or not chain.is_empty(), "--rounds must be at least 1 without --chain"
-
-type Rounds = Int where it >= 0
 
 Options is cli.Cli {
   width as "-w --width BITS",
@@ -74,6 +72,7 @@ fn Options.settings(self) -> Settings {
     budget: @budget,
     samples: @samples,
     seed: @seed,
+    rounds: @rounds,
     tries: @tries,
     given,
   }
@@ -102,18 +101,18 @@ fn show_progress(line: Str) {
 
 spec fn Options.ask_for(self, settings: Settings) -> Bool {
   prices = settings.prices
-  (settings.width, settings.budget, settings.samples, settings.seed, settings.tries)
-      == (@width, @budget, @samples, @seed, @tries)
+  (settings.width, settings.budget, settings.samples, settings.seed)
+      == (@width, @budget, @samples, @seed)
+    and (settings.rounds, settings.tries) == (@rounds, @tries)
     and (prices.shift, prices.rotate, prices.multiply) == (@shift, @rotate, @multiply)
     and settings.given.size == @chain.size
 }
 
 fn search_and_print(options: Options) {
-  // There's one search, which has the user's settings and makes its tries with the user's rounds.
+  // There's one search, which has the user's settings.
   claim Search.new.calls.size <= 1 and Search.run_tries.calls.size <= 1
-  claim before Search.run_tries(search, rounds, _) {
+  claim before Search.run_tries(search, _) {
     options.ask_for(search.settings)
-      and rounds == options.rounds
       and any Options.settings(asked) returned settings {
         asked == options and search.settings == settings
       }
@@ -121,7 +120,7 @@ fn search_and_print(options: Options) {
 
   claim before listing.of(finished) {
     options.ask_for(finished.settings)
-      and any Search.run_tries(search, _, _) returned _ { identical(search, finished) }
+      and any Search.run_tries(search, _) returned _ { identical(search, finished) }
   }
 
   // A chain that's refused stops the run before it searches or prints.
@@ -136,10 +135,7 @@ fn search_and_print(options: Options) {
   }
 
   var search = Search.new(options.settings())
-  search.run_tries(
-    options.rounds,
-    (number, round) => show_progress(options.progress(number, round)),
-  )
+  search.run_tries((number, round) => show_progress(options.progress(number, round)))
   show_progress("final scores")
   entries = listing.of(search)
   verdicts = listing.verdicts(search, entries)

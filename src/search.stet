@@ -24,6 +24,7 @@ const jobs_per_round = 16
 // Every race begins with the same samples, so this many tiles of them are only made once.
 const ready_tiles = 256
 
+pub type Rounds = Int where it >= 0
 pub type Tries = Int where it >= 1
 
 pub data Settings {
@@ -32,6 +33,7 @@ pub data Settings {
   budget: Cost,
   samples: Count,
   seed: u64,
+  rounds: Rounds = 1,  // Each try has this many.
   tries: Tries = 1,
   given: List<Chain> = [],  // The user's own chains.
 }
@@ -102,21 +104,20 @@ fn simplest_mixer(settings: Settings) -> Chain {
 // They all use this search's samples, since another seed's would overlap the held-out ones.
 //
 // `starting` is told the number of the try and of its round, both from 1.
-pub fn Search.run_tries(edit self, rounds: Int, starting: fn(Int, Int)) uses tasks {
+pub fn Search.run_tries(edit self, starting: fn(Int, Int)) uses tasks {
   claim @settings == old @settings and @source == old @source
-  claim if rounds == 0 { identical(@best, old @best) }
+  claim if @settings.rounds == 0 { identical(@best, old @best) }
   claim before race.run(_, _, raced_on, _) { raced_on.source == old @source }
   claim samples.for_search never called
 
-  // Every try is made, for all of the rounds, and none starts from another's winners.
+  // Every try is made, with the same settings, and none starts from another's winners.
   claim if succeeds {
-    Search.run.calls.size == if rounds == 0 { 1 } else { @settings.tries }
+    Search.run.calls.size == if @settings.rounds == 0 { 1 } else { @settings.tries }
   }
 
-  claim before Search.run(search, its_rounds, _) {
+  claim before Search.run(search, _) {
     number = Search.run.calls.size + 1
-    its_rounds == rounds
-      and (search.settings, search.source) == (old @settings, old @source)
+    (search.settings, search.source) == (old @settings, old @source)
       and identical(search.best, old @best)
       and identical(
         search.rng,
@@ -127,44 +128,44 @@ pub fn Search.run_tries(edit self, rounds: Int, starting: fn(Int, Int)) uses tas
   // At each cost, it ends with one try's winner, and no try had a better one.
   claim if succeeds {
     every kept in @best.leaders {
-      any Search.run(tried, _, _) returned _ { pool.has(tried.best, kept.mixer) }
+      any Search.run(tried, _) returned _ { pool.has(tried.best, kept.mixer) }
     }
   }
 
   claim if succeeds {
-    every Search.run(tried, _, _) returned _ { pool.matches(@best, tried.best, @source) }
+    every Search.run(tried, _) returned _ { pool.matches(@best, tried.best, @source) }
   }
 
   start = self
-  @run(rounds, round => starting(1, round))
-  if @settings.tries == 1 or rounds == 0 { return }
+  @run(round => starting(1, round))
+  if @settings.tries == 1 or @settings.rounds == 0 { return }
 
   @best = pool.open(@best, @settings, @source)
   for number in 2..=@settings.tries {
-    invariant every Search.run(tried, _, _) returned _ { pool.matches(@best, tried.best, @source) }
+    invariant every Search.run(tried, _) returned _ { pool.matches(@best, tried.best, @source) }
 
     var later = Search { ..start, rng: random.stream(@settings.seed, number) }
-    later.run(rounds, round => starting(number, round))
+    later.run(round => starting(number, round))
     pool.add(edit @best, later.best, @settings, @source)
   }
 }
 
 // Makes one try. `starting` is told the number of each round, from 1.
-pub fn Search.run(edit self, rounds: Int, starting: fn(Int)) uses tasks {
+pub fn Search.run(edit self, starting: fn(Int)) uses tasks {
   claim @settings == old @settings and @source == old @source
-  claim if rounds == 0 { identical(@best, old @best) }
+  claim if @settings.rounds == 0 { identical(@best, old @best) }
   claim before race.run(_, _, raced_on, _) { raced_on.source == old @source }
 
   // Samples from another shuffle would overlap the held-out ones.
   claim samples.for_search never called
 
   // With no rounds, the user's chains compete alone. Otherwise the search has its usual start too.
-  if rounds > 0 and not @settings.given.is_empty() {
+  if @settings.rounds > 0 and not @settings.given.is_empty() {
     contest.admit(edit @best, [simplest_mixer(@settings)], @settings, @source)
   }
 
   with Records = records.empty_shelves() {
-    for round in 1..=rounds {
+    for round in 1..=@settings.rounds {
       starting(round)
       @run_round()
     }

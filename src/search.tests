@@ -7,8 +7,8 @@ import ./notation
 const usual = Costs { shift: 2, rotate: 1, multiply: 3 }
 
 fn searched(settings: Settings, rounds: Int) -> List<Leader> {
-  var search = Search.new(settings)
-  search.run(rounds, _ => {})
+  var search = Search.new(Settings { ..settings, rounds })
+  search.run(_ => {})
   search.best.leaders
 }
 
@@ -157,7 +157,7 @@ test "jobs that wait for each other and divide their counts find what the plain 
   settings = Settings { ..small(1), samples: 1100 }
   expected = plainly_searched(settings)
   var search = Search.new(settings, hurried(600, 100))
-  simulate(() => search.run(1, _ => {}))
+  simulate(() => search.run(_ => {}))
   expect search.best.leaders == expected
 }
 
@@ -280,7 +280,7 @@ fn check_my_chains(settings: Settings, rounds: Int) {
   var search = Search.new(settings)
   for round in 0..=rounds {
     if round > 0 {
-      search.run(1, _ => {})
+      search.run(_ => {})
     }
 
     for mine in settings.given {
@@ -327,8 +327,8 @@ test "jobs that wait for each other find what the plain version does from my cha
 }
 
 fn tried(settings: Settings, rounds: Int) -> Search {
-  var search = Search.new(settings)
-  search.run_tries(rounds, (_, _) => {})
+  var search = Search.new(Settings { ..settings, rounds })
+  search.run_tries((_, _) => {})
   search
 }
 
@@ -341,9 +341,9 @@ test "one try is the search alone, and so are any number without rounds" {
 
 // Makes one of the tries by itself, as a new search.
 fn plain_try(settings: Settings, number: Int, rounds: Int) -> Search {
-  var search = Search.new(settings)
+  var search = Search.new(Settings { ..settings, rounds })
   if number > 1 { search.rng = random.stream(settings.seed, number) }
-  search.run(rounds, _ => {})
+  search.run(_ => {})
   search
 }
 
