@@ -38,6 +38,22 @@ spec fn answers(leader: Leader, at: Int, settings: Settings, source: Samples) ->
       or leader.is_unbeatable())
 }
 
+// Says whether the user's chain at this position does best of those of its cost on these samples.
+pub spec fn wins_its_cost(at: Int, settings: Settings, source: Samples) -> Bool {
+  every other_at in 0..settings.given.size { holds_off(at, other_at, settings, source) }
+}
+
+// Only a chain of the same cost is a rival, and the first wins a tie.
+spec fn holds_off(at: Int, other_at: Int, settings: Settings, source: Samples) -> Bool {
+  mine = settings.given.get(at) else return false
+  other = settings.given.get(other_at) else return false
+  my_excess = avalanche.true_estimate(mine, source).excess
+  other_excess = avalanche.true_estimate(other, source).excess
+  settings.prices.of_chain(mine) != settings.prices.of_chain(other)
+    or my_excess < other_excess
+    or (my_excess == other_excess and at <= other_at)
+}
+
 // Returns the frontier of the user's chains alone.
 pub fn open(settings: Settings, source: Samples) -> Frontier {
   require not settings.given.is_empty()

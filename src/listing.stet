@@ -2,6 +2,7 @@
 import parallel
 import ./avalanche { Avalanche, Score }
 import ./chain { Chain }
+import ./contest
 import ./costs { Costs }
 import ./samples { Samples }
 import ./search { Search }
@@ -44,7 +45,33 @@ pub fn of(finished: Search) -> List<Entry> {
     }
   }
 
+  // With no rounds, a chain of the user's is listed only if it wins its cost on the search's
+  // samples. One that does is left out only for a cheaper one whose final score is as good.
+  spec settings = finished.settings
+  claim if settings.only_scores() {
+    every entry in result {
+      any at, mine in settings.given {
+        mine == entry.mixer and contest.wins_its_cost(at, settings, finished.source)
+      }
+    }
+  }
+
+  claim if settings.only_scores() {
+    every at, mine in settings.given {
+      if contest.wins_its_cost(at, settings, finished.source) {
+        (any entry in result { entry.mixer == mine }) or any other in settings.given {
+          settings.prices.of_chain(other) < settings.prices.of_chain(mine)
+            and final_score(other, finished) <= final_score(mine, finished)
+        }
+      }
+    }
+  }
+
   unbeaten(all_winners(finished))
+}
+
+spec fn final_score(mixer: Chain, finished: Search) -> Score {
+  avalanche.measure(mixer, finished.source.held_out()).score()
 }
 
 // Returns a verdict on each of the user's chains, in the order given.

@@ -458,6 +458,26 @@ test "any printed chain, given back alone, prints the same section" (
   })
 }
 
+type NarrowWidth = Int where 3 <= it <= 12
+
+// In a narrow word, many winners are clearly better than a perfect mixer on the search's samples.
+test "all of a report's chains, given back together, print the same table and sections" (
+  width: NarrowWidth,
+  is_reversed: Bool,
+  seed: u64,
+) with scenarios {
+  options = "-w {width} -b 20 --samples {[24, 512, 2048][seed % 3]} --seed {seed} --tries 4"
+  with_tool(() => {
+    first = run_command("{options} --rounds 3").stdout
+    var lines = sections_of(first).map(section => "{section.lines()[1].trim_prefix("//")}")
+    if is_reversed { lines.reverse() }
+
+    again = run_command("{options} --rounds 0{lines.join("")}").stdout
+    expect again.cut_text("//\n// Your chain 1 ").0 == first.cut_text("//\n// A pair of bits").0
+    expect sections_of(again) == sections_of(first) and not lines.is_empty()
+  })
+}
+
 const warning =
   "// A chain found under another seed may have met this run's samples, which can flatter it."
 

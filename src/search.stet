@@ -40,6 +40,9 @@ pub data Settings {
   where budget >= prices.of_cheapest_mixer()
     and every mixer in given { mixer.width == width and prices.of_chain(mixer) <= budget }
 
+// Says whether the user's chains are only to be scored, with no search.
+pub fn Settings.only_scores(self) -> Bool { @rounds == 0 and not @given.is_empty() }
+
 pub type Search {
   pub readonly settings: Settings,
   pub readonly source: Samples,

@@ -363,6 +363,23 @@ fn plainly_tried(settings: Settings, rounds: Int) -> List<Chain> {
   winners.map(winner => winner.2)
 }
 
+test "with no rounds, the best of my chains at each cost is kept, however good a cheaper one is" (
+  width: SampledWidth,
+  size: u8,
+  seed: u64,
+) {
+  samples = [1, 7, 64, 300, 1500][size % 5]
+  settings = Settings { ..small(seed), width: 3 + width % 8, budget: 20, samples }
+  given = [1, 2, 3]
+    .flat_map(number => plain_try(settings, number, 3).best.leaders)
+    .map(leader => leader.mixer)
+  merged = tried(Settings { ..settings, given }, 0)
+
+  var expected = given.sorted_by(mixer => (usual.of_chain(mixer), merged.squares_of(mixer)))
+  expected.dedup_by(mixer => usual.of_chain(mixer))
+  expect merged.best.leaders.map(leader => leader.mixer) == expected
+}
+
 type FewTries = Int where 2 <= it <= 4
 
 test "tries find the best of what separate searches do, and my chains give way as in one" (
