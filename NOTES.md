@@ -22,6 +22,10 @@ None.
     each cost the best of them is kept, and an earlier try wins a tie.
 11. The first try is the search that my seed gives without `--tries`, and `--tries 1` changes
     nothing.
+12. With `--rounds 0`, my chain is left out only for one of the same cost that wins on the search's
+    samples, where the first wins a tie, or for a cheaper one whose final score is at least as good.
+13. Giving back all of a report's `--chain` lines, with the same options and `--rounds 0`, prints the
+    same table and sections.
 
 ## Other rules
 - A word of w bits has only 2^(w-2) samples for the search and as many for the final scores. If
@@ -46,8 +50,9 @@ None.
 - The final scores only decide which winners are left out. They never choose between chains of the
   same cost. A costlier chain that only ties a cheaper one is left out, and the list goes on past a
   star.
-- My chains enter in the order given, ahead of the search's own. So once one is clearly better than
-  a perfect mixer, a later one that costs as much or more is left out, even if it does better.
+- With one round or more, my chains enter in the order given, ahead of the search's own. So once one
+  is clearly better than a perfect mixer, a later one that costs as much or more is left out, even
+  if it does better.
 - A chain may have spaces around it, and a number may have leading zeros. A tab, a sign or `0X`
   makes a bad step. Only the first fault of the first chain that has one is reported.
 - A chain without multiplications gets an inverse without any.

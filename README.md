@@ -77,6 +77,10 @@ decimal, or hexadecimal after `0x`. A chain is priced, scored and printed as giv
 or end with a rotation. It's refused if it has a bad step, no steps, only rotations, or a cost over
 the budget.
 
+With `--rounds 0`, your chains are chosen among as the winners of tries are. At each cost, the one
+that does best on all of the search's samples is kept, and the first wins a tie. Between costs, the
+final scores alone thin the list.
+
 Leave out `--rounds 0` to search on from your chains. Each is measured on all of the search's
 samples, and gives way only to a cheaper chain that does as well there, to one of the same cost that
 does better, or to one costing no more that's already clearly better than a perfect mixer. Of your
@@ -84,8 +88,9 @@ chains that tie at one cost, the first wins. The final scores then thin the list
 search can take over half as long again, since its own leaders are measured on every sample too.
 
 Each section of a report gives its chain as a `// --chain '…'` line. Given back alone with the same
-options and `--rounds 0`, that prints the same section. To merge two reports, give back all of their
-lines, with the same width, costs and budget:
+options and `--rounds 0`, that prints the same section, and all of them together print the same
+table and sections. To merge two reports, give back all of their lines, with the same width, costs
+and budget:
 
     tmp/mixers --seed 1 > tmp/first.h
     tmp/mixers --seed 2 > tmp/second.h
@@ -121,8 +126,10 @@ The rules:
 - **The counts.** The program counts exactly how often each input bit flips each output bit on those
   samples, at every width, however the work is divided between cores.
 - **Your chains.** In a search, yours give way only by the rules under "Your own chains", however
-  many tries there are. With `--rounds 0`, only yours compete. A verdict is made from its chain's
-  cost and final score, and counts the chain as listed just if a listed one has the same steps.
+  many tries there are. With `--rounds 0`, only yours compete, and one is listed only if it wins its
+  cost on the search's samples. One that does is left out only for a cheaper chain whose final score
+  is at least as good. A verdict is made from its chain's cost and final score, and counts the chain
+  as listed just if a listed one has the same steps.
 - **Tries.** Unless `--rounds` is 0, every try is made. Each has the same samples and starts from
   the same chains, and a later one has its own random numbers. At each cost, the winner that does
   best on all of the search's samples goes on to the final scores. That each try makes all of its
@@ -147,8 +154,9 @@ The rules:
 - The printed C does what its chain does. The tests read and run it themselves, so they need no
   compiler. They try every kind of step at every width and distance, and recompute a run's costs,
   scores, maps and test values from its printed code, to the last digit.
-- A printed `--chain` line, given back alone, prints the same section, and the C for your chain does
-  just its steps. test/own_chains.sh merges two real reports, and scores a chain of 26,000 steps.
+- A printed `--chain` line, given back alone, prints the same section, and all of a report's lines
+  print the same table and sections. The C for your chain does just its steps. test/own_chains.sh
+  merges two real reports, and scores a chain of 26,000 steps.
 - A real compiler takes that C without warnings at ten widths from 3 to 64, and gives the same
   answers. test/compiled.py checks that, and is skipped where there's no `cc`.
 - A measurement finds the published bias of MurmurHash3's finalizer. The estimate behind "less

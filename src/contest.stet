@@ -54,11 +54,25 @@ spec fn holds_off(at: Int, other_at: Int, settings: Settings, source: Samples) -
     or (my_excess == other_excess and at <= other_at)
 }
 
-// Returns the frontier of the user's chains alone.
+// The leaders are just those of the user's chains that win their costs.
+pub spec fn has_just_winners(best: Frontier, settings: Settings, source: Samples) -> Bool {
+  (every leader in best.leaders {
+    any at, mine in settings.given { mine == leader.mixer and wins_its_cost(at, settings, source) }
+  })
+    and every at, mine in settings.given {
+      if wins_its_cost(at, settings, source) {
+        any leader in best.leaders { leader.mixer == mine }
+      }
+    }
+}
+
+// Returns the frontier of the user's chains alone. With no rounds to come, each only meets those of
+// its own cost, as the winners of tries do, and the final scores compare different costs.
 pub fn open(settings: Settings, source: Samples) -> Frontier {
   require not settings.given.is_empty()
   claim is_fair(result, settings, source) and is_affordable(result, settings)
   claim every leader in result.leaders { settings.given.has(leader.mixer) }
+  claim if settings.only_scores() { has_just_winners(result, settings, source) }
 
   entrants = parallel.map(settings.given, mixer => measured(mixer, settings, source))
   var best = Frontier.of(entrants[0])
@@ -68,14 +82,22 @@ pub fn open(settings: Settings, source: Samples) -> Frontier {
     }
 
     invariant every done in 0..at { is_answered(best, done, settings, source) }
+    invariant if settings.only_scores() { has_winners_of_first(at, best, settings, source) }
 
     spec before = best
-    best.offer(entrants[at])
+    if settings.only_scores() { best.offer_at_cost(entrants[at]) } else { best.offer(entrants[at]) }
     prove every done in 0..at { is_answered(best, done, settings, source) } by {
       answer_stays(before, entrants[at], best, done, settings, source)
     }
 
     proof entrant_is_answered(before, entrants[at], best, at, settings, source)
+    prove if settings.only_scores() { has_winners_of_first(at + 1, best, settings, source) } by {
+      entrant_meets_its_cost(before, entrants[at], best, at, settings, source)
+    }
+  }
+
+  prove if settings.only_scores() { has_just_winners(best, settings, source) } by {
+    winners_of_all(best, settings, source)
   }
 
   best

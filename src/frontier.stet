@@ -1,5 +1,5 @@
-// The best chains found so far. Each costs more than the one before it, and within one try it also
-// has less bias.
+// The best chains found so far. Each costs more than the one before it, and while a try is under
+// way it also has less bias.
 import ./avalanche { Estimate }
 import ./chain { Chain }
 
@@ -43,7 +43,7 @@ pub fn Frontier.bar(self, cost: Int) -> F64? {
   if rival.is_unbeatable() { none } else { rival.estimate.excess }
 }
 
-spec fn Frontier.has(self, wanted: Leader) -> Bool {
+pub spec fn Frontier.has(self, wanted: Leader) -> Bool {
   any leader in @leaders { identical(leader, wanted) }
 }
 
@@ -77,17 +77,22 @@ pub fn Frontier.offer(edit self, take candidate: Leader) {
   @leaders.insert(@leaders.count(leader => leader.cost < candidate.cost), candidate)
 }
 
+// Says whether this can be what's left when a candidate has only met the leader of its own cost.
+pub spec fn Frontier.follows_at_cost(self, before: Frontier, candidate: Leader) -> Bool {
+  @follows(before, candidate)
+    and (any leader in @leaders {
+      leader.cost == candidate.cost
+        and (identical(leader, candidate) or leader.estimate.excess <= candidate.estimate.excess)
+    })
+    and every leader in before.leaders {
+      @has(leader)
+        or (@has(candidate) and candidate.cost == leader.cost and candidate.ousts(leader))
+    }
+}
+
 // Adds the candidate unless a leader of its own cost does as well. The other costs are left alone.
 pub fn Frontier.offer_at_cost(edit self, take candidate: Leader) {
-  claim @follows(old self, candidate)
-  claim any leader in @leaders {
-    leader.cost == candidate.cost
-      and (identical(leader, candidate) or leader.estimate.excess <= candidate.estimate.excess)
-  }
-
-  claim every leader in old @leaders {
-    @has(leader) or (@has(candidate) and candidate.cost == leader.cost and candidate.ousts(leader))
-  }
+  claim @follows_at_cost(old self, candidate)
 
   is_matched = @leaders.any(leader => {
     leader.cost == candidate.cost and leader.estimate.excess <= candidate.estimate.excess

@@ -67,7 +67,22 @@ pub fn of(finished: Search) -> List<Entry> {
     }
   }
 
-  unbeaten(all_winners(finished))
+  winners = all_winners(finished)
+  prove if settings.only_scores() {
+    every winner in winners {
+      settings.given.has(winner.mixer) and winner.score == final_score(winner.mixer, finished)
+    }
+  }
+
+  prove if settings.only_scores() {
+    every at, mine in settings.given {
+      if contest.wins_its_cost(at, settings, finished.source) {
+        any winner in winners { winner.mixer == mine }
+      }
+    }
+  }
+
+  unbeaten(winners)
 }
 
 spec fn final_score(mixer: Chain, finished: Search) -> Score {

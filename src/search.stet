@@ -56,6 +56,7 @@ pub type Search {
   claim @source.size == min(@settings.samples, 1 << (@settings.width - 2))
   claim is_affordable(@best, @settings)
   claim if not @settings.given.is_empty() { contest.is_fair(@best, @settings, @source) }
+  claim if @settings.only_scores() { contest.has_just_winners(@best, @settings, @source) }
 
 pub spec fn is_affordable(best: Frontier, settings: Settings) -> Bool {
   every leader in best.leaders {
@@ -176,6 +177,7 @@ pub fn Search.run(edit self, starting: fn(Int)) uses tasks {
 }
 
 fn Search.run_round(edit self) {
+  proved require @settings.rounds > 0
   claim @settings == old @settings and @source == old @source
   claim before race.run(_, _, raced_on, _) { raced_on.source == old @source }
 

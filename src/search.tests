@@ -213,10 +213,28 @@ fn Settings.giving(self, typed: [Str]) -> Settings {
 
 fn written(leaders: [Leader]) -> List<Text> { leaders.map(leader => notation.write(leader.mixer)) }
 
-test "with no rounds, my chains compete alone" {
+// Returns the chains that lead before the first of these rounds.
+fn opening(settings: Settings, rounds: Rounds) -> List<Text> {
+  written(Search.new(Settings { ..settings, rounds }).best.leaders)
+}
+
+test "my chains begin alone, and a cheaper one only beats them if there are rounds" {
   settings =
     small(1).giving(["mul3 rot1 mul3", "mul0xa5b ^>>6 mul0x5d3", "^>>1 ^>>2 ^<<3 ^>>4 rot1"])
-  expect written(searched(settings, 0)) == ["mul0x003 rot1 mul0x003", "mul0xa5b ^>>6 mul0x5d3"]
+  unbeaten: List<Text> = ["mul0x003 rot1 mul0x003", "mul0xa5b ^>>6 mul0x5d3"]
+  expect opening(settings, 1) == unbeaten
+  expect written(searched(settings, 0)) == unbeaten + ["^>>1 ^>>2 ^<<3 ^>>4 rot1"]
+}
+
+test "only in a search does a chain that's clearly better than perfect shut out later ones" {
+  (first, better, costlier) = (
+    "^>>1 ^>>2 +<<4 ^>>5 mul0x059 ^>>5",
+    "^>>1 ^>>2 -<<5 ^>>3 mul0x173 ^>>5",
+    "^>>3 rot4 -<<2 ^>>3 mul0x0b3 ^>>4 ^>>8",
+  )
+
+  settings = Settings { ..small(13), width: 9, budget: 20 }.giving([first, better, costlier])
+  expect opening(settings, 1) == [first] and opening(settings, 0) == [better, costlier]
 }
 
 // These only differ in how their output bits are numbered. Most of the sample counts aren't powers
@@ -226,13 +244,13 @@ test "of my chains that tie at one cost, the first wins" {
   first = each(0..11)
   typed = rotated[first..] + rotated[..first]
   settings = Settings { ..small(1), samples: each(1, 7, 300, 512) }
-  expect written(searched(settings.giving(typed.map(text => text[..])), 0)) == [rotated[first]]
+  expect opening(settings.giving(typed.map(text => text[..])), each(0, 1)) == [rotated[first]]
 }
 
-test "my chain gives way to a cheaper one that ties it" {
+test "in a search, my chain gives way to a cheaper one that ties it" {
   settings = Settings { ..small(1), samples: each(7, 300) }
   rotated = "mul0xa5b rot{each(1..12)}"
-  expect written(searched(settings.giving([rotated, "mul0xa5b"]), 0)) == ["mul0xa5b"]
+  expect opening(settings.giving([rotated, "mul0xa5b"]), 1) == ["mul0xa5b"]
 }
 
 test "my chain doesn't give way to the search's own start, which only ties it" {
