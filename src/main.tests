@@ -60,6 +60,14 @@ test "settings that make no sense are refused" with scenarios {
   })
 }
 
+test "a budget or a cost that's out of range is refused with the right range" with scenarios {
+  with_tool(() => {
+    for option in ["--budget 4294967296", "--rotate -1", "--multiply 4294967296"] {
+      expect refusal(option).contains("1 to 4294967295")
+    }
+  })
+}
+
 test "a bad chain is refused, with its number and its fault" with scenarios {
   (arguments, message) = each(
     (
