@@ -68,6 +68,30 @@ test "a budget or a cost that's out of range is refused with the right range" wi
   })
 }
 
+test "every cost gives its range for any number outside it, and takes both ends" with scenarios {
+  (typed, name) = each(
+    ("-b ", "--budget"),
+    ("--budget=", "--budget"),
+    ("--shift ", "--shift"),
+    ("--rotate ", "--rotate"),
+    ("--multiply ", "--multiply"),
+  )
+
+  with_tool(() => {
+    // These are just outside 32 bits, 64 bits with and without a sign, and 128 bits.
+    too_large = ["4294967296", "9223372036854775808", "18446744073709551616", "9".repeat(40)[..]]
+    for number in ["-1"] + too_large.flat_map(size => ["{size}", "-{size}"]) {
+      expect refusal(typed + number) == "mixers: {name} must be from 1 to 4294967295 (see --help)"
+    }
+
+    expect refusal("{typed}0") == "mixers: {name}: has to be at least 1 (see --help)"
+    expect refusal("{typed}2.5") == "mixers: {name} has to be an integer (see --help)"
+    for end in ["1", "4294967295"] {
+      expect run_command("-w 4 --samples 1 --rounds 1 --shift 1 {typed}{end}").exit_code == 0
+    }
+  })
+}
+
 test "a bad chain is refused, with its number and its fault" with scenarios {
   (arguments, message) = each(
     (
