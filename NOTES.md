@@ -32,7 +32,8 @@ None.
   `--samples` asks for more, all of them are used, and the summary says how many that was. Even the
   narrowest word is scored on its held-out half alone.
 - A word under 3 bits is refused, since its trials are too few to shuffle and divide.
-- Costs and the budget are whole numbers from 1 to 4,294,967,295.
+- Costs and the budget are whole numbers from 1 to 4,294,967,295. A negative or larger number, of
+  any size, is refused with the range "1 to 4294967295".
 - A budget that covers neither a shift nor a multiplication is refused, since rotations alone mix
   nothing. None of the search's own chains begins or ends with a rotation, which would only renumber
   its bits.

@@ -46,6 +46,16 @@ Options is cli.Cli {
   chain as "--chain STEPS"
 }
 
+// For a number that doesn't fit in a Cost's u32, cli gives the range from 0, or none if it's huge.
+// Its refusal of 0 is in Cost's own words, and is kept.
+fn with_cost_range(take refusal: cli.Error) -> cli.Error {
+  is_cost = "{refusal.name}" is "--budget" | "--shift" | "--rotate" | "--multiply"
+  is_zero = "{refusal}".ends_with("has to be at least 1")
+  if not is_cost or refusal.reason is not :invalid or is_zero { return refusal }
+
+  cli.invalid("mixers", "{refusal.name} must be from 1 to {u32.max_value()}")
+}
+
 // The user's chains are numbered from 1.
 type BadChain { number: Int, fault: Fault }
 
@@ -153,7 +163,7 @@ fn main() -> u8 {
 
   claim never uses Stdout except [cli.read, cli.report, search_and_print]
 
-  options = cli.read<Options>("mixers") catch e { return cli.report(e) }
+  options = cli.read<Options>("mixers") catch e { return cli.report(with_cost_range(e)) }
   search_and_print(options) catch e {
     return match e {
       BadChain(refused) => cli.report(cli.invalid("mixers", refused.message()))
