@@ -29,14 +29,18 @@ The C functions expect an argument that fits in the width, and don't mask it.
 | `--multiply` | 3 | The cost of multiplying by an odd constant (`mul`) |
 | `--rounds` | 20 | How long to search. With `--chain`, 0 only scores your chains |
 | `--tries` | 1 | How many searches to make, each of `--rounds` rounds, as below |
-| `--samples` | 4194304 | The inputs behind a score. Four times as many can show half as much bias |
+| `--samples` | 4194304 | The inputs behind a score. Four times as many can show half as much bias. Fewer samples also mean that fewer chains are tried |
 | `--seed` | 1 | Chooses the samples and the mutations. The same options always give the same output |
 | `--chain` | | A chain of your own, as below. It may be repeated |
 
 The time grows with `--tries` times `--rounds` times `--samples`, and 64 bits take three to four
 times as long as 32. Past the default, samples that a narrow word doesn't have add no time.
-The search is a heuristic, so more tries or more rounds may find better chains. A word of 8 bits
-or fewer has so few samples that its scores are rough.
+A word of 8 bits or fewer has so few samples that its scores are rough.
+
+The search is a heuristic, so more tries or more rounds may find better chains. With fewer
+`--samples` it tries fewer chains, even in a narrow word whose samples are all still used. A larger
+budget spreads the work over more costs, and can give a worse chain at the same cost: at cost 12,
+`--seed 16` gets 0.0584%, and 0.1564% with `-b 17`.
 
 **Bias** is `|2p - 1|`, where p is how often flipping one input bit flips one output bit. A chain's
 score is the root mean square of that over every pair of bits, so lower is better. Samples add some
@@ -59,7 +63,8 @@ each. With `--rounds 0`, only the report's first line changes.
 
 At each cost, the winner that does best on all of the search's samples is kept, and an earlier try
 wins a tie. The final scores then thin the list as usual. They come from other samples, so where two
-winners are close, more tries can print a slightly higher bias.
+winners are close, more tries can print a slightly higher bias. In a narrow word it can be clearly
+higher at some cost: at cost 9, `-w 8 --seed 3` lists 18.43%, and 22.20% with `--tries 4`.
 
 ## Your own chains
 This scores and inverts MurmurHash3's 32-bit finalizer:

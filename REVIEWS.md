@@ -1,4 +1,5 @@
 # Reviews
+The owner has decided all six of the questions below, and README.md and NOTES.md say what holds now.
 
 ## 2027-01-07, of 7acda52
 **No bug was found.**

@@ -28,7 +28,7 @@ data Options {
   multiply: Cost = 3,            // the cost of a multiplication
   rounds: Rounds = 20,           // how long to search, or 0 to only score your chains
   tries: Tries = 1,              // how many searches to make afresh, keeping the best of them all
-  samples: Count = usual_count,  // more of them can tell smaller biases apart, and take longer
+  samples: Count = usual_count,  // fewer are quicker, but hide small biases and try fewer chains
   seed: u64 = 1,                 // another seed finds other chains
   chain: List<cli.AnyText>,      // a chain of yours, such as '^>>16 mul0x85ebca6b ^>>13'
 }

@@ -49,6 +49,13 @@ test "asking for every sample of a narrow word is the same search as the default
   })
 }
 
+test "the help says that fewer samples mean fewer chains" with scenarios {
+  with_tool(() => {
+    help = run_command("--help").stdout
+    expect help.lines().any(line => line.contains("--samples N") and line.contains("fewer chains"))
+  })
+}
+
 test "settings that make no sense are refused" with scenarios {
   with_tool(() => {
     expect refusal("-b 1").contains("--budget has to cover one shift or one multiplication")
