@@ -7,8 +7,9 @@ None.
 1. The inverse that I'm given restores every integer exactly.
 2. No chain that I'm shown costs more than my budget.
 3. I'm never shown a chain if another one in the list is both cheaper and better.
-4. A score isn't flattered by the search: it comes from trials that none of this run's tries made. If I
-   give a chain, the line under the last verdict warns that another run's search may have made them.
+4. A score isn't flattered by the search: it comes from trials that none of this run's tries made.
+   If I give a chain, the line under the last verdict warns that another run's search may have made
+   them.
 5. The scores, bias maps and test values are those of the code that's printed beside them.
 6. The same options give me the same output, on any number of cores.
 7. Any printed `--chain` line, given back alone with the same options and `--rounds 0`, prints that
@@ -24,8 +25,8 @@ None.
     nothing.
 12. With `--rounds 0`, my chain is left out only for one of the same cost that wins on the search's
     samples, where the first wins a tie, or for a cheaper one whose final score is at least as good.
-13. Giving back all of a report's `--chain` lines, with the same options and `--rounds 0`, prints the
-    same table and sections.
+13. Giving back all of a report's `--chain` lines, with the same options and `--rounds 0`, prints
+    the same table and sections.
 
 ## Other rules
 - A word of w bits has only 2^(w-2) samples for the search and as many for the final scores. If

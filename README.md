@@ -175,9 +175,9 @@ The rules:
 - Several tries end with the best chains of as many separate searches, which differ from each other.
   test/tries.sh compares real runs with 1 and 16 workers, and checks that more tries do better.
 - The search finds good chains. slow/full_size.sh checks that at full size, as in
-  `PROGRAM=tmp/mixers slow/full_size.sh`. Without shifts, slow/no_shifts.sh checks that 12 seeds each
-  end under 3% at 16, 24 and 32 bits. Short searches with many mixes of prices are compared with
-  chains picked at random.
+  `PROGRAM=tmp/mixers slow/full_size.sh`. Without shifts, slow/no_shifts.sh checks that 12 seeds
+  each end under 3% at 16, 24 and 32 bits. Short searches with many mixes of prices are compared
+  with chains picked at random.
 
 ## The code
 | In src/ | What it has |
