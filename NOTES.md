@@ -12,27 +12,22 @@ None.
    them.
 5. The scores, bias maps and test values are those of the code that's printed beside them.
 6. The same options give me the same output, on any number of cores.
-7. Any printed `--chain` line, given back alone with the same options and `--rounds 0`, prints that
-   same section, byte for byte.
+7. Printed `--chain` lines, given back with the same options and `--rounds 0`, print the same again,
+   byte for byte: one line its section, and all of a report's lines its table and sections.
 8. The code printed for my chain does exactly the steps that I gave.
-9. In a search, my chain gives way only to a cheaper chain that does as well on all of the search's
-   samples, to one of the same cost that does better there, or to one costing no more that's already
-   clearly better than a perfect mixer. Of my chains that tie at one cost, the first wins. The final
-   samples have no say in any of that.
-10. Every try searches afresh, with my chains, and each try's winners compete for the one list. At
-    each cost the best of them is kept, and an earlier try wins a tie.
-11. The first try is the search that my seed gives without `--tries`, and `--tries 1` changes
-    nothing.
-12. With `--rounds 0`, my chain is left out only for one of the same cost that wins on the search's
-    samples, where the first wins a tie, or for a cheaper one whose final score is at least as good.
-13. Giving back all of a report's `--chain` lines, with the same options and `--rounds 0`, prints
-    the same table and sections.
+9. Every try searches afresh, with my chains, and the first is the search that my seed gives alone.
+10. Who wins a cost is decided on the search's samples, and never by the final scores.
+    - Of the tries' winners, or of my chains with `--rounds 0`, the one that does best on all of
+      those samples wins its cost. The earlier try or chain wins a tie.
+    - In a search, my chain gives way only to a cheaper chain that does as well on all of those
+      samples, to one of the same cost that does better there, or to one costing no more that's
+      already clearly better than a perfect mixer. Of my chains that tie at one cost, the first wins.
+    - A cost's winner is left out just if a cheaper winner's final score is at least as good.
 
 ## Other rules
 - A word of w bits has only 2^(w-2) samples for the search and as many for the final scores. If
   `--samples` asks for more, all of them are used, and the summary says how many that was. Even the
   narrowest word is scored on its held-out half alone.
-- A word under 3 bits is refused, since its trials are too few to shuffle and divide.
 - Costs and the budget are whole numbers from 1 to 4,294,967,295. A negative or larger number, of
   any size, is refused with the range "1 to 4294967295".
 - A budget that covers neither a shift nor a multiplication is refused, since rotations alone mix
@@ -42,26 +37,21 @@ None.
 - Once a chain scores clearly better in the search than a perfect mixer is expected to, nothing
   costlier is measured in that try, so the list can end well below the budget. More samples move
   that point.
-- If a round finds nothing costlier, and its best chain is still clearly biased, the search also
-  tries random chains of many lengths. So with `--shift 99 -b 40`, each of seeds 1 to 12 ends under
-  3% at 16, 24 and 32 bits.
-- All tries share the seed's samples, and differ only in their mutations. So a later try isn't the
-  run that another `--seed` gives. Asking for more tries doesn't change the earlier ones.
-- Winners of different tries are compared on all of the search's samples, and only with those of
-  the same cost. Between costs, the final scores alone thin the list.
-- The final scores only decide which winners are left out. They never choose between chains of the
-  same cost. A costlier chain that only ties a cheaper one is left out, and the list goes on past a
-  star.
 - With one round or more, my chains enter in the order given, ahead of the search's own. So once one
   is clearly better than a perfect mixer, a later one that costs as much or more is left out, even
   if it does better.
+- If a round finds nothing costlier, and its best chain is still clearly biased, the search also
+  tries random chains of many lengths. So with `--shift 99 -b 40`, each of seeds 1 to 12 ends under
+  3% at 16, 24 and 32 bits.
+- Asking for more tries doesn't change the earlier ones.
 - A chain may have spaces around it, and a number may have leading zeros. A tab, a sign or `0X`
   makes a bad step. Only the first fault of the first chain that has one is reported.
 - A chain without multiplications gets an inverse without any.
 - A map shows a pair of bits as chance if it's within four standard errors of fair, unless its bias
   is 90% or more.
 - The summary stars a chain if a perfect mixer could get both its bias and its worst pair by chance.
-  For each, that means in about one run of 700 or more often, as for three standard errors.
+  For each, that means in about one run of 700 or more often, as for three standard errors. The list
+  goes on past a star.
 - Progress goes to standard error, and only if that's a terminal. With several tries it reads
   "try 2 of 4, round 3 of 20".
 - Bad options exit with 2, and a report that can't be written exits with 1, or with 141 if a pipe
