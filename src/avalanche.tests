@@ -47,11 +47,12 @@ fn ways(n: Int, k: Int) -> F64 {
   product
 }
 
-type NarrowWidth = Int where 3 <= it <= 9
+// A word this narrow has few enough trials to count the ways of choosing them in a float.
+type CountableWidth = Int where 3 <= it <= 9
 
 // A cell flips in some of its trials, and the samples are equally likely to be any of them.
 test "over every choice of samples, the overall estimate averages to the true mean square" (
-  width: NarrowWidth,
+  width: CountableWidth,
   flipping: u16,
   wanted: u8,
 ) {

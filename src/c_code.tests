@@ -1,17 +1,5 @@
 import ./c_reader
-import ./examples
-
-fn one_of_each(width: Width) -> Chain {
-  steps: List<Step> = [
-    :xor_right(1),
-    :xor_left(2),
-    :add_left(3),
-    :subtract_left(4),
-    :rotate_left(5),
-    :multiply(0x2b),
-  ]
-  Chain { width, steps }
-}
+import ./examples { one_of_each }
 
 test "a word that fills its type needs no masks" {
   expect function("mix", one_of_each(32)) == """

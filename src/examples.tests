@@ -1,6 +1,12 @@
-// Chains for the other tests to use.
+// Prices and chains for the other tests to use.
 import ./chain { Chain, Step }
+import ./costs { Costs }
 import ./word { Width, mask }
+
+// These are the command's defaults.
+pub const usual_prices = Costs { shift: 2, rotate: 1, multiply: 3 }
+
+pub type SmallCost = u32 where 1 <= it <= 9
 
 // MurmurHash3's 32-bit finalizer.
 pub fn murmur() -> Chain {
@@ -28,6 +34,20 @@ pub fn splitmix() -> Chain {
       :xor_right(31),
     ],
   }
+}
+
+// A chain with every kind of step.
+pub fn one_of_each(width: Width) -> Chain {
+  steps: List<Step> = [
+    :xor_right(1),
+    :xor_left(2),
+    :add_left(3),
+    :subtract_left(4),
+    :rotate_left(5),
+    :multiply(0x2b),
+  ]
+
+  Chain { width, steps }
 }
 
 // Makes a chain from generated steps, by cutting each one's number down to the width.

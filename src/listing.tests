@@ -1,3 +1,4 @@
+import ./examples { usual_prices }
 import ./notation
 import ./search { Settings }
 
@@ -16,10 +17,16 @@ test "a chain is left out if a cheaper one is better, or as good" {
 
 // In a word this narrow, the search's own scores are far too kind.
 test "the final scores come from the held-out samples" {
-  prices = Costs { shift: 2, rotate: 1, multiply: 3 }
   seed = each(u64(1), u64(2))
-  var finished =
-    Search.new(Settings { width: 8, prices, budget: 14, samples: 8192, seed, rounds: 6 })
+  var finished = Search.new(Settings {
+    width: 8,
+    prices: usual_prices,
+    budget: 14,
+    samples: 8192,
+    seed,
+    rounds: 6,
+  })
+
   finished.run(_ => {})
 
   entries = of(finished)
@@ -36,12 +43,19 @@ test "the final scores come from the held-out samples" {
 }
 
 test "each of my chains gets its held-out score, and is listed only if its very steps are" {
-  prices = Costs { shift: 2, rotate: 1, multiply: 3 }
   given = ["mul43 rot2", "mul43 rot1", "mul3 rot1 mul3", "mul0x2b rot2"].map(
-    typed => notation.read(typed, 8, prices, 12)
+    typed => notation.read(typed, 8, usual_prices, 12)
   )
-  finished =
-    Search.new(Settings { width: 8, prices, budget: 12, samples: 64, seed: 1, rounds: 0, given })
+  finished = Search.new(Settings {
+    width: 8,
+    prices: usual_prices,
+    budget: 12,
+    samples: 64,
+    seed: 1,
+    rounds: 0,
+    given,
+  })
+
   expect verdicts(finished, of(finished)) == [
     Verdict { cost: 4, score: 790_000, is_listed: true },
     Verdict { cost: 4, score: 790_000, is_listed: false },

@@ -2,7 +2,7 @@
 import server/scenarios { CommandResult, run_command, start_command }
 import ./c_reader { Function }
 import ./chain { Step }
-import ./examples
+import ./examples { SmallCost, usual_prices }
 import ./samples { Samples }
 import ./word
 
@@ -250,19 +250,15 @@ fn check_command(settings: Settings) {
 }
 
 test "the printed C has exactly the printed costs, scores, maps and test values" with scenarios {
-  prices = Costs { shift: 2, rotate: 1, multiply: 3 }
   (width, samples) = each((3, 9), (12, 2000), (32, 100), (33, 64), (64, 40))
-  check_command(Settings { width, prices, budget: 12, samples, seed: 1 })
+  check_command(Settings { width, prices: usual_prices, budget: 12, samples, seed: 1 })
 }
 
 // The scores are checked on the held-out samples of a search without tries.
 test "the printed C has them after several tries" with scenarios {
-  prices = Costs { shift: 2, rotate: 1, multiply: 3 }
   (width, samples) = each((3, 9), (8, 64), (12, 2000), (33, 64))
-  check_command(Settings { width, prices, budget: 12, samples, seed: 1, tries: 3 })
+  check_command(Settings { width, prices: usual_prices, budget: 12, samples, seed: 1, tries: 3 })
 }
-
-type SmallCost = u32 where 1 <= it <= 9
 
 test "the printed C has them whatever the options are" (
   width: SampledWidth,
@@ -557,7 +553,12 @@ test "the C for my chain does just my steps, and its inverse undoes them" (
       expect mix.call(x) == mine.apply(x) and unmix.call(mix.call(x)) == x
     }
 
-    prices = Costs { shift: 2, rotate: 1, multiply: 3 }
-    check_output(result.stdout, Settings { width, prices, budget: 9999, samples: 24, seed: 1 })
+    check_output(result.stdout, Settings {
+      width,
+      prices: usual_prices,
+      budget: 9999,
+      samples: 24,
+      seed: 1,
+    })
   })
 }

@@ -1,12 +1,10 @@
-import ./examples
-
-const usual = Costs { shift: 2, rotate: 1, multiply: 3 }
+import ./examples { usual_prices }
 
 test "a line of descendants stays within its budget" (width: Width, budget: u8, seed: u64) {
   var rng = random.new(seed), parent = Chain { width, steps: [] }
   for _ in 0..40 {
-    child = mutate(parent, usual, budget, edit rng) else continue
-    expect child != parent and 0 < usual.of_chain(child) <= budget
+    child = mutate(parent, usual_prices, budget, edit rng) else continue
+    expect child != parent and 0 < usual_prices.of_chain(child) <= budget
     parent = child
   }
 }
@@ -15,7 +13,7 @@ test "mutation grows, shrinks and tunes a chain, and uses every kind of step" {
   parent = examples.murmur()
   var rng = random.new(1), children = List<List<Step>>()
   for _ in 0..500 {
-    if mutate(parent, usual, 20, edit rng) is some(child) { children.push(child.steps) }
+    if mutate(parent, usual_prices, 20, edit rng) is some(child) { children.push(child.steps) }
   }
 
   expect [4, 5, 6, 7].all(size => children.any(steps => steps.size == size))
@@ -40,7 +38,7 @@ test "a chain from scratch keeps to its size and budget, and has no step that ca
 }
 
 test "without shifts, a chain from scratch can still spend the budget" {
-  prices = Costs { ..usual, shift: 99 }
+  prices = Costs { ..usual_prices, shift: 99 }
   var rng = random.new(each(u64(1), u64(2), u64(3)))
   expect from_scratch(32, 40, prices, 40, edit rng) is some(mixer) and prices.of_chain(mixer) == 39
 }

@@ -1,27 +1,12 @@
-import ./examples
+import ./examples { one_of_each, usual_prices }
 import ./word { mask }
-
-const usual = Costs { shift: 2, rotate: 1, multiply: 3 }
-
-fn one_of_each(width: Width) -> Chain {
-  steps: List<Step> = [
-    :xor_right(1),
-    :xor_left(2),
-    :add_left(3),
-    :subtract_left(4),
-    :rotate_left(5),
-    :multiply(0x2b),
-  ]
-
-  Chain { width, steps }
-}
 
 test "a chain is written with single spaces, and with all of a constant's digits" {
   expect write(one_of_each(8)) == "^>>1 ^<<2 +<<3 -<<4 rot5 mul0x2b"
   expect write(one_of_each(13)) == "^>>1 ^<<2 +<<3 -<<4 rot5 mul0x002b"
 }
 
-fn read_at(width: Width, typed: Str) -> Chain { read(typed, width, usual, u32.max_value()) }
+fn read_at(width: Width, typed: Str) -> Chain { read(typed, width, usual_prices, u32.max_value()) }
 
 test "each kind of step is read as itself" {
   expect read_at(8, "^>>1 ^<<2 +<<3 -<<4 rot5 mul0x2b") == one_of_each(8)
@@ -77,6 +62,6 @@ test "a number that's too large for any word doesn't wrap around" {
 test "a chain has to mix, and be within the budget" {
   expect read_at(8, each("", "   ")) fails Fault.no_steps
   expect read_at(8, each("rot1", "rot1 rot2")) fails Fault.only_rotations
-  expect read("mul3 mul5 rot1", 8, usual, 6) fails Fault.over_budget(7)
-  expect read("mul3 mul5 rot1", 8, usual, 7).steps.size == 3
+  expect read("mul3 mul5 rot1", 8, usual_prices, 6) fails Fault.over_budget(7)
+  expect read("mul3 mul5 rot1", 8, usual_prices, 7).steps.size == 3
 }

@@ -1,16 +1,14 @@
 import ./avalanche { Estimate }
-import ./costs { Costs }
+import ./examples { usual_prices }
 import ./frontier { Leader }
 import ./notation
 import ./samples { Count }
 
-const prices = Costs { shift: 2, rotate: 1, multiply: 3 }
-
 // Returns a try's winners, which all have this excess from their races.
 fn winners(typed: [Str], excess: F64 = 0.5) -> Frontier {
   leaders = typed.map(steps => {
-    mixer = notation.read(steps, 12, prices, 12)
-    Leader { mixer, cost: prices.of_chain(mixer), estimate: Estimate { excess, error: 0.0 } }
+    mixer = notation.read(steps, 12, usual_prices, 12)
+    Leader { mixer, cost: usual_prices.of_chain(mixer), estimate: Estimate { excess, error: 0.0 } }
   })
 
   var best = Frontier.of(leaders[0])
@@ -19,7 +17,7 @@ fn winners(typed: [Str], excess: F64 = 0.5) -> Frontier {
 }
 
 fn pool_of(tried: [Frontier], wanted: Count = 300) -> List<Text> {
-  settings = Settings { width: 12, prices, budget: 12, samples: wanted, seed: 1 }
+  settings = Settings { width: 12, prices: usual_prices, budget: 12, samples: wanted, seed: 1 }
   source = samples.for_search(12, wanted, 1)
   var pooled = open(tried[0], settings, source)
   for later in tried[1..] { add(edit pooled, later, settings, source) }

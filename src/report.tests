@@ -1,11 +1,17 @@
 import ./chain { Chain, Step }
-import ./examples
+import ./examples { usual_prices }
 
 fn report_on(mixer: Chain, sample_count: Count, verdicts: [Verdict] = []) -> Text {
-  prices = Costs { shift: 2, rotate: 1, multiply: 3 }
-  settings = Settings { width: mixer.width, prices, budget: 12, samples: sample_count, seed: 7 }
+  settings = Settings {
+    width: mixer.width,
+    prices: usual_prices,
+    budget: 12,
+    samples: sample_count,
+    seed: 7,
+  }
+
   measured = avalanche.measure(mixer, samples.for_search(mixer.width, sample_count, 1))
-  entry = Entry { mixer, cost: prices.of_chain(mixer), measured, score: measured.score() }
+  entry = Entry { mixer, cost: usual_prices.of_chain(mixer), measured, score: measured.score() }
   text(settings, sample_count, [entry], verdicts)
 }
 

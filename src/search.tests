@@ -1,10 +1,8 @@
 import ./avalanche
 import ./chain { Step }
-import ./examples
+import ./examples { SmallCost, usual_prices }
 import ./mutation
 import ./notation
-
-const usual = Costs { shift: 2, rotate: 1, multiply: 3 }
 
 fn searched(settings: Settings, rounds: Int) -> List<Leader> {
   var search = Search.new(Settings { ..settings, rounds })
@@ -13,7 +11,7 @@ fn searched(settings: Settings, rounds: Int) -> List<Leader> {
 }
 
 fn small(seed: u64) -> Settings {
-  Settings { width: 12, prices: usual, budget: 12, samples: 4096, seed }
+  Settings { width: 12, prices: usual_prices, budget: 12, samples: 4096, seed }
 }
 
 test "a short search finds a good 12-bit mixer" {
@@ -111,7 +109,7 @@ fn Search.plain_leaps(self, seed: u64, take best: Frontier) -> Frontier {
 }
 
 test "records and waits don't change where a search that's stuck leaps to" {
-  prices = Costs { ..usual, shift: 99 }
+  prices = Costs { ..usual_prices, shift: 99 }
   settings = Settings { width: 16, prices, budget: 40, samples: 40_000, seed: 1 }
   var plain = Search.new(settings)
   with Records = BusyRecords {} {
@@ -171,8 +169,6 @@ test "the pace doesn't change what a search finds" (turn: Turn, part: Part, seed
   with Records = BusyRecords {} { search.run_round() }
   expect search.best.leaders == plainly_searched(settings)
 }
-
-type SmallCost = u32 where 1 <= it <= 9
 
 test "no leader is over the budget" (
   width: SampledWidth,
@@ -309,6 +305,9 @@ fn check_my_chains(settings: Settings, rounds: Int) {
   }
 }
 
+// These run from one sample to three stages of a race, and most aren't powers of two.
+fn some_sample_count(choice: u8) -> Count { [1, 7, 64, 300, 1500][choice % 5] }
+
 test "my chains give way only to rivals that have earned it" (
   width: SampledWidth,
   chains: (List<Step>, List<Step>, List<Step>),
@@ -317,7 +316,7 @@ test "my chains give way only to rivals that have earned it" (
 ) {
   narrow = 3 + width % 14
   given = [chains.0, chains.1, chains.2].map(steps => examples.fitted(narrow, steps.first_items(4)))
-  samples = [1, 7, 64, 300, 1500][size % 5]
+  samples = some_sample_count(size)
   check_my_chains(Settings { ..small(seed), width: narrow, samples, given }, 2)
 }
 
@@ -386,15 +385,15 @@ test "with no rounds, the best of my chains at each cost is kept, however good a
   size: u8,
   seed: u64,
 ) {
-  samples = [1, 7, 64, 300, 1500][size % 5]
+  samples = some_sample_count(size)
   settings = Settings { ..small(seed), width: 3 + width % 8, budget: 20, samples }
   given = [1, 2, 3]
     .flat_map(number => plain_try(settings, number, 3).best.leaders)
     .map(leader => leader.mixer)
   merged = tried(Settings { ..settings, given }, 0)
 
-  var expected = given.sorted_by(mixer => (usual.of_chain(mixer), merged.squares_of(mixer)))
-  expected.dedup_by(mixer => usual.of_chain(mixer))
+  var expected = given.sorted_by(mixer => (usual_prices.of_chain(mixer), merged.squares_of(mixer)))
+  expected.dedup_by(mixer => usual_prices.of_chain(mixer))
   expect merged.best.leaders.map(leader => leader.mixer) == expected
 }
 
@@ -409,7 +408,7 @@ test "tries find the best of what separate searches do, and my chains give way a
 ) {
   narrow = 3 + width % 14
   given = chains.first_items(size % 3).map(steps => examples.fitted(narrow, steps.first_items(4)))
-  samples = [1, 7, 64, 300, 1500][size % 5]
+  samples = some_sample_count(size)
   settings = Settings { ..small(seed), width: narrow, samples, tries, given }
   search = tried(settings, 2)
   found = search.best.leaders.map(leader => leader.mixer)
