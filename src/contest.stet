@@ -7,9 +7,9 @@ part proofs/contest
 import parallel
 import ./avalanche
 import ./chain { Chain }
-import ./frontier { Frontier, Leader }
+import ./frontier { Frontier, Leader, is_affordable }
 import ./samples { Samples }
-import ./search { Settings, is_affordable }
+import ./settings { Settings }
 
 // Each of the user's chains leads, or has lost to one that does, on all of these samples.
 pub spec fn is_fair(best: Frontier, settings: Settings, source: Samples) -> Bool {
@@ -72,7 +72,7 @@ pub fn open(settings: Settings, source: Samples) -> Frontier {
   require not settings.given.is_empty()
   claim is_fair(result, settings, source) and is_affordable(result, settings)
   claim every leader in result.leaders { settings.given.has(leader.mixer) }
-  claim if settings.only_scores() { has_just_winners(result, settings, source) }
+  claim if settings.kind() is :score_given { has_just_winners(result, settings, source) }
 
   entrants = parallel.map(settings.given, mixer => measured(mixer, settings, source))
   var best = Frontier.of(entrants[0])
@@ -82,21 +82,30 @@ pub fn open(settings: Settings, source: Samples) -> Frontier {
     }
 
     invariant every done in 0..at { is_answered(best, done, settings, source) }
-    invariant if settings.only_scores() { has_winners_of_first(at, best, settings, source) }
+    invariant if settings.kind() is :score_given {
+      has_winners_of_first(at, best, settings, source)
+    }
 
     spec before = best
-    if settings.only_scores() { best.offer_at_cost(entrants[at]) } else { best.offer(entrants[at]) }
+    if settings.kind() is :score_given {
+      best.offer_at_cost(entrants[at])
+    } else {
+      best.offer(entrants[at])
+    }
+
     prove every done in 0..at { is_answered(best, done, settings, source) } by {
       answer_stays(before, entrants[at], best, done, settings, source)
     }
 
     proof entrant_is_answered(before, entrants[at], best, at, settings, source)
-    prove if settings.only_scores() { has_winners_of_first(at + 1, best, settings, source) } by {
+    prove if settings.kind() is :score_given {
+      has_winners_of_first(at + 1, best, settings, source)
+    } by {
       entrant_meets_its_cost(before, entrants[at], best, at, settings, source)
     }
   }
 
-  prove if settings.only_scores() { has_just_winners(best, settings, source) } by {
+  prove if settings.kind() is :score_given { has_just_winners(best, settings, source) } by {
     winners_of_all(best, settings, source)
   }
 

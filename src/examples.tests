@@ -1,12 +1,24 @@
-// Prices and chains for the other tests to use.
+// Prices, settings and chains for the other tests to use.
 import ./chain { Chain, Step }
 import ./costs { Costs }
+import ./notation
+import ./settings { Settings }
 import ./word { Width, mask }
 
 // These are the command's defaults.
 pub const usual_prices = Costs { shift: 2, rotate: 1, multiply: 3 }
 
 pub type SmallCost = u32 where 1 <= it <= 9
+
+// A search that's quick even without optimizing.
+pub fn small(seed: u64) -> Settings {
+  Settings { width: 12, prices: usual_prices, budget: 12, samples: 4096, seed }
+}
+
+pub fn giving(settings: Settings, typed: [Str]) -> Settings {
+  given = typed.map(steps => notation.read(steps, settings.width, settings.prices, settings.budget))
+  Settings { ..settings, given }
+}
 
 // MurmurHash3's 32-bit finalizer.
 pub fn murmur() -> Chain {

@@ -2,6 +2,7 @@
 // way it also has less bias.
 import ./avalanche { Estimate }
 import ./chain { Chain }
+import ./settings { Settings }
 
 // A chain that's this many standard errors better than a fair coin can't be beaten except by luck.
 // It's above 0 because the best of many slightly biased chains often looks fair.
@@ -27,6 +28,12 @@ pub type Frontier { pub readonly leaders: List<Leader> }
   claim every j in 0..@leaders.size {
     every i in 0..j { @leaders[i].cost < @leaders[j].cost }
   }
+
+pub spec fn is_affordable(best: Frontier, settings: Settings) -> Bool {
+  every leader in best.leaders {
+    leader.cost == settings.prices.of_chain(leader.mixer) and leader.cost <= settings.budget
+  }
+}
 
 pub fn Frontier.of(take first: Leader) -> Frontier {
   claim result.leaders.size == 1 and identical(result.leaders[0], first)

@@ -5,11 +5,11 @@
 import random { Rng }
 import ./chain { Chain }
 import ./flips { Bench }
-import ./frontier { Frontier, Leader }
+import ./frontier { Frontier, Leader, is_affordable }
 import ./mutation
 import ./race
 import ./samples
-import ./search { Settings, is_affordable }
+import ./settings { Settings }
 
 // Work is counted in samples. Making a candidate and reading its counters take about this much.
 pub const work_per_try = 256

@@ -4,11 +4,11 @@
 // chain that's a few steps longer, as it does without shifts, and still lose to far longer ones.
 import random { Rng }
 import ./flips { Bench }
-import ./frontier { Frontier, Leader }
+import ./frontier { Frontier, Leader, is_affordable }
 import ./jobs
 import ./mutation
 import ./race
-import ./search { Settings, is_affordable }
+import ./settings { Settings }
 
 // A leap has at most this many more steps than the costliest leader.
 const reach = 16

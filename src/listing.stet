@@ -48,7 +48,7 @@ pub fn of(finished: Search) -> List<Entry> {
   // With no rounds, a chain of the user's is listed only if it wins its cost on the search's
   // samples. One that does is left out only for a cheaper one whose final score is as good.
   spec settings = finished.settings
-  claim if settings.only_scores() {
+  claim if settings.kind() is :score_given {
     every entry in result {
       any at, mine in settings.given {
         mine == entry.mixer and contest.wins_its_cost(at, settings, finished.source)
@@ -56,7 +56,7 @@ pub fn of(finished: Search) -> List<Entry> {
     }
   }
 
-  claim if settings.only_scores() {
+  claim if settings.kind() is :score_given {
     every at, mine in settings.given {
       if contest.wins_its_cost(at, settings, finished.source) {
         (any entry in result { entry.mixer == mine }) or any other in settings.given {
@@ -68,13 +68,13 @@ pub fn of(finished: Search) -> List<Entry> {
   }
 
   winners = all_winners(finished)
-  prove if settings.only_scores() {
+  prove if settings.kind() is :score_given {
     every winner in winners {
       settings.given.has(winner.mixer) and winner.score == final_score(winner.mixer, finished)
     }
   }
 
-  prove if settings.only_scores() {
+  prove if settings.kind() is :score_given {
     every at, mine in settings.given {
       if contest.wins_its_cost(at, settings, finished.source) {
         any winner in winners { winner.mixer == mine }

@@ -1,6 +1,5 @@
-import ./examples { usual_prices }
-import ./notation
-import ./search { Settings }
+import ./examples { giving, small }
+import ./settings { Settings }
 
 fn kept(costs_and_scores: [(Int, Score)]) -> List<(Int, Score)> {
   mixer = Chain { width: 3, steps: [] }
@@ -18,15 +17,8 @@ test "a chain is left out if a cheaper one is better, or as good" {
 // In a word this narrow, the search's own scores are far too kind.
 test "the final scores come from the held-out samples" {
   seed = each(u64(1), u64(2))
-  var finished = Search.new(Settings {
-    width: 8,
-    prices: usual_prices,
-    budget: 14,
-    samples: 8192,
-    seed,
-    rounds: 6,
-  })
-
+  var finished =
+    Search.new(Settings { ..small(seed), width: 8, budget: 14, samples: 8192, rounds: 6 })
   finished.run(_ => {})
 
   entries = of(finished)
@@ -43,19 +35,9 @@ test "the final scores come from the held-out samples" {
 }
 
 test "each of my chains gets its held-out score, and is listed only if its very steps are" {
-  given = ["mul43 rot2", "mul43 rot1", "mul3 rot1 mul3", "mul0x2b rot2"].map(
-    typed => notation.read(typed, 8, usual_prices, 12)
-  )
-  finished = Search.new(Settings {
-    width: 8,
-    prices: usual_prices,
-    budget: 12,
-    samples: 64,
-    seed: 1,
-    rounds: 0,
-    given,
-  })
-
+  mine = ["mul43 rot2", "mul43 rot1", "mul3 rot1 mul3", "mul0x2b rot2"]
+  settings = giving(Settings { ..small(1), width: 8, samples: 64 }, mine)
+  finished = Search.new(Settings { ..settings, rounds: 0 })
   expect verdicts(finished, of(finished)) == [
     Verdict { cost: 4, score: 790_000, is_listed: true },
     Verdict { cost: 4, score: 790_000, is_listed: false },

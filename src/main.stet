@@ -12,7 +12,8 @@ import ./race
 import ./records { Records }
 import ./report
 import ./samples { Count, SampledWidth, usual_count }
-import ./search { Rounds, Search, Settings, Tries }
+import ./search { Search }
+import ./settings { Rounds, Settings, Tries }
 
 // Records are only kept and recalled by a search's races, in the table that it has made for them.
 claim never uses Records except [Search.new, Search.run]

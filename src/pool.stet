@@ -6,9 +6,9 @@ import parallel
 import ./avalanche
 import ./chain { Chain }
 import ./contest
-import ./frontier { Frontier, Leader }
+import ./frontier { Frontier, Leader, is_affordable }
 import ./samples { Samples }
-import ./search { Settings, is_affordable }
+import ./settings { Settings }
 
 spec fn excess_of(leader: Leader, source: Samples) -> F64 {
   avalanche.true_estimate(leader.mixer, source).excess
@@ -42,13 +42,16 @@ pub spec fn has(best: Frontier, mixer: Chain) -> Bool {
 // Returns a pool of the first try's winners.
 pub fn open(first: Frontier, settings: Settings, source: Samples) -> Frontier {
   proved require is_affordable(first, settings)
-  proved require if not settings.given.is_empty() { contest.is_fair(first, settings, source) }
+  proved require if settings.kind() is not :search_alone {
+    contest.is_fair(first, settings, source)
+  }
+
   claim contest.is_fair(result, settings, source) and is_affordable(result, settings)
   claim matches(result, first, source)
   claim every kept in result.leaders { has(first, kept.mixer) }
 
   // With chains of the user's, every leader has been measured in full already.
-  if not settings.given.is_empty() { return first }
+  if settings.kind() is not :search_alone { return first }
 
   var pooled = Frontier.of(contest.measured(first.leaders[0].mixer, settings, source))
   add(edit pooled, first, settings, source)

@@ -7,7 +7,7 @@ import ./costs { Costs }
 import ./listing { Entry, Verdict }
 import ./notation
 import ./samples { Count }
-import ./search { Settings }
+import ./settings { Settings }
 import ./word { Width, mask }
 
 // A narrower word has so few samples that "less chance" is often far from its bias on all inputs.

@@ -7,41 +7,22 @@ import cores
 import random { Rng }
 import ./chain { Chain }
 import ./contest
-import ./costs { Cost, Costs }
 import ./flips { Bench }
-import ./frontier { Frontier, Leader }
+import ./frontier { Frontier, Leader, is_affordable }
 import ./jobs { Job, Line, Waiting }
 import ./leaps
 import ./pace { Pace }
 import ./pool
 import ./race
 import ./records { Records }
-import ./samples { Count, SampledWidth, Samples }
+import ./samples { Samples }
+import ./settings { Settings }
 import ./supply { Supply }
 
 const jobs_per_round = 16
 
 // Every race begins with the same samples, so this many tiles of them are only made once.
 const ready_tiles = 256
-
-pub type Rounds = Int where it >= 0
-pub type Tries = Int where it >= 1
-
-pub data Settings {
-  width: SampledWidth,
-  prices: Costs,
-  budget: Cost,
-  samples: Count,
-  seed: u64,
-  rounds: Rounds = 1,  // Each try has this many.
-  tries: Tries = 1,
-  given: List<Chain> = [],  // The user's own chains.
-}
-  where budget >= prices.of_cheapest_mixer()
-    and every mixer in given { mixer.width == width and prices.of_chain(mixer) <= budget }
-
-// Says whether the user's chains are only to be scored, with no search.
-pub fn Settings.only_scores(self) -> Bool { @rounds == 0 and not @given.is_empty() }
 
 pub type Search {
   pub readonly settings: Settings,
@@ -55,20 +36,14 @@ pub type Search {
   claim @source.pool == :search and @source.width == @settings.width
   claim @source.size == min(@settings.samples, 1 << (@settings.width - 2))
   claim is_affordable(@best, @settings)
-  claim if not @settings.given.is_empty() { contest.is_fair(@best, @settings, @source) }
-  claim if @settings.only_scores() { contest.has_just_winners(@best, @settings, @source) }
-
-pub spec fn is_affordable(best: Frontier, settings: Settings) -> Bool {
-  every leader in best.leaders {
-    leader.cost == settings.prices.of_chain(leader.mixer) and leader.cost <= settings.budget
-  }
-}
+  claim if @settings.kind() is not :search_alone { contest.is_fair(@best, @settings, @source) }
+  claim if @settings.kind() is :score_given { contest.has_just_winners(@best, @settings, @source) }
 
 // Neither this nor `run` may use a caller's table of records, which could be for other samples.
 // Each makes its own, and races only on the search's samples.
 pub fn Search.new(settings: Settings, pace: Pace = Pace {}) -> Search uses nothing {
   claim result.settings == settings
-  claim if not settings.given.is_empty() {
+  claim if settings.kind() is not :search_alone {
     every leader in result.best.leaders { settings.given.has(leader.mixer) }
   }
 
@@ -80,7 +55,7 @@ pub fn Search.new(settings: Settings, pace: Pace = Pace {}) -> Search uses nothi
   var rng = random.new(settings.seed)
   source = samples.for_search(settings.width, settings.samples, rng.next())
   supply = Frozen.of(Supply.new(source, ready_tiles))
-  if not settings.given.is_empty() {
+  if settings.kind() is not :search_alone {
     best = contest.open(settings, source)
     return Search { settings, source, best, supply, rng, pace }
   }
@@ -110,13 +85,13 @@ fn simplest_mixer(settings: Settings) -> Chain {
 // `starting` is told the number of the try and of its round, both from 1.
 pub fn Search.run_tries(edit self, starting: fn(Int, Int)) uses tasks {
   claim @settings == old @settings and @source == old @source
-  claim if @settings.rounds == 0 { identical(@best, old @best) }
+  claim if @settings.kind() is :score_given { identical(@best, old @best) }
   claim before race.run(_, _, raced_on, _) { raced_on.source == old @source }
   claim samples.for_search never called
 
   // Every try is made, with the same settings, and none starts from another's winners.
   claim if succeeds {
-    Search.run.calls.size == if @settings.rounds == 0 { 1 } else { @settings.tries }
+    Search.run.calls.size == if @settings.kind() is :score_given { 1 } else { @settings.tries }
   }
 
   claim before Search.run(search, _) {
@@ -142,7 +117,7 @@ pub fn Search.run_tries(edit self, starting: fn(Int, Int)) uses tasks {
 
   start = self
   @run(round => starting(1, round))
-  if @settings.tries == 1 or @settings.rounds == 0 { return }
+  if @settings.tries == 1 or @settings.kind() is :score_given { return }
 
   @best = pool.open(@best, @settings, @source)
   for number in 2..=@settings.tries {
@@ -157,14 +132,14 @@ pub fn Search.run_tries(edit self, starting: fn(Int, Int)) uses tasks {
 // Makes one try. `starting` is told the number of each round, from 1.
 pub fn Search.run(edit self, starting: fn(Int)) uses tasks {
   claim @settings == old @settings and @source == old @source
-  claim if @settings.rounds == 0 { identical(@best, old @best) }
+  claim if @settings.kind() is :score_given { identical(@best, old @best) }
   claim before race.run(_, _, raced_on, _) { raced_on.source == old @source }
 
   // Samples from another shuffle would overlap the held-out ones.
   claim samples.for_search never called
 
   // With no rounds, the user's chains compete alone. Otherwise the search has its usual start too.
-  if @settings.rounds > 0 and not @settings.given.is_empty() {
+  if @settings.kind() is :search_from_given {
     contest.admit(edit @best, [simplest_mixer(@settings)], @settings, @source)
   }
 
@@ -196,7 +171,7 @@ fn Search.run_round(edit self) {
     leaps.offer(edit found, @settings, edit rng, edit bench)
   }
 
-  if @settings.given.is_empty() {
+  if @settings.kind() is :search_alone {
     @best = found
   } else {
     contest.admit(edit @best, found.leaders.map(leader => leader.mixer), @settings, @source)

@@ -1,17 +1,16 @@
 import ./avalanche
 import ./chain { Step }
-import ./examples { SmallCost, usual_prices }
+import ./costs { Costs }
+import ./examples { SmallCost, giving, small, usual_prices }
 import ./mutation
 import ./notation
+import ./samples { Count, SampledWidth }
+import ./settings { Rounds }
 
 fn searched(settings: Settings, rounds: Int) -> List<Leader> {
   var search = Search.new(Settings { ..settings, rounds })
   search.run(_ => {})
   search.best.leaders
-}
-
-fn small(seed: u64) -> Settings {
-  Settings { width: 12, prices: usual_prices, budget: 12, samples: 4096, seed }
 }
 
 test "a short search finds a good 12-bit mixer" {
@@ -203,10 +202,6 @@ test "a round is refused if a job is lost, comes back twice or is from another s
   }
 }
 
-fn Settings.giving(self, typed: [Str]) -> Settings {
-  Settings { ..self, given: typed.map(steps => notation.read(steps, @width, @prices, @budget)) }
-}
-
 fn written(leaders: [Leader]) -> List<Text> { leaders.map(leader => notation.write(leader.mixer)) }
 
 // Returns the chains that lead before the first of these rounds.
@@ -216,7 +211,7 @@ fn opening(settings: Settings, rounds: Rounds) -> List<Text> {
 
 test "my chains begin alone, and a cheaper one only beats them if there are rounds" {
   settings =
-    small(1).giving(["mul3 rot1 mul3", "mul0xa5b ^>>6 mul0x5d3", "^>>1 ^>>2 ^<<3 ^>>4 rot1"])
+    giving(small(1), ["mul3 rot1 mul3", "mul0xa5b ^>>6 mul0x5d3", "^>>1 ^>>2 ^<<3 ^>>4 rot1"])
   unbeaten: List<Text> = ["mul0x003 rot1 mul0x003", "mul0xa5b ^>>6 mul0x5d3"]
   expect opening(settings, 1) == unbeaten
   expect written(searched(settings, 0)) == unbeaten + ["^>>1 ^>>2 ^<<3 ^>>4 rot1"]
@@ -229,7 +224,7 @@ test "only in a search does a chain that's clearly better than perfect shut out 
     "^>>3 rot4 -<<2 ^>>3 mul0x0b3 ^>>4 ^>>8",
   )
 
-  settings = Settings { ..small(13), width: 9, budget: 20 }.giving([first, better, costlier])
+  settings = giving(Settings { ..small(13), width: 9, budget: 20 }, [first, better, costlier])
   expect opening(settings, 1) == [first] and opening(settings, 0) == [better, costlier]
 }
 
@@ -240,25 +235,25 @@ test "of my chains that tie at one cost, the first wins" {
   first = each(0..11)
   typed = rotated[first..] + rotated[..first]
   settings = Settings { ..small(1), samples: each(1, 7, 300, 512) }
-  expect opening(settings.giving(typed.map(text => text[..])), each(0, 1)) == [rotated[first]]
+  expect opening(giving(settings, typed.map(text => text[..])), each(0, 1)) == [rotated[first]]
 }
 
 test "in a search, my chain gives way to a cheaper one that ties it" {
   settings = Settings { ..small(1), samples: each(7, 300) }
   rotated = "mul0xa5b rot{each(1..12)}"
-  expect opening(settings.giving([rotated, "mul0xa5b"]), 1) == ["mul0xa5b"]
+  expect opening(giving(settings, [rotated, "mul0xa5b"]), 1) == ["mul0xa5b"]
 }
 
 test "my chain doesn't give way to the search's own start, which only ties it" {
   prices = Costs { shift: 2, rotate: 9, multiply: 9 }
   settings = Settings { width: 8, prices, budget: 2, samples: 1, seed: 1 }
-  expect written(searched(settings.giving(["^<<5"]), 2)) == ["^<<5"]
+  expect written(searched(giving(settings, ["^<<5"]), 2)) == ["^<<5"]
 }
 
 test "the search mutates my chain, and finds cheaper ones of its own" {
   // This is MurmurHash3's finalizer, but its last shift is far too long.
   mine = "^>>16 mul0x85ebca6b ^>>13 mul0xc2b2ae35 ^>>29"
-  leaders = written(searched(Settings { ..small(1), width: 32 }.giving([mine]), 2))
+  leaders = written(searched(giving(Settings { ..small(1), width: 32 }, [mine]), 2))
   expect not leaders.has(mine) and leaders[leaders.size - 1].contains("mul0x85ebca6b")
   expect leaders[0].words().count() == 1
 }
@@ -329,11 +324,11 @@ test "an earlier search's winner doesn't give way to a lucky estimate" {
     (64, u64(2), "mul0x26d2d5aa4aa554ad"),
   )
 
-  check_my_chains(Settings { ..small(seed), width, budget: 5, samples: 20_000 }.giving([mine]), 2)
+  check_my_chains(giving(Settings { ..small(seed), width, budget: 5, samples: 20_000 }, [mine]), 2)
 }
 
 test "jobs that wait for each other find what the plain version does from my chains" {
-  settings = Settings { ..small(1), samples: 1000 }.giving(["rot3 mul0xa5b ^>>5", "-<<3"])
+  settings = giving(Settings { ..small(1), samples: 1000 }, ["rot3 mul0xa5b ^>>5", "-<<3"])
   expected = plainly_searched(settings)
   var search = Search.new(settings, hurried(600, 100))
   simulate(() => {
@@ -350,7 +345,7 @@ fn tried(settings: Settings, rounds: Int) -> Search {
 }
 
 test "one try is the search alone, and so are any number without rounds" {
-  mine = small(1).giving(["mul3 rot1 mul3", "mul0xa5b ^>>6"])
+  mine = giving(small(1), ["mul3 rot1 mul3", "mul0xa5b ^>>6"])
   expect tried(small(1), 2).best.leaders == searched(small(1), 2)
   expect tried(mine, 2).best.leaders == searched(mine, 2)
   expect tried(Settings { ..mine, tries: Int.max_value() }, 0).best.leaders == searched(mine, 0)
