@@ -11,7 +11,10 @@ fn refusal(arguments: Str) -> Text {
 
 test "settings that make no sense are refused" with scenarios {
   with_tool(() => {
-    expect refusal("-b 1").contains("--budget has to cover one shift or one multiplication")
+    for budget in ["-b 1", "--budget 1"] {
+      expect refusal(budget).contains("--budget has to cover one shift or one multiplication")
+    }
+
     for option in [
       "--width 2", "--width 65", "--rotate 0", "--shift -1", "--rounds 0", "--samples 0",
     ] {
@@ -88,6 +91,7 @@ test "a bad chain is refused, with its number and its fault" with scenarios {
     ("--chain '-<<0' --chain rot1", "chain 1 has a bad step: -<<0"),
     ("--chain mul3 --chain mul3 --chain ''", "chain 3 has no steps"),
     ("--chain 'rot1 rot2'", "chain 1 has only rotations, which mix nothing"),
+    ("--chain mul3 --chain 'rot1 rot2'", "chain 2 has only rotations, which mix nothing"),
   )
 
   with_tool(() => {

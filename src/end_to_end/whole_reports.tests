@@ -20,6 +20,11 @@ test "without a chain there are no verdicts" with scenarios {
   check_report("--width 8 --budget 3", [], golden("no_chains"))
 }
 
+test "a search without shifts reaches a long chain" with scenarios {
+  options = "--width 10 --budget 24 --shift 99 --rounds 3 --samples 2048"
+  check_report(options, [], golden("no_shifts"))
+}
+
 test "a known mixer is scored, and a worse one of its cost is left out" with scenarios {
   chains = [
     "^>>16 mul0x85ebca6b ^>>13 mul0xc2b2ae35 ^>>16",
@@ -46,6 +51,24 @@ test "the first of a tie is listed, and so is a repeat of a listed chain" with s
 test "my chain is priced, scored and printed as given" with scenarios {
   options = "--width 12 --rounds 0 --seed 5 --samples 300"
   check_report(options, ["rot3  mul0xA5B mul1 ^>>5 +<<2 rot7"], golden("unsimplified"))
+}
+
+test "the widest word" with scenarios {
+  chains = ["^>>30 mul0xbf58476d1ce4e5b9 ^>>27 mul0x94d049bb133111eb ^>>31"]
+  check_report("--width 64 --rounds 0 --samples 256", chains, golden("widest"))
+}
+
+test "the narrowest word" with scenarios {
+  check_report("--width 3 --rounds 0", ["mul5 rot2 mul3", " ^>>01 "], golden("narrowest"))
+}
+
+test "one sample makes every chain look alike" with scenarios {
+  check_report("--width 10 --rounds 0 --samples 1", ["mul0x2a5 ^>>5", "^>>5"], golden("one_sample"))
+}
+
+test "an inverse may cost more than the budget" with scenarios {
+  options = "--width 11 --budget 9 --shift 3 --rotate 2 --multiply 50 --rounds 0"
+  check_report(options, ["+<<1 ^>>2 -<<3"], golden("costly_inverse"))
 }
 
 test "a chain from another seed is scored with a warning" with scenarios {
@@ -107,6 +130,11 @@ test "without rounds, tries only change the first line" with scenarios {
   tries = each(4, Int.max_value())
   expected = golden("tries_no_rounds").replace("in 4 tries", "in {tries} tries")
   check_report("--rounds 0 --samples 4096 --tries {tries}", chains, expected)
+}
+
+test "tries improve on my chain" with scenarios {
+  options = "--width 10 --budget 8 --rounds 2 --tries 3 --samples 1000 --seed 4"
+  check_report(options, ["^>>5 mul0x2a5 ^>>9"], golden("tries_improve"))
 }
 
 test "each of my chains gets one verdict after several tries" with scenarios {
