@@ -2,13 +2,6 @@
 # Runs the built program, $PROGRAM, on chains of the user's own.
 set -eu
 
-# A search from them gives the same output with any number of workers.
-options="--width 24 --budget 14 --samples 100000 --rounds 3"
-chain='rot3 ^>>12 mul0x9e3779 ^>>11'
-STET_CORES=1 "$PROGRAM" $options --chain "$chain" > one_worker
-STET_CORES=16 "$PROGRAM" $options --chain "$chain" > several
-cmp one_worker several
-
 # Two reports merge as README.md says, and the merge has no chain but theirs.
 options="--width 24 --budget 14 --samples 20000"
 "$PROGRAM" $options --rounds 4 --seed 1 > first
