@@ -6,9 +6,9 @@ part proofs/avalanche
 
 import ./chain { Chain }
 import ./flips { Bench }
+import ./mean_squares { Squares, max_squares, squared_leads, true_flips }
 import ./model { Measurement }
 import ./samples { Count, Samples }
-import ./tally { Tally }
 import ./word { Width }
 
 // A bias in parts per million, which is as exactly as a score is printed and compared.
@@ -36,28 +36,29 @@ pub fn measure(mixer: Chain, samples: Samples) -> Avalanche {
   var bench = Bench.new(samples)
   bench.load(mixer)
   bench.count_up_to(samples.size, () => false)
-  Avalanche.of(bench.counts, samples.size)
-}
-
-fn Avalanche.of(counts: Tally, sample_count: Count) -> Avalanche {
-  Avalanche { width: counts.width, sample_count, flips: counts.by_input() }
+  Avalanche {
+    width: bench.counts.width,
+    sample_count: samples.size,
+    flips: bench.counts.by_input(),
+  }
 }
 
 pub fn Avalanche.cell_bias(self, input: Int, output: Int) -> F64 {
   require 0 <= input < @width, 0 <= output < @width
 
-  @bias_of(@flips[input * @width + output])
+  mean_squares.cell_bias(@flips[input * @width + output], @sample_count)
 }
 
 pub fn Avalanche.worst_cell_bias(self) -> F64 {
   var worst = 0.0
-  for count in @flips { worst = max(worst, @bias_of(count)) }
+  for count in @flips {
+    worst = max(worst, mean_squares.cell_bias(count, @sample_count))
+  }
+
   worst
 }
 
-fn Avalanche.bias_of(self, flip_count: Int) -> F64 {
-  F64((flip_count - (@sample_count - flip_count)).abs()) / F64(@sample_count)
-}
+fn Avalanche.mean_square(self) -> F64 { mean_squares.in_floats(@flips, @sample_count) }
 
 // Returns the root mean square of the cells' biases.
 pub fn Avalanche.score(self) -> Score { to_score(@mean_square().sqrt()) }
@@ -92,77 +93,6 @@ pub fn to_score(bias: F64) -> Score {
   (bias * 1e6).round().to_int(0, 1_000_000) else panic("a bias is always from 0 to 1")
 }
 
-fn Avalanche.mean_square(self) -> F64 {
-  claim identical(result, summed_squares(@flips, @sample_count) / F64(@flips.size))
-
-  var total = 0.0
-  for at, count in @flips {
-    invariant identical(total, summed_squares(@flips[..at], @sample_count))
-
-    bias = @bias_of(count)
-    total += bias * bias
-  }
-
-  total / F64(@flips.size)
-}
-
-spec fn summed_squares(flips: [Int], sample_count: Count) -> F64 {
-  count = flips.last() else return 0.0
-  bias = F64(min((2 * count - sample_count).abs(), Int.max_value())) / F64(sample_count)
-  summed_squares(flips[..flips.size - 1], sample_count) + bias * bias
-}
-
-// The mean square that the model's counts come to.
-pub spec fn true_mean_square(measured: Measurement) -> F64 {
-  opaque
-
-  (width, size) = (measured.source.width, measured.size)
-  if is_exact(size) {
-    return F64(measured.squares_before(width)) / F64(size * size) / F64(width * width)
-  }
-
-  summed_squares(true_flips(measured), size) / F64(width * width)
-}
-
-spec fn true_flips(measured: Measurement) -> List<Int> {
-  width = measured.source.width
-  range_list(0, width * width).map(at => measured.flips(at / width, at % width))
-}
-
-// Says whether no square of a bias is rounded on this many samples, and no sum of them. They can
-// then be added up as integers, in any order, and give the same mean square.
-pub fn is_exact(sample_count: Count) -> Bool {
-  sample_count.is_power_of_two() and sample_count <= tally.max_squared_samples
-}
-
-// Returns the mean square of the cells' biases.
-pub fn mean_square_of(bench: Bench) -> F64 {
-  proved require bench.is_right() and 1 <= bench.counted <= bench.source.size
-  spec measured = Measurement { mixer: bench.mixer, source: bench.source, size: bench.counted }
-  claim identical(result, true_mean_square(measured))
-
-  (width, sample_count) = (bench.source.width, Count(bench.counted))
-  if not is_exact(sample_count) {
-    whole = Avalanche.of(bench.counts, sample_count)
-    proof flips_are_true(whole.flips, measured)
-    return whole.mean_square()
-  }
-
-  var squares = 0
-  for group in 0..tally.group_count(width) {
-    invariant squares == tally.squares_before(group, measured)
-
-    squares += bench.counts.squares(group, sample_count, proof_only(measured))
-  }
-
-  mean_of_squares(squares, sample_count, width)
-}
-
-// Turns a sum of `Tally.squares` into a mean square.
-pub fn mean_of_squares(squares: Int, sample_count: Count, width: Width) -> F64 {
-  F64(squares) / F64(sample_count * sample_count) / F64(width * width)
-}
-
 // Returns the mean square that a fair coin would get, from chance alone.
 pub fn noise(sample_count: Count) -> F64 { 1.0 / F64(sample_count) }
 
@@ -179,36 +109,12 @@ pub data Estimate { excess: F64, error: F64 }
 
 pub fn Avalanche.estimate(self) -> Estimate { Estimate.of(@mean_square(), @sample_count, @width) }
 
-// This has room for 2^56 samples of the widest word, which would take years to count.
-const max_squares: i128 = (1 << 126) - 1
-
-type Squares = i128 where 0 <= it <= max_squares
-
-// This is `estimate`, but its squares are added up as integers. So two chains that are equally
-// good get equal estimates, where a sum of floats can favor one by how it happens to be rounded.
-pub fn Avalanche.exact_estimate(self) -> Estimate {
-  spec total = squared_leads(@flips, @sample_count)
-  claim total <= max_squares
-    and identical(result, Estimate.of_squares(Squares(total), @sample_count, @width))
-
-  var squares: Squares = 0
-  for at, count in @flips {
-    invariant squares == squared_leads(@flips[..at], @sample_count)
-
-    lead = 2 * i128(count) - @sample_count
-    squares += lead * lead
-  }
-
-  Estimate.of_squares(squares, @sample_count, @width)
+// This is `estimate`, but two chains that are equally good get equal ones.
+pub fn Avalanche.estimate_without_order(self) -> Estimate {
+  Estimate.of(mean_squares.without_order(@flips, @sample_count, @width), @sample_count, @width)
 }
 
-spec fn squared_leads(flips: [Int], sample_count: Count) -> Int {
-  claim result >= 0
-
-  flips.sum(count => (2 * count - sample_count) * (2 * count - sample_count))
-}
-
-// The exact estimate that the model's counts come to, on all of a source's samples.
+// The estimate that the model's counts come to, on all of a source's samples.
 pub spec fn true_estimate(mixer: Chain, source: Samples) -> Estimate {
   opaque
 
@@ -218,17 +124,7 @@ pub spec fn true_estimate(mixer: Chain, source: Samples) -> Estimate {
   flips = if mixer.width == width { true_flips(Measurement { mixer, source, size }) } else { [] }
   squares = Squares(min(squared_leads(flips, size), max_squares))
   proof squares_give_comparable_estimate(squares, size, width)
-  Estimate.of_squares(squares, size, width)
-}
-
-fn Estimate.of_squares(squares: Squares, sample_count: Count, width: Width) -> Estimate {
-  mean_square = to_float(squares) / (F64(sample_count) * F64(sample_count)) / F64(width * width)
-  Estimate.of(mean_square, sample_count, width)
-}
-
-// This converts 63 bits at a time, since the prover only knows the range of an Int's float.
-fn to_float(squares: Squares) -> F64 {
-  F64(Int(squares / (1 << 63))) * 9_223_372_036_854_775_808.0 + F64(Int(squares % (1 << 63)))
+  Estimate.of(mean_squares.of_wide_sum(squares, size, width), size, width)
 }
 
 pub fn Estimate.of(mean_square: F64, sample_count: Count, width: Width) -> Estimate {

@@ -21,22 +21,22 @@ test "a chain that leaves nothing to chance has the same excess on any number of
   expect measure(mixer, samples.for_search(16, each(2, 7, 512), 1)).estimate().excess == 1.0
 }
 
-test "renumbering a chain's output bits doesn't change its exact estimate" {
+test "renumbering a chain's output bits doesn't change its estimate without order" {
   source = samples.for_search(12, each(7, 300, 512, 1000), 1)
   estimates = List.filled_by(11, at => {
     mixer = Chain { width: 12, steps: [:multiply(0xa5b), :xor_right(5), :rotate_left(at + 1)] }
     measured = measure(mixer, source)
-    expect (measured.exact_estimate().excess - measured.estimate().excess).abs() < 1e-14
-    measured.exact_estimate()
+    expect (measured.estimate_without_order().excess - measured.estimate().excess).abs() < 1e-14
+    measured.estimate_without_order()
   })
 
   expect estimates.all(estimate => estimate == estimates[0])
 }
 
-test "the exact estimate has room for a trillion samples" {
+test "the estimate without order has room for a trillion samples" {
   sample_count = 1_000_000_000_000
   measured = Avalanche { width: 64, sample_count, flips: List.filled(64 * 64, sample_count) }
-  expect measured.exact_estimate().excess == 1.0
+  expect measured.estimate_without_order().excess == 1.0
 }
 
 // The number of ways to choose k of n things.
@@ -135,18 +135,8 @@ test "counting in two parts gives the same counts" {
   bench.load(mixer)
   bench.count_up_to(each(1, 20, 50), () => false)
   bench.count_up_to(50, () => false)
-  expect Avalanche.of(bench.counts, 50) == measure(mixer, used)
-}
-
-test "adding up the squares as integers gives the same mean square, to the last bit" {
-  set_time_limit(120s)
-  (width, size) =
-    each((3, 2), (13, 512), (29, 4096), (64, 1), (64, 600), (64, tally.max_squared_samples))
-  mixer = examples.fitted(width, examples.splitmix().steps[..each(1, 2, 5)])
-  var bench = Bench.new(samples.for_search(width, size, 1))
-  bench.load(mixer)
-  bench.count_up_to(size, () => false)
-  expect mean_square_of(bench) == Avalanche.of(bench.counts, size).mean_square()
+  expect Avalanche { width: 32, sample_count: 50, flips: bench.counts.by_input() }
+    == measure(mixer, used)
 }
 
 test "a good mixer looks like a fair coin, and half of one doesn't" {

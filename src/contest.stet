@@ -149,6 +149,6 @@ pub fn measured(mixer: Chain, settings: Settings, source: Samples) -> Leader {
   claim result.mixer == mixer and is_measured(result, settings, source)
 
   counts = avalanche.measure(mixer, source)
-  proof avalanche.exact_estimate_is_true(counts, mixer, source)
-  Leader { mixer, cost: settings.prices.of_chain(mixer), estimate: counts.exact_estimate() }
+  proof avalanche.estimate_is_true(counts, mixer, source)
+  Leader { mixer, cost: settings.prices.of_chain(mixer), estimate: counts.estimate_without_order() }
 }

@@ -5,6 +5,7 @@ import ./avalanche { Estimate }
 import ./certainty
 import ./chain { Chain }
 import ./flips { Bench }
+import ./mean_squares
 import ./model { Measurement }
 import ./records { Key, Record, Records }
 import ./samples { Count, SampledWidth, Samples }
@@ -33,7 +34,7 @@ spec fn plain_outcome(mixer: Chain, source: Samples, bar: F64, size: Count) -> O
   require mixer.width == source.width, size <= source.size
   decreases source.size - size
 
-  mean_square = avalanche.true_mean_square(Measurement { mixer, source, size })
+  mean_square = mean_squares.true_mean_square(Measurement { mixer, source, size })
   estimate = Estimate.of(mean_square, size, source.width)
   if is_behind(estimate, bar) { return Outcome { winner: none, samples_used: size } }
   if size == source.size or estimate.error < enough_precision * estimate.excess {
@@ -57,7 +58,7 @@ spec fn is_true(record: Record, mixer: Chain, source: Samples, stage: Int) -> Bo
   if mixer.width != source.width { return false }
   measured = Measurement { mixer, source, size: stage_size(source, stage) }
   match record {
-    :exactly(mean_square) => identical(mean_square, avalanche.true_mean_square(measured))
+    :exactly(mean_square) => identical(mean_square, mean_squares.true_mean_square(measured))
     :at_least(part) => stage > 0 or is_bound(part, measured)
     :underway => stage > 0
   }
@@ -160,7 +161,7 @@ pub fn run(mixer: Chain, bar: F64, edit bench: Bench, has_other_work: fn() -> Bo
     if not is_loaded { bench.load(mixer) }
     is_loaded = true
     bench.count_up_to(samples_used, has_other_work)
-    mean_square = avalanche.mean_square_of(bench)
+    mean_square = mean_squares.of_bench(bench)
     keep(key, :exactly(mean_square))
   }
 }
@@ -191,7 +192,7 @@ fn Stage.is_behind(self, mean_square: F64) -> Bool {
   is_behind(Estimate.of(mean_square, @size, @width), @bar)
 }
 
-fn Stage.mean_of(self, squares: Int) -> F64 { avalanche.mean_of_squares(squares, @size, @width) }
+fn Stage.mean_of(self, squares: Int) -> F64 { mean_squares.of_sum(squares, @size, @width) }
 
 // Returns the least that each group's squares can add up to.
 fn Stage.certain_squares(
@@ -201,10 +202,10 @@ fn Stage.certain_squares(
 ) -> [Int; tally.max_groups] {
   proved require @is_of(measured) and measured.mixer == mixer
   claim flips.are_least_squares(result, measured)
-  claim if not avalanche.is_exact(@size) { result.sum() == 0 }
+  claim if not mean_squares.needs_no_rounding(@size) { result.sum() == 0 }
 
   var squares = [0; tally.max_groups]
-  if not avalanche.is_exact(@size) {
+  if not mean_squares.needs_no_rounding(@size) {
     prove every group: Int {
       tally.squares_before(group, measured) <= tally.squares_before(group + 1, measured)
     } by {
@@ -238,9 +239,9 @@ fn Stage.measure_until_behind(self, certain: [Int], edit bench: Bench) -> Record
   claim is_true(result, measured.mixer, measured.source, 0)
   claim if result is :at_least(part) { @is_behind(part) }
 
-  if not avalanche.is_exact(@size) {
+  if not mean_squares.needs_no_rounding(@size) {
     bench.count_up_to(@size, () => true)
-    return :exactly(avalanche.mean_square_of(bench))
+    return :exactly(mean_squares.of_bench(bench))
   }
 
   squares = bench.count_squares(@size, certain, part => @is_behind(@mean_of(part)))

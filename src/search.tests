@@ -57,7 +57,7 @@ fn Search.plain_round(edit self) {
   }
 
   for leader in merged.leaders {
-    estimate = avalanche.measure(leader.mixer, @source).exact_estimate()
+    estimate = avalanche.measure(leader.mixer, @source).estimate_without_order()
     @best.offer(Leader { ..leader, estimate })
   }
 }

@@ -1,28 +1,14 @@
-// Why a stage's mean square is the model's, and is never just above 0.
+// Why an estimate on all of the samples is the model's, and can be compared with another.
 part of avalanche
 
-spec fn are_flips_of(flips: [Int], measured: Measurement) -> Bool {
-  width = measured.source.width
-  flips.size == width * width and every input in 0..width {
-    every output in 0..width {
-      flips[input * width + output] == measured.flips(input, output)
-    }
-  }
-}
-
-proof fn flips_are_true(flips: [Int], measured: Measurement) {
-  require are_flips_of(flips, measured)
-  claim flips == true_flips(measured)
-}
-
-pub proof fn exact_estimate_is_true(counts: Avalanche, mixer: Chain, source: Samples) {
+pub proof fn estimate_is_true(counts: Avalanche, mixer: Chain, source: Samples) {
   require counts.width == mixer.width == source.width, counts.sample_count == source.size
-  require are_flips_of(counts.flips, Measurement { mixer, source, size: source.size })
-  claim if counts.exact_estimate() returns estimate {
+  require mean_squares.are_flips_of(counts.flips, Measurement { mixer, source, size: source.size })
+  claim if counts.estimate_without_order() returns estimate {
     identical(estimate, true_estimate(mixer, source))
   }
 
-  flips_are_true(counts.flips, Measurement { mixer, source, size: source.size })
+  mean_squares.flips_are_true(counts.flips, Measurement { mixer, source, size: source.size })
 }
 
 // An excess is a number, and all those that aren't above 0 have the same error.
@@ -38,9 +24,9 @@ pub spec fn is_comparable(estimate: Estimate, size: Count, width: Width) -> Bool
 }
 
 proof fn squares_give_comparable_estimate(squares: Squares, size: Count, width: Width) {
-  claim is_comparable(Estimate.of_squares(squares, size, width), size, width)
+  spec mean_square = mean_squares.of_wide_sum(squares, size, width)
+  claim is_comparable(Estimate.of(mean_square, size, width), size, width)
 
-  mean_square = to_float(squares) / (F64(size) * F64(size)) / F64(width * width)
   mean_gives_comparable_estimate(mean_square, size, width)
 }
 
@@ -54,45 +40,4 @@ proof fn mean_gives_comparable_estimate(mean_square: F64, size: Count, width: Wi
   excess = Estimate.of(mean_square, size, width).excess
   prove -2.0 <= excess <= 1e41
   prove if excess <= 0.0 { 2.0 * chance + 4.0 * max(excess, 0.0) == 2.0 * chance }
-}
-
-// On a few samples, a mean square is either 0 or well above any rounding error.
-pub proof fn small_sample_has_clear_bias(measured: Measurement) {
-  spec whole = true_mean_square(measured)
-
-  require measured.size <= 512, not is_exact(measured.size)
-
-  claim identical(whole, 0.0) or 1e-10 <= whole <= 1.01
-
-  width = measured.source.width
-  squares_are_clear(true_flips(measured), measured.size)
-  mean_is_clear(summed_squares(true_flips(measured), measured.size), width * width)
-}
-
-proof fn mean_is_clear(total: F64, cells: Int) {
-  require 1 <= cells <= 4096,
-    identical(total, 0.0) or (1e-6 <= total <= 5000.0 and total <= 1.001 * F64(cells))
-  claim identical(total / F64(cells), 0.0) or 1e-10 <= total / F64(cells) <= 1.01
-}
-
-proof fn squares_are_clear(flips: [Int], size: Count) {
-  spec total = summed_squares(flips, size)
-
-  require size <= 512, flips.size <= 4096, every count in flips { 0 <= count <= size }
-
-  claim identical(total, 0.0) or (1e-6 <= total <= 5000.0 and total <= 1.001 * F64(flips.size))
-
-  count = flips.last() else return
-  others = flips[..flips.size - 1]
-  squares_are_clear(others, size)
-  square_is_clear(summed_squares(others, size), others.size, (2 * count - size).abs(), size)
-}
-
-proof fn square_is_clear(total: F64, cells: Int, lead: Int, size: Count) {
-  require size <= 512, 0 <= lead <= size, 0 <= cells < 4096
-  require identical(total, 0.0) or (1e-6 <= total <= 5000.0 and total <= 1.001 * F64(cells))
-
-  spec bias = F64(lead) / F64(size)
-  spec next = total + bias * bias
-  claim identical(next, 0.0) or (1e-6 <= next <= 5000.0 and next <= 1.001 * F64(cells + 1))
 }

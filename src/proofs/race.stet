@@ -57,7 +57,7 @@ spec fn is_bound(part: F64, measured: Measurement) -> Bool {
   (size, width) = (measured.size, measured.source.width)
   every bar: F64 {
     if is_behind(Estimate.of(part, size, width), bar) {
-      is_behind(Estimate.of(avalanche.true_mean_square(measured), size, width), bar)
+      is_behind(Estimate.of(mean_squares.true_mean_square(measured), size, width), bar)
     }
   }
 }
@@ -68,27 +68,27 @@ proof fn fewer_squares_are_a_bound(measured: Measurement, squares: Int) {
 
   require size <= first_stage,
     0 <= squares <= measured.squares_before(width),
-    avalanche.is_exact(size) or squares == 0
+    mean_squares.needs_no_rounding(size) or squares == 0
 
-  spec part = avalanche.mean_of_squares(squares, size, width)
-  spec whole = avalanche.true_mean_square(measured)
+  spec part = mean_squares.of_sum(squares, size, width)
+  spec whole = mean_squares.true_mean_square(measured)
   claim is_bound(part, measured)
   claim if squares == 0 { identical(part, 0.0) }
-  claim if avalanche.is_exact(size) and squares == measured.squares_before(width) {
+  claim if mean_squares.needs_no_rounding(size) and squares == measured.squares_before(width) {
     identical(part, whole)
   }
 
-  unfold avalanche.true_mean_square(measured)
+  unfold mean_squares.true_mean_square(measured)
   prove every bar: F64 {
     if is_behind(Estimate.of(part, size, width), bar) {
       is_behind(Estimate.of(whole, size, width), bar)
     }
   } by {
     stage = Stage { width, size, bar }
-    if avalanche.is_exact(size) {
+    if mean_squares.needs_no_rounding(size) {
       more_squares_stay_behind(stage, squares, measured.squares_before(width))
     } else {
-      avalanche.small_sample_has_clear_bias(measured)
+      mean_squares.small_sample_has_clear_bias(measured)
       if whole >= 1e-10 { more_bias_stays_behind(stage, 0.0, whole) }
     }
   }
@@ -115,7 +115,7 @@ proof fn squares_grow(measured: Measurement, group: Int) {
 proof fn stage_ends(mixer: Chain, source: Samples, bar: F64, size: Count, estimate: Estimate) {
   require mixer.width == source.width, size <= source.size
 
-  spec mean_square = avalanche.true_mean_square(Measurement { mixer, source, size })
+  spec mean_square = mean_squares.true_mean_square(Measurement { mixer, source, size })
 
   require identical(estimate, Estimate.of(mean_square, size, source.width))
 
