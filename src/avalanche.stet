@@ -1,13 +1,12 @@
-// Scores how evenly each input bit of a chain flips each output bit.
+// Measures how evenly each input bit of a chain flips each output bit, and works out the figures
+// that the report prints. What the search compares is in estimates.stet.
 //
 // A cell is one input bit and one output bit. If the output bit flips in a share p of the trials,
 // the cell's bias is |2p - 1|, which is 0 for a fair coin and 1 if it flips always or never.
-part proofs/avalanche
-
 import ./chain { Chain }
 import ./flips { Bench }
-import ./mean_squares { Squares, max_squares, squared_leads, true_flips }
-import ./model { Measurement }
+import ./mean_squares
+import ./model
 import ./samples { Count, Samples }
 import ./word { Width }
 
@@ -67,14 +66,17 @@ pub fn Avalanche.score(self) -> Score { to_score(@mean_square().sqrt()) }
 // sample makes every chain look alike, and gives no estimate.
 pub fn Avalanche.overall_mean_square(self) -> F64? {
   if @sample_count == 1 { return none }
-  excess = @estimate().excess
+  excess = mean_squares.excess(@mean_square(), @sample_count)
   excess + (1.0 - excess) * overall_noise(@width)
 }
+
+// Returns what a fair coin would get on all of a cell's trials. There's one for each pair of words.
+pub fn overall_noise(width: Width) -> F64 { 0.5.powi(width - 1) }
 
 // Says whether fair coins could get both this score and this worst cell by chance. The score alone
 // would hide one bad cell among a thousand good ones.
 pub fn Avalanche.looks_perfect(self) -> Bool {
-  chance = noise(@sample_count)
+  chance = mean_squares.noise(@sample_count)
   cells = F64(@flips.size)
 
   // This is the error that fair coins have. An Estimate's grows with the very bias that's in doubt.
@@ -91,48 +93,4 @@ fn normal_tail(errors: F64) -> F64 { (errors / 2.0.sqrt()).erfc() / 2.0 }
 
 pub fn to_score(bias: F64) -> Score {
   (bias * 1e6).round().to_int(0, 1_000_000) else panic("a bias is always from 0 to 1")
-}
-
-// Returns the mean square that a fair coin would get, from chance alone.
-pub fn noise(sample_count: Count) -> F64 { 1.0 / F64(sample_count) }
-
-// Returns what a fair coin would get on all of a cell's trials. There's one for each pair of words.
-pub fn overall_noise(width: Width) -> F64 { 0.5.powi(width - 1) }
-
-// `excess` estimates how far a chain's mean square is above a fair coin's, so that measurements of
-// different sizes can be compared. It's negative if the chain did better than a fair coin usually
-// does. `error` is its standard error, as if the cells were independent.
-//
-// No trial is made twice, so even on all of them a fair coin has some bias, which `excess` leaves
-// out. For the chain's own bias, see `Avalanche.overall_mean_square`.
-pub data Estimate { excess: F64, error: F64 }
-
-pub fn Avalanche.estimate(self) -> Estimate { Estimate.of(@mean_square(), @sample_count, @width) }
-
-// This is `estimate`, but two chains that are equally good get equal ones.
-pub fn Avalanche.estimate_without_order(self) -> Estimate {
-  Estimate.of(mean_squares.without_order(@flips, @sample_count, @width), @sample_count, @width)
-}
-
-// The estimate that the model's counts come to, on all of a source's samples.
-pub spec fn true_estimate(mixer: Chain, source: Samples) -> Estimate {
-  opaque
-
-  claim is_comparable(result, source.size, source.width)
-
-  (width, size) = (source.width, source.size)
-  flips = if mixer.width == width { true_flips(Measurement { mixer, source, size }) } else { [] }
-  squares = Squares(min(squared_leads(flips, size), max_squares))
-  proof squares_give_comparable_estimate(squares, size, width)
-  Estimate.of(mean_squares.of_wide_sum(squares, size, width), size, width)
-}
-
-pub fn Estimate.of(mean_square: F64, sample_count: Count, width: Width) -> Estimate {
-  chance = noise(sample_count)
-
-  // A cell with an excess of e is expected to show e + (1 - e) * chance. One sample makes every
-  // chain look alike, so it's no evidence of any bias.
-  excess = if sample_count == 1 { 0.0 } else { (mean_square - chance) / (1.0 - chance) }
-  variance = (2.0 * chance + 4.0 * max(excess, 0.0)) * chance / F64(width * width)
-  Estimate { excess, error: variance.sqrt() }
 }

@@ -1,6 +1,11 @@
 import random
+import ./estimates
 import ./examples
 import ./samples { SampledWidth }
+
+pub fn of_flips(width: Width, sample_count: Count, take flips: List<Int>) -> Avalanche {
+  Avalanche { width, sample_count, flips }
+}
 
 test "a rotation always flips one output bit, and never the others" {
   measured = measure(Chain { width: 4, steps: [:rotate_left(1)] }, samples.for_search(4, 4, 1))
@@ -13,30 +18,7 @@ test "the score is the root mean square of the cells' biases" {
   expect measured.cell_bias(0, 1) == 0.5 and measured.cell_bias(1, 0) == 0.75
   expect measured.worst_cell_bias() == 0.75
   expect measured.score() == 450_694  // This is the square root of (0.25 + 0.5625) / 4.
-  expect measured.estimate().excess == (0.203125 - 0.125) / 0.875
-}
-
-test "a chain that leaves nothing to chance has the same excess on any number of samples" {
-  mixer = Chain { width: 16, steps: [:xor_right(5)] }
-  expect measure(mixer, samples.for_search(16, each(2, 7, 512), 1)).estimate().excess == 1.0
-}
-
-test "renumbering a chain's output bits doesn't change its estimate without order" {
-  source = samples.for_search(12, each(7, 300, 512, 1000), 1)
-  estimates = List.filled_by(11, at => {
-    mixer = Chain { width: 12, steps: [:multiply(0xa5b), :xor_right(5), :rotate_left(at + 1)] }
-    measured = measure(mixer, source)
-    expect (measured.estimate_without_order().excess - measured.estimate().excess).abs() < 1e-14
-    measured.estimate_without_order()
-  })
-
-  expect estimates.all(estimate => estimate == estimates[0])
-}
-
-test "the estimate without order has room for a trillion samples" {
-  sample_count = 1_000_000_000_000
-  measured = Avalanche { width: 64, sample_count, flips: List.filled(64 * 64, sample_count) }
-  expect measured.estimate_without_order().excess == 1.0
+  expect estimates.plain(measured).excess == (0.203125 - 0.125) / 0.875
 }
 
 // The number of ways to choose k of n things.
@@ -139,21 +121,11 @@ test "counting in two parts gives the same counts" {
     == measure(mixer, used)
 }
 
-test "a good mixer looks like a fair coin, and half of one doesn't" {
-  good = each(examples.murmur(), examples.splitmix())
-  used = samples.for_search(good.width, 256, 1)
-  whole = measure(good, used).estimate()
-  expect whole.excess.abs() < 3.0 * whole.error
-
-  weak = measure(Chain { width: good.width, steps: good.steps[..3] }, used).estimate()
-  expect weak.excess > 10.0 * weak.error
-}
-
 // The hash-prospector project tried all 2^32 inputs, and reports 0.26398 parts in a thousand.
 test "MurmurHash3's finalizer has its published bias" {
   set_time_limit(120s)
   measured = measure(examples.murmur(), samples.for_search(32, 1 << 22, 1).held_out())
-  estimate = measured.estimate()
+  estimate = estimates.plain(measured)
   overall = measured.overall_mean_square() else panic("there are many samples")
   expect (overall - 0.000_263_98.powi(2)).abs() < 3.0 * estimate.error
   expect estimate.excess > 3.0 * estimate.error

@@ -1,5 +1,6 @@
 // Draws each cell's bias as one character.
 import ./avalanche { Avalanche }
+import ./mean_squares
 import ./samples
 
 // A fair coin strays further than this many standard errors in about one cell of 16,000.
@@ -32,6 +33,6 @@ pub fn draw(measured: Avalanche) -> List<Text> {
 
 fn symbol(bias: F64, sample_count: samples.Count) -> Str {
   if bias >= 0.9 { return "@" }
-  if bias <= errors_by_chance * avalanche.noise(sample_count).sqrt() { return "." }
+  if bias <= errors_by_chance * mean_squares.noise(sample_count).sqrt() { return "." }
   if bias >= 0.5 { "#" } else if bias >= 0.1 { "*" } else if bias >= 0.01 { "+" } else { ":" }
 }

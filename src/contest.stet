@@ -5,8 +5,8 @@
 part proofs/contest
 
 import parallel
-import ./avalanche
 import ./chain { Chain }
+import ./estimates
 import ./frontier { Frontier, Leader, is_affordable }
 import ./samples { Samples }
 import ./settings { Settings }
@@ -19,7 +19,7 @@ pub spec fn is_fair(best: Frontier, settings: Settings, source: Samples) -> Bool
 
 pub spec fn is_measured(leader: Leader, settings: Settings, source: Samples) -> Bool {
   leader.cost == settings.prices.of_chain(leader.mixer)
-    and identical(leader.estimate, avalanche.true_estimate(leader.mixer, source))
+    and identical(leader.estimate, estimates.true_estimate(leader.mixer, source))
 }
 
 spec fn is_answered(best: Frontier, at: Int, settings: Settings, source: Samples) -> Bool {
@@ -30,7 +30,7 @@ spec fn is_answered(best: Frontier, at: Int, settings: Settings, source: Samples
 spec fn answers(leader: Leader, at: Int, settings: Settings, source: Samples) -> Bool {
   mine = settings.given.get(at) else return false
   my_cost = settings.prices.of_chain(mine)
-  my_excess = avalanche.true_estimate(mine, source).excess
+  my_excess = estimates.true_estimate(mine, source).excess
   wins_a_tie = leader.cost < my_cost or any i in 0..=at { settings.given[i] == leader.mixer }
   leader.cost <= my_cost
     and (leader.estimate.excess < my_excess
@@ -47,8 +47,8 @@ pub spec fn wins_its_cost(at: Int, settings: Settings, source: Samples) -> Bool 
 spec fn holds_off(at: Int, other_at: Int, settings: Settings, source: Samples) -> Bool {
   mine = settings.given.get(at) else return false
   other = settings.given.get(other_at) else return false
-  my_excess = avalanche.true_estimate(mine, source).excess
-  other_excess = avalanche.true_estimate(other, source).excess
+  my_excess = estimates.true_estimate(mine, source).excess
+  other_excess = estimates.true_estimate(other, source).excess
   settings.prices.of_chain(mine) != settings.prices.of_chain(other)
     or my_excess < other_excess
     or (my_excess == other_excess and at <= other_at)
@@ -148,7 +148,9 @@ pub proof fn stays_fair(
 pub fn measured(mixer: Chain, settings: Settings, source: Samples) -> Leader {
   claim result.mixer == mixer and is_measured(result, settings, source)
 
-  counts = avalanche.measure(mixer, source)
-  proof avalanche.estimate_is_true(counts, mixer, source)
-  Leader { mixer, cost: settings.prices.of_chain(mixer), estimate: counts.estimate_without_order() }
+  Leader {
+    mixer,
+    cost: settings.prices.of_chain(mixer),
+    estimate: estimates.in_full(mixer, source),
+  }
 }

@@ -1,7 +1,7 @@
 // The best chains found so far. Each costs more than the one before it, and while a try is under
 // way it also has less bias.
-import ./avalanche { Estimate }
 import ./chain { Chain }
+import ./estimates { Estimate }
 import ./settings { Settings }
 
 // A chain that's this many standard errors better than a fair coin can't be beaten except by luck.

@@ -123,3 +123,16 @@ pub fn of_wide_sum(squares: Squares, sample_count: Count, width: Width) -> F64 {
 fn to_float(squares: Squares) -> F64 {
   F64(Int(squares / (1 << 63))) * 9_223_372_036_854_775_808.0 + F64(Int(squares % (1 << 63)))
 }
+
+// Returns the mean square that a fair coin would get, from chance alone.
+pub fn noise(sample_count: Count) -> F64 { 1.0 / F64(sample_count) }
+
+// Estimates how far a chain's mean square is above a fair coin's, whatever the number of samples.
+// It's negative if the chain did better than a fair coin usually does.
+pub fn excess(mean_square: F64, sample_count: Count) -> F64 {
+  chance = noise(sample_count)
+
+  // A cell with an excess of e is expected to show e + (1 - e) * chance. One sample makes every
+  // chain look alike, so it's no evidence of any bias.
+  if sample_count == 1 { 0.0 } else { (mean_square - chance) / (1.0 - chance) }
+}

@@ -3,15 +3,15 @@
 // A race can stop early, on an estimate that's lucky, so a winner is measured on all of the
 // search's samples before it meets another try's. Only the final scores compare different costs.
 import parallel
-import ./avalanche
 import ./chain { Chain }
 import ./contest
+import ./estimates
 import ./frontier { Frontier, Leader, is_affordable }
 import ./samples { Samples }
 import ./settings { Settings }
 
 spec fn excess_of(leader: Leader, source: Samples) -> F64 {
-  avalanche.true_estimate(leader.mixer, source).excess
+  estimates.true_estimate(leader.mixer, source).excess
 }
 
 // For each of a try's winners, the pool has a chain of its cost that does as well on these samples.

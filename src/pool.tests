@@ -1,4 +1,4 @@
-import ./avalanche { Estimate }
+import ./estimates { Estimate }
 import ./examples { usual_prices }
 import ./frontier { Leader }
 import ./notation

@@ -1,9 +1,9 @@
 // Measures a candidate only for as long as it might win.
 part proofs/race
 
-import ./avalanche { Estimate }
 import ./certainty
 import ./chain { Chain }
+import ./estimates { Estimate }
 import ./flips { Bench }
 import ./mean_squares
 import ./model { Measurement }

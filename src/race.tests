@@ -1,4 +1,5 @@
 import cores
+import ./avalanche
 import ./chain { Step }
 import ./examples
 import ./pace { Pace }
@@ -23,7 +24,7 @@ fn plain_run(mixer: Chain, bar: F64, wanted: Count, seed: u64) -> Outcome {
   var samples_used = min(first_stage, available)
   loop {
     stage = samples.for_search(mixer.width, samples_used, seed)
-    estimate = avalanche.measure(mixer, stage).estimate()
+    estimate = estimates.plain(avalanche.measure(mixer, stage))
     if estimate.excess - margin * estimate.error > bar {
       return Outcome { winner: none, samples_used }
     }
@@ -50,7 +51,7 @@ test "races end as the plain version's do" (
     // The bars that matter most are those on either side of being dropped at the first stage.
     // They rise, so that each race recalls a part of what it needs.
     first = avalanche.measure(mixer, samples.for_search(width, min(wanted, first_stage), seed))
-    edge = first.estimate().excess - margin * first.estimate().error
+    edge = estimates.plain(first).excess - margin * estimates.plain(first).error
     for bar in [-1.0, edge / 2.0, edge - 1e-12, edge, edge + 1e-3, 0.0, edge, F64.infinity()] {
       expect run(mixer, bar, edit bench, () => false) == plain_run(mixer, bar, wanted, seed)
     }
@@ -62,13 +63,13 @@ test "a weak candidate is dropped at the first stage" {
 }
 
 test "a strong candidate is measured on every sample" {
-  expected = avalanche.measure(examples.murmur(), source()).estimate()
+  expected = estimates.plain(avalanche.measure(examples.murmur(), source()))
   expect race(examples.murmur(), 0.001) == Outcome { winner: expected, samples_used: 5000 }
 }
 
 test "a weak winner stops early, with nearly its full measurement" {
   outcome = race(first_steps(2), 1.0)
-  full = avalanche.measure(first_steps(2), source()).estimate().excess
+  full = estimates.plain(avalanche.measure(first_steps(2), source())).excess
   expect outcome.samples_used < 5000
   expect outcome.winner is some(found) and (found.excess - full).abs() < 0.01 * full
 }

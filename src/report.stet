@@ -5,6 +5,7 @@ import ./bias_map
 import ./c_code
 import ./costs { Costs }
 import ./listing { Entry, Verdict }
+import ./mean_squares
 import ./notation
 import ./samples { Count }
 import ./settings { Settings }
@@ -44,7 +45,7 @@ pub fn text(
 
 fn summary(settings: Settings, sample_count: Count, entries: [Entry], verdicts: [Verdict]) -> Text {
   prices = settings.prices
-  chance = avalanche.to_score(avalanche.noise(sample_count).sqrt())
+  chance = avalanche.to_score(mean_squares.noise(sample_count).sqrt())
   overall_chance = avalanche.to_score(avalanche.overall_noise(settings.width).sqrt())
   in_tries = if settings.tries > 1 { ", in {settings.tries} tries" } else { "" }
   var out = """

@@ -1,6 +1,7 @@
 import ./avalanche
 import ./chain { Step }
 import ./costs { Costs }
+import ./estimates
 import ./examples { SmallCost, giving, small, usual_prices }
 import ./mutation
 import ./notation
@@ -57,7 +58,7 @@ fn Search.plain_round(edit self) {
   }
 
   for leader in merged.leaders {
-    estimate = avalanche.measure(leader.mixer, @source).estimate_without_order()
+    estimate = estimates.in_full(leader.mixer, @source)
     @best.offer(Leader { ..leader, estimate })
   }
 }

@@ -7,7 +7,7 @@ proof fn more_bias_stays_behind(stage: Stage, less: F64, more: F64) {
   claim if stage.is_behind(less) { stage.is_behind(more) }
 
   if stage.size == 1 { return }
-  chance = avalanche.noise(stage.size)
+  chance = mean_squares.noise(stage.size)
   cells = F64(stage.width * stage.width)
   prove 0.001 <= chance <= 0.5 and 9.0 <= cells <= 4096.0
   excess_grows(less, more, chance)

@@ -1,15 +1,5 @@
-// Why an estimate on all of the samples is the model's, and can be compared with another.
-part of avalanche
-
-pub proof fn estimate_is_true(counts: Avalanche, mixer: Chain, source: Samples) {
-  require counts.width == mixer.width == source.width, counts.sample_count == source.size
-  require mean_squares.are_flips_of(counts.flips, Measurement { mixer, source, size: source.size })
-  claim if counts.estimate_without_order() returns estimate {
-    identical(estimate, true_estimate(mixer, source))
-  }
-
-  mean_squares.flips_are_true(counts.flips, Measurement { mixer, source, size: source.size })
-}
+// Why an estimate on all of the samples can be compared with another.
+part of estimates
 
 // An excess is a number, and all those that aren't above 0 have the same error.
 pub spec fn is_comparable(estimate: Estimate, size: Count, width: Width) -> Bool {
