@@ -93,22 +93,93 @@ pub fn run(mixer: Chain, bar: F64, edit bench: Bench, has_other_work: fn() -> Bo
     identical(outcome, plain_outcome(mixer, source, bar, min(first_stage, source.size)))
   }
 
-  available = bench.source.size
-  first = Stage { width: bench.source.width, size: min(first_stage, available), bar }
-  dropped = Outcome { winner: none, samples_used: first.size }
-  spec measured = Measurement { mixer, source, size: first.size }
+  spec plain = plain_outcome(mixer, source, bar, min(first_stage, source.size))
+  var progress = run_first_stage(mixer, bar, edit bench)
+    else return Outcome { winner: none, samples_used: min(first_stage, bench.source.size) }
+
+  loop {
+    invariant bench.source == source and progress.is_of(mixer, bench)
+    invariant if recalls_are_true(mixer, source) {
+      progress.is_true(mixer, source)
+        and identical(plain_outcome(mixer, source, bar, progress.size), plain)
+    }
+
+    estimate = Estimate.of(progress.mean_square, progress.size, mixer.width)
+    proof {
+      if recalls_are_true(mixer, source) { stage_ends(mixer, source, bar, progress.size, estimate) }
+    }
+
+    if outcome_at(estimate, bar, progress.size, bench.source.size) is some(outcome) {
+      return outcome
+    }
+
+    progress = try run_next_stage(progress, mixer, edit bench, has_other_work)
+  }
+}
+
+// Returns how a race ends on this estimate, or none if it needs more samples.
+fn outcome_at(estimate: Estimate, bar: F64, samples_used: Count, available: Count) -> Outcome? {
+  if is_behind(estimate, bar) { return Outcome { winner: none, samples_used } }
+
+  if samples_used == available or estimate.error < enough_precision * estimate.excess {
+    return Outcome { winner: if estimate.excess < bar { estimate } else { none }, samples_used }
+  }
+
+  none
+}
+
+// The latest stage that a race has finished.
+data Progress {
+  stage: Int,  // The first is 0.
+  size: Count,
+  mean_square: F64,
+  key: Key?,        // A long chain has none, and gets no records.
+  is_loaded: Bool,  // The bench isn't given the chain while its stages can be recalled.
+}
+
+spec fn Progress.is_of(self, mixer: Chain, bench: Bench) -> Bool {
+  @stage >= 0
+    and @size == stage_size(bench.source, @stage)
+    and (if @key is some(key) { key.is_for(mixer) and key.stage == @stage } else { true })
+    and if @is_loaded { bench.is_right() and bench.mixer == mixer } else { true }
+}
+
+spec fn Progress.is_true(self, mixer: Chain, source: Samples) -> Bool {
+  is_true(:exactly(@mean_square), mixer, source, @stage)
+}
+
+// Returns none if the chain is behind before all of its cells are counted. Most candidates end
+// here, so it tries the cheapest evidence first: the cells that are certain, a record, and then a
+// count.
+fn run_first_stage(mixer: Chain, bar: F64, edit bench: Bench) -> Progress? {
+  spec source = old bench.source
+  spec measured = Measurement { mixer, source, size: min(first_stage, source.size) }
+  proved require mixer.width == bench.source.width
+  claim bench.source == source
+  claim if result is some(progress) { progress.stage == 0 and progress.is_of(mixer, bench) }
+  claim if recalls_are_true(mixer, source) {
+    if result is some(progress) {
+      progress.is_true(mixer, source)
+    } else {
+      identical(plain_outcome(mixer, source, bar, measured.size), Outcome {
+        winner: none,
+        samples_used: measured.size,
+      })
+    }
+  }
+
+  first = Stage { width: bench.source.width, size: min(first_stage, bench.source.size), bar }
   certain = first.certain_squares(mixer, proof_only(measured))
   proof fewer_squares_are_a_bound(measured, certain.sum())
   proof fewer_squares_are_a_bound(measured, 0)
-  spec plain = plain_outcome(mixer, source, bar, min(first_stage, source.size))
   proof bound_drops_chain(measured, bar, first.mean_of(certain.sum()))
-  if first.is_behind(first.mean_of(certain.sum())) { return dropped }
+  if first.is_behind(first.mean_of(certain.sum())) { return none }
 
-  var key = Key.of(mixer), is_loaded = false
+  key = Key.of(mixer)
   var record = recalled(key) else :at_least(0.0)
-  if record is :at_least(part) and not first.is_behind(part) {
+  needs_counting = record is :at_least(part) and not first.is_behind(part)
+  if needs_counting {
     bench.load(mixer)
-    is_loaded = true
     record = first.measure_until_behind(certain, edit bench)
     keep(key, record)
   }
@@ -118,52 +189,43 @@ pub fn run(mixer: Chain, bar: F64, edit bench: Bench, has_other_work: fn() -> Bo
     if record is :at_least(part) { bound_drops_chain(measured, bar, part) }
   }
 
-  prove if recalls_are_true(mixer, source) and record is not :exactly(_) {
-    identical(plain, dropped)
+  :exactly(mean_square) = record else return none
+  Progress { stage: 0, size: first.size, mean_square, key, is_loaded: needs_counting }
+}
+
+// Recalls or counts twice as many samples, or all of them. Returns none to wait for another race.
+fn run_next_stage(
+  last: Progress,
+  mixer: Chain,
+  edit bench: Bench,
+  has_other_work: fn() -> Bool,
+) -> Progress? {
+  spec source = old bench.source
+  proved require mixer.width == bench.source.width and last.is_of(mixer, bench)
+  claim bench.source == source
+  claim if result is some(next) {
+    next.size == min(2 * last.size, source.size) and next.is_of(mixer, bench)
   }
 
-  :exactly(first_mean_square) = record else return dropped
-  var samples_used = first.size, mean_square = first_mean_square
-  spec var stage = 0
-  loop {
-    invariant bench.source == source and if is_loaded { bench.is_right() and bench.mixer == mixer }
-    invariant stage >= 0 and samples_used == stage_size(source, stage)
-    invariant if key is some(known) { known.is_for(mixer) and known.stage == stage }
-    invariant if recalls_are_true(mixer, source) {
-      is_true(:exactly(mean_square), mixer, source, stage)
-        and identical(plain_outcome(mixer, source, bar, samples_used), plain)
+  claim if recalls_are_true(mixer, source) and result is some(next) { next.is_true(mixer, source) }
+
+  stage = last.stage + 1
+  size = last.size + min(last.size, bench.source.size - last.size)
+  key = last.key.map(earlier => earlier.next_stage())
+  match recalled(key) {
+    some(:exactly(mean_square)) => {
+      return Progress { stage, size, mean_square, key, is_loaded: last.is_loaded }
     }
-
-    estimate = Estimate.of(mean_square, samples_used, mixer.width)
-    proof {
-      if recalls_are_true(mixer, source) { stage_ends(mixer, source, bar, samples_used, estimate) }
-    }
-
-    if is_behind(estimate, bar) { return Outcome { winner: none, samples_used } }
-
-    if samples_used == available or estimate.error < enough_precision * estimate.excess {
-      return Outcome { winner: if estimate.excess < bar { estimate } else { none }, samples_used }
-    }
-
-    samples_used += min(samples_used, available - samples_used)
-    spec stage += 1
-    key = key.map(earlier => earlier.next_stage())
-    match recalled(key) {
-      some(:exactly(known)) => {
-        mean_square = known
-        continue
-      }
-      some(:underway) if has_other_work() => return none
-      else => {}
-    }
-
-    if samples_used >= bench.pace.worth_waiting_for { keep(key, :underway) }
-    if not is_loaded { bench.load(mixer) }
-    is_loaded = true
-    bench.count_up_to(samples_used, has_other_work)
-    mean_square = mean_squares.of_bench(bench)
-    keep(key, :exactly(mean_square))
+    some(:underway) if has_other_work() => return none
+    else => {}
   }
+
+  if size >= bench.pace.worth_waiting_for { keep(key, :underway) }
+  if not last.is_loaded { bench.load(mixer) }
+  bench.count_up_to(size, has_other_work)
+  mean_square = mean_squares.of_bench(bench)
+  keep(key, :exactly(mean_square))
+  Progress { stage, size, mean_square, key, is_loaded: true }
 }
 
 fn recalled(key: Key?) -> Record? { records.recall(try key) }
