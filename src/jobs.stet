@@ -3,7 +3,7 @@
 // Jobs with the same allowance of work can take very different times. If each ran to its end, the
 // cores would often wait for the last one. In short turns, they all finish at about the same time.
 import random { Rng }
-import ./chain { Chain }
+import ./candidates { Candidate }
 import ./flips { Bench }
 import ./frontier { Frontier, Leader, is_affordable }
 import ./mutation
@@ -36,8 +36,6 @@ pub type Job {
   claim @work_left <= max(1 << (@settings.width - 2), samples.usual_count)
   claim every method { @number == old @number and @settings == old @settings }
 
-data Candidate { mixer: Chain, cost: Int, bar: F64 }
-
 pub fn Job.new(number: Int, seed: u64, settings: Settings, best: Frontier) -> Job {
   proved require is_affordable(best, settings)
   claim result.number == number and result.settings == settings and identical(result.best, best)
@@ -64,20 +62,18 @@ pub fn allowance(settings: Settings) -> Int {
   min(settings.samples, max(samples.pool_size(settings.width), samples.usual_count))
 }
 
-spec fn Candidate.is_affordable(self, settings: Settings) -> Bool {
-  @cost == settings.prices.of_chain(@mixer) and @cost <= settings.budget
-}
-
 fn Job.next_candidate(edit self) -> Candidate? {
   claim if result is some(candidate) { candidate.is_affordable(@settings) }
 
   slack = @heat * @rng.float() * F64(@work_left) / F64(allowance(@settings))
   @work_left -= work_per_try
   mixer = try mutation.mutate(@parent.mixer, @settings.prices, @settings.budget, edit @rng)
-  cost = @settings.prices.of_chain(mixer)
-  var bar = try @best.bar(cost)
-  if cost == @parent.cost { bar = max(bar, @parent.estimate.excess * (1.0 + slack)) }
-  Candidate { mixer, cost, bar }
+  var candidate = try Candidate.against(@best, mixer, @settings.prices)
+  if candidate.cost == @parent.cost {
+    candidate.bar = max(candidate.bar, @parent.estimate.excess * (1.0 + slack))
+  }
+
+  candidate
 }
 
 pub fn Job.is_finished(self) -> Bool { @work_left <= 0 and @stalled is none }
@@ -89,19 +85,13 @@ fn Job.take_turn(edit self, edit bench: Bench) {
   turn_ends = @work_left - bench.pace.work_per_turn
   while @work_left > turn_ends and not @is_finished() {
     candidate = (@stalled.take() else @next_candidate()) else continue
-    outcome = race.run(
-      candidate.mixer,
-      candidate.bar,
-      edit bench,
-      () => Waiting.can_any_run(),
-    ) else {
+    finish = candidate.run(edit bench, () => Waiting.can_any_run()) else {
       @stalled = candidate
       return
     }
 
-    @work_left -= outcome.samples_used
-    estimate = outcome.winner else continue
-    child = Leader { mixer: take candidate.mixer, cost: candidate.cost, estimate }
+    @work_left -= finish.samples_used
+    child = take finish.winner else continue
     if child.cost == @parent.cost { @parent = child }
     @best.offer(child)
   }

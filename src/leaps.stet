@@ -3,8 +3,9 @@
 // Jobs only walk from leaders, a small change at a time. But a well-tuned leader can beat every
 // chain that's a few steps longer, as it does without shifts, and still lose to far longer ones.
 import random { Rng }
+import ./candidates { Candidate }
 import ./flips { Bench }
-import ./frontier { Frontier, Leader, is_affordable }
+import ./frontier { Frontier, is_affordable }
 import ./jobs
 import ./mutation
 import ./race
@@ -39,10 +40,9 @@ pub fn offer(edit best: Frontier, settings: Settings, edit rng: Rng, edit bench:
     size = rng.between(1, longest)
     mixer = mutation.from_scratch(settings.width, size, settings.prices, settings.budget, edit rng)
       else continue
-    cost = settings.prices.of_chain(mixer)
-    bar = best.bar(cost) else continue
-    outcome = race.run(mixer, bar, edit bench, () => false) else panic("it has no reason to wait")
-    work_left -= outcome.samples_used
-    if outcome.winner is some(estimate) { best.offer(Leader { mixer, cost, estimate }) }
+    candidate = Candidate.against(best, mixer, settings.prices) else continue
+    finish = candidate.run_to_end(edit bench)
+    work_left -= finish.samples_used
+    if finish.winner is some(leader) { best.offer(leader) }
   }
 }

@@ -5,10 +5,11 @@
 // number of cores or on the clock. The jobs share their measurements, which only saves time.
 import cores
 import random { Rng }
+import ./candidates { Candidate }
 import ./chain { Chain }
 import ./contest
 import ./flips { Bench }
-import ./frontier { Frontier, Leader, is_affordable }
+import ./frontier { Frontier, is_affordable }
 import ./jobs { Job, Line, Waiting }
 import ./leaps
 import ./pace { Pace }
@@ -60,14 +61,11 @@ pub fn Search.new(settings: Settings, pace: Pace = Pace {}) -> Search uses nothi
     return Search { settings, source, best, supply, rng, pace }
   }
 
-  start = simplest_mixer(settings)
+  mixer = simplest_mixer(settings)
+  start = Candidate { mixer, cost: settings.prices.of_chain(mixer), bar: F64.infinity() }
   var bench = Bench.sharing(supply, pace)
-  outcome = with Records = records.empty_shelves() {
-    race.run(start, F64.infinity(), edit bench, () => false)
-  }
-
-  estimate = outcome?.winner else panic("any bias is finite")
-  best = Frontier.of(Leader { mixer: start, cost: settings.prices.of_chain(start), estimate })
+  finish = with Records = records.empty_shelves() { start.run_to_end(edit bench) }
+  best = Frontier.of(finish.winner else panic("any bias is finite"))
   Search { settings, source, best, supply, rng, pace }
 }
 
