@@ -2,7 +2,8 @@
 import ./chain { Chain }
 import ./costs { Costs }
 import ./flips { Bench }
-import ./frontier { Frontier, Leader }
+import ./frontier { Frontier }
+import ./leaders { Leader }
 import ./race
 import ./settings { Settings }
 

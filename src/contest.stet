@@ -4,22 +4,17 @@
 // So here no chain leads until it has been measured on all of the search's samples.
 part proofs/contest
 
-import parallel
 import ./chain { Chain }
 import ./estimates
-import ./frontier { Frontier, Leader, is_affordable }
+import ./frontier { Frontier }
+import ./leaders { Leader, are_affordable, are_measured, is_measured, measure_in_full }
 import ./samples { Samples }
 import ./settings { Settings }
 
 // Each of the user's chains leads, or has lost to one that does, on all of these samples.
 pub spec fn is_fair(best: Frontier, settings: Settings, source: Samples) -> Bool {
-  (every leader in best.leaders { is_measured(leader, settings, source) })
+  are_measured(best.leaders, settings.prices, source)
     and every at in 0..settings.given.size { is_answered(best, at, settings, source) }
-}
-
-pub spec fn is_measured(leader: Leader, settings: Settings, source: Samples) -> Bool {
-  leader.cost == settings.prices.of_chain(leader.mixer)
-    and identical(leader.estimate, estimates.true_estimate(leader.mixer, source))
 }
 
 spec fn is_answered(best: Frontier, at: Int, settings: Settings, source: Samples) -> Bool {
@@ -70,15 +65,16 @@ pub spec fn has_just_winners(best: Frontier, settings: Settings, source: Samples
 // its own cost, as the winners of tries do, and the final scores compare different costs.
 pub fn open(settings: Settings, source: Samples) -> Frontier {
   require not settings.given.is_empty()
-  claim is_fair(result, settings, source) and is_affordable(result, settings)
+  claim is_fair(result, settings, source) and are_affordable(result.leaders, settings)
   claim every leader in result.leaders { settings.given.has(leader.mixer) }
   claim if settings.kind() is :score_given { has_just_winners(result, settings, source) }
 
-  entrants = parallel.map(settings.given, mixer => measured(mixer, settings, source))
+  entrants = measure_in_full(settings.given, [], settings.prices, source)
   var best = Frontier.of(entrants[0])
   for at in 1..entrants.size {
     invariant every leader in best.leaders {
-      is_measured(leader, settings, source) and any i in 0..at { settings.given[i] == leader.mixer }
+      is_measured(leader, settings.prices, source)
+        and any i in 0..at { settings.given[i] == leader.mixer }
     }
 
     invariant every done in 0..at { is_answered(best, done, settings, source) }
@@ -112,19 +108,18 @@ pub fn open(settings: Settings, source: Samples) -> Frontier {
   best
 }
 
-// Measures the chains that don't lead yet, and offers them in order.
+// Measures the chains in full, and offers them in order.
 pub fn admit(edit best: Frontier, mixers: [Chain], settings: Settings, source: Samples) {
-  proved require is_fair(best, settings, source) and is_affordable(best, settings)
+  proved require is_fair(best, settings, source) and are_affordable(best.leaders, settings)
   proved require every mixer in mixers { settings.prices.of_chain(mixer) <= settings.budget }
-  claim is_fair(best, settings, source) and is_affordable(best, settings)
+  claim is_fair(best, settings, source) and are_affordable(best.leaders, settings)
 
-  newcomers = mixers.filter(mixer => not best.leaders.any(leader => leader.mixer == mixer))
-  for newcomer in parallel.map(newcomers, mixer => measured(mixer, settings, source)) {
-    invariant is_fair(best, settings, source) and is_affordable(best, settings)
+  for entrant in measure_in_full(mixers, best.leaders, settings.prices, source) {
+    invariant is_fair(best, settings, source) and are_affordable(best.leaders, settings)
 
     spec before = best
-    best.offer(newcomer)
-    proof stays_fair(before, newcomer, best, settings, source)
+    best.offer(entrant)
+    proof stays_fair(before, entrant, best, settings, source)
   }
 }
 
@@ -136,21 +131,11 @@ pub proof fn stays_fair(
   settings: Settings,
   source: Samples,
 ) {
-  require is_fair(before, settings, source), is_measured(offered, settings, source)
+  require is_fair(before, settings, source), is_measured(offered, settings.prices, source)
   require after.follows(before, offered)
   claim is_fair(after, settings, source)
 
   prove every at in 0..settings.given.size { is_answered(after, at, settings, source) } by {
     answer_stays(before, offered, after, at, settings, source)
-  }
-}
-
-pub fn measured(mixer: Chain, settings: Settings, source: Samples) -> Leader {
-  claim result.mixer == mixer and is_measured(result, settings, source)
-
-  Leader {
-    mixer,
-    cost: settings.prices.of_chain(mixer),
-    estimate: estimates.in_full(mixer, source),
   }
 }

@@ -1,39 +1,23 @@
 // The best chains found so far. Each costs more than the one before it, and while a try is under
 // way it also has less bias.
-import ./chain { Chain }
-import ./estimates { Estimate }
-import ./settings { Settings }
-
-// A chain that's this many standard errors better than a fair coin can't be beaten except by luck.
-// It's above 0 because the best of many slightly biased chains often looks fair.
-const luck_needed = 2.0
-
-pub data Leader { mixer: Chain, cost: Int, estimate: Estimate }
-
-pub fn Leader.is_unbeatable(self) -> Bool { @estimate.excess <= -luck_needed * @estimate.error }
+import ./leaders { Leader, rise_in_cost }
 
 // Says whether a candidate has earned a leader's place.
-pub spec fn Leader.ousts(self, leader: Leader) -> Bool {
-  if @cost == leader.cost { return not (@estimate.excess >= leader.estimate.excess) }
-  @cost < leader.cost and (not (leader.estimate.excess < @estimate.excess) or @is_unbeatable())
+pub spec fn ousts(candidate: Leader, leader: Leader) -> Bool {
+  excess = candidate.estimate.excess
+  if candidate.cost == leader.cost { return not (excess >= leader.estimate.excess) }
+  candidate.cost < leader.cost
+    and (not (leader.estimate.excess < excess) or candidate.is_unbeatable())
 }
 
 // Says whether a leader is reason enough to turn a candidate away.
-pub spec fn Leader.bars(self, candidate: Leader) -> Bool {
-  @cost <= candidate.cost and (@estimate.excess <= candidate.estimate.excess or @is_unbeatable())
+spec fn bars(leader: Leader, candidate: Leader) -> Bool {
+  leader.cost <= candidate.cost
+    and (leader.estimate.excess <= candidate.estimate.excess or leader.is_unbeatable())
 }
 
 pub type Frontier { pub readonly leaders: List<Leader> }
-  claim not @leaders.is_empty()
-  claim every j in 0..@leaders.size {
-    every i in 0..j { @leaders[i].cost < @leaders[j].cost }
-  }
-
-pub spec fn is_affordable(best: Frontier, settings: Settings) -> Bool {
-  every leader in best.leaders {
-    leader.cost == settings.prices.of_chain(leader.mixer) and leader.cost <= settings.budget
-  }
-}
+  claim not @leaders.is_empty() and rise_in_cost(@leaders)
 
 pub fn Frontier.of(take first: Leader) -> Frontier {
   claim result.leaders.size == 1 and identical(result.leaders[0], first)
@@ -58,11 +42,11 @@ pub spec fn Frontier.has(self, wanted: Leader) -> Bool {
 pub spec fn Frontier.follows(self, before: Frontier, candidate: Leader) -> Bool {
   (every leader in @leaders { identical(leader, candidate) or before.has(leader) })
     and (every leader in before.leaders {
-      @has(leader) or (@has(candidate) and candidate.ousts(leader))
+      @has(leader) or (@has(candidate) and ousts(candidate, leader))
     })
     and (@has(candidate)
       or candidate.estimate.excess == F64.infinity()
-      or any leader in before.leaders { @has(leader) and leader.bars(candidate) })
+      or any leader in before.leaders { @has(leader) and bars(leader, candidate) })
 }
 
 // Adds the candidate if it's under the bar, and removes the leaders that it makes pointless.
@@ -93,7 +77,7 @@ pub spec fn Frontier.follows_at_cost(self, before: Frontier, candidate: Leader) 
     })
     and every leader in before.leaders {
       @has(leader)
-        or (@has(candidate) and candidate.cost == leader.cost and candidate.ousts(leader))
+        or (@has(candidate) and candidate.cost == leader.cost and ousts(candidate, leader))
     }
 }
 

@@ -1,3 +1,6 @@
+import ./chain { Chain }
+import ./estimates { Estimate }
+
 fn leader(cost: Int, excess: F64) -> Leader {
   Leader { mixer: Chain { width: 8, steps: [] }, cost, estimate: Estimate { excess, error: 1.0 } }
 }

@@ -5,7 +5,8 @@
 import random { Rng }
 import ./candidates { Candidate }
 import ./flips { Bench }
-import ./frontier { Frontier, Leader, is_affordable }
+import ./frontier { Frontier }
+import ./leaders { Leader, are_affordable }
 import ./mutation
 import ./race
 import ./samples
@@ -30,14 +31,14 @@ pub type Job {
   work_left: Int,
   stalled: Candidate? = none,  // Its race needs what another job is measuring.
 }
-  claim is_affordable(@best, @settings)
+  claim are_affordable(@best.leaders, @settings)
   claim if @stalled is some(candidate) { candidate.is_affordable(@settings) }
   // Samples that the word doesn't have never give a job more work than usual.
   claim @work_left <= max(1 << (@settings.width - 2), samples.usual_count)
   claim every method { @number == old @number and @settings == old @settings }
 
 pub fn Job.new(number: Int, seed: u64, settings: Settings, best: Frontier) -> Job {
-  proved require is_affordable(best, settings)
+  proved require are_affordable(best.leaders, settings)
   claim result.number == number and result.settings == settings and identical(result.best, best)
 
   // The costlier chains take longer to measure and to improve, so they get more of the jobs.

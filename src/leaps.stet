@@ -5,8 +5,9 @@
 import random { Rng }
 import ./candidates { Candidate }
 import ./flips { Bench }
-import ./frontier { Frontier, is_affordable }
+import ./frontier { Frontier }
 import ./jobs
+import ./leaders { are_affordable }
 import ./mutation
 import ./race
 import ./settings { Settings }
@@ -29,8 +30,8 @@ pub fn is_stuck(before: Frontier, after: Frontier) -> Bool {
 
 // Races random chains of many lengths, and offers those that get under the bar.
 pub fn offer(edit best: Frontier, settings: Settings, edit rng: Rng, edit bench: Bench) {
-  proved require is_affordable(best, settings) and bench.source.pool == :search
-  claim is_affordable(best, settings)
+  proved require are_affordable(best.leaders, settings) and bench.source.pool == :search
+  claim are_affordable(best.leaders, settings)
   claim before race.run(_, _, raced_on, _) { raced_on.source == old bench.source }
 
   longest = best.costliest().mixer.steps.size + reach

@@ -2,11 +2,11 @@
 //
 // A race can stop early, on an estimate that's lucky, so a winner is measured on all of the
 // search's samples before it meets another try's. Only the final scores compare different costs.
-import parallel
 import ./chain { Chain }
 import ./contest
 import ./estimates
-import ./frontier { Frontier, Leader, is_affordable }
+import ./frontier { Frontier }
+import ./leaders { Leader, are_affordable, measure_in_full }
 import ./samples { Samples }
 import ./settings { Settings }
 
@@ -41,38 +41,39 @@ pub spec fn has(best: Frontier, mixer: Chain) -> Bool {
 
 // Returns a pool of the first try's winners.
 pub fn open(first: Frontier, settings: Settings, source: Samples) -> Frontier {
-  proved require is_affordable(first, settings)
+  proved require are_affordable(first.leaders, settings)
   proved require if settings.kind() is not :search_alone {
     contest.is_fair(first, settings, source)
   }
 
-  claim contest.is_fair(result, settings, source) and is_affordable(result, settings)
+  claim contest.is_fair(result, settings, source) and are_affordable(result.leaders, settings)
   claim matches(result, first, source)
   claim every kept in result.leaders { has(first, kept.mixer) }
 
   // With chains of the user's, every leader has been measured in full already.
   if settings.kind() is not :search_alone { return first }
 
-  var pooled = Frontier.of(contest.measured(first.leaders[0].mixer, settings, source))
+  cheapest = measure_in_full([first.leaders[0].mixer], [], settings.prices, source)
+  var pooled = Frontier.of(cheapest[0])
   add(edit pooled, first, settings, source)
   pooled
 }
 
 // Adds a later try's winners. Those that are there already win any tie.
 pub fn add(edit pooled: Frontier, later: Frontier, settings: Settings, source: Samples) {
-  proved require contest.is_fair(pooled, settings, source) and is_affordable(pooled, settings)
-  proved require is_affordable(later, settings)
-  claim contest.is_fair(pooled, settings, source) and is_affordable(pooled, settings)
+  proved require contest.is_fair(pooled, settings, source)
+    and are_affordable(pooled.leaders, settings)
+  proved require are_affordable(later.leaders, settings)
+  claim contest.is_fair(pooled, settings, source) and are_affordable(pooled.leaders, settings)
   claim keeps(pooled, old pooled, source) and matches(pooled, later, source)
   claim every kept in pooled.leaders { has(old pooled, kept.mixer) or has(later, kept.mixer) }
 
-  newcomers =
-    later.leaders.filter(winner => not pooled.leaders.any(kept => kept.mixer == winner.mixer))
-  entrants = parallel.map(newcomers, winner => contest.measured(winner.mixer, settings, source))
+  mixers = later.leaders.map(winner => winner.mixer)
+  entrants = measure_in_full(mixers, pooled.leaders, settings.prices, source)
   for at, entrant in entrants {
-    invariant contest.is_fair(pooled, settings, source) and is_affordable(pooled, settings)
+    invariant contest.is_fair(pooled, settings, source) and are_affordable(pooled.leaders, settings)
     invariant keeps(pooled, old pooled, source)
-    invariant every done in 0..at { is_matched(newcomers[done], pooled, source) }
+    invariant every done in 0..at { is_matched(later.leaders[done], pooled, source) }
     invariant every kept in pooled.leaders { has(old pooled, kept.mixer) or has(later, kept.mixer) }
 
     spec before = pooled

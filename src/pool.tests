@@ -1,6 +1,5 @@
 import ./estimates { Estimate }
 import ./examples { usual_prices }
-import ./frontier { Leader }
 import ./notation
 import ./samples { Count }
 

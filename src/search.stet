@@ -9,8 +9,9 @@ import ./candidates { Candidate }
 import ./chain { Chain }
 import ./contest
 import ./flips { Bench }
-import ./frontier { Frontier, is_affordable }
+import ./frontier { Frontier }
 import ./jobs { Job, Line, Waiting }
+import ./leaders { are_affordable }
 import ./leaps
 import ./pace { Pace }
 import ./pool
@@ -36,7 +37,7 @@ pub type Search {
   claim @supply.source == @source
   claim @source.pool == :search and @source.width == @settings.width
   claim @source.size == min(@settings.samples, 1 << (@settings.width - 2))
-  claim is_affordable(@best, @settings)
+  claim are_affordable(@best.leaders, @settings)
   claim if @settings.kind() is not :search_alone { contest.is_fair(@best, @settings, @source) }
   claim if @settings.kind() is :score_given { contest.has_just_winners(@best, @settings, @source) }
 

@@ -3,7 +3,7 @@ import ./chain { Step }
 import ./costs { Costs }
 import ./estimates
 import ./examples { SmallCost, giving, small, usual_prices }
-import ./frontier { Leader }
+import ./leaders { Leader }
 import ./mutation
 import ./notation
 import ./samples { Count, SampledWidth }

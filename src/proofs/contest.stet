@@ -10,13 +10,13 @@ proof fn answer_stays(
   settings: Settings,
   source: Samples,
 ) {
-  require is_measured(offered, settings, source), after.follows(before, offered)
-  require every leader in before.leaders { is_measured(leader, settings, source) }
+  require is_measured(offered, settings.prices, source), after.follows(before, offered)
+  require every leader in before.leaders { is_measured(leader, settings.prices, source) }
   require is_answered(before, at, settings, source)
   claim is_answered(after, at, settings, source)
 
   prove every leader in before.leaders {
-    if answers(leader, at, settings, source) and offered.ousts(leader) {
+    if answers(leader, at, settings, source) and frontier.ousts(offered, leader) {
       answers(offered, at, settings, source)
     }
   } by {
@@ -31,8 +31,9 @@ proof fn successor_answers(
   settings: Settings,
   source: Samples,
 ) {
-  require is_measured(leader, settings, source), is_measured(successor, settings, source)
-  claim if answers(leader, at, settings, source) and successor.ousts(leader) {
+  require is_measured(leader, settings.prices, source),
+    is_measured(successor, settings.prices, source)
+  claim if answers(leader, at, settings, source) and frontier.ousts(successor, leader) {
     answers(successor, at, settings, source)
   }
 }
@@ -47,7 +48,7 @@ proof fn entrant_is_answered(
 ) {
   require 0 <= at < settings.given.size,
     entrant.mixer == settings.given[at],
-    is_measured(entrant, settings, source)
+    is_measured(entrant, settings.prices, source)
   require after.follows(before, entrant)
   require every leader in before.leaders {
     any i in 0..at { settings.given[i] == leader.mixer }
@@ -91,15 +92,16 @@ proof fn entrant_meets_its_cost(
 ) {
   require 0 <= at < settings.given.size,
     entrant.mixer == settings.given[at],
-    is_measured(entrant, settings, source)
-  require every leader in before.leaders { is_measured(leader, settings, source) }
+    is_measured(entrant, settings.prices, source)
+  require every leader in before.leaders { is_measured(leader, settings.prices, source) }
   require has_winners_of_first(at, before, settings, source)
   require after.follows_at_cost(before, entrant)
   claim has_winners_of_first(at + 1, after, settings, source)
 
   prove every leader in after.leaders { wins_among_first(at + 1, leader, settings, source) } by {
     if before.has(leader) {
-      prove is_measured(leader, settings, source) and wins_among_first(at, leader, settings, source)
+      prove is_measured(leader, settings.prices, source)
+        and wins_among_first(at, leader, settings, source)
       prove if leader.cost == entrant.cost { leader.estimate.excess <= entrant.estimate.excess }
       prove every i, mine in settings.given {
         if i < at and mine == leader.mixer { holds_off(i, at, settings, source) }
@@ -119,7 +121,7 @@ proof fn entrant_meets_its_cost(
 }
 
 proof fn winners_of_all(best: Frontier, settings: Settings, source: Samples) {
-  require every leader in best.leaders { is_measured(leader, settings, source) }
+  require every leader in best.leaders { is_measured(leader, settings.prices, source) }
   require has_winners_of_first(settings.given.size, best, settings, source)
   claim has_just_winners(best, settings, source)
 }
