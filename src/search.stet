@@ -1,27 +1,19 @@
-// Improves a frontier of chains, round by round, on all cores.
-//
-// In a round, each job works on its own copy of the frontier, with its own random numbers and a
-// fixed allowance of work. The copies are then merged in order, so the result doesn't depend on the
-// number of cores or on the clock. The jobs share their measurements, which only saves time.
-import cores
+// Improves a frontier of chains, round by round, in one try or several.
 import random { Rng }
 import ./candidates { Candidate }
 import ./chain { Chain }
 import ./contest
 import ./flips { Bench }
 import ./frontier { Frontier }
-import ./jobs { Job, Line, Waiting }
 import ./leaders { are_affordable }
-import ./leaps
 import ./pace { Pace }
 import ./pool
 import ./race
 import ./records { Records }
+import ./rounds
 import ./samples { Samples }
 import ./settings { Settings }
 import ./supply { Supply }
-
-const jobs_per_round = 16
 
 // Every race begins with the same samples, so this many tiles of them are only made once.
 const ready_tiles = 256
@@ -155,51 +147,10 @@ fn Search.run_round(edit self) {
   claim @settings == old @settings and @source == old @source
   claim before race.run(_, _, raced_on, _) { raced_on.source == old @source }
 
-  seed = @rng.next()
-  waiting = List.filled_by(jobs_per_round, number => Job.new(number, seed, @settings, @best))
-  workers = List.filled(min(cores.count(), jobs_per_round), 0)
-  finished = with Waiting = Line.of(waiting) { cores.map(workers, _ => @work()).flatten() }
-  ordered = in_order(finished, @settings) else panic("each of the round's jobs comes back once")
-  var found = @best
-  for job in ordered {
-    for leader in job.best.leaders { found.offer(leader) }
-  }
-
-  if leaps.is_stuck(@best, found) {
-    var rng = random.stream(seed, jobs_per_round), bench = Bench.sharing(copy @supply, @pace)
-    leaps.offer(edit found, @settings, edit rng, edit bench)
-  }
-
+  found = rounds.run(@best, @settings, @rng.next(), @supply, @pace)
   if @settings.kind() is :search_alone {
     @best = found
   } else {
     contest.admit(edit @best, found.leaders.map(leader => leader.mixer), @settings, @source)
   }
-}
-
-// Returns the jobs by number, or none unless they're just those of one round of this search.
-//
-// The line and each worker are proved to lose no job. But a proof can't follow a job from one core
-// to another, so the round as a whole is checked here.
-fn in_order(take finished: List<Job>, settings: Settings) -> List<Job>? {
-  claim if result is some(ordered) {
-    ordered.size == jobs_per_round
-      and is_permutation(ordered, finished)
-      and every i, job in ordered { job.number == i and job.settings == settings }
-  }
-
-  finished.sort_by(job => job.number)
-  if finished.size != jobs_per_round { return none }
-  for number, job in finished {
-    if job.number != number or job.settings != settings { return none }
-  }
-
-  finished
-}
-
-fn Search.work(self) -> List<Job> {
-  claim before race.run(_, _, raced_on, _) { raced_on.source == @source }
-
-  var bench = Bench.sharing(@supply, @pace)
-  jobs.work(edit bench)
 }
