@@ -7,24 +7,24 @@ import ./leaders { Leader }
 import ./mutation
 import ./notation
 import ./samples { Count, SampledWidth }
-import ./settings { Rounds }
 
-fn searched(settings: Settings, rounds: Int) -> List<Leader> {
-  var search = Search.new(Settings { ..settings, rounds })
+fn searched(settings: Settings) -> List<Leader> {
+  var search = Search.new(settings)
   search.run(_ => {})
   search.best.leaders
 }
 
 test "a short search finds a good 12-bit mixer" {
-  leaders = searched(small(1), 8)
+  leaders = searched(Settings { ..small(1), rounds: 8 })
   best = leaders[leaders.size - 1].mixer
   expect leaders.size >= 4
   expect avalanche.measure(best, samples.for_search(12, 1024, 99)).score() < 100_000
 }
 
 test "the seed decides the result" {
-  expect searched(small(1), 2) == searched(small(1), 2)
-  expect searched(small(1), 2) != searched(small(2), 2)
+  settings = Settings { ..small(1), rounds: 2 }
+  expect searched(settings) == searched(settings)
+  expect searched(settings) != searched(Settings { ..settings, seed: 2 })
 }
 
 // Keeps nothing, and says that every third stage that's asked for is underway.
@@ -109,21 +109,26 @@ fn Search.plain_leaps(self, seed: u64, take best: Frontier) -> Frontier {
   best
 }
 
-test "records and waits don't change where a search that's stuck leaps to" {
-  prices = Costs { ..usual_prices, shift: 99 }
-  settings = Settings { width: 16, prices, budget: 40, samples: 40_000, seed: 1 }
+fn plainly_searched(settings: Settings) -> List<Leader> {
   var plain = Search.new(settings)
   with Records = BusyRecords {} {
-    for _ in 0..4 { plain.plain_round() }
+    for _ in 0..settings.rounds { plain.plain_round() }
   }
 
-  expect plain.best.costliest().cost > 20 and searched(settings, 4) == plain.best.leaders
+  plain.best.leaders
+}
+
+test "records and waits don't change where a search that's stuck leaps to" {
+  prices = Costs { ..usual_prices, shift: 99 }
+  settings = Settings { width: 16, prices, budget: 40, samples: 40_000, seed: 1, rounds: 4 }
+  expected = plainly_searched(settings)
+  expect expected[expected.size - 1].cost > 20 and searched(settings) == expected
 }
 
 test "records, turns and waits don't change what a search finds" {
   set_time_limit(120s)
   (width, wanted, rounds) = each((8, 20_000, 4), (14, 20_000, 4), (13, 300_000, 1))
-  settings = Settings { ..small(each(u64(1), u64(2))), width, samples: wanted }
+  settings = Settings { ..small(each(u64(1), u64(2))), width, samples: wanted, rounds }
   var plain = Search.new(settings), stalling = Search.new(settings)
   with Records = BusyRecords {} {
     for _ in 0..rounds {
@@ -133,23 +138,17 @@ test "records, turns and waits don't change what a search finds" {
   }
 
   expect stalling.best.leaders == plain.best.leaders
-  expect searched(settings, rounds) == plain.best.leaders
+  expect searched(settings) == plain.best.leaders
 }
 
 test "jobs that share records find the same however they take turns" {
   settings = Settings { ..small(1), width: 13, budget: 4, samples: 3000 }
-  expected = searched(settings, 1)
-  simulate(() => { expect searched(settings, 1) == expected })
+  expected = searched(settings)
+  simulate(() => { expect searched(settings) == expected })
 }
 
 fn hurried(work_per_turn: Count, slots_per_part: Count) -> Pace {
   Pace { work_per_turn, worth_waiting_for: 1, slots_per_part }
-}
-
-fn plainly_searched(settings: Settings) -> List<Leader> {
-  var plain = Search.new(settings)
-  with Records = BusyRecords {} { plain.plain_round() }
-  plain.best.leaders
 }
 
 test "jobs that wait for each other and divide their counts find what the plain version does" {
@@ -185,26 +184,30 @@ test "no leader is over the budget" (
     budget,
     samples: 600,
     seed,
+    rounds: 2,
   }
 
-  for leader in searched(settings, 2) {
+  for leader in searched(settings) {
     expect leader.cost == settings.prices.of_chain(leader.mixer) and leader.cost <= budget
   }
 }
 
 fn written(leaders: [Leader]) -> List<Text> { leaders.map(leader => notation.write(leader.mixer)) }
 
-// Returns the chains that lead before the first of these rounds.
-fn opening(settings: Settings, rounds: Rounds) -> List<Text> {
-  written(Search.new(Settings { ..settings, rounds }).best.leaders)
+// Returns the chains that lead before the first round.
+fn opening(settings: Settings) -> List<Text> { written(Search.new(settings).best.leaders) }
+
+// Returns the chains that win if there are no rounds.
+fn only_scored(settings: Settings) -> List<Text> {
+  written(searched(Settings { ..settings, rounds: 0 }))
 }
 
 test "my chains begin alone, and a cheaper one only beats them if there are rounds" {
   settings =
     giving(small(1), ["mul3 rot1 mul3", "mul0xa5b ^>>6 mul0x5d3", "^>>1 ^>>2 ^<<3 ^>>4 rot1"])
   unbeaten: List<Text> = ["mul0x003 rot1 mul0x003", "mul0xa5b ^>>6 mul0x5d3"]
-  expect opening(settings, 1) == unbeaten
-  expect written(searched(settings, 0)) == unbeaten + ["^>>1 ^>>2 ^<<3 ^>>4 rot1"]
+  expect opening(settings) == unbeaten
+  expect only_scored(settings) == unbeaten + ["^>>1 ^>>2 ^<<3 ^>>4 rot1"]
 }
 
 test "only in a search does a chain that's clearly better than perfect shut out later ones" {
@@ -215,7 +218,7 @@ test "only in a search does a chain that's clearly better than perfect shut out 
   )
 
   settings = giving(Settings { ..small(13), width: 9, budget: 20 }, [first, better, costlier])
-  expect opening(settings, 1) == [first] and opening(settings, 0) == [better, costlier]
+  expect opening(settings) == [first] and only_scored(settings) == [better, costlier]
 }
 
 // These only differ in how their output bits are numbered. Most of the sample counts aren't powers
@@ -224,26 +227,27 @@ test "of my chains that tie at one cost, the first wins" {
   rotated = List.filled_by(11, at => "mul0xa5b rot{at + 1}")
   first = each(0..11)
   typed = rotated[first..] + rotated[..first]
-  settings = Settings { ..small(1), samples: each(1, 7, 300, 512) }
-  expect opening(giving(settings, typed.map(text => text[..])), each(0, 1)) == [rotated[first]]
+  samples = each(1, 7, 300, 512)
+  settings = giving(Settings { ..small(1), samples }, typed.map(text => text[..]))
+  expect opening(settings) == [rotated[first]] and only_scored(settings) == [rotated[first]]
 }
 
 test "in a search, my chain gives way to a cheaper one that ties it" {
   settings = Settings { ..small(1), samples: each(7, 300) }
   rotated = "mul0xa5b rot{each(1..12)}"
-  expect opening(giving(settings, [rotated, "mul0xa5b"]), 1) == ["mul0xa5b"]
+  expect opening(giving(settings, [rotated, "mul0xa5b"])) == ["mul0xa5b"]
 }
 
 test "my chain doesn't give way to the search's own start, which only ties it" {
   prices = Costs { shift: 2, rotate: 9, multiply: 9 }
-  settings = Settings { width: 8, prices, budget: 2, samples: 1, seed: 1 }
-  expect written(searched(giving(settings, ["^<<5"]), 2)) == ["^<<5"]
+  settings = Settings { width: 8, prices, budget: 2, samples: 1, seed: 1, rounds: 2 }
+  expect written(searched(giving(settings, ["^<<5"]))) == ["^<<5"]
 }
 
 test "the search mutates my chain, and finds cheaper ones of its own" {
   // This is MurmurHash3's finalizer, but its last shift is far too long.
   mine = "^>>16 mul0x85ebca6b ^>>13 mul0xc2b2ae35 ^>>29"
-  leaders = written(searched(giving(Settings { ..small(1), width: 32 }, [mine]), 2))
+  leaders = written(searched(giving(Settings { ..small(1), width: 32, rounds: 2 }, [mine])))
   expect not leaders.has(mine) and leaders[leaders.size - 1].contains("mul0x85ebca6b")
   expect leaders[0].words().count() == 1
 }
@@ -253,7 +257,7 @@ fn Search.squares_of(self, mixer: Chain) -> Int {
   avalanche.measure(mixer, @source).flips.sum(count => (2 * count - @source.size).pow(2))
 }
 
-// Says whether the ticket lets a chain of mine give way to a rival. It doesn't use the estimates.
+// Says whether NOTES.md lets a chain of mine give way to a rival. It doesn't use the estimates.
 fn Search.may_give_way(self, mine: Chain, rival: Chain) -> Bool {
   (my_cost, rival_cost) = (@settings.prices.of_chain(mine), @settings.prices.of_chain(rival))
   if rival_cost > my_cost { return false }
@@ -275,10 +279,11 @@ fn Search.may_give_way(self, mine: Chain, rival: Chain) -> Bool {
   }
 }
 
-fn check_my_chains(settings: Settings, rounds: Int) {
+// Checks my chains at the start, and after each of two runs of the search.
+fn check_my_chains(settings: Settings) {
   var search = Search.new(settings)
-  for round in 0..=rounds {
-    if round > 0 {
+  for runs in 0..=2 {
+    if runs > 0 {
       search.run(_ => {})
     }
 
@@ -302,7 +307,7 @@ test "my chains give way only to rivals that have earned it" (
   narrow = 3 + width % 14
   given = [chains.0, chains.1, chains.2].map(steps => examples.fitted(narrow, steps.first_items(4)))
   samples = some_sample_count(size)
-  check_my_chains(Settings { ..small(seed), width: narrow, samples, given }, 2)
+  check_my_chains(Settings { ..small(seed), width: narrow, samples, given })
 }
 
 // A race of such a weak chain stops early. Each of these has a neighbor that looks better by then,
@@ -314,7 +319,7 @@ test "an earlier search's winner doesn't give way to a lucky estimate" {
     (64, u64(2), "mul0x26d2d5aa4aa554ad"),
   )
 
-  check_my_chains(giving(Settings { ..small(seed), width, budget: 5, samples: 20_000 }, [mine]), 2)
+  check_my_chains(giving(Settings { ..small(seed), width, budget: 5, samples: 20_000 }, [mine]))
 }
 
 test "jobs that wait for each other find what the plain version does from my chains" {
@@ -328,22 +333,25 @@ test "jobs that wait for each other find what the plain version does from my cha
   expect search.best.leaders == expected
 }
 
-fn tried(settings: Settings, rounds: Int) -> Search {
-  var search = Search.new(Settings { ..settings, rounds })
+fn tried(settings: Settings) -> Search {
+  var search = Search.new(settings)
   search.run_tries((_, _) => {})
   search
 }
 
 test "one try is the search alone, and so are any number without rounds" {
-  mine = giving(small(1), ["mul3 rot1 mul3", "mul0xa5b ^>>6"])
-  expect tried(small(1), 2).best.leaders == searched(small(1), 2)
-  expect tried(mine, 2).best.leaders == searched(mine, 2)
-  expect tried(Settings { ..mine, tries: Int.max_value() }, 0).best.leaders == searched(mine, 0)
+  alone = Settings { ..small(1), rounds: 2 }
+  mine = giving(alone, ["mul3 rot1 mul3", "mul0xa5b ^>>6"])
+  expect tried(alone).best.leaders == searched(alone)
+  expect tried(mine).best.leaders == searched(mine)
+
+  no_rounds = Settings { ..mine, rounds: 0 }
+  expect tried(Settings { ..no_rounds, tries: Int.max_value() }).best.leaders == searched(no_rounds)
 }
 
 // Makes one of the tries by itself, as a new search.
-fn plain_try(settings: Settings, number: Int, rounds: Int) -> Search {
-  var search = Search.new(Settings { ..settings, rounds })
+fn plain_try(settings: Settings, number: Int) -> Search {
+  var search = Search.new(settings)
   if number > 1 { search.rng = random.stream(settings.seed, number) }
   search.run(_ => {})
   search
@@ -351,10 +359,10 @@ fn plain_try(settings: Settings, number: Int, rounds: Int) -> Search {
 
 // The plain version, which keeps every try's winners, and then returns the best at each cost. It
 // doesn't use the estimates.
-fn plainly_tried(settings: Settings, rounds: Int) -> List<Chain> {
+fn plainly_tried(settings: Settings) -> List<Chain> {
   var winners = List<(Int, Int, Chain)>()
   for number in 1..=settings.tries {
-    search = plain_try(settings, number, rounds)
+    search = plain_try(settings, number)
     for leader in search.best.leaders {
       winners.push((leader.cost, search.squares_of(leader.mixer), leader.mixer))
     }
@@ -371,11 +379,11 @@ test "with no rounds, the best of my chains at each cost is kept, however good a
   seed: u64,
 ) {
   samples = some_sample_count(size)
-  settings = Settings { ..small(seed), width: 3 + width % 8, budget: 20, samples }
+  settings = Settings { ..small(seed), width: 3 + width % 8, budget: 20, samples, rounds: 3 }
   given = [1, 2, 3]
-    .flat_map(number => plain_try(settings, number, 3).best.leaders)
+    .flat_map(number => plain_try(settings, number).best.leaders)
     .map(leader => leader.mixer)
-  merged = tried(Settings { ..settings, given }, 0)
+  merged = tried(Settings { ..settings, given, rounds: 0 })
 
   var expected = given.sorted_by(mixer => (usual_prices.of_chain(mixer), merged.squares_of(mixer)))
   expected.dedup_by(mixer => usual_prices.of_chain(mixer))
@@ -394,10 +402,10 @@ test "tries find the best of what separate searches do, and my chains give way a
   narrow = 3 + width % 14
   given = chains.first_items(size % 3).map(steps => examples.fitted(narrow, steps.first_items(4)))
   samples = some_sample_count(size)
-  settings = Settings { ..small(seed), width: narrow, samples, tries, given }
-  search = tried(settings, 2)
+  settings = Settings { ..small(seed), width: narrow, samples, rounds: 2, tries, given }
+  search = tried(settings)
   found = search.best.leaders.map(leader => leader.mixer)
-  expect found == plainly_tried(settings, 2)
+  expect found == plainly_tried(settings)
   expect search.source == Search.new(settings).source
   for mine in given {
     expect found.any(rival => rival == mine or search.may_give_way(mine, rival))
@@ -407,14 +415,15 @@ test "tries find the best of what separate searches do, and my chains give way a
 // Races of such weak chains stop early, so their estimates aren't those of all the samples.
 test "each further try has luck of its own, and makes no cost worse" {
   set_time_limit(120s)
-  settings = Settings { ..small(each(u64(0), u64.max_value())), width: 32, samples: 10_000 }
-  alone = List.filled_by(4, at => written(plain_try(settings, at + 1, 2).best.leaders))
+  seed = each(u64(0), u64.max_value())
+  settings = Settings { ..small(seed), width: 32, samples: 10_000, rounds: 2 }
+  alone = List.filled_by(4, at => written(plain_try(settings, at + 1).best.leaders))
   expect Set.of(alone).size == 4
 
-  var fewer = tried(settings, 2)
+  var fewer = tried(settings)
   for tries in 2..=4 {
-    more = tried(Settings { ..settings, tries }, 2)
-    expect more.best.leaders.map(leader => leader.mixer) == plainly_tried(more.settings, 2)
+    more = tried(Settings { ..settings, tries })
+    expect more.best.leaders.map(leader => leader.mixer) == plainly_tried(more.settings)
     expect written(more.best.leaders) != alone[0]
     for earlier in fewer.best.leaders {
       now = more.best.leaders.first_where(leader => leader.cost == earlier.cost)?.mixer
@@ -461,9 +470,9 @@ test "whatever the prices, a search doesn't end far worse than chains picked at 
   if prices.of_cheapest_mixer() > 40 { return }  // Such a budget is refused.
 
   (width, seed, has_my_chain) = each((16, u64(8), false), (20, u64(1), true))
-  alone = Settings { width, prices, budget: 40, samples: 16_384, seed }
+  alone = Settings { width, prices, budget: 40, samples: 16_384, seed, rounds: 20 }
   settings = if has_my_chain { Settings { ..alone, given: [simplest_mixer(alone)] } } else { alone }
-  leaders = searched(settings, 20)
+  leaders = searched(settings)
   source = Search.new(settings).source
   found = avalanche.measure(leaders[leaders.size - 1].mixer, source).score()
   expect found <= 2 * score_without_searching(settings, source)
