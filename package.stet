@@ -4,4 +4,4 @@ stet 55 sha384:26ddffcae810c9e652173bd82c143449b901fbec22662ef3d37be99e9c436ea6b
 limits src/main.stet
   may run nothing
   only src/listing may use src/samples.Samples.held_out
-  only src/search may use src/records.empty_shelves
+  only src/tries may use src/records.empty_shelves

@@ -12,13 +12,13 @@ import ./samples { Samples }
 import ./settings { Settings }
 
 // Each of the user's chains leads, or has lost to one that does, on all of these samples.
-pub spec fn is_fair(best: Frontier, settings: Settings, source: Samples) -> Bool {
-  are_measured(best.leaders, settings.prices, source)
+pub spec fn is_fair(best: [Leader], settings: Settings, source: Samples) -> Bool {
+  are_measured(best, settings.prices, source)
     and every at in 0..settings.given.size { is_answered(best, at, settings, source) }
 }
 
-spec fn is_answered(best: Frontier, at: Int, settings: Settings, source: Samples) -> Bool {
-  any leader in best.leaders { answers(leader, at, settings, source) }
+spec fn is_answered(best: [Leader], at: Int, settings: Settings, source: Samples) -> Bool {
+  any leader in best { answers(leader, at, settings, source) }
 }
 
 // Says whether a leader is the user's chain at this position, or one that it may give way to.
@@ -50,13 +50,13 @@ spec fn holds_off(at: Int, other_at: Int, settings: Settings, source: Samples) -
 }
 
 // The leaders are just those of the user's chains that win their costs.
-pub spec fn has_just_winners(best: Frontier, settings: Settings, source: Samples) -> Bool {
-  (every leader in best.leaders {
+pub spec fn has_just_winners(best: [Leader], settings: Settings, source: Samples) -> Bool {
+  (every leader in best {
     any at, mine in settings.given { mine == leader.mixer and wins_its_cost(at, settings, source) }
   })
     and every at, mine in settings.given {
       if wins_its_cost(at, settings, source) {
-        any leader in best.leaders { leader.mixer == mine }
+        any leader in best { leader.mixer == mine }
       }
     }
 }
@@ -65,9 +65,9 @@ pub spec fn has_just_winners(best: Frontier, settings: Settings, source: Samples
 // its own cost, as the winners of tries do, and the final scores compare different costs.
 pub fn open(settings: Settings, source: Samples) -> Frontier {
   require not settings.given.is_empty()
-  claim is_fair(result, settings, source) and are_affordable(result.leaders, settings)
+  claim is_fair(result.leaders, settings, source) and are_affordable(result.leaders, settings)
   claim every leader in result.leaders { settings.given.has(leader.mixer) }
-  claim if settings.kind() is :score_given { has_just_winners(result, settings, source) }
+  claim if settings.kind() is :score_given { has_just_winners(result.leaders, settings, source) }
 
   entrants = measure_in_full(settings.given, [], settings.prices, source)
   var best = Frontier.of(entrants[0])
@@ -77,7 +77,7 @@ pub fn open(settings: Settings, source: Samples) -> Frontier {
         and any i in 0..at { settings.given[i] == leader.mixer }
     }
 
-    invariant every done in 0..at { is_answered(best, done, settings, source) }
+    invariant every done in 0..at { is_answered(best.leaders, done, settings, source) }
     invariant if settings.kind() is :score_given {
       has_winners_of_first(at, best, settings, source)
     }
@@ -89,7 +89,7 @@ pub fn open(settings: Settings, source: Samples) -> Frontier {
       best.offer(entrants[at])
     }
 
-    prove every done in 0..at { is_answered(best, done, settings, source) } by {
+    prove every done in 0..at { is_answered(best.leaders, done, settings, source) } by {
       answer_stays(before, entrants[at], best, done, settings, source)
     }
 
@@ -101,7 +101,7 @@ pub fn open(settings: Settings, source: Samples) -> Frontier {
     }
   }
 
-  prove if settings.kind() is :score_given { has_just_winners(best, settings, source) } by {
+  prove if settings.kind() is :score_given { has_just_winners(best.leaders, settings, source) } by {
     winners_of_all(best, settings, source)
   }
 
@@ -110,12 +110,12 @@ pub fn open(settings: Settings, source: Samples) -> Frontier {
 
 // Measures the chains in full, and offers them in order.
 pub fn admit(edit best: Frontier, mixers: [Chain], settings: Settings, source: Samples) {
-  proved require is_fair(best, settings, source) and are_affordable(best.leaders, settings)
+  proved require is_fair(best.leaders, settings, source) and are_affordable(best.leaders, settings)
   proved require every mixer in mixers { settings.prices.of_chain(mixer) <= settings.budget }
-  claim is_fair(best, settings, source) and are_affordable(best.leaders, settings)
+  claim is_fair(best.leaders, settings, source) and are_affordable(best.leaders, settings)
 
   for entrant in measure_in_full(mixers, best.leaders, settings.prices, source) {
-    invariant is_fair(best, settings, source) and are_affordable(best.leaders, settings)
+    invariant is_fair(best.leaders, settings, source) and are_affordable(best.leaders, settings)
 
     spec before = best
     best.offer(entrant)
@@ -131,11 +131,11 @@ pub proof fn stays_fair(
   settings: Settings,
   source: Samples,
 ) {
-  require is_fair(before, settings, source), is_measured(offered, settings.prices, source)
+  require is_fair(before.leaders, settings, source), is_measured(offered, settings.prices, source)
   require after.follows(before, offered)
-  claim is_fair(after, settings, source)
+  claim is_fair(after.leaders, settings, source)
 
-  prove every at in 0..settings.given.size { is_answered(after, at, settings, source) } by {
+  prove every at in 0..settings.given.size { is_answered(after.leaders, at, settings, source) } by {
     answer_stays(before, offered, after, at, settings, source)
   }
 }

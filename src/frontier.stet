@@ -1,5 +1,6 @@
 // The best chains found so far. Each costs more than the one before it, and while a try is under
 // way it also has less bias.
+import ./chain { Chain }
 import ./leaders { Leader, rise_in_cost }
 
 // Says whether a candidate has earned a leader's place.
@@ -26,6 +27,8 @@ pub fn Frontier.of(take first: Leader) -> Frontier {
 }
 
 pub fn Frontier.costliest(self) -> read Leader { @leaders[@leaders.size - 1] }
+
+pub fn Frontier.chains(self) -> List<Chain> { @leaders.map(leader => leader.mixer) }
 
 // Returns the excess bias that a chain of this cost has to get under, or none if it's not worth
 // measuring.

@@ -1,4 +1,3 @@
-import ./chain { Chain }
 import ./estimates { Estimate }
 
 fn leader(cost: Int, excess: F64) -> Leader {

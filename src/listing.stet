@@ -5,7 +5,7 @@ import ./chain { Chain }
 import ./contest
 import ./costs { Costs }
 import ./samples { Samples }
-import ./search { Search }
+import ./search { Results }
 
 pub data Entry { mixer: Chain, cost: Int, measured: Avalanche, score: Score }
 
@@ -19,7 +19,7 @@ spec fn rise_in_cost(entries: [Entry]) -> Bool {
   }
 }
 
-pub fn of(finished: Search) -> List<Entry> {
+pub fn of(finished: Results) -> List<Entry> {
   claim not result.is_empty() and rise_in_cost(result)
   claim every entry in result {
     entry.cost == finished.settings.prices.of_chain(entry.mixer)
@@ -85,12 +85,12 @@ pub fn of(finished: Search) -> List<Entry> {
   unbeaten(winners)
 }
 
-spec fn final_score(mixer: Chain, finished: Search) -> Score {
+spec fn final_score(mixer: Chain, finished: Results) -> Score {
   avalanche.measure(mixer, finished.source.held_out()).score()
 }
 
 // Returns a verdict on each of the user's chains, in the order given.
-pub fn verdicts(finished: Search, entries: [Entry]) -> List<Verdict> {
+pub fn verdicts(finished: Results, entries: [Entry]) -> List<Verdict> {
   claim result.size == finished.settings.given.size
   claim every i, mixer in finished.settings.given {
     result[i].cost == finished.settings.prices.of_chain(mixer)
@@ -110,9 +110,9 @@ pub fn verdicts(finished: Search, entries: [Entry]) -> List<Verdict> {
   })
 }
 
-fn all_winners(finished: Search) -> List<Entry> {
-  claim result.size == finished.best.leaders.size and rise_in_cost(result)
-  claim every i, entry in result { entry.mixer == finished.best.leaders[i].mixer }
+fn all_winners(finished: Results) -> List<Entry> {
+  claim result.size == finished.winners.size and rise_in_cost(result)
+  claim every i, entry in result { entry.mixer == finished.winners[i].mixer }
   claim every entry in result {
     entry.cost == finished.settings.prices.of_chain(entry.mixer)
       and entry.cost <= finished.settings.budget
@@ -122,7 +122,7 @@ fn all_winners(finished: Search) -> List<Entry> {
 
   held_out = finished.source.held_out()
   prices = finished.settings.prices
-  parallel.map(finished.best.leaders, leader => scored(leader.mixer, prices, held_out))
+  parallel.map(finished.winners, leader => scored(leader.mixer, prices, held_out))
 }
 
 fn scored(mixer: Chain, prices: Costs, source: Samples) -> Entry {

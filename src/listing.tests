@@ -17,9 +17,8 @@ test "a chain is left out if a cheaper one is better, or as good" {
 // In a word this narrow, the search's own scores are far too kind.
 test "the final scores come from the held-out samples" {
   seed = each(u64(1), u64(2))
-  var finished =
-    Search.new(Settings { ..small(seed), width: 8, budget: 14, samples: 8192, rounds: 6 })
-  finished.run(_ => {})
+  settings = Settings { ..small(seed), width: 8, budget: 14, samples: 8192, rounds: 6 }
+  finished = search.run(settings, (_, _) => {})
 
   entries = of(finished)
   for i, entry in entries {
@@ -37,7 +36,7 @@ test "the final scores come from the held-out samples" {
 test "each of my chains gets its held-out score, and is listed only if its very steps are" {
   mine = ["mul43 rot2", "mul43 rot1", "mul3 rot1 mul3", "mul0x2b rot2"]
   settings = giving(Settings { ..small(1), width: 8, samples: 64 }, mine)
-  finished = Search.new(Settings { ..settings, rounds: 0 })
+  finished = search.run(Settings { ..settings, rounds: 0 }, (_, _) => {})
   expect verdicts(finished, of(finished)) == [
     Verdict { cost: 4, score: 790_000, is_listed: true },
     Verdict { cost: 4, score: 790_000, is_listed: false },

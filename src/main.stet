@@ -12,11 +12,12 @@ import ./race
 import ./records { Records }
 import ./report
 import ./samples { Count, SampledWidth, usual_count }
-import ./search { Search }
+import ./search
 import ./settings { Rounds, Settings, Tries }
+import ./tries { Try }
 
-// Records are only kept and recalled by a search's races, in the table that it has made for them.
-claim never uses Records except [Search.new, Search.run]
+// Records are only kept and recalled by a try's races, in the table that it has made for them.
+claim never uses Records except [Try.new, Try.run]
 claim never uses Records except [race.run]
 
 // Searches short chains of shifts, rotations and multiplications for reversible integer mixers, and
@@ -121,21 +122,21 @@ spec fn Options.ask_for(self, settings: Settings) -> Bool {
 
 fn search_and_print(options: Options) {
   // There's one search, which has the user's settings.
-  claim Search.new.calls.size <= 1 and Search.run_tries.calls.size <= 1
-  claim before Search.run_tries(search, _) {
-    options.ask_for(search.settings)
+  claim search.run.calls.size <= 1
+  claim before search.run(searched, _) {
+    options.ask_for(searched)
       and any Options.settings(asked) returned settings {
-        asked == options and search.settings == settings
+        asked == options and searched == settings
       }
   }
 
   claim before listing.of(finished) {
     options.ask_for(finished.settings)
-      and any Search.run_tries(search, _) returned _ { identical(search, finished) }
+      and any search.run(_, _) returned results { identical(results, finished) }
   }
 
   // A chain that's refused stops the run before it searches or prints.
-  claim if fails BadChain { Search.new never called and io.with_stdout never called }
+  claim if fails BadChain(_) { search.run never called and io.with_stdout never called }
 
   // What's printed is the report on that search's listing, and nothing else.
   claim if succeeds {
@@ -145,12 +146,14 @@ fn search_and_print(options: Options) {
     }
   }
 
-  var search = Search.new(options.settings())
-  search.run_tries((number, round) => show_progress(options.progress(number, round)))
+  results = search.run(
+    options.settings(),
+    (number, round) => show_progress(options.progress(number, round)),
+  )
   show_progress("final scores")
-  entries = listing.of(search)
-  verdicts = listing.verdicts(search, entries)
-  output = report.text(search.settings, search.source.size, entries, verdicts)
+  entries = listing.of(results)
+  verdicts = listing.verdicts(results, entries)
+  output = report.text(results.settings, results.source.size, entries, verdicts)
   show_progress("")
   io.with_stdout(add => add(output))
 }

@@ -15,40 +15,41 @@ spec fn excess_of(leader: Leader, source: Samples) -> F64 {
 }
 
 // For each of a try's winners, the pool has a chain of its cost that does as well on these samples.
-pub spec fn matches(pooled: Frontier, tried: Frontier, source: Samples) -> Bool {
-  every winner in tried.leaders { is_matched(winner, pooled, source) }
+pub spec fn matches(pooled: [Leader], tried: [Leader], source: Samples) -> Bool {
+  every winner in tried { is_matched(winner, pooled, source) }
 }
 
-spec fn is_matched(winner: Leader, pooled: Frontier, source: Samples) -> Bool {
-  any kept in pooled.leaders {
+spec fn is_matched(winner: Leader, pooled: [Leader], source: Samples) -> Bool {
+  any kept in pooled {
     kept.cost == winner.cost and excess_of(kept, source) <= excess_of(winner, source)
   }
 }
 
 // Each of the earlier winners is still in the pool, unless a chain of its cost does better.
-pub spec fn keeps(pooled: Frontier, earlier: Frontier, source: Samples) -> Bool {
-  every winner in earlier.leaders {
-    any kept in pooled.leaders {
+pub spec fn keeps(pooled: [Leader], earlier: [Leader], source: Samples) -> Bool {
+  every winner in earlier {
+    any kept in pooled {
       kept.cost == winner.cost
         and (kept.mixer == winner.mixer or excess_of(kept, source) < excess_of(winner, source))
     }
   }
 }
 
-pub spec fn has(best: Frontier, mixer: Chain) -> Bool {
-  any leader in best.leaders { leader.mixer == mixer }
+pub spec fn has(best: [Leader], mixer: Chain) -> Bool {
+  any leader in best { leader.mixer == mixer }
 }
 
 // Returns a pool of the first try's winners.
 pub fn open(first: Frontier, settings: Settings, source: Samples) -> Frontier {
   proved require are_affordable(first.leaders, settings)
   proved require if settings.kind() is not :search_alone {
-    contest.is_fair(first, settings, source)
+    contest.is_fair(first.leaders, settings, source)
   }
 
-  claim contest.is_fair(result, settings, source) and are_affordable(result.leaders, settings)
-  claim matches(result, first, source)
-  claim every kept in result.leaders { has(first, kept.mixer) }
+  claim contest.is_fair(result.leaders, settings, source)
+    and are_affordable(result.leaders, settings)
+  claim matches(result.leaders, first.leaders, source)
+  claim every kept in result.leaders { has(first.leaders, kept.mixer) }
 
   // With chains of the user's, every leader has been measured in full already.
   if settings.kind() is not :search_alone { return first }
@@ -61,20 +62,26 @@ pub fn open(first: Frontier, settings: Settings, source: Samples) -> Frontier {
 
 // Adds a later try's winners. Those that are there already win any tie.
 pub fn add(edit pooled: Frontier, later: Frontier, settings: Settings, source: Samples) {
-  proved require contest.is_fair(pooled, settings, source)
+  proved require contest.is_fair(pooled.leaders, settings, source)
     and are_affordable(pooled.leaders, settings)
   proved require are_affordable(later.leaders, settings)
-  claim contest.is_fair(pooled, settings, source) and are_affordable(pooled.leaders, settings)
-  claim keeps(pooled, old pooled, source) and matches(pooled, later, source)
-  claim every kept in pooled.leaders { has(old pooled, kept.mixer) or has(later, kept.mixer) }
+  claim contest.is_fair(pooled.leaders, settings, source)
+    and are_affordable(pooled.leaders, settings)
+  claim keeps(pooled.leaders, old pooled.leaders, source)
+    and matches(pooled.leaders, later.leaders, source)
+  claim every kept in pooled.leaders {
+    has(old pooled.leaders, kept.mixer) or has(later.leaders, kept.mixer)
+  }
 
-  mixers = later.leaders.map(winner => winner.mixer)
-  entrants = measure_in_full(mixers, pooled.leaders, settings.prices, source)
+  entrants = measure_in_full(later.chains(), pooled.leaders, settings.prices, source)
   for at, entrant in entrants {
-    invariant contest.is_fair(pooled, settings, source) and are_affordable(pooled.leaders, settings)
-    invariant keeps(pooled, old pooled, source)
-    invariant every done in 0..at { is_matched(later.leaders[done], pooled, source) }
-    invariant every kept in pooled.leaders { has(old pooled, kept.mixer) or has(later, kept.mixer) }
+    invariant contest.is_fair(pooled.leaders, settings, source)
+      and are_affordable(pooled.leaders, settings)
+    invariant keeps(pooled.leaders, old pooled.leaders, source)
+    invariant every done in 0..at { is_matched(later.leaders[done], pooled.leaders, source) }
+    invariant every kept in pooled.leaders {
+      has(old pooled.leaders, kept.mixer) or has(later.leaders, kept.mixer)
+    }
 
     spec before = pooled
     pooled.offer_at_cost(entrant)

@@ -100,7 +100,7 @@ pub port Records {
 }
 
 // A provider is only for one search, since keys don't say which samples were used. Claims in main
-// and search keep it so.
+// and tries keep it so.
 pub fn empty_shelves() -> List<Shelf> {
   List.filled_by(shelf_count, _ => Shelf { buckets: List.filled(buckets_per_shelf, Bucket {}) })
 }

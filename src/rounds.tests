@@ -1,8 +1,8 @@
 import ./examples { small }
-import ./search { Search }
+import ./tries
 
 test "a round is refused if a job is lost, comes back twice or is from another search" {
-  best = Search.new(small(1)).best
+  best = tries.first_of(small(1)).best
   all = List.filled_by(jobs_per_round, number => Job.new(number, 0, small(1), best))
   expect in_order(all.reversed(), small(1)) is some(ordered) and ordered[0].number == 0
 

@@ -1,7 +1,8 @@
-// What the user has asked for.
+// What the user has asked for, and what their seed chooses.
+import random { Rng }
 import ./chain { Chain }
 import ./costs { Cost, Costs }
-import ./samples { Count, SampledWidth }
+import ./samples { Count, SampledWidth, Samples }
 
 pub type Rounds = Int where it >= 0
 pub type Tries = Int where it >= 1
@@ -28,4 +29,19 @@ pub type RunKind =
 pub fn Settings.kind(self) -> RunKind {
   if @given.is_empty() { return :search_alone }
   if @rounds == 0 { :score_given } else { :search_from_given }
+}
+
+// The seed's first random number shuffles the samples.
+pub fn Settings.search_samples(self) -> Samples {
+  var rng = random.new(@seed)
+  samples.for_search(@width, @samples, rng.next())
+}
+
+// The first try goes on from that number, and each later one has a stream of its own.
+pub fn Settings.rng_of_try(self, number: Int) -> Rng {
+  if number > 1 { return random.stream(@seed, number) }
+
+  var rng = random.new(@seed)
+  _ = rng.next()
+  rng
 }

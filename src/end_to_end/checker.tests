@@ -1,12 +1,11 @@
 // Reads a printed report, and works out its figures again from the C that's printed with them.
 import ../c_reader { Function }
 import ../samples { Samples }
-import ../search { Search }
 import ../settings { Settings }
 
 // Checks every rule in the spec against the printed text alone.
 pub fn check_output(output: Str, settings: Settings) {
-  held_out = Search.new(settings).source.held_out()
+  held_out = settings.search_samples().held_out()
   expect output.contains("measured on {held_out.size.with_commas()} samples")
 
   parts = output.split_text("// ==== Cost ").list()

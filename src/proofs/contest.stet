@@ -12,8 +12,8 @@ proof fn answer_stays(
 ) {
   require is_measured(offered, settings.prices, source), after.follows(before, offered)
   require every leader in before.leaders { is_measured(leader, settings.prices, source) }
-  require is_answered(before, at, settings, source)
-  claim is_answered(after, at, settings, source)
+  require is_answered(before.leaders, at, settings, source)
+  claim is_answered(after.leaders, at, settings, source)
 
   prove every leader in before.leaders {
     if answers(leader, at, settings, source) and frontier.ousts(offered, leader) {
@@ -54,7 +54,7 @@ proof fn entrant_is_answered(
     any i in 0..at { settings.given[i] == leader.mixer }
   }
 
-  claim is_answered(after, at, settings, source)
+  claim is_answered(after.leaders, at, settings, source)
 }
 
 // There's a leader at each cost that the user's first chains have, and it holds off all of those.
@@ -123,5 +123,5 @@ proof fn entrant_meets_its_cost(
 proof fn winners_of_all(best: Frontier, settings: Settings, source: Samples) {
   require every leader in best.leaders { is_measured(leader, settings.prices, source) }
   require has_winners_of_first(settings.given.size, best, settings, source)
-  claim has_just_winners(best, settings, source)
+  claim has_just_winners(best.leaders, settings, source)
 }
