@@ -1,7 +1,7 @@
-// Keeps the frontier of a search that the user has given chains to.
+// Keeps the frontier of a try that starts from the user's chains.
 //
-// A race can stop early, on an estimate that's lucky, and the user's chains mustn't lose to that.
-// So here no chain leads until it has been measured on all of the search's samples.
+// Those mustn't lose to a race's lucky estimate. So here no chain leads until it has been measured
+// on all of the search's samples.
 part proofs/contest
 
 import ./chain { Chain }
@@ -33,41 +33,11 @@ spec fn answers(leader: Leader, at: Int, settings: Settings, source: Samples) ->
       or leader.is_unbeatable())
 }
 
-// Says whether the user's chain at this position does best of those of its cost on these samples.
-pub spec fn wins_its_cost(at: Int, settings: Settings, source: Samples) -> Bool {
-  every other_at in 0..settings.given.size { holds_off(at, other_at, settings, source) }
-}
-
-// Only a chain of the same cost is a rival, and the first wins a tie.
-spec fn holds_off(at: Int, other_at: Int, settings: Settings, source: Samples) -> Bool {
-  mine = settings.given.get(at) else return false
-  other = settings.given.get(other_at) else return false
-  my_excess = estimates.true_estimate(mine, source).excess
-  other_excess = estimates.true_estimate(other, source).excess
-  settings.prices.of_chain(mine) != settings.prices.of_chain(other)
-    or my_excess < other_excess
-    or (my_excess == other_excess and at <= other_at)
-}
-
-// The leaders are just those of the user's chains that win their costs.
-pub spec fn has_just_winners(best: [Leader], settings: Settings, source: Samples) -> Bool {
-  (every leader in best {
-    any at, mine in settings.given { mine == leader.mixer and wins_its_cost(at, settings, source) }
-  })
-    and every at, mine in settings.given {
-      if wins_its_cost(at, settings, source) {
-        any leader in best { leader.mixer == mine }
-      }
-    }
-}
-
-// Returns the frontier of the user's chains alone. With no rounds to come, each only meets those of
-// its own cost, as the winners of tries do, and the final scores compare different costs.
+// Returns the frontier of the user's chains alone, which are offered in the order given.
 pub fn open(settings: Settings, source: Samples) -> Frontier {
   require not settings.given.is_empty()
   claim is_fair(result.leaders, settings, source) and are_affordable(result.leaders, settings)
   claim every leader in result.leaders { settings.given.has(leader.mixer) }
-  claim if settings.kind() is :score_given { has_just_winners(result.leaders, settings, source) }
 
   entrants = measure_in_full(settings.given, [], settings.prices, source)
   var best = Frontier.of(entrants[0])
@@ -78,31 +48,14 @@ pub fn open(settings: Settings, source: Samples) -> Frontier {
     }
 
     invariant every done in 0..at { is_answered(best.leaders, done, settings, source) }
-    invariant if settings.kind() is :score_given {
-      has_winners_of_first(at, best, settings, source)
-    }
 
     spec before = best
-    if settings.kind() is :score_given {
-      best.offer_at_cost(entrants[at])
-    } else {
-      best.offer(entrants[at])
-    }
-
+    best.offer(entrants[at])
     prove every done in 0..at { is_answered(best.leaders, done, settings, source) } by {
       answer_stays(before, entrants[at], best, done, settings, source)
     }
 
     proof entrant_is_answered(before, entrants[at], best, at, settings, source)
-    prove if settings.kind() is :score_given {
-      has_winners_of_first(at + 1, best, settings, source)
-    } by {
-      entrant_meets_its_cost(before, entrants[at], best, at, settings, source)
-    }
-  }
-
-  prove if settings.kind() is :score_given { has_just_winners(best.leaders, settings, source) } by {
-    winners_of_all(best, settings, source)
   }
 
   best
@@ -120,22 +73,5 @@ pub fn admit(edit best: Frontier, mixers: [Chain], settings: Settings, source: S
     spec before = best
     best.offer(entrant)
     proof stays_fair(before, entrant, best, settings, source)
-  }
-}
-
-// A fair frontier stays so when it's offered a chain that has been measured in full.
-pub proof fn stays_fair(
-  before: Frontier,
-  offered: Leader,
-  after: Frontier,
-  settings: Settings,
-  source: Samples,
-) {
-  require is_fair(before.leaders, settings, source), is_measured(offered, settings.prices, source)
-  require after.follows(before, offered)
-  claim is_fair(after.leaders, settings, source)
-
-  prove every at in 0..settings.given.size { is_answered(after.leaders, at, settings, source) } by {
-    answer_stays(before, offered, after, at, settings, source)
   }
 }

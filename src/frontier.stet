@@ -1,5 +1,5 @@
-// The best chains found so far. Each costs more than the one before it, and while a try is under
-// way it also has less bias.
+// The best chains that a try has found so far. Each costs more than the one before it, and has less
+// bias, so a candidate only has to beat the costliest leader that costs no more than it does.
 import ./chain { Chain }
 import ./leaders { Leader, rise_in_cost }
 
@@ -68,32 +68,5 @@ pub fn Frontier.offer(edit self, take candidate: Leader) {
       or (leader.estimate.excess < candidate.estimate.excess and not candidate.is_unbeatable())
   })
 
-  @leaders.insert(@leaders.count(leader => leader.cost < candidate.cost), candidate)
-}
-
-// Says whether this can be what's left when a candidate has only met the leader of its own cost.
-pub spec fn Frontier.follows_at_cost(self, before: Frontier, candidate: Leader) -> Bool {
-  @follows(before, candidate)
-    and (any leader in @leaders {
-      leader.cost == candidate.cost
-        and (identical(leader, candidate) or leader.estimate.excess <= candidate.estimate.excess)
-    })
-    and every leader in before.leaders {
-      @has(leader)
-        or (@has(candidate) and candidate.cost == leader.cost and ousts(candidate, leader))
-    }
-}
-
-// Adds the candidate unless a leader of its own cost does as well. The other costs are left alone.
-pub fn Frontier.offer_at_cost(edit self, take candidate: Leader) {
-  claim @follows_at_cost(old self, candidate)
-
-  is_matched = @leaders.any(leader => {
-    leader.cost == candidate.cost and leader.estimate.excess <= candidate.estimate.excess
-  })
-
-  if is_matched { return }
-
-  @leaders.retain(leader => leader.cost != candidate.cost)
   @leaders.insert(@leaders.count(leader => leader.cost < candidate.cost), candidate)
 }

@@ -28,22 +28,3 @@ test "nothing is measured at or above the cost of a chain that looks perfect" {
   expect best.summary() == [(2, 9.0), (5, -2.5)]
   expect best.bar(4) == 9.0 and best.bar(5) is none and best.bar(99) is none
 }
-
-test "an offer at its cost only displaces a worse leader of that cost" (
-  first: (u8, u8),
-  others: List<(u8, u8)>,
-) {
-  // The errors tell the offers apart, and the lowest excesses look perfect.
-  var offers = List<Leader>()
-  for at, (cost, excess) in [first] + others {
-    estimate = Estimate { excess: F64(excess % 6) - 3.0, error: 1.0 / F64(at + 1) }
-    offers.push(Leader { ..leader(cost % 6, 0.0), estimate })
-  }
-
-  var best = Frontier.of(offers[0])
-  for offer in offers[1..] { best.offer_at_cost(offer) }
-
-  var expected = offers.sorted_by(offer => (offer.cost, offer.estimate.excess))
-  expected.dedup_by(offer => offer.cost)
-  expect best.leaders == expected
-}

@@ -2,8 +2,8 @@
 import parallel
 import ./avalanche { Avalanche, Score }
 import ./chain { Chain }
-import ./contest
 import ./costs { Costs }
+import ./finalists
 import ./samples { Samples }
 import ./search { Results }
 
@@ -50,15 +50,13 @@ pub fn of(finished: Results) -> List<Entry> {
   spec settings = finished.settings
   claim if settings.kind() is :score_given {
     every entry in result {
-      any at, mine in settings.given {
-        mine == entry.mixer and contest.wins_its_cost(at, settings, finished.source)
-      }
+      any at, mine in settings.given { mine == entry.mixer and wins_its_cost(at, finished) }
     }
   }
 
   claim if settings.kind() is :score_given {
     every at, mine in settings.given {
-      if contest.wins_its_cost(at, settings, finished.source) {
+      if wins_its_cost(at, finished) {
         (any entry in result { entry.mixer == mine }) or any other in settings.given {
           settings.prices.of_chain(other) < settings.prices.of_chain(mine)
             and final_score(other, finished) <= final_score(mine, finished)
@@ -76,13 +74,17 @@ pub fn of(finished: Results) -> List<Entry> {
 
   prove if settings.kind() is :score_given {
     every at, mine in settings.given {
-      if contest.wins_its_cost(at, settings, finished.source) {
+      if wins_its_cost(at, finished) {
         any winner in winners { winner.mixer == mine }
       }
     }
   }
 
   unbeaten(winners)
+}
+
+spec fn wins_its_cost(at: Int, finished: Results) -> Bool {
+  finalists.wins_its_cost(at, finished.settings.given, finished.settings.prices, finished.source)
 }
 
 spec fn final_score(mixer: Chain, finished: Results) -> Score {

@@ -2,8 +2,8 @@
 // chains. tries.stet has what happens within a try, and listing.stet what the final scores do.
 import random
 import ./contest
+import ./finalists { Finalists }
 import ./leaders { Leader, are_affordable, rise_in_cost }
-import ./pool
 import ./race
 import ./samples { Samples }
 import ./settings { Settings }
@@ -19,7 +19,7 @@ pub type Results {
   claim not @winners.is_empty() and rise_in_cost(@winners) and are_affordable(@winners, @settings)
   claim if @settings.kind() is not :search_alone { contest.is_fair(@winners, @settings, @source) }
   claim if @settings.kind() is :score_given {
-    contest.has_just_winners(@winners, @settings, @source)
+    finalists.are_winners_of(@winners, @settings.given, @settings.prices, @source)
   }
 
 // `starting` is told the number of the try and of its round, both from 1.
@@ -40,11 +40,22 @@ pub fn run(settings: Settings, starting: fn(Int, Int)) -> Results uses tasks {
 
   source = settings.search_samples()
   winners = match settings.kind() {
-    :score_given => contest.open(settings, source).leaders
+    :score_given => best_of_given(settings, source)
     :search_alone | :search_from_given => best_of_tries(Try.new(settings, source), starting)
   }
 
   Results { settings, source, winners }
+}
+
+fn best_of_given(settings: Settings, source: Samples) -> List<Leader> {
+  proved require settings.kind() is :score_given
+  claim not result.is_empty() and rise_in_cost(result) and are_affordable(result, settings)
+  claim finalists.are_winners_of(result, settings.given, settings.prices, source)
+  claim contest.is_fair(result, settings, source)
+
+  var best = Finalists.new(settings.prices, source)
+  best.enter(settings.given, known: [])
+  best.leaders
 }
 
 fn best_of_tries(start: Try, starting: fn(Int, Int)) -> List<Leader> {
@@ -71,12 +82,12 @@ fn best_of_tries(start: Try, starting: fn(Int, Int)) -> List<Leader> {
   // At each cost, it ends with one try's winner, and no try had a better one.
   claim if succeeds {
     every kept in result {
-      any Try.run(tried, _) returned _ { pool.has(tried.best.leaders, kept.mixer) }
+      any Try.run(tried, _) returned _ { finalists.has(tried.best.leaders, kept.mixer) }
     }
   }
 
   claim if succeeds {
-    every Try.run(tried, _) returned _ { pool.matches(result, tried.best.leaders, start.source) }
+    every Try.run(tried, _) returned _ { matches_winners(result, tried) }
   }
 
   (settings, source) = (start.settings, start.source)
@@ -86,16 +97,27 @@ fn best_of_tries(start: Try, starting: fn(Int, Int)) -> List<Leader> {
   // A lone try's winners have no rivals, so they needn't be measured in full.
   if settings.tries == 1 { return first.best.leaders }
 
-  var pooled = pool.open(first.best, settings, source)
+  var best = Finalists.new(settings.prices, source)
+  enter_winners(edit best, first)
   for number in 2..=settings.tries {
-    invariant every Try.run(tried, _) returned _ {
-      pool.matches(pooled.leaders, tried.best.leaders, source)
-    }
+    invariant every Try.run(tried, _) returned _ { matches_winners(best.leaders, tried) }
 
     var later = start.numbered(number)
     later.run(round => starting(number, round))
-    pool.add(edit pooled, later.best, settings, source)
+    enter_winners(edit best, later)
   }
 
-  pooled.leaders
+  best.leaders
+}
+
+fn enter_winners(edit best: Finalists, tried: Try) {
+  proved require (best.prices, best.source) == (tried.settings.prices, tried.source)
+
+  best.enter(tried.best.chains(), known: tried.measured_leaders())
+}
+
+spec fn matches_winners(best: [Leader], tried: Try) -> Bool {
+  every winner in tried.best.leaders {
+    finalists.matches(best, winner.mixer, tried.settings.prices, tried.source)
+  }
 }

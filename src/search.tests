@@ -217,6 +217,15 @@ test "tries find the best of what separate searches do, and my chains give way a
   }
 }
 
+test "a lucky estimate doesn't win, in the first try or a later one" {
+  settings = Settings { ..small(1), samples: 300 }
+  lucky = tries.won_by(settings, "mul0x003", 0.01)
+  better = tries.won_by(settings, "mul0xa5b", 0.99)
+  var best = Finalists.new(settings.prices, lucky.source)
+  for tried in each([lucky, better], [better, lucky]) { enter_winners(edit best, tried) }
+  expect written(best.leaders) == ["mul0xa5b"]
+}
+
 // Races of such weak chains stop early, so their estimates aren't those of all the samples.
 test "each further try has luck of its own, and makes no cost worse" {
   set_time_limit(120s)

@@ -5,7 +5,7 @@ import ./chain { Chain }
 import ./contest
 import ./flips { Bench }
 import ./frontier { Frontier }
-import ./leaders { are_affordable }
+import ./leaders { Leader, are_affordable, are_measured }
 import ./pace { Pace }
 import ./race
 import ./records { Records }
@@ -73,6 +73,13 @@ pub fn simplest_mixer(settings: Settings) -> Chain {
 
 // Returns a try that starts where this one is, with the random numbers of the given one.
 pub fn Try.numbered(self, number: Int) -> Try { Try { ..self, rng: @settings.rng_of_try(number) } }
+
+// Returns the leaders that have been measured in full, which is all of them or none.
+pub fn Try.measured_leaders(self) -> [Leader] {
+  claim are_measured(result, @settings.prices, @source)
+
+  if @settings.kind() is :search_from_given { @best.leaders } else { [] }
+}
 
 // Makes all of the try's rounds. `starting` is told the number of each, from 1.
 pub fn Try.run(edit self, starting: fn(Int)) uses tasks {

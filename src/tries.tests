@@ -1,9 +1,9 @@
 // Most of these compare a try with a plain version, in which no job takes turns or waits.
 import ./costs { Costs }
-import ./estimates
+import ./estimates { Estimate }
 import ./examples { SmallCost, giving, small, usual_prices }
-import ./leaders { Leader }
 import ./mutation
+import ./notation
 import ./samples { Count, SampledWidth }
 
 pub fn first_of(settings: Settings, pace: Pace = Pace {}) -> Try {
@@ -16,6 +16,14 @@ pub fn searched(settings: Settings, number: Int = 1) -> List<Leader> {
   if number > 1 { search.rng = random.stream(settings.seed, number) }
   search.run(_ => {})
   search.best.leaders
+}
+
+// Returns a try whose only winner got this excess in its race.
+pub fn won_by(settings: Settings, steps: Str, excess: F64) -> Try {
+  mixer = notation.read(steps, settings.width, settings.prices, settings.budget)
+  estimate = Estimate { excess, error: 0.0 }
+  winner = Leader { mixer, cost: settings.prices.of_chain(mixer), estimate }
+  Try { ..first_of(settings), best: Frontier.of(winner) }
 }
 
 test "the seed decides the result" {
