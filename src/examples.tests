@@ -1,7 +1,9 @@
 // Prices, settings and chains for the other tests to use.
 import ./chain { Chain, Step }
 import ./costs { Costs }
+import ./leaders { Leader }
 import ./notation
+import ./samples { Count }
 import ./settings { Settings }
 import ./word { Width, mask }
 
@@ -9,6 +11,9 @@ import ./word { Width, mask }
 pub const usual_prices = Costs { shift: 2, rotate: 1, multiply: 3 }
 
 pub type SmallCost = u32 where 1 <= it <= 9
+
+// These run from one sample to three stages of a race, and most aren't powers of two.
+pub fn some_sample_count(choice: u8) -> Count { [1, 7, 64, 300, 1500][choice % 5] }
 
 // A search that's quick even without optimizing.
 pub fn small(seed: u64) -> Settings {
@@ -76,4 +81,8 @@ fn fitted_step(width: Width, step: Step) -> Step {
     :rotate_left(n) => :rotate_left(1 + (n - 1) % (width - 1))
     :multiply(factor) => :multiply(factor & mask(width))
   }
+}
+
+pub fn written(leaders: [Leader]) -> List<Text> {
+  leaders.map(leader => notation.write(leader.mixer))
 }

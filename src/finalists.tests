@@ -1,5 +1,5 @@
 import ./estimates { Estimate }
-import ./examples { usual_prices }
+import ./examples { usual_prices, written }
 import ./notation
 import ./samples { Count }
 
@@ -10,7 +10,7 @@ fn finalists_of(tried: [List<Text>], wanted: Count = 300) -> List<Text> {
     best.enter(winners.map(steps => notation.read(steps, 12, usual_prices, 12)), known: [])
   }
 
-  best.leaders.map(leader => notation.write(leader.mixer))
+  written(best.leaders)
 }
 
 test "an entrant only displaces a worse leader of that cost" (
