@@ -13,8 +13,8 @@ import ./word { Width }
 // A bias in parts per million, which is as exactly as a score is printed and compared.
 pub type Score = Int where 0 <= it <= 1_000_000
 
-// Chance explains a figure that's as likely as being this many standard errors too high.
-const errors_by_chance = 3.0
+// A chain is starred if its figures are as likely as being this many standard errors too high.
+const errors_for_star = 3.0
 
 pub type Avalanche {
   pub readonly width: Width,
@@ -84,8 +84,8 @@ pub fn Avalanche.looks_perfect(self) -> Bool {
 
   // Any of the cells could have been the worst, in either direction.
   as_bad_by_chance = 2.0 * cells * normal_tail(@worst_cell_bias() / chance.sqrt())
-  @mean_square() <= chance + errors_by_chance * fair_error
-    and as_bad_by_chance >= normal_tail(errors_by_chance)
+  @mean_square() <= chance + errors_for_star * fair_error
+    and as_bad_by_chance >= normal_tail(errors_for_star)
 }
 
 // Returns the probability of being at least this many standard errors too high.

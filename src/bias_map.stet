@@ -3,8 +3,9 @@ import ./avalanche { Avalanche }
 import ./mean_squares
 import ./samples
 
-// A fair coin strays further than this many standard errors in about one cell of 16,000.
-const errors_by_chance = 4.0
+// A cell is drawn as chance if it's within this many standard errors of fair. A map has up to 4,096
+// cells, and a fair coin strays further in only about one of 16,000.
+const errors_for_dot = 4.0
 
 pub const legend =
   "bias: @ from 90%   # from 50%   * from 10%   + from 1%   : less   . may be chance"
@@ -33,6 +34,6 @@ pub fn draw(measured: Avalanche) -> List<Text> {
 
 fn symbol(bias: F64, sample_count: samples.Count) -> Str {
   if bias >= 0.9 { return "@" }
-  if bias <= errors_by_chance * mean_squares.noise(sample_count).sqrt() { return "." }
+  if bias <= errors_for_dot * mean_squares.noise(sample_count).sqrt() { return "." }
   if bias >= 0.5 { "#" } else if bias >= 0.1 { "*" } else if bias >= 0.01 { "+" } else { ":" }
 }

@@ -24,7 +24,7 @@ pub spec fn Candidate.is_affordable(self, settings: Settings) -> Bool {
 
 // Returns none if the race has to wait, as `race.run` does.
 pub fn Candidate.run(self, edit bench: Bench, has_other_work: fn() -> Bool) -> Finish? {
-  proved require bench.source.pool == :search
+  proved require bench.source.half == :search
 
   outcome = try race.run(@mixer, @bar, edit bench, has_other_work)
   winner = outcome.winner.map(estimate => Leader { mixer: @mixer, cost: @cost, estimate })
@@ -32,7 +32,7 @@ pub fn Candidate.run(self, edit bench: Bench, has_other_work: fn() -> Bool) -> F
 }
 
 pub fn Candidate.run_to_end(self, edit bench: Bench) -> Finish {
-  proved require bench.source.pool == :search
+  proved require bench.source.half == :search
 
   @run(edit bench, () => false) else panic("a race only waits if there's other work")
 }

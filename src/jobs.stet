@@ -13,7 +13,7 @@ import ./samples
 import ./settings { Settings }
 
 // Work is counted in samples. Making a candidate and reading its counters take about this much.
-pub const work_per_try = 256
+pub const work_per_candidate = 256
 
 // A job's step can raise the excess bias by at most this share of it.
 const max_heat = 0.3
@@ -60,14 +60,14 @@ pub fn Job.new(number: Int, seed: u64, settings: Settings, best: Frontier) -> Jo
 // Returns a job's work for a round, which is enough to measure one chain on every sample. A narrow
 // word has so few that it needs more than that, but no more than it gets by default.
 pub fn allowance(settings: Settings) -> Int {
-  min(settings.samples, max(samples.pool_size(settings.width), samples.usual_count))
+  min(settings.samples, max(samples.half_size(settings.width), samples.usual_count))
 }
 
 fn Job.next_candidate(edit self) -> Candidate? {
   claim if result is some(candidate) { candidate.is_affordable(@settings) }
 
   slack = @heat * @rng.float() * F64(@work_left) / F64(allowance(@settings))
-  @work_left -= work_per_try
+  @work_left -= work_per_candidate
   mixer = try mutation.mutate(@parent.mixer, @settings.prices, @settings.budget, edit @rng)
   var candidate = try Candidate.against(@best, mixer, @settings.prices)
   if candidate.cost == @parent.cost {
@@ -80,7 +80,7 @@ fn Job.next_candidate(edit self) -> Candidate? {
 pub fn Job.is_finished(self) -> Bool { @work_left <= 0 and @stalled is none }
 
 fn Job.take_turn(edit self, edit bench: Bench) {
-  proved require bench.source.pool == :search
+  proved require bench.source.half == :search
   claim before race.run(_, _, raced_on, _) { raced_on.source == old bench.source }
 
   turn_ends = @work_left - bench.pace.work_per_turn
@@ -100,7 +100,7 @@ fn Job.take_turn(edit self, edit bench: Bench) {
 
 // Gives turns to the waiting jobs until there are none, and returns those that it finished.
 pub fn work(edit bench: Bench) -> List<Job> {
-  proved require bench.source.pool == :search
+  proved require bench.source.half == :search
   claim before race.run(_, _, raced_on, _) { raced_on.source == old bench.source }
 
   // Each time that it takes a job, it either puts it back or returns it finished.

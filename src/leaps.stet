@@ -30,14 +30,14 @@ pub fn is_stuck(before: Frontier, after: Frontier) -> Bool {
 
 // Races random chains of many lengths, and offers those that get under the bar.
 pub fn offer(edit best: Frontier, settings: Settings, edit rng: Rng, edit bench: Bench) {
-  proved require are_affordable(best.leaders, settings) and bench.source.pool == :search
+  proved require are_affordable(best.leaders, settings) and bench.source.half == :search
   claim are_affordable(best.leaders, settings)
   claim before race.run(_, _, raced_on, _) { raced_on.source == old bench.source }
 
   longest = best.costliest().mixer.steps.size + reach
   var work_left = jobs.allowance(settings).ceil_div(parts_of_allowance)
   while work_left > 0 {
-    work_left -= jobs.work_per_try
+    work_left -= jobs.work_per_candidate
     size = rng.between(1, longest)
     mixer = mutation.from_scratch(settings.width, size, settings.prices, settings.budget, edit rng)
       else continue

@@ -13,7 +13,11 @@ table Change | weight: F64 {
   reorder    | 1.0
 }
 
-// Returns a different chain that's within the budget, or none if this try didn't make one. The
+// Most children are one change from their parent, since a good chain seldom survives more. The rest
+// have several, so that the search can get past a chain that no single change improves.
+const chance_of_last_change = 0.6
+
+// Returns a different chain that's within the budget, or none if the changes didn't make one. The
 // parent may be empty.
 pub fn mutate(parent: Chain, prices: Costs, budget: Int, edit rng: Rng) -> Chain? {
   claim if result is some(child) {
@@ -23,7 +27,7 @@ pub fn mutate(parent: Chain, prices: Costs, budget: Int, edit rng: Rng) -> Chain
   var steps = copy parent.steps
   loop {
     change_once(edit steps, parent.width, edit rng)
-    if rng.chance(0.6) { break }
+    if rng.chance(chance_of_last_change) { break }
   }
 
   child = Chain { width: parent.width, steps: simplified(steps, parent.width) }
@@ -31,7 +35,7 @@ pub fn mutate(parent: Chain, prices: Costs, budget: Int, edit rng: Rng) -> Chain
   child
 }
 
-// Returns a random chain of at most `size` steps that's within the budget, or none if this try
+// Returns a random chain of at most `size` steps that's within the budget, or none if its steps
 // didn't make one. Cheap steps come up far more often, so one dear step seldom takes the budget.
 pub fn from_scratch(width: Width, size: Int, prices: Costs, budget: Int, edit rng: Rng) -> Chain? {
   claim if result is some(mixer) { mixer.width == width and prices.of_chain(mixer) <= budget }

@@ -77,7 +77,7 @@ spec fn recalls_are_true(mixer: Chain, source: Samples) -> Bool {
 pub fn run(mixer: Chain, bar: F64, edit bench: Bench, has_other_work: fn() -> Bool) -> Outcome? {
   spec source = old bench.source
   require mixer.width == bench.source.width
-  proved require bench.source.pool == :search
+  proved require bench.source.half == :search
   claim bench.source == source
   claim if result is some(outcome) { outcome.samples_used >= 1 }
 

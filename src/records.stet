@@ -15,6 +15,9 @@ const ways = 8
 // A record that's been recalled is kept this many times as long.
 const recall_bonus = 4
 
+// A record's effort doubles at most this often, since `recall_bonus` times it has to fit in a u16.
+const max_doublings = 13
+
 // What's known of the mean square of a chain's biases.
 pub type Record =
   | exactly(F64)
@@ -113,7 +116,7 @@ fn Key.bucket(self) -> Int { Int(@hash >> 32) % buckets_per_shelf }
 fn Key.mark(self) -> u8 { u8(@hash >> 56) }
 
 // Measuring a stage takes twice as long as the one before.
-fn Key.effort(self) -> u16 { u16(1) << min(Int(@stage), 13) }
+fn Key.effort(self) -> u16 { u16(1) << min(Int(@stage), max_doublings) }
 
 pub locked type Shelf { buckets: List<Bucket> }
 

@@ -30,7 +30,7 @@ pub fn run(
   supply: Frozen<Supply>,
   pace: Pace,
 ) -> Frontier {
-  proved require are_affordable(best.leaders, settings) and supply.source.pool == :search
+  proved require are_affordable(best.leaders, settings) and supply.source.half == :search
   claim are_affordable(result.leaders, settings)
   claim before race.run(_, _, raced_on, _) { raced_on.source == supply.source }
 
@@ -55,7 +55,7 @@ pub fn run(
 }
 
 fn work(supply: Frozen<Supply>, pace: Pace) -> List<Job> {
-  proved require supply.source.pool == :search
+  proved require supply.source.half == :search
   claim before race.run(_, _, raced_on, _) { raced_on.source == supply.source }
 
   var bench = Bench.sharing(supply, pace)

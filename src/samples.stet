@@ -16,20 +16,20 @@ pub type Count = Int where it >= 1
 // How many samples are wanted if the user doesn't say.
 pub const usual_count = 4_194_304
 
-pub type Pool = search | final
+pub type Half = search | final
 
 pub type Samples {
   pub readonly width: SampledWidth,
   pub readonly size: Count,
-  pub readonly pool: Pool,
+  pub readonly half: Half,
   pub readonly shuffle: Chain,
-} where shuffle.width == width - 1 and size <= pool_size(width)
+} where shuffle.width == width - 1 and size <= half_size(width)
 
-pub fn pool_size(width: SampledWidth) -> Int { 1 << (width - 2) }
+pub fn half_size(width: SampledWidth) -> Int { 1 << (width - 2) }
 
-// Returns as many samples as are wanted, or the whole pool if it's smaller than that.
+// Returns as many samples as are wanted, or all of the search's half if it's smaller than that.
 pub fn for_search(width: SampledWidth, wanted: Count, seed: u64) -> Samples {
-  claim result.pool == :search and result.width == width
+  claim result.half == :search and result.width == width
   claim result.size == min(wanted, 1 << (width - 2))
 
   var rng = random.new(seed), steps = List<Step>()
@@ -38,22 +38,22 @@ pub fn for_search(width: SampledWidth, wanted: Count, seed: u64) -> Samples {
     steps.push(:xor_right((width - 1) / 2))
   }
 
-  size = min(wanted, pool_size(width))
-  Samples { width, size, pool: :search, shuffle: Chain { width: width - 1, steps } }
+  size = min(wanted, half_size(width))
+  Samples { width, size, half: :search, shuffle: Chain { width: width - 1, steps } }
 }
 
 // Returns the same number of samples from the half that the search doesn't get.
 pub fn Samples.held_out(self) -> Samples {
-  claim result.pool == :final and result.size == @size
+  claim result.half == :final and result.size == @size
 
-  Samples { ..self, pool: :final }
+  Samples { ..self, half: :final }
 }
 
 // Returns the number that's shuffled to make the first sample. The others follow it.
 pub fn Samples.first_position(self) -> Int {
-  match @pool {
+  match @half {
     :search => 0
-    :final => pool_size(@width)
+    :final => half_size(@width)
   }
 }
 
@@ -86,30 +86,30 @@ spec fn is_same_trial(x: u64, x_bit: Bit, y: u64, y_bit: Bit) -> Bool {
 type Bit = Int where 0 <= it < 64
 
 pub proof fn no_final_trial_is_a_search_trial(used: Samples, i: Int, j: Int, a: Bit, b: Bit) {
-  require used.pool == :search, 0 <= i < used.size, 0 <= j < used.size
+  require used.half == :search, 0 <= i < used.size, 0 <= j < used.size
   claim not is_same_trial(used.word(i), a, used.held_out().word(j), b)
 
   first = u64(i)
-  second = u64(pool_size(used.width) + j)
-  both_pools_fit(used.width)
+  second = u64(half_size(used.width) + j)
+  both_halves_fit(used.width)
   chain.different_words_stay_different(used.shuffle, first, second)
   even_words_are_apart(used.shuffle.apply(first), used.shuffle.apply(second), used.width, b)
 }
 
-// Nor is a trial repeated within a pool, which the estimates of chance rely on.
+// Nor is a trial repeated within one half, which the estimates of chance rely on.
 pub proof fn no_trial_is_made_twice(used: Samples, i: Int, j: Int, a: Bit, b: Bit) {
   require 0 <= i < j < used.size
   claim not is_same_trial(used.word(i), a, used.word(j), b)
 
   first = u64(used.first_position() + i)
   second = u64(used.first_position() + j)
-  both_pools_fit(used.width)
+  both_halves_fit(used.width)
   chain.different_words_stay_different(used.shuffle, first, second)
   even_words_are_apart(used.shuffle.apply(first), used.shuffle.apply(second), used.width, b)
 }
 
-pub proof fn both_pools_fit(width: SampledWidth) {
-  claim 2 * pool_size(width) == mask(width - 1) + 1
+pub proof fn both_halves_fit(width: SampledWidth) {
+  claim 2 * half_size(width) == mask(width - 1) + 1
 }
 
 proof fn even_words_are_apart(x: u64, y: u64, width: SampledWidth, bit: Bit) {

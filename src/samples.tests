@@ -12,7 +12,7 @@ fn trials(samples: Samples) -> List<(u64, u64)> {
   pairs
 }
 
-test "in a narrow word, the two pools make every possible trial exactly once" {
+test "in a narrow word, the two halves make every possible trial exactly once" {
   width = each(3..=10)
   used = for_search(width, 1_000_000, each(u64(0), u64(7)))
   both = trials(used) + trials(used.held_out())

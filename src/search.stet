@@ -14,7 +14,7 @@ pub type Results {
   pub readonly source: Samples,
   pub readonly winners: List<Leader>,
 }
-  claim @source.pool == :search and @source.width == @settings.width
+  claim @source.half == :search and @source.width == @settings.width
   claim @source.size == min(@settings.samples, 1 << (@settings.width - 2))
   claim not @winners.is_empty() and rise_in_cost(@winners) and are_affordable(@winners, @settings)
   claim if @settings.kind() is not :search_alone { contest.is_fair(@winners, @settings, @source) }

@@ -82,7 +82,7 @@ pub fn Tally.clear(edit self, group: Int) {
 pub const max_count = 0x3fff
 
 // Adds a batch's counts for one group, as `counters.counts` gives them. No sum can overflow, since
-// a batch has under 2^16 samples, and a pool at most 2^62.
+// a batch has under 2^16 samples, and a whole count at most 2^62.
 pub inline fn Tally.add<bits>(edit self, group: Int, take counts: Tile) {
   proved require bits == tiles.packing_of(@width).bits
   proved require every counter: Counter { counter.count_in(counts) <= max_count }

@@ -25,7 +25,7 @@ pub type Try {
   supply: Frozen<Supply>,
   pace: Pace,
 }
-  claim @supply.source == @source and @source.pool == :search
+  claim @supply.source == @source and @source.half == :search
   claim are_affordable(@best.leaders, @settings)
   claim if @settings.kind() is :search_from_given {
     contest.is_fair(@best.leaders, @settings, @source)
@@ -36,7 +36,7 @@ pub type Try {
 // Neither this nor `run` may use a caller's table of records, which could be for other samples.
 // Each makes its own, and races only on the search's samples.
 pub fn Try.new(settings: Settings, source: Samples, pace: Pace = Pace {}) -> Try uses nothing {
-  proved require source.pool == :search
+  proved require source.half == :search
   claim result.settings == settings and result.source == source
   claim before race.run(_, _, raced_on, _) { raced_on.source == source }
 
@@ -54,7 +54,7 @@ pub fn Try.new(settings: Settings, source: Samples, pace: Pace = Pace {}) -> Try
 }
 
 fn raced_start(settings: Settings, edit bench: Bench) -> Frontier {
-  proved require bench.source.pool == :search
+  proved require bench.source.half == :search
 
   mixer = simplest_mixer(settings)
   start = Candidate { mixer, cost: settings.prices.of_chain(mixer), bar: F64.infinity() }

@@ -50,7 +50,7 @@ proof fn slot_is_made(operations: [Operation], source: Samples, first: Int, at: 
   position = source.first_position() + first + at * (64 / bits)
   narrow = Layout.of(source.width).packing(source.width - 1)
   strides_add_up(bits, one, u64(source.first_position() + first), u64(at))
-  samples.both_pools_fit(source.width)
+  samples.both_halves_fit(source.width)
   prove every k in 0..64 / bits {
     if first + at * (64 / bits) + k < source.size {
       tiles.packing_of(source.width).holds(
