@@ -66,9 +66,11 @@ pub fn admit(edit best: Frontier, mixers: [Chain], settings: Settings, source: S
   proved require is_fair(best.leaders, settings, source) and are_affordable(best.leaders, settings)
   proved require every mixer in mixers { settings.prices.of_chain(mixer) <= settings.budget }
   claim is_fair(best.leaders, settings, source) and are_affordable(best.leaders, settings)
+  claim every leader in best.leaders { (old best).has(leader) or mixers.has(leader.mixer) }
 
   for entrant in measure_in_full(mixers, best.leaders, settings.prices, source) {
     invariant is_fair(best.leaders, settings, source) and are_affordable(best.leaders, settings)
+    invariant every leader in best.leaders { (old best).has(leader) or mixers.has(leader.mixer) }
 
     spec before = best
     best.offer(entrant)

@@ -1,6 +1,9 @@
 // Finds a run's winners on the search's samples, by making its tries or by comparing the user's
 // chains. tries.stet has what happens within a try, and listing.stet what the final scores do.
+part proofs/search
+
 import random
+import ./chain { Chain }
 import ./contest
 import ./finalists { Finalists }
 import ./leaders { Leader, are_affordable, rise_in_cost }
@@ -30,7 +33,11 @@ pub fn run(settings: Settings, starting: fn(Int, Int)) -> Results uses tasks {
   claim samples.for_search.calls.size <= 1
   claim before race.run(_, _, raced_on, _) { raced_on.source == settings.search_samples() }
 
-  // Unless there are no rounds, the winners are those of the tries.
+  // With no rounds there's no try. Otherwise the winners are those of all of the tries.
+  claim if succeeds {
+    Try.run.calls.size == if settings.kind() is :score_given { 0 } else { settings.tries }
+  }
+
   claim if succeeds and settings.kind() is not :score_given {
     any best_of_tries(start, _) returned winners {
       (start.settings, start.source) == (settings, result.source)
@@ -99,12 +106,27 @@ fn best_of_tries(start: Try, starting: fn(Int, Int)) -> List<Leader> {
 
   var best = Finalists.new(settings.prices, source)
   enter_winners(edit best, first)
+  proof first_winners_stay_fair(first, best)
   for number in 2..=settings.tries {
-    invariant every Try.run(tried, _) returned _ { matches_winners(best.leaders, tried) }
+    invariant best.prices == settings.prices and best.source == source
+    invariant not best.leaders.is_empty() and are_affordable(best.leaders, settings)
+    invariant if settings.kind() is :search_from_given {
+      contest.is_fair(best.leaders, settings, source)
+    }
+
+    invariant every Try.run(tried, _) returned _ {
+      (tried.settings, tried.source) == (settings, source) and matches_winners(best.leaders, tried)
+    }
+
+    invariant every kept in best.leaders {
+      any Try.run(tried, _) returned _ { finalists.has(tried.best.leaders, kept.mixer) }
+    }
 
     var later = start.numbered(number)
     later.run(round => starting(number, round))
+    spec before = best
     enter_winners(edit best, later)
+    proof later_winners_only_improve(before, best, settings)
   }
 
   best.leaders
@@ -112,6 +134,12 @@ fn best_of_tries(start: Try, starting: fn(Int, Int)) -> List<Leader> {
 
 fn enter_winners(edit best: Finalists, tried: Try) {
   proved require (best.prices, best.source) == (tried.settings.prices, tried.source)
+  claim best.prices == old best.prices and best.source == old best.source
+  claim matches_winners(best.leaders, tried)
+  claim finalists.keeps(best.leaders, old best.leaders, best.source)
+  claim every kept in best.leaders {
+    finalists.has(old best.leaders, kept.mixer) or finalists.has(tried.best.leaders, kept.mixer)
+  }
 
   best.enter(tried.best.chains(), known: tried.measured_leaders())
 }

@@ -38,6 +38,12 @@ pub type Try {
 pub fn Try.new(settings: Settings, source: Samples, pace: Pace = Pace {}) -> Try uses nothing {
   proved require source.half == :search
   claim result.settings == settings and result.source == source
+  claim if settings.kind() is :search_from_given {
+    every leader in result.best.leaders {
+      settings.given.has(leader.mixer) or leader.mixer == simplest_mixer(settings)
+    }
+  }
+
   claim before race.run(_, _, raced_on, _) { raced_on.source == source }
 
   supply = Frozen.of(Supply.new(source, ready_tiles))

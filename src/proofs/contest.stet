@@ -18,6 +18,36 @@ proof fn stays_fair(
   }
 }
 
+// Leaders stay fair if they're only replaced by better chains of their own costs.
+pub proof fn better_leaders_stay_fair(
+  before: [Leader],
+  after: [Leader],
+  settings: Settings,
+  source: Samples,
+) {
+  require is_fair(before, settings, source), are_measured(after, settings.prices, source)
+  require every leader in before {
+    any kept in after {
+      kept.cost == leader.cost
+        and (kept.mixer == leader.mixer or kept.estimate.excess < leader.estimate.excess)
+    }
+  }
+
+  claim is_fair(after, settings, source)
+
+  prove every at in 0..settings.given.size { is_answered(after, at, settings, source) } by {
+    prove every leader in before {
+      every kept in after {
+        if answers(leader, at, settings, source) and frontier.ousts(kept, leader) {
+          answers(kept, at, settings, source)
+        }
+      }
+    } by {
+      successor_answers(leader, kept, at, settings, source)
+    }
+  }
+}
+
 proof fn answer_stays(
   before: Frontier,
   offered: Leader,
