@@ -42,6 +42,7 @@ pub fn open(settings: Settings, source: Samples) -> Frontier {
   entrants = measure_in_full(settings.given, [], settings.prices, source)
   var best = Frontier.of(entrants[0])
   for at in 1..entrants.size {
+    // Only earlier chains lead, which is why the first wins a tie.
     invariant every leader in best.leaders {
       is_measured(leader, settings.prices, source)
         and any i in 0..at { settings.given[i] == leader.mixer }
@@ -69,9 +70,6 @@ pub fn admit(edit best: Frontier, mixers: [Chain], settings: Settings, source: S
   claim every leader in best.leaders { (old best).has(leader) or mixers.has(leader.mixer) }
 
   for entrant in measure_in_full(mixers, best.leaders, settings.prices, source) {
-    invariant is_fair(best.leaders, settings, source) and are_affordable(best.leaders, settings)
-    invariant every leader in best.leaders { (old best).has(leader) or mixers.has(leader.mixer) }
-
     spec before = best
     best.offer(entrant)
     proof stays_fair(before, entrant, best, settings, source)

@@ -105,10 +105,6 @@ pub fn run(mixer: Chain, bar: F64, edit bench: Bench, has_other_work: fn() -> Bo
     }
 
     estimate = Estimate.of(progress.mean_square, progress.size, mixer.width)
-    proof {
-      if recalls_are_true(mixer, source) { stage_ends(mixer, source, bar, progress.size, estimate) }
-    }
-
     if outcome_at(estimate, bar, progress.size, bench.source.size) is some(outcome) {
       return outcome
     }

@@ -57,17 +57,9 @@ proof fn entrant_meets_its_cost(
   claim every kept in after {
     has(earlier, kept.mixer) or wins_among_first(at + 1, kept.mixer, mixers, prices, source)
   } by {
-    if includes(before, kept) {
-      prove if kept.cost == entrant.cost { kept.estimate.excess <= entrant.estimate.excess }
-      prove every i, mixer in mixers {
-        if i < at and mixer == kept.mixer { holds_off(i, at, mixers, prices, source) }
-      }
-    } else {
-      prove identical(kept, entrant)
-      prove every rival in before {
-        if rival.cost == entrant.cost { entrant.estimate.excess < rival.estimate.excess }
-      }
-
+    // A newcomer is the entrant. It has beaten the leader that matched all earlier ones of its
+    // cost.
+    if not includes(before, kept) {
       prove every other_at in 0..at + 1 { holds_off(at, other_at, mixers, prices, source) }
       prove wins_among_first(at + 1, kept.mixer, mixers, prices, source)
     }

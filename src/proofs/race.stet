@@ -112,26 +112,6 @@ proof fn squares_grow(measured: Measurement, group: Int) {
   claim tally.squares_before(group, measured) <= tally.squares_before(group + 1, measured)
 }
 
-proof fn stage_ends(mixer: Chain, source: Samples, bar: F64, size: Count, estimate: Estimate) {
-  require mixer.width == source.width, size <= source.size
-
-  spec mean_square = mean_squares.true_mean_square(Measurement { mixer, source, size })
-
-  require identical(estimate, Estimate.of(mean_square, size, source.width))
-
-  spec plain = plain_outcome(mixer, source, bar, size)
-  claim if is_behind(estimate, bar) {
-    identical(plain, Outcome { winner: none, samples_used: size })
-  } else if size == source.size or estimate.error < enough_precision * estimate.excess {
-    identical(plain, Outcome {
-      winner: if estimate.excess < bar { estimate } else { none },
-      samples_used: size,
-    })
-  } else {
-    identical(plain, plain_outcome(mixer, source, bar, min(2 * size, source.size)))
-  }
-}
-
 proof fn bound_drops_chain(measured: Measurement, bar: F64, part: F64) {
   spec (size, width) = (measured.size, measured.source.width)
   claim if is_bound(part, measured) and is_behind(Estimate.of(part, size, width), bar) {

@@ -11,6 +11,8 @@ proof fn first_winners_stay_fair(first: Try, best: Finalists) {
   claim if settings.kind() is :search_from_given { contest.is_fair(best.leaders, settings, source) }
 
   if settings.kind() is not :search_from_given { return }
+
+  // The try has one winner at each cost, so that's the finalist that matches it.
   prove every winner in first.best.leaders {
     any kept in best.leaders { kept.cost == winner.cost and kept.mixer == winner.mixer }
   }
