@@ -21,19 +21,17 @@ None.
       those samples wins its cost. The earlier try or chain wins a tie.
     - In a search, my chain gives way only to a cheaper chain that does as well on all of those
       samples, to one of the same cost that does better there, or to one costing no more that's
-      already clearly better than a perfect mixer. Of my chains that tie at one cost, the first wins.
+      already clearly better than a perfect mixer. Of my chains that tie at one cost, the first
+      wins.
     - A cost's winner is left out just if a cheaper winner's final score is at least as good.
 
 ## Other rules
-- A word of w bits has only 2^(w-2) samples for the search and as many for the final scores. If
-  `--samples` asks for more, all of them are used, and the summary says how many that was. Even the
-  narrowest word is scored on its held-out half alone.
 - Costs and the budget are whole numbers from 1 to 4,294,967,295. A negative or larger number, of
   any size, is refused with the range "1 to 4294967295".
 - A budget that covers neither a shift nor a multiplication is refused, since rotations alone mix
   nothing. None of the search's own chains begins or ends with a rotation, which would only renumber
   its bits.
-- The budget covers the mixer, and not its inverse. A mask in the C is part of its step's price.
+- A mask in the C is part of its step's price.
 - Once a chain scores clearly better in the search than a perfect mixer is expected to, nothing
   costlier is measured in that try, so the list can end well below the budget. More samples move
   that point.
